@@ -1,0 +1,20 @@
+# Notes
+
+## Open questions about the spec
+- **Which entries are the excess ones?** Those past the limit in reading order, counting only valid
+  chips. So an entry added at the front of a full field pushes the last chip over the limit, where
+  it stays visible. The other reading, that the newest is the excess one, would let a copied field
+  accept different chips than the original did.
+- **What makes two entries duplicates?** By default, differing only in case, in spaces at either
+  end or in how an accent was typed. The caller can choose another rule.
+- **Is a copy meant for any field?** It's meant for one with the same separators. Any character may
+  be a separator, so suiting every field would mean quoting every entry.
+
+## Rules that must always hold
+1. Nothing that I paste vanishes. Each entry becomes a chip, even if it's invalid or over the limit,
+   or else points to the chip that already has it.
+2. A duplicate adds nothing, so I never have the same entry twice.
+3. If I copy my chips and paste them into an empty field, I get the same entries in the same order.
+4. A key never deletes a chip that wasn't armed first.
+5. The app is never handed an invalid entry, or more entries than its limit.
+6. If I reopen a chip and change nothing, or press Escape, I have the chip that I had.

@@ -1,0 +1,92 @@
+// Splits text into entries.
+//
+// A separator or a line break ends an entry, unless it's between double quotes. A quote only opens
+// at the start of a word, so the inch marks in `5" nail, 6" nail` hide nothing. An entry that's
+// quoted from end to end loses its quotes, and "" inside it stands for one. Any other entry keeps
+// them, since `"Doe, Jane" <jane@example.com>` wouldn't be an address without them.
+
+// The characters that end an entry. Line breaks always do, so they needn't be listed.
+pub type Separators = List<Char> where not it.has('"')
+
+pub data Entry { text: Text, has_open_quote: Bool = false }
+
+// The entries that a separator has ended, and the text after the last of them.
+pub data Split { entries: List<Entry>, rest: Text }
+
+// Splits text that's still being typed.
+pub fn split(text: Str, separators: Separators) -> Split {
+  reader = read_chars(text.char_list(), separators)
+  Split { entries: reader.entries, rest: Text.from_chars(reader.piece) }
+}
+
+// Splits text that's complete, so that its last entry needs no separator.
+pub fn entries_in(text: Str, separators: Separators) -> List<Entry> {
+  var reader = read_chars(text.char_list(), separators)
+  reader.end_entry()
+  reader.entries
+}
+
+// A closing quote leads back to word_start, so a doubled quote closes and then opens again.
+type Mode = word_start | in_word | in_quotes
+
+fn mode_after(mode: Mode, c: Char) -> Mode {
+  match mode {
+    :in_quotes => if c == '"' { :word_start } else { :in_quotes }
+    :word_start if c == '"' => :in_quotes
+    :word_start | :in_word => if c.is_space() { :word_start } else { :in_word }
+  }
+}
+
+fn ends_entry(mode: Mode, c: Char, separators: Separators) -> Bool {
+  mode != :in_quotes and (c is '\n' | '\r' or separators.has(c))
+}
+
+// The piece is the entry that's being read, as it was written but without the spaces before it.
+type Reader { entries: List<Entry> = [], piece: List<Char> = [], mode: Mode = :word_start }
+
+fn read_chars(chars: [Char], separators: Separators) -> Reader {
+  var reader = Reader {}
+  for c in chars {
+    if ends_entry(reader.mode, c, separators) {
+      reader.end_entry()
+    } else if not (reader.piece.is_empty() and c.is_space()) {
+      reader.piece.push(c)
+      reader.mode = mode_after(reader.mode, c)
+    }
+  }
+
+  reader
+}
+
+fn Reader.end_entry(edit self) {
+  trimmed = without_trailing_spaces(@piece)
+  chars = unquoted(trimmed) else copy trimmed
+  if not chars.is_empty() {
+    @entries.push(Entry { text: Text.from_chars(chars), has_open_quote: @mode == :in_quotes })
+  }
+
+  @piece.clear()
+  @mode = :word_start
+}
+
+fn without_trailing_spaces(chars: [Char]) -> [Char] {
+  last = chars.find_last_where(c => not c.is_space()) else return chars[..0]
+  chars[..last + 1]
+}
+
+// Returns what's between the quotes, or none unless the piece is quoted from end to end.
+fn unquoted(piece: [Char]) -> List<Char>? {
+  if piece.size < 2 or piece[0] != '"' or piece[piece.size - 1] != '"' { return none }
+  var chars = List<Char>(), needs_quote = false
+  for c in piece[1..piece.size - 1] {
+    if needs_quote {
+      if c != '"' { return none }
+      needs_quote = false
+    } else {
+      chars.push(c)
+      needs_quote = c == '"'
+    }
+  }
+
+  if needs_quote { none } else { chars }
+}

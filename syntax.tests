@@ -1,0 +1,68 @@
+fn texts_in(text: Str, separators: Str = ",;") -> List<Text> {
+  entries_in(text, separators.char_list()).map(entry => entry.text)
+}
+
+test "separators and line breaks end entries, and blank entries don't count" {
+  expect texts_in("a,b; c d\r\ne\rf") == ["a", "b", "c d", "e", "f"]
+  expect texts_in(` ,, a ;"", `) == ["a"]
+  expect texts_in("\u{a0}a\u{3000},\tb") == ["a", "b"]
+  expect texts_in("").is_empty()
+}
+
+test "the caller's separators may be any characters, or none" {
+  expect texts_in("東京、大阪，a,b", "、，") == ["東京", "大阪", "a,b"]
+  expect texts_in(`a  b "c d"`, " ") == ["a", "b", "c d"]
+  expect texts_in("a,b\nc", "") == ["a,b", "c"]
+}
+
+test "an entry that's quoted from end to end loses its quotes" {
+  expect texts_in(`"a,b", " c " ,"say ""hi"", Ann"`) == ["a,b", " c ", `say "hi", Ann`]
+  expect texts_in("\"a\nb\",c") == ["a\nb", "c"]
+}
+
+test "an entry that's partly quoted keeps its quotes" {
+  expect texts_in(`"Doe, Jane" <j@x.org>, b`) == [`"Doe, Jane" <j@x.org>`, "b"]
+  expect texts_in(`Dr "J, D" Doe,"a" "b"`) == [`Dr "J, D" Doe`, `"a" "b"`]
+}
+
+test "a quote inside a word hides no separator" {
+  expect texts_in(`5" nail, 6" nail`) == [`5" nail`, `6" nail`]
+}
+
+test "a quote that's never closed takes the rest of the text, and says so" {
+  expect entries_in(`a, "b, c`, [','])
+    == [Entry { text: "a" }, Entry { text: `"b, c`, has_open_quote: true }]
+
+  text = each(`"`, `"""`, `"a""`)
+  expect entries_in(text, [',']) == [Entry { text, has_open_quote: true }]
+}
+
+test "text that's being typed keeps its unfinished entry as it was written" {
+  expect split(`a, "b, c `, [',']) == Split { entries: [Entry { text: "a" }], rest: `"b, c ` }
+  expect split("a, ", [',']) == Split { entries: [Entry { text: "a" }], rest: "" }
+}
+
+// Every text of up to max_size characters, from one character of each kind.
+fn small_texts(max_size: Int) -> List<Text> {
+  var texts: List<Text> = [""], longest: List<Text> = [""]
+  for _ in 0..max_size {
+    longest = longest.flat_map(text => ["é", ",", " ", `"`, "\n"].map(end => "{text}{end}"))
+    texts.extend(longest)
+  }
+
+  texts
+}
+
+test "splitting drops only separators, spaces and quotes" {
+  for text in small_texts(6) { expect texts_in(text).join("").count("é") == text.count("é") }
+}
+
+test "text splits the same whether it arrives at once or in two parts" {
+  for text in small_texts(5) {
+    for at in 0..=text.size {
+      if not text.is_boundary(at) { continue }
+      first = split(text[..at], [','])
+      expect first.entries + entries_in(first.rest + text[at..], [',']) == entries_in(text, [','])
+    }
+  }
+}

@@ -1,4 +1,4 @@
-// Splits text into entries.
+// Splits text into entries, and writes entries as text that splits into the same ones.
 //
 // A separator or a line break ends an entry, unless it's between double quotes. A quote only opens
 // at the start of a word, so the inch marks in `5" nail, 6" nail` hide nothing. An entry that's
@@ -24,6 +24,27 @@ pub fn entries_in(text: Str, separators: Separators) -> List<Entry> {
   var reader = read_chars(text.char_list(), separators)
   reader.end_entry()
   reader.entries
+}
+
+// Returns an entry as it would have to be typed.
+pub fn written(entry: Str, separators: Separators) -> Text {
+  Text.from_chars(written_chars(entry.char_list(), separators))
+}
+
+// Returns text that splits into these entries. It uses the first separator, or else line breaks.
+pub fn joined(entries: [Text], separators: Separators) -> Text {
+  separator = separators.first() else '\n'
+  var chars = List<Char>()
+  for at, entry in entries {
+    if at > 0 {
+      chars.push(separator)
+      if not separator.is_space() { chars.push(' ') }
+    }
+
+    chars.extend(written_chars(entry.char_list(), separators))
+  }
+
+  Text.from_chars(chars)
 }
 
 // A closing quote leads back to word_start, so a doubled quote closes and then opens again.
@@ -89,4 +110,26 @@ fn unquoted(piece: [Char]) -> List<Char>? {
   }
 
   if needs_quote { none } else { chars }
+}
+
+// Quotes are only added where they're needed, so that other programs can read a copied address.
+fn written_chars(entry: [Char], separators: Separators) -> List<Char> {
+  if reads_as_itself(entry, separators) { return copy entry }
+  var chars: List<Char> = ['"']
+  for c in entry {
+    chars.push(c)
+    if c == '"' { chars.push(c) }
+  }
+
+  chars.push('"')
+  chars
+}
+
+fn reads_as_itself(entry: [Char], separators: Separators) -> Bool {
+  reader = read_chars(entry, separators)
+  reader.entries.is_empty()
+    and reader.piece == entry
+    and reader.mode != :in_quotes
+    and without_trailing_spaces(entry) == entry
+    and unquoted(entry) is none
 }

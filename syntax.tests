@@ -66,3 +66,34 @@ test "text splits the same whether it arrives at once or in two parts" {
     }
   }
 }
+
+test "an entry is only quoted if it would be misread" {
+  plain = each("a b", "a;b", `5" nail`, `"Doe, Jane" <j@x.org>`)
+  expect written(plain, [',']) == plain
+  expect written("a,b", [',']) == `"a,b"`
+  expect written("a b", [' ']) == `"a b"`
+  expect written(" a", [',']) == `" a"`
+  expect written(`"a"`, [',']) == `"""a"""`
+  expect written(`say "hi`, [',']) == `"say ""hi"`
+}
+
+test "entries are joined by the first separator, or by line breaks" {
+  expect joined(["a", "b,c", "d"], [';', ',']) == `a; "b,c"; d`
+  expect joined(["a", "b"], [' ']) == "a b"
+  expect joined(["a", "b"], []) == "a\nb"
+  expect joined([], [',']) == ""
+}
+
+test "every small entry reads back, whatever is beside it" {
+  separators = each(",", " ", ", ", "é", "").char_list()
+  for text in small_texts(5)[1..] {
+    entries: List<Text> = [text, `"`, text, text]
+    expect entries_in(joined(entries, separators), separators)
+      == entries.map(entry => Entry { text: entry })
+  }
+}
+
+test "any entries read back" (texts: List<Text>, separators: Separators) {
+  entries = texts.filter(text => not text.is_empty())
+  expect entries_in(joined(entries, separators), separators) == entries.map(text => Entry { text })
+}

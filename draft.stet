@@ -1,0 +1,38 @@
+// The text that's being typed, on either side of the caret. The caret moves by the characters that
+// a person sees, so it never parts a letter from its accent, or cuts an emoji in two.
+import unicode
+
+pub data Draft { before: Text = "", after: Text = "" }
+
+pub fn Draft.text(self) -> Text { @before + @after }
+
+pub fn Draft.is_empty(self) -> Bool { @before.is_empty() and @after.is_empty() }
+
+// Moves the caret to the start of the character that has this byte, or to the nearer end.
+pub fn Draft.move_to(edit self, offset: Int) {
+  text = @text()
+  at = unicode.grapheme_start(text, offset)
+  self = Draft { before: text[..at], after: text[at..] }
+}
+
+pub fn Draft.move_left(edit self) { @after = @remove_before() + @after }
+
+pub fn Draft.move_right(edit self) {
+  passed = @remove_after()
+  @before.add(passed)
+}
+
+// Removes the character before the caret, if there is one, and returns it.
+pub fn Draft.remove_before(edit self) -> Text {
+  start = unicode.grapheme_start(@before, @before.size - 1)
+  removed = copy @before[start..]
+  @before.truncate(start)
+  removed
+}
+
+// Removes the character after the caret, if there is one, and returns it.
+pub fn Draft.remove_after(edit self) -> Text {
+  removed = copy unicode.first_graphemes(@after, 1)
+  @after = @after[removed.size..]
+  removed
+}

@@ -1,0 +1,27 @@
+import tagfield { Chip, Field, Options }
+
+pub fn no_digits(entry: Str) -> Text? {
+  if entry.bytes.any(byte => byte.is_digit()) { "has a digit" } else { none }
+}
+
+pub fn pasted(text: Str, options: Options = Options {}) -> Field {
+  var field = Field.new(options)
+  field.paste(text, no_digits)
+  field
+}
+
+// Draws a field, with | for the caret. After a chip, ! is a problem and * is a repeat.
+pub fn picture(field: Field) -> Text {
+  caret = field.caret()
+  draft = field.draft()
+  var parts = field.chips().map(chip_picture)
+  parts.insert(caret.gap, "{draft[..caret.offset]}|{draft[caret.offset..]}")
+  parts.join("")
+}
+
+fn chip_picture(chip: Chip) -> Text {
+  var text = "[{chip.text}]"
+  if chip.problem is not none { text.add("!") }
+  if chip.is_repeated { text.add("*") }
+  text
+}

@@ -44,6 +44,13 @@ pub data Chip {
 // The draft is drawn after the first `gap` chips, and the caret after `offset` bytes of the draft.
 pub data Caret { gap: Size, offset: Size }
 
+// The first chip that has a problem, and its position.
+pub data Unresolved { at: Size, entry: Text, problem: Problem }
+
+pub Unresolved is Shown {
+  fn text(self) -> Text { "{@entry}: {@problem}" }
+}
+
 pub type Field {
   separators: Separators,
   limit: Size?,
@@ -98,6 +105,42 @@ pub fn Field.paste(edit self, text: Str, check: fn(Str) -> Text?) {
 pub fn Field.finish(edit self, check: fn(Str) -> Text?) {
   @begin_input()
   @finish_draft(check)
+}
+
+// Finishes the draft and returns every entry. It fails if any chip has a problem, so that nothing
+// which the user can see is silently left out.
+pub fn Field.submit(edit self, check: fn(Str) -> Text?) -> List<Text> fails Unresolved {
+  @finish(check)
+  for at, problem in row.problems(@row.tags, @limit) {
+    if problem is some(found) {
+      fail Unresolved { at, entry: @row.tags[at].text, problem: found }
+    }
+  }
+
+  @row.tags.map(tag => tag.text)
+}
+
+// Adds chips at the caret, such as saved entries. They're checked, but aren't split or trimmed.
+// Empty ones are skipped, and the draft is left alone.
+pub fn Field.add(edit self, entries: [Text], check: fn(Str) -> Text?) {
+  @begin_input()
+  @add_entries(entries.filter(text => not text.is_empty()).map(text => Entry { text }), check)
+}
+
+// Replaces the draft with a chip for this entry, as when the user picks a suggestion.
+pub fn Field.complete(edit self, entry: Str, check: fn(Str) -> Text?) {
+  @typed = Draft {}
+  @add([entry], check)
+}
+
+// Returns all the chips as text for the clipboard, including those with a problem.
+pub fn Field.copy_all(self) -> Text { @copy_range(0, @size()) }
+
+// The same for the chips from `start` up to, but not including, `end`.
+pub fn Field.copy_range(self, start: Size, end: Size) -> Text {
+  require start <= end <= @size()
+
+  syntax.joined(@row.tags[start..end].map(tag => tag.text), @separators)
 }
 
 // Forgets what only lasts until the next input.

@@ -34,6 +34,8 @@ pub QuoteAsSeparator is Shown {
   }
 }
 
+pub type Key = char(Char) | enter | backspace | delete | left | right | home | end
+
 pub data Chip {
   text: Text,
   problem: Problem? = none,
@@ -82,6 +84,35 @@ pub fn Field.chips(self) -> List<Chip> {
 pub fn Field.draft(self) -> Text { @typed.text() }
 
 pub fn Field.caret(self) -> Caret { Caret { gap: @gap, offset: @typed.before.size } }
+
+// Handles a key. It returns false if the field had no use for it, so that the app can submit a form
+// at an Enter, or move the focus at an arrow.
+pub fn Field.press(edit self, key: Key, check: fn(Str) -> Text?) -> Bool {
+  if key is :char(c) {
+    @type_text("{c}", check)
+    return true
+  }
+
+  @begin_input()
+  has_before = not @typed.before.is_empty()
+  has_after = not @typed.after.is_empty()
+  match key {
+    :enter if not @typed.is_empty() => @finish_draft(check)
+    :backspace if has_before => _ = @typed.remove_before()
+    :delete if has_after => _ = @typed.remove_after()
+    :left if has_before => @typed.move_left()
+    :left if @gap > 0 => @move_to_gap(@gap - 1, check)
+    :right if has_after => @typed.move_right()
+    :right if @gap < @size() => @move_to_gap(@gap + 1, check)
+    :home if has_before => @typed.move_to(0)
+    :home if @gap > 0 => @move_to_gap(0, check)
+    :end if has_after => @typed.move_to(@draft().size)
+    :end if @gap < @size() => @move_to_gap(@size(), check)
+    else => return false
+  }
+
+  true
+}
 
 // Types text at the caret. Whatever a separator ends becomes a chip, and the rest stays in the
 // draft.
@@ -133,6 +164,19 @@ pub fn Field.complete(edit self, entry: Str, check: fn(Str) -> Text?) {
   @add([entry], check)
 }
 
+// Finishes the draft where it is, and puts the caret after `gap` of the chips that were showing.
+pub fn Field.move_to_gap(edit self, gap: Size, check: fn(Str) -> Text?) {
+  require gap <= @size()
+
+  @gap = @finish_and_follow(gap, check)
+}
+
+// Puts the caret at a byte offset in the draft, or at the nearest place before it that's allowed.
+pub fn Field.move_in_draft(edit self, offset: Size) {
+  @begin_input()
+  @typed.move_to(offset)
+}
+
 // Returns all the chips as text for the clipboard, including those with a problem.
 pub fn Field.copy_all(self) -> Text { @copy_range(0, @size()) }
 
@@ -157,6 +201,13 @@ fn Field.write(edit self, text: Str, check: fn(Str) -> Text?) -> Bool {
 fn Field.finish_draft(edit self, check: fn(Str) -> Text?) {
   @add_entries(syntax.entries_in(@typed.text(), @separators), check)
   @typed = Draft {}
+}
+
+// Finishes the draft, whose chips push the later ones along, and returns where a position went.
+fn Field.finish_and_follow(edit self, position: Size, check: fn(Str) -> Text?) -> Size {
+  old_gap = @gap
+  @finish(check)
+  if position < old_gap { position } else { position + (@gap - old_gap) }
 }
 
 fn Field.add_entries(edit self, entries: [Entry], check: fn(Str) -> Text?) {

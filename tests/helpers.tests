@@ -1,4 +1,4 @@
-import tagfield { Chip, Field, Options }
+import tagfield { Chip, Field, Key, Options }
 
 pub fn no_digits(entry: Str) -> Text? {
   if entry.bytes.any(byte => byte.is_digit()) { "has a digit" } else { none }
@@ -8,6 +8,12 @@ pub fn pasted(text: Str, options: Options = Options {}) -> Field {
   var field = Field.new(options)
   field.paste(text, no_digits)
   field
+}
+
+// Presses keys that the field has to use, and returns its picture.
+pub fn after(edit field: Field, keys: [Key]) -> Text {
+  for key in keys { expect field.press(key, no_digits) }
+  picture(field)
 }
 
 // Draws a field, with | for the caret. After a chip, ! is a problem and * is a repeat.

@@ -34,11 +34,13 @@ pub QuoteAsSeparator is Shown {
   }
 }
 
-pub type Key = char(Char) | enter | backspace | delete | left | right | home | end
+pub type Key = char(Char) | enter | backspace | delete | left | right | home | end | escape
 
 pub data Chip {
   text: Text,
   problem: Problem? = none,
+  // The next Backspace or Delete removes this chip.
+  is_armed: Bool = false,
   // The last input had a duplicate of this chip, and added nothing for it.
   is_repeated: Bool = false,
 }
@@ -53,6 +55,9 @@ pub Unresolved is Shown {
   fn text(self) -> Text { "{@entry}: {@problem}" }
 }
 
+// An armed chip is beside the caret, and the draft is empty.
+type Activity = typing | armed(Size)
+
 pub type Field {
   separators: Separators,
   limit: Size?,
@@ -60,6 +65,7 @@ pub type Field {
   row: Row = Row.new(),
   gap: Size = 0,
   typed: Draft = Draft {},
+  activity: Activity = :typing,
   repeated_keys: Set<Text> = Set(),
 }
 
@@ -76,6 +82,7 @@ pub fn Field.chips(self) -> List<Chip> {
   List.filled_by(@size(), at => Chip {
     text: @row.tags[at].text,
     problem: problems[at],
+    is_armed: @activity == :armed(at),
     is_repeated: @repeated_keys.has(@row.tags[at].key),
   })
 }
@@ -88,18 +95,26 @@ pub fn Field.caret(self) -> Caret { Caret { gap: @gap, offset: @typed.before.siz
 // Handles a key. It returns false if the field had no use for it, so that the app can submit a form
 // at an Enter, or move the focus at an arrow.
 pub fn Field.press(edit self, key: Key, check: fn(Str) -> Text?) -> Bool {
-  if key is :char(c) {
-    @type_text("{c}", check)
-    return true
+  match (key, @activity) {
+    (:char(c), _) => @type_text("{c}", check)
+    (:backspace | :delete, :armed(at)) => _ = @remove(at)
+    (:escape, :armed(_)) => @begin_input()
+    else => return @press_at_caret(key, check)
   }
 
+  true
+}
+
+fn Field.press_at_caret(edit self, key: Key, check: fn(Str) -> Text?) -> Bool {
   @begin_input()
   has_before = not @typed.before.is_empty()
   has_after = not @typed.after.is_empty()
   match key {
     :enter if not @typed.is_empty() => @finish_draft(check)
     :backspace if has_before => _ = @typed.remove_before()
+    :backspace if @typed.is_empty() and @gap > 0 => @activity = :armed(@gap - 1)
     :delete if has_after => _ = @typed.remove_after()
+    :delete if @typed.is_empty() and @gap < @size() => @activity = :armed(@gap)
     :left if has_before => @typed.move_left()
     :left if @gap > 0 => @move_to_gap(@gap - 1, check)
     :right if has_after => @typed.move_right()
@@ -118,8 +133,7 @@ pub fn Field.press(edit self, key: Key, check: fn(Str) -> Text?) -> Bool {
 // draft.
 pub fn Field.type_text(edit self, text: Str, check: fn(Str) -> Text?) {
   // The space in "ann, " mustn't wipe out the pointer to a duplicate before anyone has seen it.
-  if @typed.is_empty() and unicode.trim(text).is_empty() { return }
-  @begin_input()
+  if @typed.is_empty() and unicode.trim(text).is_empty() { @disarm() } else { @begin_input() }
   _ = @write(text, check)
 }
 
@@ -177,6 +191,25 @@ pub fn Field.move_in_draft(edit self, offset: Size) {
   @typed.move_to(offset)
 }
 
+// Finishes the draft and arms a chip, as a click on it would.
+pub fn Field.arm(edit self, at: Size, check: fn(Str) -> Text?) {
+  require at < @size()
+
+  armed = @finish_and_follow(at, check)
+  @gap = armed + 1
+  @activity = :armed(armed)
+}
+
+// Removes a chip at once, as its close button would, and returns its entry. The draft is left
+// alone.
+pub fn Field.remove(edit self, at: Size) -> Text {
+  require at < @size()
+
+  @begin_input()
+  if at < @gap { @gap -= 1 }
+  @row.remove(at).text
+}
+
 // Returns all the chips as text for the clipboard, including those with a problem.
 pub fn Field.copy_all(self) -> Text { @copy_range(0, @size()) }
 
@@ -188,7 +221,14 @@ pub fn Field.copy_range(self, start: Size, end: Size) -> Text {
 }
 
 // Forgets what only lasts until the next input.
-fn Field.begin_input(edit self) { @repeated_keys.clear() }
+fn Field.begin_input(edit self) {
+  @disarm()
+  @repeated_keys.clear()
+}
+
+fn Field.disarm(edit self) {
+  if @activity is :armed(_) { @activity = :typing }
+}
 
 // Adds text before the caret, and returns true if that ended an entry.
 fn Field.write(edit self, text: Str, check: fn(Str) -> Text?) -> Bool {

@@ -16,7 +16,8 @@ pub fn after(edit field: Field, keys: [Key]) -> Text {
   picture(field)
 }
 
-// Draws a field, with | for the caret. After a chip, ! is a problem and * is a repeat.
+// Draws a field, with | for the caret. An armed chip is in <>. After a chip, ! is a problem and *
+// is a repeat.
 pub fn picture(field: Field) -> Text {
   caret = field.caret()
   draft = field.draft()
@@ -26,7 +27,7 @@ pub fn picture(field: Field) -> Text {
 }
 
 fn chip_picture(chip: Chip) -> Text {
-  var text = "[{chip.text}]"
+  var text = if chip.is_armed { "<{chip.text}>" } else { "[{chip.text}]" }
   if chip.problem is not none { text.add("!") }
   if chip.is_repeated { text.add("*") }
   text

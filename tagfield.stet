@@ -55,8 +55,9 @@ pub Unresolved is Shown {
   fn text(self) -> Text { "{@entry}: {@problem}" }
 }
 
-// An armed chip is beside the caret, and the draft is empty.
-type Activity = typing | armed(Size)
+// An armed chip is beside the caret, and the draft is empty. A reopened chip has left the row for
+// the draft, and is kept here so that Escape can put it back.
+type Activity = typing | armed(Size) | reopened(Tag)
 
 pub type Field {
   separators: Separators,
@@ -78,7 +79,7 @@ pub fn Field.new(options: Options = Options {}) -> Field fails QuoteAsSeparator 
 pub fn Field.size(self) -> Size { @row.tags.size }
 
 pub fn Field.chips(self) -> List<Chip> {
-  problems = row.problems(@row.tags, @limit)
+  problems = @problems()
   List.filled_by(@size(), at => Chip {
     text: @row.tags[at].text,
     problem: problems[at],
@@ -90,6 +91,11 @@ pub fn Field.chips(self) -> List<Chip> {
 // The text that hasn't become a chip yet.
 pub fn Field.draft(self) -> Text { @typed.text() }
 
+// The entry that the draft is correcting, if it came from a chip.
+pub fn Field.reopened(self) -> Text? {
+  if @activity is :reopened(original) { original.text } else { none }
+}
+
 pub fn Field.caret(self) -> Caret { Caret { gap: @gap, offset: @typed.before.size } }
 
 // Handles a key. It returns false if the field had no use for it, so that the app can submit a form
@@ -98,7 +104,10 @@ pub fn Field.press(edit self, key: Key, check: fn(Str) -> Text?) -> Bool {
   match (key, @activity) {
     (:char(c), _) => @type_text("{c}", check)
     (:backspace | :delete, :armed(at)) => _ = @remove(at)
+    (:enter, :armed(at)) => @reopen(at, check)
     (:escape, :armed(_)) => @begin_input()
+    (:enter, :reopened(_)) => @finish(check)
+    (:escape, :reopened(original)) => @restore(original)
     else => return @press_at_caret(key, check)
   }
 
@@ -156,7 +165,7 @@ pub fn Field.finish(edit self, check: fn(Str) -> Text?) {
 // which the user can see is silently left out.
 pub fn Field.submit(edit self, check: fn(Str) -> Text?) -> List<Text> fails Unresolved {
   @finish(check)
-  for at, problem in row.problems(@row.tags, @limit) {
+  for at, problem in @problems() {
     if problem is some(found) {
       fail Unresolved { at, entry: @row.tags[at].text, problem: found }
     }
@@ -174,7 +183,7 @@ pub fn Field.add(edit self, entries: [Text], check: fn(Str) -> Text?) {
 
 // Replaces the draft with a chip for this entry, as when the user picks a suggestion.
 pub fn Field.complete(edit self, entry: Str, check: fn(Str) -> Text?) {
-  @typed = Draft {}
+  @clear_draft()
   @add([entry], check)
 }
 
@@ -200,6 +209,16 @@ pub fn Field.arm(edit self, at: Size, check: fn(Str) -> Text?) {
   @activity = :armed(armed)
 }
 
+// Finishes the draft, and turns a chip back into a draft in its place, as a double click would.
+pub fn Field.reopen(edit self, at: Size, check: fn(Str) -> Text?) {
+  require at < @size()
+
+  @gap = @finish_and_follow(at, check)
+  original = @row.remove(@gap)
+  @typed = draft_of(original, @separators)
+  @activity = :reopened(original)
+}
+
 // Removes a chip at once, as its close button would, and returns its entry. The draft is left
 // alone.
 pub fn Field.remove(edit self, at: Size) -> Text {
@@ -220,6 +239,14 @@ pub fn Field.copy_range(self, start: Size, end: Size) -> Text {
   syntax.joined(@row.tags[start..end].map(tag => tag.text), @separators)
 }
 
+// A reopened chip keeps its share of the limit, so that no other chip changes while it's edited.
+fn Field.problems(self) -> List<Problem?> {
+  :reopened(original) = @activity else return row.problems(@row.tags, @limit)
+  var problems = row.problems(@row.tags[..@gap] + [original] + @row.tags[@gap..], @limit)
+  _ = problems.remove(@gap)
+  problems
+}
+
 // Forgets what only lasts until the next input.
 fn Field.begin_input(edit self) {
   @disarm()
@@ -235,12 +262,25 @@ fn Field.write(edit self, text: Str, check: fn(Str) -> Text?) -> Bool {
   split = syntax.split(@typed.before + text, @separators)
   @add_entries(split.entries, check)
   @typed.before = split.rest
-  not split.entries.is_empty()
+  if split.entries.is_empty() { return false }
+  @activity = :typing  // A reopened chip has now been replaced.
+  true
 }
 
 fn Field.finish_draft(edit self, check: fn(Str) -> Text?) {
   @add_entries(syntax.entries_in(@typed.text(), @separators), check)
+  @clear_draft()
+}
+
+fn Field.clear_draft(edit self) {
   @typed = Draft {}
+  @activity = :typing
+}
+
+fn Field.restore(edit self, original: Tag) {
+  @begin_input()
+  @clear_draft()
+  @add_tags([original])
 }
 
 // Finishes the draft, whose chips push the later ones along, and returns where a position went.
@@ -270,4 +310,12 @@ fn Field.add_tags(edit self, tags: [Tag]) {
 fn flaw_of(entry: Entry, check: fn(Str) -> Text?) -> Problem? {
   if entry.has_open_quote { return :open_quote }
   :invalid(try check(entry.text))
+}
+
+// If the entry needs quotes, the caret starts inside them, so that typing extends the entry. An
+// open quote comes back as it was written, so that closing or deleting it frees what it swallowed.
+fn draft_of(tag: Tag, separators: Separators) -> Draft {
+  written = syntax.written(tag.text, separators)
+  if tag.flaw == :open_quote or written == tag.text { return Draft { before: tag.text } }
+  Draft { before: written.trim_suffix(`"`), after: `"` }
 }

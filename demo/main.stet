@@ -1,0 +1,107 @@
+// A recipient box in the terminal. It prints the addresses when Enter is pressed with no draft.
+import io
+import screen_io { ScreenIo }
+import tagfield { Chip, Field, Key, Options }
+import terminal
+import unicode
+import extra/term_ui as ui
+import extra/tui { Run, Style }
+
+type App { field: Field, refusal: Text = "", recipients: List<Text> = [] }
+
+// The address in "Ann <ann@example.org>", or else the whole entry.
+fn address_in(entry: Str) -> Str { entry.cut_last('<').1?.strip_suffix(">") else entry }
+
+fn address_key(entry: Str) -> Text { unicode.name_key(address_in(entry)) }
+
+fn check_address(entry: Str) -> Text? {
+  address = address_in(entry)
+  (user, domain) = address.cut('@')
+  if domain is none { return "needs an @" }
+  if user.is_empty() or domain == "" { return "needs something on each side of the @" }
+  if address.has(' ') { "can't have a space" } else { none }
+}
+
+fn App.new() -> App {
+  App { field: Field.new(Options { separators: ",;", limit: 4, key_of: address_key }) }
+}
+
+fn field_key(key: tui.Key) -> Key? {
+  match key {
+    :char(c) => :char(c)
+    :enter => :enter
+    :backspace => :backspace
+    :delete => :delete
+    :left => :left
+    :right => :right
+    :home => :home
+    :end => :end
+    :escape => :escape
+    else => none
+  }
+}
+
+fn App.handle(edit self, event: tui.Event) -> Bool {
+  @refusal = ""
+  match event {
+    :paste(text) => @field.paste(text, check_address)
+    :key(pressed, :plain) => {
+      key = field_key(pressed) else return false
+      if not @field.press(key, check_address) and key == :enter { @send() }
+    }
+    else => return false
+  }
+
+  true
+}
+
+fn App.send(edit self) {
+  @recipients = @field.submit(check_address) catch e {
+    @refusal = "Not sent. Correct or delete {e.entry}"
+    return
+  }
+
+  ui.quit()
+}
+
+fn chip_runs(chip: Chip) -> List<Run> {
+  style = Style {
+    color: if chip.problem is none { :cyan } else { :red },
+    underline: chip.is_repeated,
+    reverse: chip.is_armed,
+  }
+
+  [Run { text: "[{chip.text}]", style }, Run { text: " " }]
+}
+
+fn field_runs(field: Field) -> List<Run> {
+  (chips, draft, caret) = (field.chips(), field.draft(), field.caret())
+  chips[..caret.gap].flat_map(chip_runs)
+    + [Run { text: "{draft[..caret.offset]}│{draft[caret.offset..]} " }]
+    + chips[caret.gap..].flat_map(chip_runs)
+}
+
+fn view(edit app: App) {
+  ui.intercept_keys(event => app.handle(event))
+  ui.panel("To", () => ui.styled_text(field_runs(app.field)))
+  ui.label("Backspace arms a chip, and Enter then reopens it. Ctrl-C quits.", Style { dim: true })
+  ui.label(app.refusal, Style { bold: true })
+  for chip in app.field.chips() {
+    if chip.is_repeated { ui.label("{chip.text} is already there") }
+    if chip.problem is some(problem) { ui.label("{chip.text}: {problem}", Style { color: :red }) }
+  }
+}
+
+fn main() -> u8 {
+  var app = App.new()
+  (ending, signal) = terminal.full_screen(2s, screen => with ScreenIo = screen.io() {
+    ui.run(edit app, (edit next, edit provider) => with ui.View = edit provider { view(edit next) })
+  }) catch e {
+    return io.report(1, "can't use the terminal: {e}")
+  }
+
+  if signal is some(received) { Signals.exit_with_signal(received) }
+  if ending is :interrupted { return 130 }
+  for recipient in app.recipients { Console.print(recipient) }
+  0
+}

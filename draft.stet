@@ -33,6 +33,6 @@ pub fn Draft.remove_before(edit self) -> Text {
 // Removes the character after the caret, if there is one, and returns it.
 pub fn Draft.remove_after(edit self) -> Text {
   removed = copy unicode.first_graphemes(@after, 1)
-  @after = @after[removed.size..]
+  @after.replace_range(0, removed.size, "")
   removed
 }

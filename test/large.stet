@@ -1,0 +1,52 @@
+// Runs large pastes through a built field. Work that grew with the square of the size would take
+// far longer than a script is allowed.
+import tagfield { Field, Options }
+
+const count = 200_000
+
+fn any_entry(_entry: Str) -> Text? { none }
+
+fn timed(name: Str, work: fn() -> Bool) {
+  start = Clock.monotonic()
+  if not work() { panic("{name} gave the wrong answer") }
+  Console.print("{name}: {Clock.monotonic() - start}")
+}
+
+fn addresses(domain: Str) -> Text {
+  List.filled_by(count, n => "\"Doe, {n}\" <user{n}@{domain}>").join(", ")
+}
+
+fn main() {
+  var field = Field.new(Options { limit: 100 })
+  (first, second) = (addresses("example.org"), addresses("example.com"))
+  timed("paste", () => {
+    field.paste(first, any_entry)
+    field.chips().count(chip => chip.problem is not none) == count - 100
+  })
+
+  timed("paste duplicates", () => {
+    field.paste(first, any_entry)
+    field.size() == count and field.chips().all(chip => chip.is_repeated)
+  })
+
+  timed("paste at the front", () => {
+    field.move_to_gap(0, any_entry)
+    field.paste(second, any_entry)
+    field.size() == 2 * count
+  })
+
+  timed("copy", () => field.copy_all() == "{second}, {first}")
+
+  timed("type an entry", () => {
+    for c in "ann@example.org,".chars { _ = field.press(:char(c), any_entry) }
+    field.size() == 2 * count + 1
+  })
+
+  var other = Field.new()
+  timed("correct an open quote", () => {
+    other.paste(`"` + first.replace(`"`, "").replace("Doe, ", ""), any_entry)
+    other.reopen(0, any_entry)
+    for key in [tagfield.Key.home, :delete, :enter] { _ = other.press(key, any_entry) }
+    other.size() == count
+  })
+}

@@ -19,6 +19,17 @@ pub Problem is Shown {
 pub data Tag { text: Text, key: Text, flaw: Problem? = none }
 
 pub type Row { pub readonly tags: List<Tag> }
+  claim has_no_duplicates(@tags)
+
+pub spec fn has_no_duplicates(tags: [Tag]) -> Bool {
+  every i in 0..tags.size {
+    every j in 0..i { tags[i].key != tags[j].key }
+  }
+}
+
+pub spec fn has_key(tags: [Tag], key: Str) -> Bool {
+  any tag in tags { tag.key == key }
+}
 
 pub fn Row.new() -> Row { Row { tags: [] } }
 
@@ -26,9 +37,36 @@ pub fn Row.new() -> Row { Row { tags: [] } }
 pub fn Row.insert(edit self, at: Size, new: [Tag]) -> Set<Text> {
   require at <= @tags.size
 
+  // The old tags stay as they were, on either side of the added ones.
+  claim @tags.size >= old @tags.size
+  claim @tags[..at] == (old @tags)[..at]
+  claim @tags[at + @tags.size - old @tags.size..] == (old @tags)[at..]
+
+  // Each new tag is added, or else is reported as the duplicate of one that's there.
+  claim every tag in new {
+    @tags.has(tag) or (result.has(tag.key) and has_key(@tags, tag.key))
+  }
+
+  claim every tag in new {
+    if has_key(old @tags, tag.key) { result.has(tag.key) }
+  }
+
   var keys = Set.of(@tags.map(tag => tag.key)), repeated = Set<Text>()
   later = @tags.split_off(at)
-  for tag in new {
+  for index, tag in new {
+    invariant @tags.size >= at and @tags[..at] == (old @tags)[..at]
+    invariant has_no_duplicates(@tags + later)
+    invariant every held in @tags { keys.has(held.key) }
+    invariant every held in later { keys.has(held.key) }
+    invariant every key in keys { has_key(@tags, key) or has_key(later, key) }
+    invariant every done in new[..index] {
+      keys.has(done.key) and (@tags.has(done) or repeated.has(done.key))
+    }
+
+    invariant every done in new[..index] {
+      if has_key(old @tags, done.key) { repeated.has(done.key) }
+    }
+
     if keys.add(tag.key) { @tags.push(tag) } else { repeated.add(tag.key) }
   }
 
@@ -39,11 +77,22 @@ pub fn Row.insert(edit self, at: Size, new: [Tag]) -> Set<Text> {
 pub fn Row.remove(edit self, at: Size) -> Tag {
   require at < @tags.size
 
+  claim result == (old @tags)[at] and @tags == (old @tags).without(at)
+
   @tags.remove(at)
 }
 
 // Returns each tag's problem. Only tags without a flaw count toward the limit.
 pub fn problems(tags: [Tag], limit: Size?) -> List<Problem?> {
+  claim result.size == tags.size
+  claim every at, tag in tags {
+    if tag.flaw is not none { result[at] == tag.flaw }
+  }
+
+  // As many tags are accepted as the limit allows, and no more.
+  spec sound = tags.count(tag => tag.flaw is none)
+  claim result.count(problem => problem is none) == min(sound, limit else sound)
+
   var found = List<Problem?>(), accepted = 0
   for tag in tags {
     if tag.flaw is not none {

@@ -5,6 +5,8 @@
 // quoted from end to end loses its quotes, and "" inside it stands for one. Any other entry keeps
 // them, since `"Doe, Jane" <jane@example.com>` wouldn't be an address without them.
 
+part proofs/syntax
+
 // The characters that end an entry. Line breaks always do, so they needn't be listed.
 pub type Separators = List<Char> where not it.has('"')
 
@@ -21,6 +23,8 @@ pub fn split(text: Str, separators: Separators) -> Split {
 
 // Splits text that's complete, so that its last entry needs no separator.
 pub fn entries_in(text: Str, separators: Separators) -> List<Entry> {
+  claim found(result) == ended(scanned(ready([]), chars_of(text), separators))
+
   var reader = read_chars(text.char_list(), separators)
   reader.end_entry()
   reader.entries
@@ -33,9 +37,13 @@ pub fn written(entry: Str, separators: Separators) -> Text {
 
 // Returns text that splits into these entries. It uses the first separator, or else line breaks.
 pub fn joined(entries: [Text], separators: Separators) -> Text {
+  claim chars_of(result) == listed(entries, separators)
+
   separator = separators.first() else '\n'
   var chars = List<Char>()
   for at, entry in entries {
+    invariant chars == listed(entries[..at], separators)
+
     if at > 0 {
       chars.push(separator)
       if not separator.is_space() { chars.push(' ') }
@@ -44,7 +52,9 @@ pub fn joined(entries: [Text], separators: Separators) -> Text {
     chars.extend(written_chars(entry.char_list(), separators))
   }
 
-  Text.from_chars(chars)
+  text = Text.from_chars(chars)
+  proof chars_survive(text, chars)
+  text
 }
 
 // A closing quote leads back to word_start, so a doubled quote closes and then opens again.
@@ -66,8 +76,12 @@ fn ends_entry(mode: Mode, c: Char, separators: Separators) -> Bool {
 type Reader { entries: List<Entry> = [], piece: List<Char> = [], mode: Mode = :word_start }
 
 fn read_chars(chars: [Char], separators: Separators) -> Reader {
+  claim result.state() == scanned(ready([]), chars, separators)
+
   var reader = Reader {}
-  for c in chars {
+  for at, c in chars {
+    invariant reader.state() == scanned(ready([]), chars[..at], separators)
+
     if ends_entry(reader.mode, c, separators) {
       reader.end_entry()
     } else if not (reader.piece.is_empty() and c.is_space()) {
@@ -80,10 +94,14 @@ fn read_chars(chars: [Char], separators: Separators) -> Reader {
 }
 
 fn Reader.end_entry(edit self) {
-  trimmed = without_trailing_spaces(@piece)
-  chars = unquoted(trimmed) else copy trimmed
+  claim @state() == ready(ended((old self).state()))
+
+  piece = without_trailing_spaces(@piece)
+  chars = unquoted(piece) else copy piece
   if not chars.is_empty() {
-    @entries.push(Entry { text: Text.from_chars(chars), has_open_quote: @mode == :in_quotes })
+    text = Text.from_chars(chars)
+    proof chars_survive(text, chars)
+    @entries.push(Entry { text, has_open_quote: @mode == :in_quotes })
   }
 
   @piece.clear()
@@ -91,17 +109,30 @@ fn Reader.end_entry(edit self) {
 }
 
 fn without_trailing_spaces(chars: [Char]) -> [Char] {
+  claim result == trimmed(chars)
+
   last = chars.find_last_where(c => not c.is_space()) else return chars[..0]
   chars[..last + 1]
 }
 
 // Returns what's between the quotes, or none unless the piece is quoted from end to end.
 fn unquoted(piece: [Char]) -> List<Char>? {
+  claim (result is not none) == is_quoted(piece)
+  claim if result is some(chars) { chars == meaning(piece) }
+
   if piece.size < 2 or piece[0] != '"' or piece[piece.size - 1] != '"' { return none }
   var chars = List<Char>(), needs_quote = false
-  for c in piece[1..piece.size - 1] {
+  inner = piece[1..piece.size - 1]
+  for at, c in inner {
+    invariant undoubled(inner[..at])
+      == Undoubled { chars, pairing: if needs_quote { :needs_quote } else { :paired } }
+
     if needs_quote {
-      if c != '"' { return none }
+      if c != '"' {
+        proof stays_broken(inner, at + 1)
+        return none
+      }
+
       needs_quote = false
     } else {
       chars.push(c)
@@ -114,9 +145,13 @@ fn unquoted(piece: [Char]) -> List<Char>? {
 
 // Quotes are only added where they're needed, so that other programs can read a copied address.
 fn written_chars(entry: [Char], separators: Separators) -> List<Char> {
+  claim result == spelled(entry, separators)
+
   if reads_as_itself(entry, separators) { return copy entry }
   var chars: List<Char> = ['"']
-  for c in entry {
+  for at, c in entry {
+    invariant chars == ['"'] + doubled(entry[..at])
+
     chars.push(c)
     if c == '"' { chars.push(c) }
   }
@@ -126,6 +161,8 @@ fn written_chars(entry: [Char], separators: Separators) -> List<Char> {
 }
 
 fn reads_as_itself(entry: [Char], separators: Separators) -> Bool {
+  claim result == needs_no_quotes(entry, separators)
+
   reader = read_chars(entry, separators)
   reader.entries.is_empty()
     and reader.piece == entry

@@ -1,0 +1,221 @@
+// The syntax again as spec functions, which the code claims to follow, and the proof that whatever
+// is written reads back.
+part of syntax
+
+spec data Found { chars: List<Char>, has_open_quote: Bool }
+spec data State { entries: List<Found>, piece: List<Char>, mode: Mode }
+
+spec fn ready(entries: [Found]) -> State { State { entries, piece: [], mode: :word_start } }
+
+spec fn stepped(state: State, c: Char, separators: Separators) -> State {
+  if ends_entry(state.mode, c, separators) { return ready(ended(state)) }
+  if state.piece.size == 0 and c.is_space() { return state }
+  State { entries: state.entries, piece: state.piece + [c], mode: mode_after(state.mode, c) }
+}
+
+spec fn scanned(state: State, chars: [Char], separators: Separators) -> State {
+  last = chars.last() else return state
+  stepped(scanned(state, chars[..chars.size - 1], separators), last, separators)
+}
+
+spec fn ended(state: State) -> [Found] {
+  chars = meaning(trimmed(state.piece))
+  if chars.size == 0 { return state.entries }
+  state.entries + [Found { chars, has_open_quote: state.mode == :in_quotes }]
+}
+
+spec fn trimmed(chars: [Char]) -> [Char] {
+  last = chars.find_last_where(c => not c.is_space()) else return []
+  chars[..last + 1]
+}
+
+spec fn meaning(piece: [Char]) -> [Char] {
+  if is_quoted(piece) { undoubled(piece[1..piece.size - 1]).chars } else { piece }
+}
+
+spec fn is_quoted(piece: [Char]) -> Bool {
+  piece.size >= 2
+    and piece[0] == '"'
+    and piece[piece.size - 1] == '"'
+    and undoubled(piece[1..piece.size - 1]).pairing == :paired
+}
+
+spec type Pairing = paired | needs_quote | broken
+spec data Undoubled { chars: List<Char>, pairing: Pairing }
+
+spec fn undoubled(inner: [Char]) -> Undoubled {
+  last = inner.last() else return Undoubled { chars: [], pairing: :paired }
+  before = undoubled(inner[..inner.size - 1])
+  match before.pairing {
+    :paired => Undoubled {
+      chars: before.chars + [last],
+      pairing: if last == '"' { :needs_quote } else { :paired },
+    }
+    :needs_quote => Undoubled {
+      chars: before.chars,
+      pairing: if last == '"' { :paired } else { :broken },
+    }
+    :broken => before
+  }
+}
+
+spec fn doubled(chars: [Char]) -> [Char] {
+  last = chars.last() else return []
+  doubled(chars[..chars.size - 1]) + if last == '"' { [last, last] } else { [last] }
+}
+
+spec fn needs_no_quotes(entry: [Char], separators: Separators) -> Bool {
+  state = scanned(ready([]), entry, separators)
+  state.entries.size == 0
+    and state.piece == entry
+    and state.mode != :in_quotes
+    and trimmed(entry) == entry
+    and not is_quoted(entry)
+}
+
+spec fn spelled(entry: [Char], separators: Separators) -> [Char] {
+  if needs_no_quotes(entry, separators) { entry } else { ['"'] + doubled(entry) + ['"'] }
+}
+
+spec fn joiner(separators: Separators) -> [Char] {
+  separator = separators.first() else '\n'
+  if separator.is_space() { [separator] } else { [separator, ' '] }
+}
+
+spec fn listed(entries: [Text], separators: Separators) -> [Char] {
+  if entries.size == 0 { return [] }
+  last = spelled(chars_of(entries[entries.size - 1]), separators)
+  if entries.size == 1 { return last }
+  listed(entries[..entries.size - 1], separators) + joiner(separators) + last
+}
+
+spec fn chars_of(text: Str) -> [Char] { text.chars.remaining() }
+
+spec fn found(entries: [Entry]) -> [Found] {
+  entries.map(entry => Found { chars: chars_of(entry.text), has_open_quote: entry.has_open_quote })
+}
+
+spec fn Reader.state(self) -> State {
+  State { entries: found(@entries), piece: @piece, mode: @mode }
+}
+
+spec fn codes(chars: [Char]) -> [Int] { chars.map(c => Int(u32(c))) }
+
+proof fn codes_decide(a: [Char], b: [Char]) {
+  require codes(a) == codes(b)
+
+  claim a == b
+
+  prove a.size == codes(a).size and b.size == codes(b).size
+  prove every at in 0..a.size { codes(a)[at] == codes(b)[at] and a[at] == b[at] }
+}
+
+proof fn chars_survive(text: Str, chars: [Char]) {
+  require utf8_chars(text) == codes(chars)
+
+  claim chars_of(text) == chars
+
+  prove codes(text.char_list()) == utf8_chars(text)
+
+  codes_decide(chars_of(text), chars)
+}
+
+proof fn stays_broken(inner: [Char], size: Int) {
+  require 0 <= size <= inner.size, undoubled(inner[..size]).pairing == :broken
+
+  claim undoubled(inner).pairing == :broken
+}
+
+proof fn chars_decide(a: Text, b: Text) {
+  require chars_of(a) == chars_of(b)
+  claim a == b
+}
+
+proof fn scans_in_parts(state: State, a: [Char], b: [Char], separators: Separators) {
+  claim scanned(state, a + b, separators) == scanned(scanned(state, a, separators), b, separators)
+}
+
+proof fn earlier_entries_stay(earlier: [Found], chars: [Char], separators: Separators) {
+  spec alone = scanned(ready([]), chars, separators)
+  claim scanned(ready(earlier), chars, separators)
+    == State { ..alone, entries: earlier + alone.entries }
+}
+
+proof fn quotes_hide_separators(earlier: [Found], entry: [Char], separators: Separators) {
+  claim scanned(ready(earlier), ['"'] + doubled(entry), separators)
+    == State { entries: earlier, piece: ['"'] + doubled(entry), mode: :in_quotes }
+}
+
+proof fn undoubling_undoes(entry: [Char]) {
+  claim undoubled(doubled(entry)) == Undoubled { chars: entry, pairing: :paired }
+}
+
+proof fn entry_reads_back(earlier: [Found], entry: [Char], separators: Separators) {
+  require entry.size > 0
+
+  spec state = scanned(ready(earlier), spelled(entry, separators), separators)
+  claim state.mode != :in_quotes
+  claim ended(state) == earlier + [Found { chars: entry, has_open_quote: false }]
+
+  if needs_no_quotes(entry, separators) {
+    earlier_entries_stay(earlier, entry, separators)
+  } else {
+    quotes_hide_separators(earlier, entry, separators)
+    undoubling_undoes(entry)
+    spec quoted = ['"'] + doubled(entry) + ['"']
+    prove state == State { entries: earlier, piece: quoted, mode: :word_start }
+    prove trimmed(quoted) == quoted
+    prove quoted[1..quoted.size - 1] == doubled(entry)
+  }
+}
+
+proof fn joiner_ends_entry(state: State, separators: Separators) {
+  require state.mode != :in_quotes
+  claim scanned(state, joiner(separators), separators) == ready(ended(state))
+}
+
+spec fn as_found(entries: [Text]) -> [Found] {
+  entries.map(entry => Found { chars: chars_of(entry), has_open_quote: false })
+}
+
+proof fn list_reads_back(entries: [Text], separators: Separators) {
+  require every entry in entries { entry.size > 0 }
+
+  spec state = scanned(ready([]), listed(entries, separators), separators)
+  claim state.mode != :in_quotes and ended(state) == as_found(entries)
+
+  if entries.size > 0 {
+    spec earlier = entries[..entries.size - 1]
+    spec last = chars_of(entries[entries.size - 1])
+    entry_reads_back(as_found(earlier), last, separators)
+    prove as_found(entries) == as_found(earlier) + [Found { chars: last, has_open_quote: false }]
+    if entries.size > 1 {
+      spec start = listed(earlier, separators)
+      list_reads_back(earlier, separators)
+      joiner_ends_entry(scanned(ready([]), start, separators), separators)
+      scans_in_parts(ready([]), start, joiner(separators), separators)
+      scans_in_parts(ready([]), start + joiner(separators), spelled(last, separators), separators)
+    }
+  }
+}
+
+// Copying entries and splitting the copy gives the same entries, in the same order.
+pub fn reads_back(entries: [Text], separators: Separators) -> List<Entry> {
+  require every entry in entries { entry.size > 0 }
+
+  claim result.size == entries.size
+  claim every at, entry in result { entry.text == entries[at] and not entry.has_open_quote }
+
+  read_back = entries_in(joined(entries, separators), separators)
+  proof list_reads_back(entries, separators)
+  prove found(read_back) == as_found(entries)
+  prove read_back.size == entries.size
+  prove every at in 0..entries.size {
+    read_back[at].text == entries[at] and not read_back[at].has_open_quote
+  } by {
+    prove found(read_back)[at] == as_found(entries)[at]
+    chars_decide(read_back[at].text, entries[at])
+  }
+
+  read_back
+}

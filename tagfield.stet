@@ -7,6 +7,8 @@
 
 pub module
 
+must only panic explicitly
+
 import unicode
 import ./draft { Draft }
 import ./row { Row, Tag }
@@ -69,6 +71,8 @@ pub type Field {
   activity: Activity = :typing,
   repeated_keys: Set<Text> = Set(),
 }
+  where gap <= row.tags.size
+    and if activity is :armed(at) { at < row.tags.size and at <= gap <= at + 1 } else { true }
 
 pub fn Field.new(options: Options = Options {}) -> Field fails QuoteAsSeparator {
   separators = Separators.of(options.separators.char_list()) else fail QuoteAsSeparator {}
@@ -101,6 +105,9 @@ pub fn Field.caret(self) -> Caret { Caret { gap: @gap, offset: @typed.before.siz
 // Handles a key. It returns false if the field had no use for it, so that the app can submit a form
 // at an Enter, or move the focus at an arrow.
 pub fn Field.press(edit self, key: Key, check: fn(Str) -> Text?) -> Bool {
+  // Only the armed chip can leave the row, whether it's deleted or reopened.
+  claim every at, tag in old @row.tags { @row.tags.has(tag) or old @activity == :armed(at) }
+
   match (key, @activity) {
     (:char(c), _) => @type_text("{c}", check)
     (:backspace | :delete, :armed(at)) => _ = @remove(at)
@@ -115,6 +122,8 @@ pub fn Field.press(edit self, key: Key, check: fn(Str) -> Text?) -> Bool {
 }
 
 fn Field.press_at_caret(edit self, key: Key, check: fn(Str) -> Text?) -> Bool {
+  claim @keeps_chips_of(old self)
+
   @begin_input()
   has_before = not @typed.before.is_empty()
   has_after = not @typed.after.is_empty()
@@ -141,22 +150,42 @@ fn Field.press_at_caret(edit self, key: Key, check: fn(Str) -> Text?) -> Bool {
 // Types text at the caret. Whatever a separator ends becomes a chip, and the rest stays in the
 // draft.
 pub fn Field.type_text(edit self, text: Str, check: fn(Str) -> Text?) {
+  claim @keeps_chips_of(old self)
+
   // The space in "ann, " mustn't wipe out the pointer to a duplicate before anyone has seen it.
   if @typed.is_empty() and unicode.trim(text).is_empty() { @disarm() } else { @begin_input() }
-  _ = @write(text, check)
+  split = syntax.split(@typed.before + text, @separators)
+  @typed.before = split.rest
+  if split.entries.is_empty() { return }
+  @activity = :typing  // A reopened chip has now been replaced.
+  @add_entries(split.entries, check)
 }
 
 // Pastes text at the caret. Its last entry needs no separator, unless the text is only a fragment:
 // one that ends no entry, pasted into a draft that's already begun.
 pub fn Field.paste(edit self, text: Str, check: fn(Str) -> Text?) {
+  claim @keeps_chips_of(old self)
+
+  // The text is either still in the draft, or each of its entries is accounted for.
+  spec whole = (old self).typed.before + text + (old self).typed.after
+  claim @draft() == whole
+    or (@typed.is_empty() and @holds_all(syntax.entries_in(whole, @separators)))
+  claim if (old self).typed.is_empty() { @typed.is_empty() }
+
   @begin_input()
   was_empty = @typed.is_empty()
-  has_ended_entry = @write(text, check)
-  if was_empty or has_ended_entry { @finish_draft(check) }
+  @typed.before.add(text)
+  if was_empty or not syntax.split(@typed.before, @separators).entries.is_empty() {
+    @finish_draft(check)
+  }
 }
 
 // Turns the draft into chips. Call it when the field loses the focus.
 pub fn Field.finish(edit self, check: fn(Str) -> Text?) {
+  claim @only_grew_at_gap(old self)
+  claim @keeps_chips_of(old self)
+  claim @typed.is_empty() and @holds_all(syntax.entries_in((old self).draft(), @separators))
+
   @begin_input()
   @finish_draft(check)
 }
@@ -164,11 +193,14 @@ pub fn Field.finish(edit self, check: fn(Str) -> Text?) {
 // Finishes the draft and returns every entry. It fails if any chip has a problem, so that nothing
 // which the user can see is silently left out.
 pub fn Field.submit(edit self, check: fn(Str) -> Text?) -> List<Text> fails Unresolved {
+  claim succeeds == (@row.tags.all(tag => tag.flaw is none) and @size() <= (@limit else @size()))
+  claim if succeeds {
+    result == @row.tags.map(tag => tag.text) and @typed.is_empty()
+  }
+
   @finish(check)
-  for at, problem in @problems() {
-    if problem is some(found) {
-      fail Unresolved { at, entry: @row.tags[at].text, problem: found }
-    }
+  for at, chip in @chips() {
+    if chip.problem is some(problem) { fail Unresolved { at, entry: chip.text, problem } }
   }
 
   @row.tags.map(tag => tag.text)
@@ -192,6 +224,7 @@ pub fn Field.move_to_gap(edit self, gap: Size, check: fn(Str) -> Text?) {
   require gap <= @size()
 
   @gap = @finish_and_follow(gap, check)
+  @activity = :typing
 }
 
 // Puts the caret at a byte offset in the draft, or at the nearest place before it that's allowed.
@@ -212,6 +245,9 @@ pub fn Field.arm(edit self, at: Size, check: fn(Str) -> Text?) {
 // Finishes the draft, and turns a chip back into a draft in its place, as a double click would.
 pub fn Field.reopen(edit self, at: Size, check: fn(Str) -> Text?) {
   require at < @size()
+
+  claim @activity == :reopened((old @row.tags)[at])
+  claim every other, tag in old @row.tags { other == at or @row.tags.has(tag) }
 
   @gap = @finish_and_follow(at, check)
   original = @row.remove(@gap)
@@ -257,17 +293,9 @@ fn Field.disarm(edit self) {
   if @activity is :armed(_) { @activity = :typing }
 }
 
-// Adds text before the caret, and returns true if that ended an entry.
-fn Field.write(edit self, text: Str, check: fn(Str) -> Text?) -> Bool {
-  split = syntax.split(@typed.before + text, @separators)
-  @add_entries(split.entries, check)
-  @typed.before = split.rest
-  if split.entries.is_empty() { return false }
-  @activity = :typing  // A reopened chip has now been replaced.
-  true
-}
-
 fn Field.finish_draft(edit self, check: fn(Str) -> Text?) {
+  proved require @activity is not :armed(_)
+
   @add_entries(syntax.entries_in(@typed.text(), @separators), check)
   @clear_draft()
 }
@@ -285,22 +313,50 @@ fn Field.restore(edit self, original: Tag) {
 
 // Finishes the draft, whose chips push the later ones along, and returns where a position went.
 fn Field.finish_and_follow(edit self, position: Size, check: fn(Str) -> Text?) -> Size {
-  old_gap = @gap
+  require position <= @size()
+
+  claim @keeps_chips_of(old self) and result <= @size()
+  claim if position < old @row.tags.size {
+    result < @size() and @row.tags[result] == (old @row.tags)[position]
+  }
+
+  (old_gap, old_size) = (@gap, @size())
   @finish(check)
-  if position < old_gap { position } else { position + (@gap - old_gap) }
+  added = Size.of(@size() - old_size) else panic("finishing a draft removes no chip")
+  if position < old_gap { position } else { position + added }
 }
 
 fn Field.add_entries(edit self, entries: [Entry], check: fn(Str) -> Text?) {
+  proved require @activity is not :armed(_)
+
+  claim @only_grew_at_gap(old self)
+  claim @keeps_chips_of(old self) and @holds_all(entries)
+
   // Most keys end no entry, and shouldn't cost more in a field with many chips.
   if entries.is_empty() { return }
-  @add_tags(entries.map(entry => Tag {
-    text: entry.text,
-    key: @key_of(entry.text),
-    flaw: flaw_of(entry, check),
-  }))
+  var tags = List<Tag>()
+  for done, entry in entries {
+    invariant tags.size == done
+    invariant every at in 0..done {
+      tags[at].text == entries[at].text and tags[at].key == @key_of(entries[at].text)
+    }
+
+    tags.push(Tag { text: entry.text, key: @key_of(entry.text), flaw: flaw_of(entry, check) })
+  }
+
+  @add_tags(tags)
+  prove every at in 0..entries.size { @holds(entries[at].text, @key_of(entries[at].text)) } by {
+    prove @holds(tags[at].text, tags[at].key)
+  }
 }
 
 fn Field.add_tags(edit self, tags: [Tag]) {
+  proved require @activity is not :armed(_)
+
+  claim @only_grew_at_gap(old self)
+  claim @keeps_chips_of(old self)
+  claim every tag in tags { @holds(tag.text, tag.key) }
+
   old_size = @size()
   @repeated_keys.add_all(@row.insert(@gap, tags))
   @gap += @size() - old_size
@@ -318,4 +374,27 @@ fn draft_of(tag: Tag, separators: Separators) -> Draft {
   written = syntax.written(tag.text, separators)
   if tag.flaw == :open_quote or written == tag.text { return Draft { before: tag.text } }
   Draft { before: written.trim_suffix(`"`), after: `"` }
+}
+
+// The claims above are written in these terms.
+
+spec fn Field.keeps_chips_of(self, earlier: Field) -> Bool {
+  every tag in earlier.row.tags { @row.tags.has(tag) }
+}
+
+spec fn Field.only_grew_at_gap(self, earlier: Field) -> Bool {
+  @gap >= earlier.gap
+    and @row.tags[..earlier.gap] == earlier.row.tags[..earlier.gap]
+    and @row.tags[@gap..] == earlier.row.tags[earlier.gap..]
+}
+
+// An entry is a chip, or else the chip that it duplicates is pointed to.
+spec fn Field.holds(self, entry: Str, key: Str) -> Bool {
+  any tag in @row.tags {
+    tag.key == key and (tag.text == entry or @repeated_keys.has(key))
+  }
+}
+
+spec fn Field.holds_all(self, entries: [Entry]) -> Bool {
+  every entry in entries { @holds(entry.text, @key_of(entry.text)) }
 }

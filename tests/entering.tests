@@ -33,6 +33,14 @@ test "a paste continues the draft, and only finishes it if it ends an entry" {
   expect picture(field) == "[ann@example.org][bo]|"
 }
 
+test "a fragment goes into the draft just as it is" {
+  var field = Field.new()
+  field.type_text("x", no_digits)
+  field.move_in_draft(0)
+  field.paste(" a ", no_digits)
+  expect picture(field) == " a |x"
+}
+
 test "invalid and excess entries stay, with their reasons" {
   expect pasted(`ann, r2, bo, cy, "di, ed`, Options { limit: 2 }).chips() == [
     Chip { text: "ann" },

@@ -99,8 +99,8 @@ fn Model.begin(edit self) { (@armed, @repeats) = (none, []) }
 
 fn Model.paste(edit self, text: Str) {
   @begin()
-  was_empty = @before + @after == ""
-  if @write(text) or was_empty { @finish() }
+  (was_empty, with_fragment) = (@before + @after == "", @before + text)
+  if @write(text) or was_empty { @finish() } else { @before = with_fragment }
 }
 
 fn Model.press(edit self, key: Key) {

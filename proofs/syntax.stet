@@ -1,5 +1,5 @@
-// The syntax again as spec functions, which the code claims to follow, and the proof that whatever
-// is written reads back.
+// The syntax again as spec functions, which the code claims to follow, and the proofs that whatever
+// is written reads back, and that splitting drops no content.
 part of syntax
 
 spec data Found { chars: List<Char>, has_open_quote: Bool }
@@ -218,4 +218,64 @@ pub fn reads_back(entries: [Text], separators: Separators) -> List<Entry> {
   }
 
   read_back
+}
+
+// What's left of some text without its separators, spaces and quotes.
+spec fn content(chars: [Char], separators: Separators) -> [Char] {
+  chars.filter(c => not (separators.has(c) or c.is_space() or c == '"'))
+}
+
+spec fn content_of(entries: [Found], separators: Separators) -> [Char] {
+  entries.flat_map(entry => content(entry.chars, separators))
+}
+
+proof fn trimming_keeps_content(chars: [Char], separators: Separators) {
+  claim content(trimmed(chars), separators) == content(chars, separators)
+
+  spec spaces = chars[trimmed(chars).size..]
+  prove chars == trimmed(chars) + spaces
+  prove every c in spaces { c.is_space() }
+  prove content(spaces, separators) == []
+}
+
+proof fn undoubling_keeps_content(inner: [Char], separators: Separators) {
+  require undoubled(inner).pairing != :broken
+
+  claim content(undoubled(inner).chars, separators) == content(inner, separators)
+}
+
+proof fn ending_keeps_content(state: State, separators: Separators) {
+  claim content_of(ended(state), separators)
+    == content_of(state.entries, separators) + content(state.piece, separators)
+
+  spec piece = trimmed(state.piece)
+  trimming_keeps_content(state.piece, separators)
+  if is_quoted(piece) {
+    undoubling_keeps_content(piece[1..piece.size - 1], separators)
+    prove piece == ['"'] + piece[1..piece.size - 1] + ['"']
+  }
+
+  prove content(meaning(piece), separators) == content(piece, separators)
+}
+
+proof fn scanning_keeps_content(chars: [Char], separators: Separators) {
+  spec state = scanned(ready([]), chars, separators)
+  claim content_of(state.entries, separators) + content(state.piece, separators)
+    == content(chars, separators)
+
+  if chars.last() is some(last) {
+    spec earlier = chars[..chars.size - 1]
+    scanning_keeps_content(earlier, separators)
+    ending_keeps_content(scanned(ready([]), earlier, separators), separators)
+    prove chars == earlier + [last]
+  }
+}
+
+// Splitting drops nothing but separators, spaces and quotes, and keeps the rest in order.
+pub fn keeps_content(text: Str, separators: Separators) -> List<Entry> {
+  claim content_of(found(result), separators) == content(chars_of(text), separators)
+
+  proof scanning_keeps_content(chars_of(text), separators)
+  proof ending_keeps_content(scanned(ready([]), chars_of(text), separators), separators)
+  entries_in(text, separators)
 }

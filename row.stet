@@ -42,6 +42,10 @@ pub fn Row.insert(edit self, at: Size, new: [Tag]) -> Set<Text> {
   claim @tags[..at] == (old @tags)[..at]
   claim @tags[at + @tags.size - old @tags.size..] == (old @tags)[at..]
 
+  // Nothing else is added, and new tags that are all different keep their order.
+  claim every tag in @tags { (old @tags).has(tag) or new.has(tag) }
+  claim if old @tags.size == 0 and has_no_duplicates(new) { @tags == new }
+
   // Each new tag is added, or else is reported as the duplicate of one that's there.
   claim every tag in new {
     @tags.has(tag) or (result.has(tag.key) and has_key(@tags, tag.key))
@@ -56,6 +60,8 @@ pub fn Row.insert(edit self, at: Size, new: [Tag]) -> Set<Text> {
   for index, tag in new {
     invariant @tags.size >= at and @tags[..at] == (old @tags)[..at]
     invariant has_no_duplicates(@tags + later)
+    invariant every held in @tags { (old @tags).has(held) or new.has(held) }
+    invariant if old @tags.size == 0 and has_no_duplicates(new) { @tags == new[..index] }
     invariant every held in @tags { keys.has(held.key) }
     invariant every held in later { keys.has(held.key) }
     invariant every key in keys { has_key(@tags, key) or has_key(later, key) }

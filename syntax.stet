@@ -17,6 +17,8 @@ pub data Split { entries: List<Entry>, rest: Text }
 
 // Splits text that's still being typed.
 pub fn split(text: Str, separators: Separators) -> Split {
+  claim every entry in result.entries { entry.text.size > 0 }
+
   reader = read_chars(text.char_list(), separators)
   Split { entries: reader.entries, rest: Text.from_chars(reader.piece) }
 }
@@ -24,6 +26,7 @@ pub fn split(text: Str, separators: Separators) -> Split {
 // Splits text that's complete, so that its last entry needs no separator.
 pub fn entries_in(text: Str, separators: Separators) -> List<Entry> {
   claim found(result) == ended(scanned(ready([]), chars_of(text), separators))
+  claim every entry in result { entry.text.size > 0 }
 
   var reader = read_chars(text.char_list(), separators)
   reader.end_entry()
@@ -77,10 +80,12 @@ type Reader { entries: List<Entry> = [], piece: List<Char> = [], mode: Mode = :w
 
 fn read_chars(chars: [Char], separators: Separators) -> Reader {
   claim result.state() == scanned(ready([]), chars, separators)
+  claim every entry in result.entries { entry.text.size > 0 }
 
   var reader = Reader {}
   for at, c in chars {
     invariant reader.state() == scanned(ready([]), chars[..at], separators)
+    invariant every entry in reader.entries { entry.text.size > 0 }
 
     if ends_entry(reader.mode, c, separators) {
       reader.end_entry()

@@ -9,6 +9,8 @@ pub module
 
 must only panic explicitly
 
+part proofs/tagfield
+
 import unicode
 import ./draft { Draft }
 import ./row { Row, Tag }
@@ -73,6 +75,8 @@ pub type Field {
 }
   where gap <= row.tags.size
     and if activity is :armed(at) { at < row.tags.size and at <= gap <= at + 1 } else { true }
+  claim every tag in @row.tags { @is_sound(tag) }
+  claim if @activity is :reopened(original) { @is_sound(original) }
 
 pub fn Field.new(options: Options = Options {}) -> Field fails QuoteAsSeparator {
   separators = Separators.of(options.separators.char_list()) else fail QuoteAsSeparator {}
@@ -171,6 +175,11 @@ pub fn Field.paste(edit self, text: Str, check: fn(Str) -> Text?) {
   claim @draft() == whole
     or (@typed.is_empty() and @holds_all(syntax.entries_in(whole, @separators)))
   claim if (old self).typed.is_empty() { @typed.is_empty() }
+  claim if (old self).typed.is_empty()
+      and old @row.tags.size == 0
+      and @are_different(syntax.entries_in(text, @separators)) {
+    @has_just(syntax.entries_in(text, @separators))
+  }
 
   @begin_input()
   was_empty = @typed.is_empty()
@@ -306,6 +315,8 @@ fn Field.clear_draft(edit self) {
 }
 
 fn Field.restore(edit self, original: Tag) {
+  proved require @is_sound(original)
+
   @begin_input()
   @clear_draft()
   @add_tags([original])
@@ -328,7 +339,9 @@ fn Field.finish_and_follow(edit self, position: Size, check: fn(Str) -> Text?) -
 
 fn Field.add_entries(edit self, entries: [Entry], check: fn(Str) -> Text?) {
   proved require @activity is not :armed(_)
+  proved require every entry in entries { entry.text.size > 0 }
 
+  claim if old @row.tags.size == 0 and @are_different(entries) { @has_just(entries) }
   claim @only_grew_at_gap(old self)
   claim @keeps_chips_of(old self) and @holds_all(entries)
 
@@ -352,7 +365,9 @@ fn Field.add_entries(edit self, entries: [Entry], check: fn(Str) -> Text?) {
 
 fn Field.add_tags(edit self, tags: [Tag]) {
   proved require @activity is not :armed(_)
+  proved require every tag in tags { @is_sound(tag) }
 
+  claim if old @row.tags.size == 0 and row.has_no_duplicates(tags) { @row.tags == tags }
   claim @only_grew_at_gap(old self)
   claim @keeps_chips_of(old self)
   claim every tag in tags { @holds(tag.text, tag.key) }
@@ -397,4 +412,20 @@ spec fn Field.holds(self, entry: Str, key: Str) -> Bool {
 
 spec fn Field.holds_all(self, entries: [Entry]) -> Bool {
   every entry in entries { @holds(entry.text, @key_of(entry.text)) }
+}
+
+// An empty entry wouldn't survive a copy, and a stale key could make a copy drop one as a
+// duplicate.
+spec fn Field.is_sound(self, tag: Tag) -> Bool {
+  tag.text.size > 0 and tag.key == @key_of(tag.text)
+}
+
+spec fn Field.are_different(self, entries: [Entry]) -> Bool {
+  every i in 0..entries.size {
+    every j in 0..i { @key_of(entries[i].text) != @key_of(entries[j].text) }
+  }
+}
+
+spec fn Field.has_just(self, entries: [Entry]) -> Bool {
+  @row.tags.size == entries.size and every at, entry in entries { @row.tags[at].text == entry.text }
 }

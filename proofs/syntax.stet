@@ -201,8 +201,9 @@ proof fn list_reads_back(entries: [Text], separators: Separators) {
 
 // Copying entries and splitting the copy gives the same entries, in the same order.
 pub fn reads_back(entries: [Text], separators: Separators) -> List<Entry> {
-  require every entry in entries { entry.size > 0 }
+  proved require every entry in entries { entry.size > 0 }
 
+  claim result == entries_in(joined(entries, separators), separators)
   claim result.size == entries.size
   claim every at, entry in result { entry.text == entries[at] and not entry.has_open_quote }
 

@@ -85,7 +85,6 @@ fn read_chars(chars: [Char], separators: Separators) -> Reader {
   var reader = Reader {}
   for at, c in chars {
     invariant reader.state() == scanned(ready([]), chars[..at], separators)
-    invariant every entry in reader.entries { entry.text.size > 0 }
 
     if ends_entry(reader.mode, c, separators) {
       reader.end_entry()

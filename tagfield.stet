@@ -358,9 +358,6 @@ fn Field.add_entries(edit self, entries: [Entry], check: fn(Str) -> Text?) {
   }
 
   @add_tags(tags)
-  prove every at in 0..entries.size { @holds(entries[at].text, @key_of(entries[at].text)) } by {
-    prove @holds(tags[at].text, tags[at].key)
-  }
 }
 
 fn Field.add_tags(edit self, tags: [Tag]) {

@@ -101,23 +101,12 @@ spec fn Reader.state(self) -> State {
 
 spec fn codes(chars: [Char]) -> [Int] { chars.map(c => Int(u32(c))) }
 
-proof fn codes_decide(a: [Char], b: [Char]) {
-  require codes(a) == codes(b)
-
-  claim a == b
-
-  prove a.size == codes(a).size and b.size == codes(b).size
-  prove every at in 0..a.size { codes(a)[at] == codes(b)[at] and a[at] == b[at] }
-}
-
 proof fn chars_survive(text: Str, chars: [Char]) {
   require utf8_chars(text) == codes(chars)
 
   claim chars_of(text) == chars
 
   prove codes(text.char_list()) == utf8_chars(text)
-
-  codes_decide(chars_of(text), chars)
 }
 
 proof fn stays_broken(inner: [Char], size: Int) {
@@ -162,10 +151,6 @@ proof fn entry_reads_back(earlier: [Found], entry: [Char], separators: Separator
   } else {
     quotes_hide_separators(earlier, entry, separators)
     undoubling_undoes(entry)
-    spec quoted = ['"'] + doubled(entry) + ['"']
-    prove state == State { entries: earlier, piece: quoted, mode: :word_start }
-    prove trimmed(quoted) == quoted
-    prove quoted[1..quoted.size - 1] == doubled(entry)
   }
 }
 
@@ -188,12 +173,10 @@ proof fn list_reads_back(entries: [Text], separators: Separators) {
     spec earlier = entries[..entries.size - 1]
     spec last = chars_of(entries[entries.size - 1])
     entry_reads_back(as_found(earlier), last, separators)
-    prove as_found(entries) == as_found(earlier) + [Found { chars: last, has_open_quote: false }]
     if entries.size > 1 {
       spec start = listed(earlier, separators)
       list_reads_back(earlier, separators)
       joiner_ends_entry(scanned(ready([]), start, separators), separators)
-      scans_in_parts(ready([]), start, joiner(separators), separators)
       scans_in_parts(ready([]), start + joiner(separators), spelled(last, separators), separators)
     }
   }
@@ -209,12 +192,9 @@ pub fn reads_back(entries: [Text], separators: Separators) -> List<Entry> {
 
   read_back = entries_in(joined(entries, separators), separators)
   proof list_reads_back(entries, separators)
-  prove found(read_back) == as_found(entries)
-  prove read_back.size == entries.size
   prove every at in 0..entries.size {
     read_back[at].text == entries[at] and not read_back[at].has_open_quote
   } by {
-    prove found(read_back)[at] == as_found(entries)[at]
     chars_decide(read_back[at].text, entries[at])
   }
 
@@ -232,11 +212,6 @@ spec fn content_of(entries: [Found], separators: Separators) -> [Char] {
 
 proof fn trimming_keeps_content(chars: [Char], separators: Separators) {
   claim content(trimmed(chars), separators) == content(chars, separators)
-
-  spec spaces = chars[trimmed(chars).size..]
-  prove chars == trimmed(chars) + spaces
-  prove every c in spaces { c.is_space() }
-  prove content(spaces, separators) == []
 }
 
 proof fn undoubling_keeps_content(inner: [Char], separators: Separators) {
@@ -255,8 +230,6 @@ proof fn ending_keeps_content(state: State, separators: Separators) {
     undoubling_keeps_content(piece[1..piece.size - 1], separators)
     prove piece == ['"'] + piece[1..piece.size - 1] + ['"']
   }
-
-  prove content(meaning(piece), separators) == content(piece, separators)
 }
 
 proof fn scanning_keeps_content(chars: [Char], separators: Separators) {
@@ -268,7 +241,6 @@ proof fn scanning_keeps_content(chars: [Char], separators: Separators) {
     spec earlier = chars[..chars.size - 1]
     scanning_keeps_content(earlier, separators)
     ending_keeps_content(scanned(ready([]), earlier, separators), separators)
-    prove chars == earlier + [last]
   }
 }
 

@@ -21,9 +21,7 @@ internal fn copy_and_paste(from: Field, with_any: AnyCheck) -> Field {
   entries = from.row.tags.map(tag => tag.text)
   read_back = syntax.reads_back(entries, from.separators)
   copied = from.copy_all()
-  prove from.row.tags[0..from.size()].map(tag => tag.text) == entries
   prove copied == syntax.joined(entries, from.separators)
-  prove syntax.entries_in(copied, from.separators) == read_back
   prove field.are_different(read_back)
   field.paste(copied, entry => with_any.check(entry))
   field

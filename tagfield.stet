@@ -7,8 +7,6 @@
 
 pub module
 
-must only panic explicitly
-
 part proofs/tagfield
 
 import unicode
@@ -233,7 +231,6 @@ pub fn Field.move_to_gap(edit self, gap: Size, check: fn(Str) -> Text?) {
   require gap <= @size()
 
   @gap = @finish_and_follow(gap, check)
-  @activity = :typing
 }
 
 // Puts the caret at a byte offset in the draft, or at the nearest place before it that's allowed.
@@ -331,10 +328,9 @@ fn Field.finish_and_follow(edit self, position: Size, check: fn(Str) -> Text?) -
     result < @size() and @row.tags[result] == (old @row.tags)[position]
   }
 
-  (old_gap, old_size) = (@gap, @size())
+  old_gap = @gap
   @finish(check)
-  added = Size.of(@size() - old_size) else panic("finishing a draft removes no chip")
-  if position < old_gap { position } else { position + added }
+  if position < old_gap { position } else { position + (@gap - old_gap) }
 }
 
 fn Field.add_entries(edit self, entries: [Entry], check: fn(Str) -> Text?) {

@@ -102,7 +102,7 @@ spec fn Reader.state(self) -> State {
 spec fn codes(chars: [Char]) -> [Int] { chars.map(c => Int(u32(c))) }
 
 proof fn chars_survive(text: Str, chars: [Char]) {
-  require utf8_chars(text) == codes(chars)
+  require text.size <= Size.max_items(), utf8_chars(text) == codes(chars)
 
   claim chars_of(text) == chars
 

@@ -18,3 +18,21 @@
 4. A key never deletes a chip that wasn't armed first.
 5. The app is never handed an invalid entry, or more entries than its limit.
 6. If I reopen a chip and change nothing, or press Escape, I have the chip that I had.
+
+## Other rules that a user would notice
+- A chip with a problem of its own uses none of the limit, and an excess chip is accepted as soon as
+  there's room for it.
+- A reopened chip keeps its share of the limit, and isn't among the chips or in a copy.
+- Erasing a reopened chip's text and then finishing it, or moving on, removes the chip.
+- An entry that needs quotes reopens with them, and the caret starts before the closing one.
+- A chip that's corrected into a duplicate goes away, and points to the other chip.
+- A duplicate keeps the first spelling, even if that one is invalid.
+- The pointer to a duplicate lasts until the next input, other than a space typed with no draft.
+- An entry is checked when it's finished, and not again unless it's reopened. An entry with an open
+  quote isn't checked.
+- A chip with an open quote is copied in quotes of its own. So it pastes back as the same text, but
+  is then checked like any other entry.
+- Only `"` is a quote. Curly quotes, apostrophes and backslashes are ordinary characters.
+- Quotes keep the spaces and line breaks inside them, so a chip may hold those. Drawing control
+  characters safely is the app's job.
+- A copy joins entries with the first separator and a space, or with line breaks if there's none.

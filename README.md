@@ -71,7 +71,7 @@ are dropped, and so are empty entries.
 | `a, "b, c` | `a`, and `"b, c` with the problem `open_quote`. |
 
 ## What's proved
-- Splitting drops nothing but separators, spaces and quotes, and keeps the rest in order.
+- Splitting a paste drops nothing but separators, spaces and quotes, and keeps the rest in order.
 - After a paste, either its text is still in the draft, or each of its entries is a chip or points
   to the chip that it duplicates. That holds whatever the limit is, and no earlier chip is lost.
 - No two chips are duplicates by the field's `key_of`.
@@ -81,7 +81,8 @@ are dropped, and so are empty entries.
   open quote, and there are no more than the limit. Marking a chip by your check is only tested.
 
 The proofs about calls that take a `check` are for the checks in this project, one of which stands
-for any function without effects.
+for any function without effects. They're about the chips that the field stores, and that `chips()`
+reports those faithfully is only tested.
 
 ## What's only tested
 Where entries are cut, what each key does, reopening and Escape, and which chips show which problem

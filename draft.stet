@@ -30,9 +30,13 @@ pub fn Draft.remove_before(edit self) -> Text {
   removed
 }
 
-// Removes the character after the caret, if there is one, and returns it.
+// Removes the character after the caret, if there is one, and returns it. Typing can leave the
+// caret inside a character, so this looks at the whole text to find where that one ends.
 pub fn Draft.remove_after(edit self) -> Text {
-  removed = copy unicode.first_graphemes(@after, 1)
+  text = @text()
+  start = unicode.grapheme_start(text, @before.size)
+  end = start + unicode.first_graphemes(text[start..], 1).size
+  removed = copy text[@before.size..end]
   @after.replace_range(0, removed.size, "")
   removed
 }

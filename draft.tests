@@ -16,6 +16,15 @@ test "a whole character is removed" {
   expect draft == Draft { before: "a", after: "z" }
 }
 
+// Typing can join what's before the caret to what's after it, as half a flag does before a flag.
+test "a caret that typing left inside a character goes to that character's end" {
+  (before, rest, later) = each<(Text, Text, Text)>(("🇳", "🇿", "🇳🇿"), ("👩", "\u{200d}🚀", "z"))
+  var moved = Draft { before, after: rest + later }, erased = Draft { before, after: rest + later }
+  moved.move_right()
+  expect moved == Draft { before: before + rest, after: later }
+  expect erased.remove_after() == rest and erased == Draft { before, after: later }
+}
+
 test "an empty draft has nothing to remove" {
   var draft = Draft {}
   expect draft.remove_before() == "" and draft.remove_after() == "" and draft.is_empty()

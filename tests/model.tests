@@ -1,34 +1,76 @@
 // Compares every call of the field with a slow, plain model over long random sessions. The model
-// shares no code with the package. It knows only ASCII, and only the comma as a separator.
+// shares no code with the package. Each session draws its separators, its limit and its rule for
+// duplicates, and its check changes its mind along the way.
 import random { Rng }
 import tagfield { Caret, Chip, Field, Key, Options, Problem, Unresolved }
-import ./helpers { no_digits }
+import unicode
 
-data Cell { text: Text, is_open: Bool = false }
+// The problem is the one that the entry had when it was finished.
+data Cell { text: Text, problem: Problem? }
 
-// The position of the first separator outside quotes or else the end, and whether a quote is open.
-fn first_break(text: Str) -> (Int, Bool) {
+// The text before the first separator outside quotes, and after it if there is one.
+data Cut { piece: Text, rest: Text? = none, is_open: Bool = false }
+
+fn cut_entry(text: Str, separators: Str) -> Cut {
+  chars = text.char_list()
+  breaks = "{separators}\r\n".char_list()
   var at = 0, may_open = true
-  while at < text.size and text[at] is not ',' | '\n' {
-    if may_open and text[at] == '"' {
-      at += 2 + (text[at + 1..].bytes.find('"') else return (text.size, true))
+  while at < chars.size {
+    if breaks.has(chars[at]) {
+      return Cut { piece: Text.from_chars(chars[..at]), rest: Text.from_chars(chars[at + 1..]) }
+    }
+
+    if may_open and chars[at] == '"' {
+      at += 2 + (chars[at + 1..].find('"') else return Cut { piece: text, is_open: true })
     } else {
-      may_open = text[at] == ' '
+      may_open = chars[at].is_space()
       at += 1
     }
   }
 
-  (at, false)
+  Cut { piece: text }
 }
 
 fn meaning(piece: Str) -> Text {
-  text = piece.trim()
+  text = unicode.trim(piece)
   inner = text.strip_prefix(`"`)?.strip_suffix(`"`) else return text
   if inner.replace(`""`, "").has('"') { text } else { inner.replace(`""`, `"`) }
 }
 
+fn without_leading_spaces(text: Str) -> Text {
+  chars = text.char_list()
+  Text.from_chars(chars[chars.find_where(c => not c.is_space()) else chars.size..])
+}
+
+// The offsets between the characters that a person sees, and at either end.
+fn caret_stops(draft: Str) -> List<Int> {
+  var stops: List<Int> = [0], offset = 0
+  for character in unicode.graphemes(draft) {
+    offset += character.size
+    stops.push(offset)
+  }
+
+  stops
+}
+
+// The default rule for duplicates, for the characters that the sessions use.
+fn folded(entry: Str) -> Text {
+  unicode.trim(entry).lower_ascii().replace("É", "é").replace("é", "e\u{301}")
+}
+
+fn itself(entry: Str) -> Text { entry }
+
+fn first_character(entry: Str) -> Text { Text.from_chars(entry.char_list().first_items(1)) }
+
+fn refusal(entry: Str, banned: Char) -> Text? {
+  if entry.char_list().has(banned) { "{entry} has {banned}" } else { none }
+}
+
 data Model {
+  separators: Text,
   limit: Size?,
+  key_of: fn(Str) -> Text,
+  banned: Char = '1',
   left: List<Cell> = [],
   right: List<Cell> = [],
   before: Text = "",
@@ -40,9 +82,14 @@ data Model {
 
 fn Model.cells(self) -> List<Cell> { @left + @right }
 
+fn Model.check(self, entry: Str) -> Text? { refusal(entry, @banned) }
+
+fn Model.checked(self, text: Str) -> Cell {
+  Cell { text, problem: @check(text).map(reason => Problem.invalid(reason)) }
+}
+
 fn Model.place(edit self, cell: Cell) {
-  key = cell.text.trim().lower_ascii()
-  if @cells().first_where(other => other.text.trim().lower_ascii() == key) is some(same) {
+  if @cells().first_where(other => @key_of(other.text) == @key_of(cell.text)) is some(same) {
     @repeats.push(same.text)
   } else {
     @left.push(cell)
@@ -54,21 +101,25 @@ fn Model.write(edit self, text: Str) -> Bool {
   @before.add(text)
   var has_ended = false
   loop {
-    @before = @before.trim_start()
-    (end, _) = first_break(@before)
-    if end == @before.size { return has_ended }
-    entry = meaning(@before[..end])
-    @before = @before[end + 1..]
+    @before = without_leading_spaces(@before)
+    cut = cut_entry(@before, @separators)
+    @before = cut.rest else return has_ended
+    entry = meaning(cut.piece)
     if entry.is_empty() { continue }
-    @place(Cell { text: entry })
+    @place(@checked(entry))
     (has_ended, @original) = (true, none)
   }
 }
 
 fn Model.finish(edit self) {
   _ = @write(replace(edit @after, ""))
-  last = Cell { text: meaning(@before), is_open: first_break(@before).1 }
-  if not last.text.is_empty() { @place(last) }
+  text = meaning(@before)
+  if cut_entry(@before, @separators).is_open {
+    @place(Cell { text, problem: :open_quote })
+  } else if text != "" {
+    @place(@checked(text))
+  }
+
   (@before, @original) = ("", none)
 }
 
@@ -90,7 +141,8 @@ fn Model.reopen(edit self, text: Str) {
   cell = @cells().first_where(each => each.text == text) else panic("no such chip")
   @drop(text)
   @original = cell
-  if cell.is_open or (first_break(text) == (text.size, false) and meaning(text) == text) {
+  is_plain = cut_entry(text, @separators) == Cut { piece: text } and meaning(text) == text
+  if is_plain or cell.problem == :open_quote {
     @before = text
   } else {
     (@before, @after) = (`"` + text.replace(`"`, `""`), `"`)
@@ -112,14 +164,14 @@ fn Model.click(edit self, at: Size) -> Text {
 fn Model.add(edit self, entries: [Text]) {
   @begin()
   for text in entries {
-    if text != "" { @place(Cell { text }) }
+    if text != "" { @place(@checked(text)) }
   }
 }
 
 fn Model.type_text(edit self, text: Str) {
   repeats = @repeats
   @begin()
-  if @before + @after == "" and text.is_blank() { @repeats = repeats }
+  if @before + @after == "" and text.chars.all(c => c.is_space()) { @repeats = repeats }
   _ = @write(text)
 }
 
@@ -140,6 +192,8 @@ fn Model.press(edit self, key: Key) -> Bool {
 
 fn Model.obey(edit self, key: Key) {
   (armed, draft, at) = (@armed, @before + @after, @before.size)
+  previous = caret_stops(draft).last_where(stop => stop < at) else at
+  next = caret_stops(draft).first_where(stop => stop > at) else at
   if key is not :char(_) { @begin() }
   match key {
     :char(c) => @type_text("{c}")
@@ -154,18 +208,18 @@ fn Model.obey(edit self, key: Key) {
       neighbor = if key == :backspace { @left.last() } else { @right.first() }
       if neighbor is some(cell) { (@armed, @original) = (cell.text, none) }
     } else if key == :backspace {
-      _ = @before.pop()
+      @before = draft[..previous]
     } else {
-      @after = draft[min(at + 1, draft.size)..]
+      @after = draft[next..]
     }
     :left | :home => if at > 0 {
-      to = if key == :left { at - 1 } else { 0 }
+      to = if key == :left { previous } else { 0 }
       (@before, @after) = (draft[..to], draft[to..])
     } else if not @left.is_empty() {
       @leave(if key == :left { -1 } else { -@left.size })
     }
     :right | :end => if at < draft.size {
-      to = if key == :right { at + 1 } else { draft.size }
+      to = if key == :right { next } else { draft.size }
       (@before, @after) = (draft[..to], draft[to..])
     } else if not @right.is_empty() {
       @leave(if key == :right { 1 } else { @right.size })
@@ -173,23 +227,27 @@ fn Model.obey(edit self, key: Key) {
   }
 }
 
-fn own_problem(cell: Cell) -> Problem? {
-  if cell.is_open { :open_quote } else { :invalid(try no_digits(cell.text)) }
-}
-
 fn Model.chips(self) -> List<Chip> {
   cells = @cells()
   List.filled_by(cells.size, at => {
     text = cells[at].text
-    var ahead = cells[..at].count(cell => own_problem(cell) is none)
-    if at >= @left.size and @original is some(cell) and own_problem(cell) is none { ahead += 1 }
+    var ahead = cells[..at].count(cell => cell.problem is none)
+    if at >= @left.size and @original is some(cell) and cell.problem is none { ahead += 1 }
     excess: Problem? = if @limit is some(most) and ahead >= most { :over_limit(most) } else { none }
-    problem = own_problem(cells[at]) else excess
+    problem = cells[at].problem else excess
     Chip { text, problem, is_armed: @armed == text, is_repeated: @repeats.has(text) }
   })
 }
 
-const characters: List<Char> = ['a', 'a', 'A', 'b', 'c', '1', ',', ',', ' ', '"', '\n']
+// A session draws its characters from one of these. With few of them, entries are often duplicates.
+const alphabets: List<Text> = [
+  "aaAbc1,, \"\n",
+  "aA1,;、 \"\r\n\t\u{a0}",
+  "eéÉ\u{301}1,、 \"",
+  "🇳🇿👩🚀\u{200d}\u{301},;\"",
+]
+
+const separator_sets: List<Text> = [",", ",", ";,", " ", ", ", "、é", "\u{301}", ""]
 
 const keys: List<Key> = [
   :enter,
@@ -205,102 +263,108 @@ const keys: List<Key> = [
   :escape,
 ]
 
-fn any_character(edit rng: Rng) -> Char { characters[rng.below(characters.size)] }
+type Dice { rng: Rng, alphabet: List<Char> }
 
-fn any_text(edit rng: Rng, longest: Size) -> Text {
-  Text.from_chars(List.filled_by(rng.below(longest + 1), _ => any_character(edit rng)))
+fn Dice.below(edit self, count: Int) -> Int { @rng.below(count) }
+
+fn Dice.character(edit self) -> Char { @alphabet[@rng.below(@alphabet.size)] }
+
+fn Dice.text(edit self, longest: Size) -> Text {
+  Text.from_chars(List.filled_by(@below(longest + 1), _ => @character()))
 }
 
 // Presses a key or pastes, in both.
-fn use_keyboard(edit field: Field, edit model: Model, edit rng: Rng) {
-  kind = rng.below(10)
+fn use_keyboard(edit field: Field, edit model: Model, edit dice: Dice) {
+  kind = dice.below(10)
   if kind == 0 {
-    text = any_text(edit rng, 11)
-    field.paste(text, no_digits)
+    text = dice.text(11)
+    field.paste(text, entry => model.check(entry))
     model.paste(text)
   } else {
-    key: Key = if kind < 4 { :char(any_character(edit rng)) } else { keys[rng.below(keys.size)] }
-    expect field.press(key, no_digits) == model.press(key)
+    key: Key = if kind < 4 { :char(dice.character()) } else { keys[dice.below(keys.size)] }
+    expect field.press(key, entry => model.check(entry)) == model.press(key)
   }
 }
 
 type Click = arm | reopen | remove | gap | draft
 
-fn use_mouse(edit field: Field, edit model: Model, edit rng: Rng) {
+fn use_mouse(edit field: Field, edit model: Model, edit dice: Dice) {
   cells = model.cells()
-  match Click.all[rng.below(Click.all.size)] {
+  match Click.all[dice.below(Click.all.size)] {
     :arm | :reopen | :remove if cells.is_empty() => {}
     :arm => {
-      at = rng.below(cells.size)
-      field.arm(at, no_digits)
+      at = dice.below(cells.size)
+      field.arm(at, entry => model.check(entry))
       model.armed = model.click(at)
     }
     :reopen => {
-      at = rng.below(cells.size)
-      field.reopen(at, no_digits)
+      at = dice.below(cells.size)
+      field.reopen(at, entry => model.check(entry))
       model.reopen(model.click(at))
     }
     :remove => {
-      at = rng.below(cells.size)
+      at = dice.below(cells.size)
       expect field.remove(at) == cells[at].text
       model.begin()
       model.drop(cells[at].text)
     }
     :gap => {
-      gap = rng.below(cells.size + 1)
-      field.move_to_gap(gap, no_digits)
+      gap = dice.below(cells.size + 1)
+      field.move_to_gap(gap, entry => model.check(entry))
       model.begin()
       model.leave(gap - model.left.size)
     }
     :draft => {
       draft = model.before + model.after
-      offset = rng.below(draft.size + 3)
+      offset = dice.below(draft.size + 3)
       field.move_in_draft(offset)
       model.begin()
-      to = min(offset, draft.size)
+      to = caret_stops(draft).last_where(stop => stop <= offset) else 0
       (model.before, model.after) = (draft[..to], draft[to..])
     }
   }
 }
 
-type Call = type_text | add | complete | finish | submit
+type Call = type_text | add | complete | finish | submit | change_check
 
 // Makes one of the calls that an app makes by itself, in both.
-fn use_app(edit field: Field, edit model: Model, edit rng: Rng) {
-  text = any_text(edit rng, 5)
-  match Call.all[rng.below(Call.all.size)] {
+fn use_app(edit field: Field, edit model: Model, edit dice: Dice) {
+  text = dice.text(5)
+  match Call.all[dice.below(Call.all.size)] {
     :type_text => {
-      field.type_text(text, no_digits)
+      field.type_text(text, entry => model.check(entry))
       model.type_text(text)
     }
     :add => {
-      entries = List.filled_by(rng.below(4), _ => any_text(edit rng, 3))
-      field.add(entries, no_digits)
+      entries = List.filled_by(dice.below(4), _ => dice.text(3))
+      field.add(entries, entry => model.check(entry))
       model.add(entries)
     }
     :complete => {
-      field.complete(text, no_digits)
+      field.complete(text, entry => model.check(entry))
       (model.before, model.after, model.original) = ("", "", none)
       model.add([text])
     }
     :finish => {
-      field.finish(no_digits)
+      field.finish(entry => model.check(entry))
       model.begin()
       model.finish()
     }
     :submit => {
       model.begin()
       model.finish()
-      expect_submit(edit field, model.chips())
+      expect_submit(edit field, model)
     }
+    :change_check => model.banned = dice.character()
   }
 }
 
-fn expect_submit(edit field: Field, chips: [Chip]) {
+fn expect_submit(edit field: Field, model: Model) {
+  chips = model.chips()
   for at, chip in chips {
     if chip.problem is some(problem) {
-      _ = field.submit(no_digits) catch refusal {
-        expect refusal == Unresolved { at, entry: chip.text, problem }
+      _ = field.submit(entry => model.check(entry)) catch failure {
+        expect failure == Unresolved { at, entry: chip.text, problem }
         return
       }
 
@@ -308,20 +372,39 @@ fn expect_submit(edit field: Field, chips: [Chip]) {
     }
   }
 
-  expect field.submit(no_digits) == chips.map(chip => chip.text)
+  expect field.submit(entry => model.check(entry)) == chips.map(chip => chip.text)
+}
+
+// Returns a new field, and its model.
+fn new_pair(edit dice: Dice) -> (Field, Model) {
+  separators = separator_sets[dice.below(separator_sets.size)]
+  limit: Size? = if dice.below(3) == 0 { none } else { dice.below(6) }
+  options = Options { separators, limit }
+  model = Model { separators, limit, key_of: folded }
+  match dice.below(4) {
+    0 => (
+      Field.new(Options { ..options, key_of: tagfield.exact }),
+      Model { ..model, key_of: itself },
+    )
+    1 => (
+      Field.new(Options { ..options, key_of: first_character }),
+      Model { ..model, key_of: first_character },
+    )
+    else => (Field.new(options), model)
+  }
 }
 
 // Some sessions use only the keyboard, since a click usually ends a draft before it grows long.
 test "a field agrees with the model" (seed: u64) {
-  var rng = random.new(seed)
-  limit: Size? = if rng.below(3) == 0 { none } else { rng.below(6) }
+  alphabet = alphabets[each(0..alphabets.size)].char_list()
   uses_only_keyboard = each(true, false)
-  var field = Field.new(Options { limit }), model = Model { limit }
+  var dice = Dice { rng: random.new(seed), alphabet }
+  var (field, model) = new_pair(edit dice)
   for _ in 0..300 {
-    match if uses_only_keyboard { 0 } else { rng.below(8) } {
-      6 => use_mouse(edit field, edit model, edit rng)
-      7 => use_app(edit field, edit model, edit rng)
-      else => use_keyboard(edit field, edit model, edit rng)
+    match if uses_only_keyboard { 0 } else { dice.below(8) } {
+      6 => use_mouse(edit field, edit model, edit dice)
+      7 => use_app(edit field, edit model, edit dice)
+      else => use_keyboard(edit field, edit model, edit dice)
     }
 
     expect field.chips() == model.chips() and field.size() == model.cells().size

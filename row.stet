@@ -95,12 +95,22 @@ pub fn problems(tags: [Tag], limit: Size?) -> List<Problem?> {
     if tag.flaw is not none { result[at] == tag.flaw }
   }
 
+  claim every at in 0..tags.size {
+    shows(result[at], tags[at], flawless_count(tags[..at]), limit)
+  }
+
   // As many tags are accepted as the limit allows, and no more.
   spec sound = tags.count(tag => tag.flaw is none)
   claim result.count(problem => problem is none) == min(sound, limit else sound)
 
   var found = List<Problem?>(), accepted = 0
-  for tag in tags {
+  for done, tag in tags {
+    invariant found.size == done
+    invariant accepted == min(flawless_count(tags[..done]), limit else done)
+    invariant every at in 0..done {
+      shows(found[at], tags[at], flawless_count(tags[..at]), limit)
+    }
+
     if tag.flaw is not none {
       found.push(tag.flaw)
     } else if limit is some(most) and accepted >= most {
@@ -112,4 +122,12 @@ pub fn problems(tags: [Tag], limit: Size?) -> List<Problem?> {
   }
 
   found
+}
+
+pub spec fn flawless_count(tags: [Tag]) -> Int { tags.count(tag => tag.flaw is none) }
+
+// This is the problem of a tag that comes after `ahead` others which count toward the limit.
+pub spec fn shows(problem: Problem?, tag: Tag, ahead: Int, limit: Size?) -> Bool {
+  if tag.flaw is not none { return problem == tag.flaw }
+  if limit is some(most) and ahead >= most { problem == :over_limit(most) } else { problem is none }
 }

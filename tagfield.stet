@@ -85,6 +85,14 @@ pub fn Field.new(options: Options = Options {}) -> Field fails QuoteAsSeparator 
 pub fn Field.size(self) -> Size { @row.tags.size }
 
 pub fn Field.chips(self) -> List<Chip> {
+  claim result.size == @row.tags.size and result.size == @size()
+  claim every at, tag in @row.tags {
+    result[at].text == tag.text
+      and row.shows(result[at].problem, tag, @shares_ahead_of(at), @limit)
+      and result[at].is_armed == (@activity is :armed(armed) and armed == at)
+      and result[at].is_repeated == @repeated_keys.has(tag.key)
+  }
+
   problems = @problems()
   List.filled_by(@size(), at => Chip {
     text: @row.tags[at].text,
@@ -95,14 +103,26 @@ pub fn Field.chips(self) -> List<Chip> {
 }
 
 // The text that hasn't become a chip yet.
-pub fn Field.draft(self) -> Text { @typed.text() }
+pub fn Field.draft(self) -> Text {
+  claim result == @typed.before + @typed.after
+
+  @typed.text()
+}
 
 // The entry that the draft is correcting, if it came from a chip.
 pub fn Field.reopened(self) -> Text? {
+  claim if @activity is :reopened(original) { result == original.text } else { result is none }
+
   if @activity is :reopened(original) { original.text } else { none }
 }
 
-pub fn Field.caret(self) -> Caret { Caret { gap: @gap, offset: @typed.before.size } }
+pub fn Field.caret(self) -> Caret {
+  // An app can cut the chips and the draft there.
+  claim result.gap == @gap and result.gap <= @size()
+  claim result.offset == @typed.before.size and @draft().is_boundary(result.offset)
+
+  Caret { gap: @gap, offset: @typed.before.size }
+}
 
 // Handles a key. It returns false if the field had no use for it, so that the app can submit a form
 // at an Enter, or move the focus at an arrow.
@@ -207,6 +227,9 @@ pub fn Field.submit(edit self, check: fn(Str) -> Text?) -> List<Text> fails Unre
 
   @finish(check)
   for at, chip in @chips() {
+    invariant every tag in @row.tags[..at] { tag.flaw is none }
+    invariant row.flawless_count(@row.tags[..at]) == at and at <= (@limit else at)
+
     if chip.problem is some(problem) { fail Unresolved { at, entry: chip.text, problem } }
   }
 
@@ -283,6 +306,9 @@ pub fn Field.copy_range(self, start: Size, end: Size) -> Text {
 
 // A reopened chip keeps its share of the limit, so that no other chip changes while it's edited.
 fn Field.problems(self) -> List<Problem?> {
+  claim result.size == @row.tags.size
+  claim every at, tag in @row.tags { row.shows(result[at], tag, @shares_ahead_of(at), @limit) }
+
   :reopened(original) = @activity else return row.problems(@row.tags, @limit)
   var problems = row.problems(@row.tags[..@gap] + [original] + @row.tags[@gap..], @limit)
   _ = problems.remove(@gap)
@@ -385,6 +411,12 @@ fn draft_of(tag: Tag, separators: Separators) -> Draft {
 }
 
 // The claims above are written in these terms.
+
+// How much of the limit is asked for before a chip, which may include a reopened chip's share.
+spec fn Field.shares_ahead_of(self, at: Size) -> Int {
+  is_after_share = @activity is :reopened(original) and original.flaw is none and at >= @gap
+  row.flawless_count(@row.tags.first_items(at)) + if is_after_share { 1 } else { 0 }
+}
 
 spec fn Field.keeps_chips_of(self, earlier: Field) -> Bool {
   every tag in earlier.row.tags { @row.tags.has(tag) }

@@ -31,6 +31,13 @@ pub spec fn has_key(tags: [Tag], key: Str) -> Bool {
   any tag in tags { tag.key == key }
 }
 
+// Among the new tags, one has this key, which a held tag or an earlier new one has already.
+pub spec fn is_repeated(key: Str, held: [Tag], new: [Tag]) -> Bool {
+  any at in 0..new.size {
+    new[at].key == key and (has_key(held, key) or any earlier in 0..at { new[earlier].key == key })
+  }
+}
+
 pub fn Row.new() -> Row { Row { tags: [] } }
 
 // Inserts the tags whose keys are new, and returns the keys of the rest.
@@ -51,8 +58,10 @@ pub fn Row.insert(edit self, at: Size, new: [Tag]) -> Set<Text> {
     @tags.has(tag) or (result.has(tag.key) and has_key(@tags, tag.key))
   }
 
-  claim every tag in new {
-    if has_key(old @tags, tag.key) { result.has(tag.key) }
+  // A key is reported exactly if it was repeated.
+  claim every key in result { is_repeated(key, old @tags, new) }
+  claim every index, tag in new {
+    if has_key(old @tags, tag.key) or has_key(new[..index], tag.key) { result.has(tag.key) }
   }
 
   var keys = Set.of(@tags.map(tag => tag.key)), repeated = Set<Text>()
@@ -69,8 +78,10 @@ pub fn Row.insert(edit self, at: Size, new: [Tag]) -> Set<Text> {
       keys.has(done.key) and (@tags.has(done) or repeated.has(done.key))
     }
 
-    invariant every done in new[..index] {
-      if has_key(old @tags, done.key) { repeated.has(done.key) }
+    invariant every key in keys { has_key(old @tags, key) or has_key(new[..index], key) }
+    invariant every key in repeated { is_repeated(key, old @tags, new) }
+    invariant every i, done in new[..index] {
+      if has_key(old @tags, done.key) or has_key(new[..i], done.key) { repeated.has(done.key) }
     }
 
     if keys.add(tag.key) { @tags.push(tag) } else { repeated.add(tag.key) }

@@ -75,6 +75,9 @@ pub type Field {
     and if activity is :armed(at) { at < row.tags.size and at <= gap <= at + 1 } else { true }
   claim every tag in @row.tags { @is_sound(tag) }
   claim if @activity is :reopened(original) { @is_sound(original) }
+  claim every pub method {
+    @separators == old @separators and @limit == old @limit and identical(@key_of, old @key_of)
+  }
 
 pub fn Field.new(options: Options = Options {}) -> Field fails QuoteAsSeparator {
   separators = Separators.of(options.separators.char_list()) else fail QuoteAsSeparator {}
@@ -190,8 +193,8 @@ pub fn Field.paste(edit self, text: Str, check: fn(Str) -> Text?) {
 
   // The text is either still in the draft, or each of its entries is accounted for.
   spec whole = (old self).typed.before + text + (old self).typed.after
-  claim @draft() == whole
-    or (@typed.is_empty() and @holds_all(syntax.entries_in(whole, @separators)))
+  claim (@draft() == whole and @took(old self, []))
+    or (@typed.is_empty() and @took(old self, syntax.entries_in(whole, @separators)))
   claim if (old self).typed.is_empty() { @typed.is_empty() }
   claim if (old self).typed.is_empty()
       and old @row.tags.size == 0
@@ -209,9 +212,8 @@ pub fn Field.paste(edit self, text: Str, check: fn(Str) -> Text?) {
 
 // Turns the draft into chips. Call it when the field loses the focus.
 pub fn Field.finish(edit self, check: fn(Str) -> Text?) {
-  claim @only_grew_at_gap(old self)
-  claim @keeps_chips_of(old self)
-  claim @typed.is_empty() and @holds_all(syntax.entries_in((old self).draft(), @separators))
+  claim @took(old self, syntax.entries_in((old self).draft(), @separators))
+  claim @typed.is_empty() and @activity == :typing
 
   @begin_input()
   @finish_draft(check)
@@ -239,12 +241,18 @@ pub fn Field.submit(edit self, check: fn(Str) -> Text?) -> List<Text> fails Unre
 // Adds chips at the caret, such as saved entries. They're checked, but aren't split or trimmed.
 // Empty ones are skipped, and the draft is left alone.
 pub fn Field.add(edit self, entries: [Text], check: fn(Str) -> Text?) {
+  claim @took(old self, entries.filter(text => text.size > 0).map(text => Entry { text }))
+  claim @keeps_draft_of(old self)
+
   @begin_input()
   @add_entries(entries.filter(text => not text.is_empty()).map(text => Entry { text }), check)
 }
 
 // Replaces the draft with a chip for this entry, as when the user picks a suggestion.
 pub fn Field.complete(edit self, entry: Str, check: fn(Str) -> Text?) {
+  claim @took(old self, if entry.size > 0 { [Entry { text: entry }] } else { [] })
+  claim @typed.is_empty() and @activity == :typing
+
   @clear_draft()
   @add([entry], check)
 }
@@ -364,8 +372,8 @@ fn Field.add_entries(edit self, entries: [Entry], check: fn(Str) -> Text?) {
   proved require every entry in entries { entry.text.size > 0 }
 
   claim if old @row.tags.size == 0 and @are_different(entries) { @has_just(entries) }
-  claim @only_grew_at_gap(old self)
   claim @keeps_chips_of(old self) and @holds_all(entries)
+  claim if entries.size == 0 { identical(self, old self) } else { @took(old self, entries) }
 
   // Most keys end no entry, and shouldn't cost more in a field with many chips.
   if entries.is_empty() { return }
@@ -390,9 +398,16 @@ fn Field.add_tags(edit self, tags: [Tag]) {
   claim @only_grew_at_gap(old self)
   claim @keeps_chips_of(old self)
   claim every tag in tags { @holds(tag.text, tag.key) }
+  claim every tag in @row.tags { (old @row.tags).has(tag) or tags.has(tag) }
+  claim every key in @repeated_keys { row.is_repeated(key, old @row.tags, tags) }
+  claim every at, tag in tags {
+    if row.has_key(old @row.tags, tag.key) or row.has_key(tags[..at], tag.key) {
+      @repeated_keys.has(tag.key)
+    }
+  }
 
   old_size = @size()
-  @repeated_keys.add_all(@row.insert(@gap, tags))
+  @repeated_keys = @row.insert(@gap, tags)
   @gap += @size() - old_size
 }
 
@@ -420,6 +435,46 @@ spec fn Field.shares_ahead_of(self, at: Size) -> Int {
 
 spec fn Field.keeps_chips_of(self, earlier: Field) -> Bool {
   every tag in earlier.row.tags { @row.tags.has(tag) }
+}
+
+// The entries went in at the caret, and nothing else happened to the chips.
+spec fn Field.took(self, earlier: Field, entries: [Entry]) -> Bool {
+  @only_grew_at_gap(earlier)
+    and @keeps_chips_of(earlier)
+    and @holds_all(entries)
+    and @adds_only(earlier, entries)
+    and @points_to_duplicates(earlier, entries)
+}
+
+spec fn Field.adds_only(self, earlier: Field, entries: [Entry]) -> Bool {
+  every tag in @row.tags {
+    earlier.row.tags.has(tag) or any entry in entries { entry.text == tag.text }
+  }
+}
+
+// Each entry that's a duplicate points to its chip, and no other chip is pointed to.
+spec fn Field.points_to_duplicates(self, earlier: Field, entries: [Entry]) -> Bool {
+  (every at, entry in entries {
+    if earlier.is_duplicate(entries, at) { @repeated_keys.has(@key_of(entry.text)) }
+  })
+    and every key in @repeated_keys {
+      any at, entry in entries {
+        @key_of(entry.text) == key and earlier.is_duplicate(entries, at)
+      }
+    }
+}
+
+// This entry has the key of a chip, or of an entry before it.
+spec fn Field.is_duplicate(self, entries: [Entry], at: Size) -> Bool {
+  entry = entries.get(at) else return false
+  row.has_key(@row.tags, @key_of(entry.text))
+    or any before in 0..at { @key_of(entries[before].text) == @key_of(entry.text) }
+}
+
+// The draft and its caret are as they were, and it still corrects the same chip, if any.
+spec fn Field.keeps_draft_of(self, earlier: Field) -> Bool {
+  @typed == earlier.typed
+    and @activity == if earlier.activity is :armed(_) { :typing } else { earlier.activity }
 }
 
 spec fn Field.only_grew_at_gap(self, earlier: Field) -> Bool {

@@ -17,10 +17,14 @@ pub data Split { entries: List<Entry>, rest: Text }
 
 // Splits text that's still being typed.
 pub fn split(text: Str, separators: Separators) -> Split {
+  spec state = scanned(ready([]), chars_of(text), separators)
+  claim found(result.entries) == state.entries and chars_of(result.rest) == state.piece
   claim every entry in result.entries { entry.text.size > 0 }
 
   reader = read_chars(text.char_list(), separators)
-  Split { entries: reader.entries, rest: Text.from_chars(reader.piece) }
+  rest = Text.from_chars(reader.piece)
+  proof chars_survive(rest, reader.piece)
+  Split { entries: reader.entries, rest }
 }
 
 // Splits text that's complete, so that its last entry needs no separator.

@@ -175,7 +175,11 @@ fn Field.press_at_caret(edit self, key: Key, check: fn(Str) -> Text?) -> Bool {
 // Types text at the caret. Whatever a separator ends becomes a chip, and the rest stays in the
 // draft.
 pub fn Field.type_text(edit self, text: Str, check: fn(Str) -> Text?) {
-  claim @keeps_chips_of(old self)
+  spec ended = syntax.split((old self).typed.before + text, old @separators)
+  claim @typed.before == ended.rest and @typed.after == old @typed.after
+  claim if ended.entries.size > 0 { @activity == :typing } else { @corrects_same_as(old self) }
+  claim @took(old self, ended.entries)
+    or (ended.entries.size == 0 and (old self).is_only_spacing(text) and @keeps_row_of(old self))
 
   // The space in "ann, " mustn't wipe out the pointer to a duplicate before anyone has seen it.
   if @typed.is_empty() and unicode.trim(text).is_empty() { @disarm() } else { @begin_input() }
@@ -242,7 +246,7 @@ pub fn Field.submit(edit self, check: fn(Str) -> Text?) -> List<Text> fails Unre
 // Empty ones are skipped, and the draft is left alone.
 pub fn Field.add(edit self, entries: [Text], check: fn(Str) -> Text?) {
   claim @took(old self, entries.filter(text => text.size > 0).map(text => Entry { text }))
-  claim @keeps_draft_of(old self)
+  claim @typed == old @typed and @corrects_same_as(old self)
 
   @begin_input()
   @add_entries(entries.filter(text => not text.is_empty()).map(text => Entry { text }), check)
@@ -471,10 +475,17 @@ spec fn Field.is_duplicate(self, entries: [Entry], at: Size) -> Bool {
     or any before in 0..at { @key_of(entries[before].text) == @key_of(entry.text) }
 }
 
-// The draft and its caret are as they were, and it still corrects the same chip, if any.
-spec fn Field.keeps_draft_of(self, earlier: Field) -> Bool {
-  @typed == earlier.typed
-    and @activity == if earlier.activity is :armed(_) { :typing } else { earlier.activity }
+// No chip is armed, and the one that was reopened, if any, still is.
+spec fn Field.corrects_same_as(self, earlier: Field) -> Bool {
+  @activity == if earlier.activity is :armed(_) { :typing } else { earlier.activity }
+}
+
+spec fn Field.keeps_row_of(self, earlier: Field) -> Bool {
+  @row.tags == earlier.row.tags and @gap == earlier.gap and @repeated_keys == earlier.repeated_keys
+}
+
+spec fn Field.is_only_spacing(self, text: Str) -> Bool {
+  @typed.is_empty() and unicode.trim(text).is_empty()
 }
 
 spec fn Field.only_grew_at_gap(self, earlier: Field) -> Bool {

@@ -252,3 +252,39 @@ pub fn keeps_content(text: Str, separators: Separators) -> List<Entry> {
   proof ending_keeps_content(scanned(ready([]), chars_of(text), separators), separators)
   entries_in(text, separators)
 }
+
+proof fn piece_is_at_end(chars: [Char], separators: Separators) {
+  spec piece = scanned(ready([]), chars, separators).piece
+  claim piece.size <= chars.size and chars[chars.size - piece.size..] == piece
+}
+
+// The same holds for text that's being typed, whose unfinished end is kept just as it was written.
+pub fn keeps_typed_content(text: Str, separators: Separators) -> Split {
+  spec chars = chars_of(text)
+  claim content_of(found(result.entries), separators) + content(chars_of(result.rest), separators)
+    == content(chars, separators)
+  claim chars_of(result.rest).reversed().is_prefix_of(chars.reversed())
+
+  proof scanning_keeps_content(chars, separators)
+  proof piece_is_at_end(chars, separators)
+  split(text, separators)
+}
+
+proof fn piece_scans_as_itself(chars: [Char], separators: Separators) {
+  spec state = scanned(ready([]), chars, separators)
+  claim scanned(ready([]), state.piece, separators) == State { ..state, entries: [] }
+}
+
+// Typing some text and finishing it later gives the entries that pasting all of it would. So the
+// spaces and quotes that typing drops are ones that wouldn't have been in an entry.
+pub proof fn typing_splits_like_pasting(first: [Char], later: [Char], separators: Separators) {
+  spec typed = scanned(ready([]), first, separators)
+  claim typed.entries + ended(scanned(ready([]), typed.piece + later, separators))
+    == ended(scanned(ready([]), first + later, separators))
+
+  piece_scans_as_itself(first, separators)
+  scans_in_parts(ready([]), first, later, separators)
+  scans_in_parts(ready(typed.entries), typed.piece, later, separators)
+  earlier_entries_stay(typed.entries, typed.piece, separators)
+  earlier_entries_stay(typed.entries, typed.piece + later, separators)
+}

@@ -10,6 +10,8 @@ pub fn Draft.is_empty(self) -> Bool { @before.is_empty() and @after.is_empty() }
 
 // Moves the caret to the start of the character that has this byte, or to the nearer end.
 pub fn Draft.move_to(edit self, offset: Int) {
+  claim @before + @after == old @before + old @after and @before.size <= max(offset, 0)
+
   text = @text()
   at = unicode.grapheme_start(text, offset)
   self = Draft { before: text[..at], after: text[at..] }

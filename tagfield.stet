@@ -147,7 +147,7 @@ pub fn Field.press(edit self, key: Key, check: fn(Str) -> Text?) -> Bool {
 }
 
 fn Field.press_at_caret(edit self, key: Key, check: fn(Str) -> Text?) -> Bool {
-  claim @keeps_chips_of(old self)
+  claim (old self).is_kept_in(@row.tags)
 
   @begin_input()
   has_before = not @typed.before.is_empty()
@@ -175,6 +175,8 @@ fn Field.press_at_caret(edit self, key: Key, check: fn(Str) -> Text?) -> Bool {
 // Types text at the caret. Whatever a separator ends becomes a chip, and the rest stays in the
 // draft.
 pub fn Field.type_text(edit self, text: Str, check: fn(Str) -> Text?) {
+  claim (old self).is_kept_in(@row.tags)
+
   spec ended = syntax.split((old self).typed.before + text, old @separators)
   claim @typed.before == ended.rest and @typed.after == old @typed.after
   claim if ended.entries.size > 0 { @activity == :typing } else { @corrects_same_as(old self) }
@@ -193,8 +195,6 @@ pub fn Field.type_text(edit self, text: Str, check: fn(Str) -> Text?) {
 // Pastes text at the caret. Its last entry needs no separator, unless the text is only a fragment:
 // one that ends no entry, pasted into a draft that's already begun.
 pub fn Field.paste(edit self, text: Str, check: fn(Str) -> Text?) {
-  claim @keeps_chips_of(old self)
-
   // The text is either still in the draft, or each of its entries is accounted for.
   spec whole = (old self).typed.before + text + (old self).typed.after
   claim (@draft() == whole and @took(old self, []))
@@ -226,9 +226,18 @@ pub fn Field.finish(edit self, check: fn(Str) -> Text?) {
 // Finishes the draft and returns every entry. It fails if any chip has a problem, so that nothing
 // which the user can see is silently left out.
 pub fn Field.submit(edit self, check: fn(Str) -> Text?) -> List<Text> fails Unresolved {
+  // Whether or not it succeeds, it finishes the draft and keeps every chip.
+  claim @took(old self, syntax.entries_in((old self).draft(), @separators))
+  claim @typed.is_empty() and @activity == :typing
+
   claim succeeds == (@row.tags.all(tag => tag.flaw is none) and @size() <= (@limit else @size()))
-  claim if succeeds {
-    result == @row.tags.map(tag => tag.text) and @typed.is_empty()
+  claim if succeeds { result == @row.tags.map(tag => tag.text) }
+
+  claim if fails Unresolved { at, entry, problem } {
+    at < @size()
+      and @chips()[at].text == entry
+      and @chips()[at].problem == problem
+      and every chip in @chips()[..at] { chip.problem is none }
   }
 
   @finish(check)
@@ -265,11 +274,20 @@ pub fn Field.complete(edit self, entry: Str, check: fn(Str) -> Text?) {
 pub fn Field.move_to_gap(edit self, gap: Size, check: fn(Str) -> Text?) {
   require gap <= @size()
 
+  claim (old self).is_kept_in(@row.tags)
+  spec entries = syntax.entries_in((old self).draft(), old @separators)
+  claim (old self).takes(entries, @row.tags, @repeated_keys)
+  claim @typed.is_empty() and @activity == :typing
+  claim @gap == if gap < old @gap { gap } else { @size() - (old @row.tags.size - gap) }
+
   @gap = @finish_and_follow(gap, check)
 }
 
 // Puts the caret at a byte offset in the draft, or at the nearest place before it that's allowed.
 pub fn Field.move_in_draft(edit self, offset: Size) {
+  claim @took(old self, []) and @row.tags == old @row.tags
+  claim @draft() == (old self).draft() and @corrects_same_as(old self)
+
   @begin_input()
   @typed.move_to(offset)
 }
@@ -277,6 +295,10 @@ pub fn Field.move_in_draft(edit self, offset: Size) {
 // Finishes the draft and arms a chip, as a click on it would.
 pub fn Field.arm(edit self, at: Size, check: fn(Str) -> Text?) {
   require at < @size()
+
+  spec entries = syntax.entries_in((old self).draft(), old @separators)
+  claim (old self).takes(entries, @row.tags, @repeated_keys) and @typed.is_empty()
+  claim @activity is :armed(chosen) and @row.tags[chosen] == (old @row.tags)[at]
 
   armed = @finish_and_follow(at, check)
   @gap = armed + 1
@@ -290,6 +312,10 @@ pub fn Field.reopen(edit self, at: Size, check: fn(Str) -> Text?) {
   claim @activity == :reopened((old @row.tags)[at])
   claim every other, tag in old @row.tags { other == at or @row.tags.has(tag) }
 
+  // The caret is where the chip was, and the others are as `finish` would have left them.
+  spec entries = syntax.entries_in((old self).draft(), old @separators)
+  claim (old self).takes(entries, @tags_with_reopened(), @repeated_keys)
+
   @gap = @finish_and_follow(at, check)
   original = @row.remove(@gap)
   @typed = draft_of(original, @separators)
@@ -300,6 +326,10 @@ pub fn Field.reopen(edit self, at: Size, check: fn(Str) -> Text?) {
 // alone.
 pub fn Field.remove(edit self, at: Size) -> Text {
   require at < @size()
+
+  claim result == (old @row.tags)[at].text and @row.tags == (old @row.tags).without(at)
+  claim @gap == if at < old @gap { old @gap - 1 } else { old @gap }
+  claim @typed == old @typed and @corrects_same_as(old self) and @repeated_keys.is_empty()
 
   @begin_input()
   if at < @gap { @gap -= 1 }
@@ -340,6 +370,13 @@ fn Field.disarm(edit self) {
 fn Field.finish_draft(edit self, check: fn(Str) -> Text?) {
   proved require @activity is not :armed(_)
 
+  claim (old self).is_kept_in(@row.tags)
+  claim if old @repeated_keys.is_empty() {
+    @took(old self, syntax.entries_in((old self).draft(), @separators))
+  }
+
+  claim @typed.is_empty() and @activity == :typing
+
   @add_entries(syntax.entries_in(@typed.text(), @separators), check)
   @clear_draft()
 }
@@ -361,7 +398,10 @@ fn Field.restore(edit self, original: Tag) {
 fn Field.finish_and_follow(edit self, position: Size, check: fn(Str) -> Text?) -> Size {
   require position <= @size()
 
-  claim @keeps_chips_of(old self) and result <= @size()
+  claim @took(old self, syntax.entries_in((old self).draft(), @separators))
+  claim @typed.is_empty() and @activity == :typing and result <= @size()
+  claim result
+    == if position < old @gap { position } else { @size() - (old @row.tags.size - position) }
   claim if position < old @row.tags.size {
     result < @size() and @row.tags[result] == (old @row.tags)[position]
   }
@@ -376,7 +416,6 @@ fn Field.add_entries(edit self, entries: [Entry], check: fn(Str) -> Text?) {
   proved require every entry in entries { entry.text.size > 0 }
 
   claim if old @row.tags.size == 0 and @are_different(entries) { @has_just(entries) }
-  claim @keeps_chips_of(old self) and @holds_all(entries)
   claim if entries.size == 0 { identical(self, old self) } else { @took(old self, entries) }
 
   // Most keys end no entry, and shouldn't cost more in a field with many chips.
@@ -399,9 +438,11 @@ fn Field.add_tags(edit self, tags: [Tag]) {
   proved require every tag in tags { @is_sound(tag) }
 
   claim if old @row.tags.size == 0 and row.has_no_duplicates(tags) { @row.tags == tags }
-  claim @only_grew_at_gap(old self)
-  claim @keeps_chips_of(old self)
-  claim every tag in tags { @holds(tag.text, tag.key) }
+  claim (old self).is_kept_in(@row.tags) and @size() - @gap == old @row.tags.size - old @gap
+  claim every tag in tags {
+    @row.tags.has(tag) or (@repeated_keys.has(tag.key) and row.has_key(@row.tags, tag.key))
+  }
+
   claim every tag in @row.tags { (old @row.tags).has(tag) or tags.has(tag) }
   claim every key in @repeated_keys { row.is_repeated(key, old @row.tags, tags) }
   claim every at, tag in tags {
@@ -437,34 +478,57 @@ spec fn Field.shares_ahead_of(self, at: Size) -> Int {
   row.flawless_count(@row.tags.first_items(at)) + if is_after_share { 1 } else { 0 }
 }
 
-spec fn Field.keeps_chips_of(self, earlier: Field) -> Bool {
-  every tag in earlier.row.tags { @row.tags.has(tag) }
+// The row with the reopened chip, if there is one, back in its place.
+spec fn Field.tags_with_reopened(self) -> [Tag] {
+  :reopened(original) = @activity else return @row.tags
+  @row.tags[..@gap] + [original] + @row.tags[@gap..]
 }
 
-// The entries went in at the caret, and nothing else happened to the chips.
+// The entries went in just before the caret, and nothing else happened to the chips.
 spec fn Field.took(self, earlier: Field, entries: [Entry]) -> Bool {
-  @only_grew_at_gap(earlier)
-    and @keeps_chips_of(earlier)
-    and @holds_all(entries)
-    and @adds_only(earlier, entries)
-    and @points_to_duplicates(earlier, entries)
+  earlier.takes(entries, @row.tags, @repeated_keys)
+    and @row.tags.size - @gap == earlier.row.tags.size - earlier.gap
 }
 
-spec fn Field.adds_only(self, earlier: Field, entries: [Entry]) -> Bool {
-  every tag in @row.tags {
-    earlier.row.tags.has(tag) or any entry in entries { entry.text == tag.text }
+// If these entries go in at the caret, they may leave these tags, and pointers to these keys.
+spec fn Field.takes(self, entries: [Entry], tags: [Tag], pointers: Set<Text>) -> Bool {
+  @is_kept_in(tags)
+    and @loses_none_of(entries, tags, pointers)
+    and @adds_only(entries, tags)
+    and @points_to_duplicates(entries, pointers)
+}
+
+// The tags have all of this field's in order, and any others are where its caret is.
+spec fn Field.is_kept_in(self, tags: [Tag]) -> Bool {
+  added = tags.size - @row.tags.size
+  added >= 0
+    and tags[..@gap] == @row.tags[..@gap]
+    and tags[@gap + added..] == @row.tags[@gap..]
+    and every tag in @row.tags { tags.has(tag) }
+}
+
+// Each entry is a chip, or else the chip that it duplicates is pointed to.
+spec fn Field.loses_none_of(self, entries: [Entry], tags: [Tag], pointers: Set<Text>) -> Bool {
+  every entry in entries {
+    any tag in tags {
+      tag.key == @key_of(entry.text) and (tag.text == entry.text or pointers.has(tag.key))
+    }
+  }
+}
+
+spec fn Field.adds_only(self, entries: [Entry], tags: [Tag]) -> Bool {
+  every tag in tags {
+    @row.tags.has(tag) or any entry in entries { entry.text == tag.text }
   }
 }
 
 // Each entry that's a duplicate points to its chip, and no other chip is pointed to.
-spec fn Field.points_to_duplicates(self, earlier: Field, entries: [Entry]) -> Bool {
+spec fn Field.points_to_duplicates(self, entries: [Entry], pointers: Set<Text>) -> Bool {
   (every at, entry in entries {
-    if earlier.is_duplicate(entries, at) { @repeated_keys.has(@key_of(entry.text)) }
+    if @is_duplicate(entries, at) { pointers.has(@key_of(entry.text)) }
   })
-    and every key in @repeated_keys {
-      any at, entry in entries {
-        @key_of(entry.text) == key and earlier.is_duplicate(entries, at)
-      }
+    and every key in pointers {
+      any at, entry in entries { @key_of(entry.text) == key and @is_duplicate(entries, at) }
     }
 }
 
@@ -486,23 +550,6 @@ spec fn Field.keeps_row_of(self, earlier: Field) -> Bool {
 
 spec fn Field.is_only_spacing(self, text: Str) -> Bool {
   @typed.is_empty() and unicode.trim(text).is_empty()
-}
-
-spec fn Field.only_grew_at_gap(self, earlier: Field) -> Bool {
-  @gap >= earlier.gap
-    and @row.tags[..earlier.gap] == earlier.row.tags[..earlier.gap]
-    and @row.tags[@gap..] == earlier.row.tags[earlier.gap..]
-}
-
-// An entry is a chip, or else the chip that it duplicates is pointed to.
-spec fn Field.holds(self, entry: Str, key: Str) -> Bool {
-  any tag in @row.tags {
-    tag.key == key and (tag.text == entry or @repeated_keys.has(key))
-  }
-}
-
-spec fn Field.holds_all(self, entries: [Entry]) -> Bool {
-  every entry in entries { @holds(entry.text, @key_of(entry.text)) }
 }
 
 // An empty entry wouldn't survive a copy, and a stale key could make a copy drop one as a

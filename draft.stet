@@ -4,7 +4,11 @@ import unicode
 
 pub data Draft { before: Text = "", after: Text = "" }
 
-pub fn Draft.text(self) -> Text { @before + @after }
+pub fn Draft.text(self) -> Text {
+  claim result.bytes == @before.bytes + @after.bytes
+
+  @before + @after
+}
 
 pub fn Draft.is_empty(self) -> Bool { @before.is_empty() and @after.is_empty() }
 
@@ -17,15 +21,23 @@ pub fn Draft.move_to(edit self, offset: Int) {
   self = Draft { before: text[..at], after: text[at..] }
 }
 
-pub fn Draft.move_left(edit self) { @after = @remove_before() + @after }
+pub fn Draft.move_left(edit self) {
+  claim @before + @after == old @before + old @after
+
+  @after = @remove_before() + @after
+}
 
 pub fn Draft.move_right(edit self) {
+  claim @before + @after == old @before + old @after
+
   passed = @remove_after()
   @before.add(passed)
 }
 
 // Removes the character before the caret, if there is one, and returns it.
 pub fn Draft.remove_before(edit self) -> Text {
+  claim @before + result == old @before and @after == old @after
+
   start = unicode.grapheme_start(@before, @before.size - 1)
   removed = copy @before[start..]
   @before.truncate(start)
@@ -35,6 +47,8 @@ pub fn Draft.remove_before(edit self) -> Text {
 // Removes the character after the caret, if there is one, and returns it. Typing can leave the
 // caret inside a character, so this looks at the whole text to find where that one ends.
 pub fn Draft.remove_after(edit self) -> Text {
+  claim result + @after == old @after and @before == old @before
+
   text = @text()
   start = unicode.grapheme_start(text, @before.size)
   end = start + unicode.first_graphemes(text[start..], 1).size

@@ -45,7 +45,7 @@ pub fn Row.insert(edit self, at: Size, new: [Tag]) -> Set<Text> {
   require at <= @tags.size
 
   // The old tags stay as they were, on either side of the added ones.
-  claim @tags.size >= old @tags.size
+  claim old @tags.size <= @tags.size <= old @tags.size + new.size
   claim @tags[..at] == (old @tags)[..at]
   claim @tags[at + @tags.size - old @tags.size..] == (old @tags)[at..]
 
@@ -67,7 +67,7 @@ pub fn Row.insert(edit self, at: Size, new: [Tag]) -> Set<Text> {
   var keys = Set.of(@tags.map(tag => tag.key)), repeated = Set<Text>()
   later = @tags.split_off(at)
   for index, tag in new {
-    invariant @tags.size >= at and @tags[..at] == (old @tags)[..at]
+    invariant at <= @tags.size <= at + index and @tags[..at] == (old @tags)[..at]
     invariant has_no_duplicates(@tags + later)
     invariant every held in @tags { (old @tags).has(held) or new.has(held) }
     invariant if old @tags.size == 0 and has_no_duplicates(new) { @tags == new[..index] }

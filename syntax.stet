@@ -31,6 +31,7 @@ pub fn split(text: Str, separators: Separators) -> Split {
 pub fn entries_in(text: Str, separators: Separators) -> List<Entry> {
   claim found(result) == ended(scanned(ready([]), chars_of(text), separators))
   claim every entry in result { entry.text.size > 0 }
+  claim if text.size == 0 { result.size == 0 }
 
   var reader = read_chars(text.char_list(), separators)
   reader.end_entry()

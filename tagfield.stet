@@ -12,7 +12,7 @@ part proofs/tagfield
 import unicode
 import ./draft { Draft }
 import ./row { Row, Tag }
-import ./syntax { Entry, Separators }
+import ./syntax { Entry, Separators, Split }
 
 pub type Problem = row.Problem
 
@@ -75,6 +75,7 @@ pub type Field {
     and if activity is :armed(at) { at < row.tags.size and at <= gap <= at + 1 } else { true }
   claim every tag in @row.tags { @is_sound(tag) }
   claim if @activity is :reopened(original) { @is_sound(original) }
+  claim if @activity is :armed(_) { @typed.is_empty() }
   claim every pub method {
     @separators == old @separators and @limit == old @limit and identical(@key_of, old @key_of)
   }
@@ -130,8 +131,31 @@ pub fn Field.caret(self) -> Caret {
 // Handles a key. It returns false if the field had no use for it, so that the app can submit a form
 // at an Enter, or move the focus at an arrow.
 pub fn Field.press(edit self, key: Key, check: fn(Str) -> Text?) -> Bool {
-  // Only the armed chip can leave the row, whether it's deleted or reopened.
-  claim every at, tag in old @row.tags { @row.tags.has(tag) or old @activity == :armed(at) }
+  // Only the armed chip can leave the row. Backspace and Delete remove it, and Enter reopens it.
+  claim if old @activity is :armed(at) and key is :backspace | :delete | :enter {
+    @row.tags == (old @row.tags).without(at)
+      and @activity == if key == :enter { :reopened((old @row.tags)[at]) } else { :typing }
+      and @gap == at
+      and @repeated_keys.is_empty()
+  } else {
+    (old self).is_kept_in(@row.tags)
+  }
+
+  claim if @activity is :armed(at) { old @activity is not :armed(_) and (old self).arms(key, at) }
+
+  // Text only leaves the draft by becoming chips, unless it's erased or Escape drops a correction.
+  claim if key is :char(c) {
+    @has_typed(old self, "{c}", syntax.split((old self).typed.before + "{c}", @separators))
+  }
+
+  claim if key is not :char(_) | :escape and old @activity is not :armed(_) {
+    @edited_or_finished(old self, key, syntax.entries_in((old @typed).text(), old @separators))
+  }
+
+  // A key that's left to the app does no more than disarm a chip, and end the pointers.
+  claim if not result {
+    @took_nothing(old self) and @typed == old @typed and @corrects_same_as(old self)
+  }
 
   match (key, @activity) {
     (:char(c), _) => @type_text("{c}", check)
@@ -148,6 +172,11 @@ pub fn Field.press(edit self, key: Key, check: fn(Str) -> Text?) -> Bool {
 
 fn Field.press_at_caret(edit self, key: Key, check: fn(Str) -> Text?) -> Bool {
   claim (old self).is_kept_in(@row.tags)
+  claim if @activity is :armed(at) { (old self).arms(key, at) }
+  claim @edited_or_finished(old self, key, syntax.entries_in((old @typed).text(), old @separators))
+  claim if not result {
+    @took_nothing(old self) and @typed == old @typed and @corrects_same_as(old self)
+  }
 
   @begin_input()
   has_before = not @typed.before.is_empty()
@@ -176,12 +205,7 @@ fn Field.press_at_caret(edit self, key: Key, check: fn(Str) -> Text?) -> Bool {
 // draft.
 pub fn Field.type_text(edit self, text: Str, check: fn(Str) -> Text?) {
   claim (old self).is_kept_in(@row.tags)
-
-  spec ended = syntax.split((old self).typed.before + text, old @separators)
-  claim @typed.before == ended.rest and @typed.after == old @typed.after
-  claim if ended.entries.size > 0 { @activity == :typing } else { @corrects_same_as(old self) }
-  claim @took(old self, ended.entries)
-    or (ended.entries.size == 0 and (old self).is_only_spacing(text) and @keeps_row_of(old self))
+  claim @has_typed(old self, text, syntax.split((old self).typed.before + text, @separators))
 
   // The space in "ann, " mustn't wipe out the pointer to a duplicate before anyone has seen it.
   if @typed.is_empty() and unicode.trim(text).is_empty() { @disarm() } else { @begin_input() }
@@ -197,7 +221,7 @@ pub fn Field.type_text(edit self, text: Str, check: fn(Str) -> Text?) {
 pub fn Field.paste(edit self, text: Str, check: fn(Str) -> Text?) {
   // The text is either still in the draft, or each of its entries is accounted for.
   spec whole = (old self).typed.before + text + (old self).typed.after
-  claim (@draft() == whole and @took(old self, []))
+  claim (@draft() == whole and @took_nothing(old self))
     or (@typed.is_empty() and @took(old self, syntax.entries_in(whole, @separators)))
   claim if (old self).typed.is_empty() { @typed.is_empty() }
   claim if (old self).typed.is_empty()
@@ -216,7 +240,7 @@ pub fn Field.paste(edit self, text: Str, check: fn(Str) -> Text?) {
 
 // Turns the draft into chips. Call it when the field loses the focus.
 pub fn Field.finish(edit self, check: fn(Str) -> Text?) {
-  claim @took(old self, syntax.entries_in((old self).draft(), @separators))
+  claim @took(old self, syntax.entries_in((old @typed).text(), old @separators))
   claim @typed.is_empty() and @activity == :typing
 
   @begin_input()
@@ -227,7 +251,7 @@ pub fn Field.finish(edit self, check: fn(Str) -> Text?) {
 // which the user can see is silently left out.
 pub fn Field.submit(edit self, check: fn(Str) -> Text?) -> List<Text> fails Unresolved {
   // Whether or not it succeeds, it finishes the draft and keeps every chip.
-  claim @took(old self, syntax.entries_in((old self).draft(), @separators))
+  claim @took(old self, syntax.entries_in((old @typed).text(), old @separators))
   claim @typed.is_empty() and @activity == :typing
 
   claim succeeds == (@row.tags.all(tag => tag.flaw is none) and @size() <= (@limit else @size()))
@@ -275,7 +299,7 @@ pub fn Field.move_to_gap(edit self, gap: Size, check: fn(Str) -> Text?) {
   require gap <= @size()
 
   claim (old self).is_kept_in(@row.tags)
-  spec entries = syntax.entries_in((old self).draft(), old @separators)
+  spec entries = syntax.entries_in((old @typed).text(), old @separators)
   claim (old self).takes(entries, @row.tags, @repeated_keys)
   claim @typed.is_empty() and @activity == :typing
   claim @gap == if gap < old @gap { gap } else { @size() - (old @row.tags.size - gap) }
@@ -285,7 +309,7 @@ pub fn Field.move_to_gap(edit self, gap: Size, check: fn(Str) -> Text?) {
 
 // Puts the caret at a byte offset in the draft, or at the nearest place before it that's allowed.
 pub fn Field.move_in_draft(edit self, offset: Size) {
-  claim @took(old self, []) and @row.tags == old @row.tags
+  claim @took_nothing(old self)
   claim @draft() == (old self).draft() and @corrects_same_as(old self)
 
   @begin_input()
@@ -296,7 +320,7 @@ pub fn Field.move_in_draft(edit self, offset: Size) {
 pub fn Field.arm(edit self, at: Size, check: fn(Str) -> Text?) {
   require at < @size()
 
-  spec entries = syntax.entries_in((old self).draft(), old @separators)
+  spec entries = syntax.entries_in((old @typed).text(), old @separators)
   claim (old self).takes(entries, @row.tags, @repeated_keys) and @typed.is_empty()
   claim @activity is :armed(chosen) and @row.tags[chosen] == (old @row.tags)[at]
 
@@ -313,7 +337,7 @@ pub fn Field.reopen(edit self, at: Size, check: fn(Str) -> Text?) {
   claim every other, tag in old @row.tags { other == at or @row.tags.has(tag) }
 
   // The caret is where the chip was, and the others are as `finish` would have left them.
-  spec entries = syntax.entries_in((old self).draft(), old @separators)
+  spec entries = syntax.entries_in((old @typed).text(), old @separators)
   claim (old self).takes(entries, @tags_with_reopened(), @repeated_keys)
 
   @gap = @finish_and_follow(at, check)
@@ -372,7 +396,7 @@ fn Field.finish_draft(edit self, check: fn(Str) -> Text?) {
 
   claim (old self).is_kept_in(@row.tags)
   claim if old @repeated_keys.is_empty() {
-    @took(old self, syntax.entries_in((old self).draft(), @separators))
+    @took(old self, syntax.entries_in((old @typed).text(), old @separators))
   }
 
   claim @typed.is_empty() and @activity == :typing
@@ -398,7 +422,8 @@ fn Field.restore(edit self, original: Tag) {
 fn Field.finish_and_follow(edit self, position: Size, check: fn(Str) -> Text?) -> Size {
   require position <= @size()
 
-  claim @took(old self, syntax.entries_in((old self).draft(), @separators))
+  claim @took(old self, syntax.entries_in((old @typed).text(), old @separators))
+  claim (old self).is_kept_in(@row.tags)
   claim @typed.is_empty() and @activity == :typing and result <= @size()
   claim result
     == if position < old @gap { position } else { @size() - (old @row.tags.size - position) }
@@ -443,6 +468,7 @@ fn Field.add_tags(edit self, tags: [Tag]) {
     @row.tags.has(tag) or (@repeated_keys.has(tag.key) and row.has_key(@row.tags, tag.key))
   }
 
+  claim @size() <= old @row.tags.size + tags.size
   claim every tag in @row.tags { (old @row.tags).has(tag) or tags.has(tag) }
   claim every key in @repeated_keys { row.is_repeated(key, old @row.tags, tags) }
   claim every at, tag in tags {
@@ -490,25 +516,39 @@ spec fn Field.took(self, earlier: Field, entries: [Entry]) -> Bool {
     and @row.tags.size - @gap == earlier.row.tags.size - earlier.gap
 }
 
-// If these entries go in at the caret, they may leave these tags, and pointers to these keys.
 spec fn Field.takes(self, entries: [Entry], tags: [Tag], pointers: Set<Text>) -> Bool {
-  @is_kept_in(tags)
+  Slot { tags: @row.tags, gap: @gap, key_of: @key_of }.takes(entries, tags, pointers)
+}
+
+spec fn Field.is_kept_in(self, tags: [Tag]) -> Bool { is_kept_in(@row.tags, @gap, tags) }
+
+// All that decides what becomes of an entry. Most calls change other parts of the field before they
+// finish the draft, and leaving those out keeps their proofs quick.
+spec data Slot { tags: List<Tag>, gap: Size, key_of: fn(Str) -> Text }
+
+// If these entries go in at the caret, they may leave these tags, and pointers to these keys.
+spec fn Slot.takes(self, entries: [Entry], tags: [Tag], pointers: Set<Text>) -> Bool {
+  opaque
+
+  is_kept_in(@tags, @gap, tags)
+    and tags.size <= @tags.size + entries.size
     and @loses_none_of(entries, tags, pointers)
     and @adds_only(entries, tags)
     and @points_to_duplicates(entries, pointers)
 }
 
-// The tags have all of this field's in order, and any others are where its caret is.
-spec fn Field.is_kept_in(self, tags: [Tag]) -> Bool {
-  added = tags.size - @row.tags.size
+// The tags have all of the earlier ones in order, and any others are at the gap.
+spec fn is_kept_in(earlier: [Tag], gap: Size, tags: [Tag]) -> Bool {
+  added = tags.size - earlier.size
   added >= 0
-    and tags[..@gap] == @row.tags[..@gap]
-    and tags[@gap + added..] == @row.tags[@gap..]
-    and every tag in @row.tags { tags.has(tag) }
+    and gap <= earlier.size
+    and tags[..gap] == earlier[..gap]
+    and tags[gap + added..] == earlier[gap..]
+    and every tag in earlier { tags.has(tag) }
 }
 
 // Each entry is a chip, or else the chip that it duplicates is pointed to.
-spec fn Field.loses_none_of(self, entries: [Entry], tags: [Tag], pointers: Set<Text>) -> Bool {
+spec fn Slot.loses_none_of(self, entries: [Entry], tags: [Tag], pointers: Set<Text>) -> Bool {
   every entry in entries {
     any tag in tags {
       tag.key == @key_of(entry.text) and (tag.text == entry.text or pointers.has(tag.key))
@@ -516,14 +556,14 @@ spec fn Field.loses_none_of(self, entries: [Entry], tags: [Tag], pointers: Set<T
   }
 }
 
-spec fn Field.adds_only(self, entries: [Entry], tags: [Tag]) -> Bool {
+spec fn Slot.adds_only(self, entries: [Entry], tags: [Tag]) -> Bool {
   every tag in tags {
-    @row.tags.has(tag) or any entry in entries { entry.text == tag.text }
+    @tags.has(tag) or any entry in entries { entry.text == tag.text }
   }
 }
 
 // Each entry that's a duplicate points to its chip, and no other chip is pointed to.
-spec fn Field.points_to_duplicates(self, entries: [Entry], pointers: Set<Text>) -> Bool {
+spec fn Slot.points_to_duplicates(self, entries: [Entry], pointers: Set<Text>) -> Bool {
   (every at, entry in entries {
     if @is_duplicate(entries, at) { pointers.has(@key_of(entry.text)) }
   })
@@ -533,9 +573,9 @@ spec fn Field.points_to_duplicates(self, entries: [Entry], pointers: Set<Text>) 
 }
 
 // This entry has the key of a chip, or of an entry before it.
-spec fn Field.is_duplicate(self, entries: [Entry], at: Size) -> Bool {
+spec fn Slot.is_duplicate(self, entries: [Entry], at: Size) -> Bool {
   entry = entries.get(at) else return false
-  row.has_key(@row.tags, @key_of(entry.text))
+  row.has_key(@tags, @key_of(entry.text))
     or any before in 0..at { @key_of(entries[before].text) == @key_of(entry.text) }
 }
 
@@ -544,12 +584,40 @@ spec fn Field.corrects_same_as(self, earlier: Field) -> Bool {
   @activity == if earlier.activity is :armed(_) { :typing } else { earlier.activity }
 }
 
+// The text was typed, and `split` is what it made of the draft before the caret. Spaces that are
+// typed with no draft leave the pointers as they were.
+spec fn Field.has_typed(self, earlier: Field, text: Str, split: Split) -> Bool {
+  has_ended = split.entries.size > 0
+  is_only_spacing = earlier.typed.is_empty() and unicode.trim(text).is_empty() and not has_ended
+  @typed == Draft { before: split.rest, after: earlier.typed.after }
+    and (if has_ended { @activity == :typing } else { @corrects_same_as(earlier) })
+    and if is_only_spacing { @keeps_row_of(earlier) } else { @took(earlier, split.entries) }
+}
+
+spec fn Field.took_nothing(self, earlier: Field) -> Bool {
+  @row.tags == earlier.row.tags and @gap == earlier.gap and @repeated_keys.is_empty()
+}
+
 spec fn Field.keeps_row_of(self, earlier: Field) -> Bool {
   @row.tags == earlier.row.tags and @gap == earlier.gap and @repeated_keys == earlier.repeated_keys
 }
 
-spec fn Field.is_only_spacing(self, text: Str) -> Bool {
-  @typed.is_empty() and unicode.trim(text).is_empty()
+// Either the draft became chips, whose entries these are, or the key kept to the draft.
+spec fn Field.edited_or_finished(self, earlier: Field, key: Key, entries: [Entry]) -> Bool {
+  (was, now) = (earlier.typed, @typed)
+  is_edited = match key {
+    :backspace => now.before.is_prefix_of(was.before) and now.after == was.after
+    :delete => now.before == was.before and was.after.ends_with(now.after)
+    else => now.before + now.after == was.before + was.after
+  }
+
+  (is_edited and @took_nothing(earlier))
+    or (now.is_empty() and earlier.takes(entries, @row.tags, @repeated_keys))
+}
+
+// With no draft, Backspace arms the chip before the caret, and Delete arms the one after it.
+spec fn Field.arms(self, key: Key, at: Size) -> Bool {
+  @typed.is_empty() and ((key == :backspace and at == @gap - 1) or (key == :delete and at == @gap))
 }
 
 // An empty entry wouldn't survive a copy, and a stale key could make a copy drop one as a

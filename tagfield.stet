@@ -7,8 +7,6 @@
 
 pub module
 
-part proofs/tagfield
-
 import unicode
 import ./draft { Draft }
 import ./row { Row, Tag }
@@ -81,6 +79,14 @@ pub type Field {
   }
 
 pub fn Field.new(options: Options = Options {}) -> Field fails QuoteAsSeparator {
+  claim fails == options.separators.char_list().has('"')
+  claim if succeeds {
+    result.has_options(options)
+      and result.row.tags.size == 0
+      and result.typed.is_empty()
+      and result.activity == :typing
+  }
+
   separators = Separators.of(options.separators.char_list()) else fail QuoteAsSeparator {}
   Field { separators, limit: options.limit, key_of: options.key_of }
 }
@@ -157,6 +163,8 @@ pub fn Field.press(edit self, key: Key, check: fn(Str) -> Text?) -> Bool {
     @took_nothing(old self) and @typed == old @typed and @corrects_same_as(old self)
   }
 
+  claim if (old self).obeys(check) { @obeys(check) }
+
   match (key, @activity) {
     (:char(c), _) => @type_text("{c}", check)
     (:backspace | :delete, :armed(at)) => _ = @remove(at)
@@ -177,6 +185,8 @@ fn Field.press_at_caret(edit self, key: Key, check: fn(Str) -> Text?) -> Bool {
   claim if not result {
     @took_nothing(old self) and @typed == old @typed and @corrects_same_as(old self)
   }
+
+  claim if (old self).obeys(check) { @obeys(check) }
 
   @begin_input()
   has_before = not @typed.before.is_empty()
@@ -206,6 +216,7 @@ fn Field.press_at_caret(edit self, key: Key, check: fn(Str) -> Text?) -> Bool {
 pub fn Field.type_text(edit self, text: Str, check: fn(Str) -> Text?) {
   claim (old self).is_kept_in(@row.tags)
   claim @has_typed(old self, text, syntax.split((old self).typed.before + text, @separators))
+  claim if (old self).obeys(check) { @obeys(check) }
 
   // The space in "ann, " mustn't wipe out the pointer to a duplicate before anyone has seen it.
   if @typed.is_empty() and unicode.trim(text).is_empty() { @disarm() } else { @begin_input() }
@@ -230,6 +241,8 @@ pub fn Field.paste(edit self, text: Str, check: fn(Str) -> Text?) {
     @has_just(syntax.entries_in(text, @separators))
   }
 
+  claim if (old self).obeys(check) { @obeys(check) }
+
   @begin_input()
   was_empty = @typed.is_empty()
   @typed.before.add(text)
@@ -242,6 +255,7 @@ pub fn Field.paste(edit self, text: Str, check: fn(Str) -> Text?) {
 pub fn Field.finish(edit self, check: fn(Str) -> Text?) {
   claim @took(old self, syntax.entries_in((old @typed).text(), old @separators))
   claim @typed.is_empty() and @activity == :typing
+  claim if (old self).obeys(check) { @obeys(check) }
 
   @begin_input()
   @finish_draft(check)
@@ -256,6 +270,9 @@ pub fn Field.submit(edit self, check: fn(Str) -> Text?) -> List<Text> fails Unre
 
   claim succeeds == (@row.tags.all(tag => tag.flaw is none) and @size() <= (@limit else @size()))
   claim if succeeds { result == @row.tags.map(tag => tag.text) }
+  claim if succeeds and (old self).obeys(check) {
+    every entry in result { check(entry) is none }
+  }
 
   claim if fails Unresolved { at, entry, problem } {
     at < @size()
@@ -263,6 +280,8 @@ pub fn Field.submit(edit self, check: fn(Str) -> Text?) -> List<Text> fails Unre
       and @chips()[at].problem == problem
       and every chip in @chips()[..at] { chip.problem is none }
   }
+
+  claim if (old self).obeys(check) { @obeys(check) }
 
   @finish(check)
   for at, chip in @chips() {
@@ -280,6 +299,7 @@ pub fn Field.submit(edit self, check: fn(Str) -> Text?) -> List<Text> fails Unre
 pub fn Field.add(edit self, entries: [Text], check: fn(Str) -> Text?) {
   claim @took(old self, entries.filter(text => text.size > 0).map(text => Entry { text }))
   claim @typed == old @typed and @corrects_same_as(old self)
+  claim if (old self).obeys(check) { @obeys(check) }
 
   @begin_input()
   @add_entries(entries.filter(text => not text.is_empty()).map(text => Entry { text }), check)
@@ -289,6 +309,7 @@ pub fn Field.add(edit self, entries: [Text], check: fn(Str) -> Text?) {
 pub fn Field.complete(edit self, entry: Str, check: fn(Str) -> Text?) {
   claim @took(old self, if entry.size > 0 { [Entry { text: entry }] } else { [] })
   claim @typed.is_empty() and @activity == :typing
+  claim if (old self).obeys(check) { @obeys(check) }
 
   @clear_draft()
   @add([entry], check)
@@ -303,6 +324,7 @@ pub fn Field.move_to_gap(edit self, gap: Size, check: fn(Str) -> Text?) {
   claim (old self).takes(entries, @row.tags, @repeated_keys)
   claim @typed.is_empty() and @activity == :typing
   claim @gap == if gap < old @gap { gap } else { @size() - (old @row.tags.size - gap) }
+  claim if (old self).obeys(check) { @obeys(check) }
 
   @gap = @finish_and_follow(gap, check)
 }
@@ -323,6 +345,7 @@ pub fn Field.arm(edit self, at: Size, check: fn(Str) -> Text?) {
   spec entries = syntax.entries_in((old @typed).text(), old @separators)
   claim (old self).takes(entries, @row.tags, @repeated_keys) and @typed.is_empty()
   claim @activity is :armed(chosen) and @row.tags[chosen] == (old @row.tags)[at]
+  claim if (old self).obeys(check) { @obeys(check) }
 
   armed = @finish_and_follow(at, check)
   @gap = armed + 1
@@ -339,6 +362,7 @@ pub fn Field.reopen(edit self, at: Size, check: fn(Str) -> Text?) {
   // The caret is where the chip was, and the others are as `finish` would have left them.
   spec entries = syntax.entries_in((old @typed).text(), old @separators)
   claim (old self).takes(entries, @tags_with_reopened(), @repeated_keys)
+  claim if (old self).obeys(check) { @obeys(check) }
 
   @gap = @finish_and_follow(at, check)
   original = @row.remove(@gap)
@@ -400,6 +424,7 @@ fn Field.finish_draft(edit self, check: fn(Str) -> Text?) {
   }
 
   claim @typed.is_empty() and @activity == :typing
+  claim if (old self).obeys(check) { @obeys(check) }
 
   @add_entries(syntax.entries_in(@typed.text(), @separators), check)
   @clear_draft()
@@ -431,6 +456,8 @@ fn Field.finish_and_follow(edit self, position: Size, check: fn(Str) -> Text?) -
     result < @size() and @row.tags[result] == (old @row.tags)[position]
   }
 
+  claim if (old self).obeys(check) { @obeys(check) }
+
   old_gap = @gap
   @finish(check)
   if position < old_gap { position } else { position + (@gap - old_gap) }
@@ -442,6 +469,7 @@ fn Field.add_entries(edit self, entries: [Entry], check: fn(Str) -> Text?) {
 
   claim if old @row.tags.size == 0 and @are_different(entries) { @has_just(entries) }
   claim if entries.size == 0 { identical(self, old self) } else { @took(old self, entries) }
+  claim if (old self).obeys(check) { @obeys(check) }
 
   // Most keys end no entry, and shouldn't cost more in a field with many chips.
   if entries.is_empty() { return }
@@ -451,6 +479,8 @@ fn Field.add_entries(edit self, entries: [Entry], check: fn(Str) -> Text?) {
     invariant every at in 0..done {
       tags[at].text == entries[at].text and tags[at].key == @key_of(entries[at].text)
     }
+
+    invariant every tag in tags { is_marked_by(tag, check) }
 
     tags.push(Tag { text: entry.text, key: @key_of(entry.text), flaw: flaw_of(entry, check) })
   }
@@ -618,6 +648,29 @@ spec fn Field.edited_or_finished(self, earlier: Field, key: Key, entries: [Entry
 // With no draft, Backspace arms the chip before the caret, and Delete arms the one after it.
 spec fn Field.arms(self, key: Key, at: Size) -> Bool {
   @typed.is_empty() and ((key == :backspace and at == @gap - 1) or (key == :delete and at == @gap))
+}
+
+// Each chip is marked as this check says. That holds of a new field, and each call keeps it so.
+internal spec fn Field.obeys(self, check: fn(Str) -> Text?) -> Bool {
+  (every tag in @row.tags { is_marked_by(tag, check) })
+    and if @activity is :reopened(original) { is_marked_by(original, check) } else { true }
+}
+
+spec fn is_marked_by(tag: Tag, check: fn(Str) -> Text?) -> Bool {
+  match tag.flaw {
+    none => check(tag.text) is none
+    some(:invalid(reason)) => check(tag.text) is some(said) and said == reason
+    some(:open_quote) => true
+    some(:over_limit(_)) => false
+  }
+}
+
+internal spec fn Field.tags(self) -> [Tag] { @row.tags }
+
+internal spec fn Field.has_options(self, options: Options) -> Bool {
+  @separators == options.separators.chars.remaining()
+    and @limit == options.limit
+    and identical(@key_of, options.key_of)
 }
 
 // An empty entry wouldn't survive a copy, and a stale key could make a copy drop one as a

@@ -1,0 +1,85 @@
+// The rules that take several calls to state. These functions are only here for their proofs.
+import ./syntax
+import ./tagfield { Field, Key, Options, Unresolved }
+
+// A stored function stands for any check, so proofs that pass it cover more than the demo's.
+pub data AnyCheck { check: fn(Str) -> Text? }
+
+// Every call that can change a field.
+pub type Call =
+  | press(Key)
+  | type_text(Text)
+  | paste(Text)
+  | finish
+  | submit
+  | add(List<Text>)
+  | complete(Text)
+  | move_to_gap(Size)
+  | move_in_draft(Size)
+  | arm(Size)
+  | reopen(Size)
+  | remove(Size)
+
+fn make_call(edit field: Field, call: Call, options: Options, check: fn(Str) -> Text?) {
+  claim if (old field).obeys(check) { field.obeys(check) }
+  claim if (old field).has_options(options) { field.has_options(options) }
+
+  match call {
+    :press(key) => _ = field.press(key, check)
+    :type_text(text) => field.type_text(text, check)
+    :paste(text) => field.paste(text, check)
+    :finish => field.finish(check)
+    :submit => _ = field.submit(check) catch _ {}
+    :add(entries) => field.add(entries, check)
+    :complete(entry) => field.complete(entry, check)
+    :move_to_gap(gap) => if gap <= field.size() { field.move_to_gap(gap, check) }
+    :move_in_draft(offset) => field.move_in_draft(offset)
+    :arm(at) => if at < field.size() { field.arm(at, check) }
+    :reopen(at) => if at < field.size() { field.reopen(at, check) }
+    :remove(at) => if at < field.size() { _ = field.remove(at) }
+  }
+}
+
+// Whatever is done to a field, the app is never handed an entry that its check refuses, or more
+// entries than its limit.
+pub fn submit_after(options: Options, calls: [Call], with_any: AnyCheck) -> List<Text> {
+  claim if succeeds {
+    every entry in result { with_any.check(entry) is none }
+  }
+
+  claim if succeeds and options.limit is some(most) { result.size <= most }
+
+  // And an entry is only called invalid for the reason that the check gives.
+  claim if fails Unresolved { entry, problem: :invalid(reason), .. } {
+    with_any.check(entry) is some(said) and said == reason
+  }
+
+  var field = Field.new(options)
+  for call in calls {
+    invariant field.obeys(entry => with_any.check(entry)) and field.has_options(options)
+
+    make_call(edit field, call, options, entry => with_any.check(entry))
+  }
+
+  field.submit(entry => with_any.check(entry))
+}
+
+// Copying a field's chips and pasting them into an empty field gives the same entries in order.
+pub fn copy_and_paste(from: Field, options: Options, with_any: AnyCheck) -> Field {
+  proved require from.has_options(options)
+
+  claim succeeds and result.draft() == "" and result.size() == from.size()
+  claim if succeeds {
+    every at, tag in from.tags() { result.tags()[at].text == tag.text }
+  }
+
+  var field = Field.new(options)
+  entries = from.chips().map(chip => chip.text)
+  prove entries == from.tags().map(tag => tag.text)
+  separators = syntax.Separators.of(options.separators.char_list()) else panic("it made a field")
+  _ = syntax.reads_back(entries, separators)
+  copied = from.copy_all()
+  prove copied == syntax.joined(entries, separators)
+  field.paste(copied, entry => with_any.check(entry))
+  field
+}

@@ -64,22 +64,35 @@ pub fn submit_after(options: Options, calls: [Call], with_any: AnyCheck) -> List
   field.submit(entry => with_any.check(entry))
 }
 
-// Copying a field's chips and pasting them into an empty field gives the same entries in order.
-pub fn copy_and_paste(from: Field, options: Options, with_any: AnyCheck) -> Field {
+// Copying any run of a field's chips and pasting it into an empty field gives the same entries in
+// order.
+pub fn copy_and_paste(
+  from: Field,
+  start: Size,
+  end: Size,
+  options: Options,
+  with_any: AnyCheck,
+) -> Field {
+  require start <= end <= from.size()
   proved require from.has_options(options)
 
-  claim succeeds and result.draft() == "" and result.size() == from.size()
+  claim succeeds and result.draft() == "" and result.size() == end - start
   claim if succeeds {
-    every at, tag in from.tags() { result.tags()[at].text == tag.text }
+    every at, tag in result.tags() { tag.text == from.tags()[start + at].text }
   }
 
   var field = Field.new(options)
-  entries = from.chips().map(chip => chip.text)
-  prove entries == from.tags().map(tag => tag.text)
+  entries = from.chips()[start..end].map(chip => chip.text)
+  prove entries == from.tags()[start..end].map(tag => tag.text)
   separators = syntax.Separators.of(options.separators.char_list()) else panic("it made a field")
   _ = syntax.reads_back(entries, separators)
-  copied = from.copy_all()
+  copied = from.copy_range(start, end)
   prove copied == syntax.joined(entries, separators)
   field.paste(copied, entry => with_any.check(entry))
   field
+}
+
+// So that holds of `copy_all` too.
+pub proof fn copy_all_is_widest_range(field: Field) {
+  claim field.copy_all() == field.copy_range(0, field.tags().size)
 }

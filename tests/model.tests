@@ -137,12 +137,26 @@ fn Model.drop(edit self, text: Str) {
   @right.retain(cell => cell.text != text)
 }
 
+fn Model.is_plain(self, text: Str) -> Bool {
+  cut_entry(text, @separators) == Cut { piece: text } and meaning(text) == text
+}
+
+fn Model.joined(self, cells: [Cell]) -> Text {
+  separator = @separators.char_list().first() else '\n'
+  cells
+    .map(cell => if @is_plain(cell.text) {
+      cell.text
+    } else {
+      `"` + cell.text.replace(`"`, `""`) + `"`
+    })
+    .join(if separator.is_space() { "{separator}" } else { "{separator} " })
+}
+
 fn Model.reopen(edit self, text: Str) {
   cell = @cells().first_where(each => each.text == text) else panic("no such chip")
   @drop(text)
   @original = cell
-  is_plain = cut_entry(text, @separators) == Cut { piece: text } and meaning(text) == text
-  if is_plain or cell.problem == :open_quote {
+  if @is_plain(text) or cell.problem == :open_quote {
     @before = text
   } else {
     (@before, @after) = (`"` + text.replace(`"`, `""`), `"`)
@@ -325,7 +339,7 @@ fn use_mouse(edit field: Field, edit model: Model, edit dice: Dice) {
   }
 }
 
-type Call = type_text | add | complete | finish | submit | change_check
+type Call = type_text | add | complete | finish | submit | copy_range | change_check
 
 // Makes one of the calls that an app makes by itself, in both.
 fn use_app(edit field: Field, edit model: Model, edit dice: Dice) {
@@ -354,6 +368,13 @@ fn use_app(edit field: Field, edit model: Model, edit dice: Dice) {
       model.begin()
       model.finish()
       expect_submit(edit field, model)
+    }
+    :copy_range => {
+      cells = model.cells()
+      end = dice.below(cells.size + 1)
+      start = dice.below(end + 1)
+      expect field.copy_range(start, end) == model.joined(cells[start..end])
+      expect field.copy_all() == model.joined(cells)
     }
     :change_check => model.banned = dice.character()
   }

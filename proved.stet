@@ -96,3 +96,27 @@ pub fn copy_and_paste(
 pub proof fn copy_all_is_widest_range(field: Field) {
   claim field.copy_all() == field.copy_range(0, field.tags().size)
 }
+
+// If a chip is reopened, then however its text is edited, Escape gives back the row as it was. This
+// returns false if one of the keys ends the correction first.
+pub fn reopen_and_escape(edit field: Field, at: Size, keys: [Key], with_any: AnyCheck) -> Bool {
+  require at < field.size()
+
+  claim if result {
+    field.tags().has((old field).tags()[at]) and field.draft() == ""
+  }
+
+  claim if result and (old field).draft() == "" { field.tags() == (old field).tags() }
+  claim if keys.size == 0 { result }
+
+  field.reopen(at, entry => with_any.check(entry))
+  spec reopened = field
+  for key in keys {
+    invariant field.reopened() is not none and field.keeps_correction_of(reopened)
+
+    _ = field.press(key, entry => with_any.check(entry))
+    if field.reopened() is none { return false }
+  }
+
+  field.press(:escape, entry => with_any.check(entry))
+}

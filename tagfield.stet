@@ -158,6 +158,15 @@ pub fn Field.press(edit self, key: Key, check: fn(Str) -> Text?) -> Bool {
     @edited_or_finished(old self, key, syntax.entries_in((old @typed).text(), old @separators))
   }
 
+  claim if key == :escape and old @activity is not :reopened(_) {
+    @took_nothing(old self) and @typed == old @typed
+  }
+
+  // A chip that's being corrected keeps its place, and Escape puts it back there.
+  claim if old @activity is :reopened(original) {
+    if key == :escape { @restored(old self, original) } else { @keeps_correction_of(old self) }
+  }
+
   // A key that's left to the app does no more than disarm a chip, and end the pointers.
   claim if not result {
     @took_nothing(old self) and @typed == old @typed and @corrects_same_as(old self)
@@ -181,6 +190,8 @@ pub fn Field.press(edit self, key: Key, check: fn(Str) -> Text?) -> Bool {
 fn Field.press_at_caret(edit self, key: Key, check: fn(Str) -> Text?) -> Bool {
   claim (old self).is_kept_in(@row.tags)
   claim if @activity is :armed(at) { (old self).arms(key, at) }
+  claim if key == :escape { not result }
+  claim @keeps_correction_of(old self)
   claim @edited_or_finished(old self, key, syntax.entries_in((old @typed).text(), old @separators))
   claim if not result {
     @took_nothing(old self) and @typed == old @typed and @corrects_same_as(old self)
@@ -362,6 +373,8 @@ pub fn Field.reopen(edit self, at: Size, check: fn(Str) -> Text?) {
   // The caret is where the chip was, and the others are as `finish` would have left them.
   spec entries = syntax.entries_in((old @typed).text(), old @separators)
   claim (old self).takes(entries, @tags_with_reopened(), @repeated_keys)
+  claim if (old self).typed.is_empty() { @tags_with_reopened() == old @row.tags }
+  claim not row.has_key(@row.tags, (old @row.tags)[at].key)
   claim if (old self).obeys(check) { @obeys(check) }
 
   @gap = @finish_and_follow(at, check)
@@ -438,9 +451,13 @@ fn Field.clear_draft(edit self) {
 fn Field.restore(edit self, original: Tag) {
   proved require @is_sound(original)
 
+  claim (old self).is_kept_in(@row.tags) and @restored(old self, original)
+
   @begin_input()
   @clear_draft()
   @add_tags([original])
+  prove if @size() > old @row.tags.size { @row.tags[old @gap] == original }
+  prove (@size() == old @row.tags.size) == row.has_key(old @row.tags, original.key)
 }
 
 // Finishes the draft, whose chips push the later ones along, and returns where a position went.
@@ -643,6 +660,23 @@ spec fn Field.edited_or_finished(self, earlier: Field, key: Key, entries: [Entry
 
   (is_edited and @took_nothing(earlier))
     or (now.is_empty() and earlier.takes(entries, @row.tags, @repeated_keys))
+}
+
+// If a chip is still reopened, it's the same one, with the same place among the same chips.
+internal spec fn Field.keeps_correction_of(self, earlier: Field) -> Bool {
+  @activity is not :reopened(_)
+    or (@activity == earlier.activity and @row.tags == earlier.row.tags and @gap == earlier.gap)
+}
+
+// The original is back at the caret, unless the app has added a duplicate of it meanwhile.
+spec fn Field.restored(self, earlier: Field, original: Tag) -> Bool {
+  (tags, gap) = (earlier.row.tags, earlier.gap)
+  is_duplicate = row.has_key(tags, original.key)
+  @typed.is_empty()
+    and @activity == :typing
+    and @row.tags == (if is_duplicate { tags[..] } else { tags[..gap] + [original] + tags[gap..] })
+    and @repeated_keys.has(original.key) == is_duplicate
+    and every key in @repeated_keys { key == original.key }
 }
 
 // With no draft, Backspace arms the chip before the caret, and Delete arms the one after it.

@@ -64,6 +64,10 @@ pub fn submit_after(options: Options, calls: [Call], with_any: AnyCheck) -> List
   field.submit(entry => with_any.check(entry))
 }
 
+fn separators_in(options: Options) -> syntax.Separators {
+  syntax.Separators.of(options.separators.char_list()) else panic("a field has these options")
+}
+
 // Copying any run of a field's chips and pasting it into an empty field gives the same entries in
 // order.
 pub fn copy_and_paste(
@@ -84,11 +88,20 @@ pub fn copy_and_paste(
   var field = Field.new(options)
   entries = from.chips()[start..end].map(chip => chip.text)
   prove entries == from.tags()[start..end].map(tag => tag.text)
-  separators = syntax.Separators.of(options.separators.char_list()) else panic("it made a field")
-  _ = syntax.reads_back(entries, separators)
+  separators = separators_in(options)
+  read_back = syntax.reads_back(entries, separators)
   copied = from.copy_range(start, end)
   prove copied == syntax.joined(entries, separators)
+  prove every i, entry in read_back { options.key_of(entry.text) == from.tags()[start + i].key }
+  prove every i in 0..read_back.size {
+    every j in 0..i {
+      options.key_of(read_back[i].text) != options.key_of(read_back[j].text)
+    }
+  }
+
   field.paste(copied, entry => with_any.check(entry))
+  prove field.size() == read_back.size
+  prove every i, entry in read_back { field.tags()[i].text == entry.text }
   field
 }
 
@@ -119,4 +132,31 @@ pub fn reopen_and_escape(edit field: Field, at: Size, keys: [Key], with_any: Any
   }
 
   field.press(:escape, entry => with_any.check(entry))
+}
+
+// If a chip is reopened and then finished with no change, the row is as it was, marks and all.
+pub fn reopen_and_finish(
+  edit field: Field,
+  at: Size,
+  by_enter: Bool,
+  options: Options,
+  with_any: AnyCheck,
+) {
+  require at < field.size()
+  proved require field.has_options(options) and field.obeys(entry => with_any.check(entry))
+
+  claim field.tags().has((old field).tags()[at]) and field.draft() == ""
+  claim if (old field).draft() == "" { field.tags() == (old field).tags() }
+
+  field.reopen(at, entry => with_any.check(entry))
+
+  read_back = syntax.entries_in(field.draft(), separators_in(options))
+  spec reopened = field
+  if by_enter {
+    _ = field.press(:enter, entry => with_any.check(entry))
+  } else {
+    field.finish(entry => with_any.check(entry))
+  }
+
+  proof tagfield.chip_comes_back(reopened, field, read_back, entry => with_any.check(entry))
 }

@@ -31,6 +31,10 @@ pub spec fn has_key(tags: [Tag], key: Str) -> Bool {
   any tag in tags { tag.key == key }
 }
 
+pub spec fn are_all_new(held: [Tag], new: [Tag]) -> Bool {
+  has_no_duplicates(new) and every tag in new { not has_key(held, tag.key) }
+}
+
 // Among the new tags, one has this key, which a held tag or an earlier new one has already.
 pub spec fn is_repeated(key: Str, held: [Tag], new: [Tag]) -> Bool {
   any at in 0..new.size {
@@ -49,9 +53,9 @@ pub fn Row.insert(edit self, at: Size, new: [Tag]) -> Set<Text> {
   claim @tags[..at] == (old @tags)[..at]
   claim @tags[at + @tags.size - old @tags.size..] == (old @tags)[at..]
 
-  // Nothing else is added, and new tags that are all different keep their order.
+  // Nothing else is added, and the new tags keep their order if none is a duplicate.
   claim every tag in @tags { (old @tags).has(tag) or new.has(tag) }
-  claim if old @tags.size == 0 and has_no_duplicates(new) { @tags == new }
+  claim if are_all_new(old @tags, new) { @tags == (old @tags)[..at] + new + (old @tags)[at..] }
 
   // Each new tag is added, or else is reported as the duplicate of one that's there.
   claim every tag in new {
@@ -70,7 +74,7 @@ pub fn Row.insert(edit self, at: Size, new: [Tag]) -> Set<Text> {
     invariant at <= @tags.size <= at + index and @tags[..at] == (old @tags)[..at]
     invariant has_no_duplicates(@tags + later)
     invariant every held in @tags { (old @tags).has(held) or new.has(held) }
-    invariant if old @tags.size == 0 and has_no_duplicates(new) { @tags == new[..index] }
+    invariant if are_all_new(old @tags, new) { @tags == (old @tags)[..at] + new[..index] }
     invariant every held in @tags { keys.has(held.key) }
     invariant every held in later { keys.has(held.key) }
     invariant every key in keys { has_key(@tags, key) or has_key(later, key) }

@@ -7,6 +7,8 @@
 
 part proofs/syntax
 
+import unicode
+
 // The characters that end an entry. Line breaks always do, so they needn't be listed.
 pub type Separators = List<Char> where not it.has('"')
 
@@ -19,8 +21,9 @@ pub data Split { entries: List<Entry>, rest: Text }
 pub fn split(text: Str, separators: Separators) -> Split {
   spec state = scanned(ready([]), chars_of(text), separators)
   claim found(result.entries) == state.entries and chars_of(result.rest) == state.piece
-  claim every entry in result.entries { entry.text.size > 0 }
+  claim every entry in result.entries { entry.text.size > 0 and not entry.has_open_quote }
 
+  proof separators_end_no_open_quote(chars_of(text), separators)
   reader = read_chars(text.char_list(), separators)
   rest = Text.from_chars(reader.piece)
   proof chars_survive(rest, reader.piece)
@@ -32,7 +35,11 @@ pub fn entries_in(text: Str, separators: Separators) -> List<Entry> {
   claim found(result) == ended(scanned(ready([]), chars_of(text), separators))
   claim every entry in result { entry.text.size > 0 }
   claim if text.size == 0 { result.size == 0 }
+  claim every entry in result {
+    not entry.has_open_quote or is_unclosed(entry.text, separators)
+  }
 
+  proof open_entries_read_back(chars_of(text), separators)
   var reader = read_chars(text.char_list(), separators)
   reader.end_entry()
   reader.entries
@@ -40,7 +47,13 @@ pub fn entries_in(text: Str, separators: Separators) -> List<Entry> {
 
 // Returns an entry as it would have to be typed.
 pub fn written(entry: Str, separators: Separators) -> Text {
-  Text.from_chars(written_chars(entry.char_list(), separators))
+  claim chars_of(result) == spelled(chars_of(entry), separators)
+  claim if result != entry { result.ends_with(`"`) } by { last_quote_is_last_byte(result) }
+
+  chars = written_chars(entry.char_list(), separators)
+  text = Text.from_chars(chars)
+  proof chars_survive(text, chars)
+  text
 }
 
 // Returns text that splits into these entries. It uses the first separator, or else line breaks.

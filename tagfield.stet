@@ -7,6 +7,8 @@
 
 pub module
 
+part proofs/tagfield
+
 import unicode
 import ./draft { Draft }
 import ./row { Row, Tag }
@@ -158,14 +160,17 @@ pub fn Field.press(edit self, key: Key, check: fn(Str) -> Text?) -> Bool {
     @edited_or_finished(old self, key, syntax.entries_in((old @typed).text(), old @separators))
   }
 
+  claim if key == :enter and old @activity is not :armed(_) {
+    @typed.is_empty() and @activity == :typing
+  }
+
   claim if key == :escape and old @activity is not :reopened(_) {
     @took_nothing(old self) and @typed == old @typed
   }
 
   // A chip that's being corrected keeps its place, and Escape puts it back there.
-  claim if old @activity is :reopened(original) {
-    if key == :escape { @restored(old self, original) } else { @keeps_correction_of(old self) }
-  }
+  claim if old @activity is :reopened(_) { @keeps_correction_of(old self) }
+  claim if old @activity is :reopened(original) and key == :escape { @restored(old self, original) }
 
   // A key that's left to the app does no more than disarm a chip, and end the pointers.
   claim if not result {
@@ -191,6 +196,10 @@ fn Field.press_at_caret(edit self, key: Key, check: fn(Str) -> Text?) -> Bool {
   claim (old self).is_kept_in(@row.tags)
   claim if @activity is :armed(at) { (old self).arms(key, at) }
   claim if key == :escape { not result }
+  claim if key == :enter and old @activity is not :reopened(_) {
+    @typed.is_empty() and @activity == :typing
+  }
+
   claim @keeps_correction_of(old self)
   claim @edited_or_finished(old self, key, syntax.entries_in((old @typed).text(), old @separators))
   claim if not result {
@@ -225,7 +234,7 @@ fn Field.press_at_caret(edit self, key: Key, check: fn(Str) -> Text?) -> Bool {
 // Types text at the caret. Whatever a separator ends becomes a chip, and the rest stays in the
 // draft.
 pub fn Field.type_text(edit self, text: Str, check: fn(Str) -> Text?) {
-  claim (old self).is_kept_in(@row.tags)
+  claim (old self).is_kept_in(@row.tags) and @keeps_correction_of(old self)
   claim @has_typed(old self, text, syntax.split((old self).typed.before + text, @separators))
   claim if (old self).obeys(check) { @obeys(check) }
 
@@ -246,12 +255,7 @@ pub fn Field.paste(edit self, text: Str, check: fn(Str) -> Text?) {
   claim (@draft() == whole and @took_nothing(old self))
     or (@typed.is_empty() and @took(old self, syntax.entries_in(whole, @separators)))
   claim if (old self).typed.is_empty() { @typed.is_empty() }
-  claim if (old self).typed.is_empty()
-      and old @row.tags.size == 0
-      and @are_different(syntax.entries_in(text, @separators)) {
-    @has_just(syntax.entries_in(text, @separators))
-  }
-
+  claim if (old self).typed.is_empty() { @took(old self, syntax.entries_in(text, @separators)) }
   claim if (old self).obeys(check) { @obeys(check) }
 
   @begin_input()
@@ -377,8 +381,28 @@ pub fn Field.reopen(edit self, at: Size, check: fn(Str) -> Text?) {
   claim not row.has_key(@row.tags, (old @row.tags)[at].key)
   claim if (old self).obeys(check) { @obeys(check) }
 
+  // The draft reads back as the chip's own entry.
+  claim if (old self).obeys(check)
+      and syntax.entries_in(@typed.text(), @separators) returns read_back {
+    are_just(read_back, (old @row.tags)[at])
+  } by {
+    spec tag = (old @row.tags)[at]
+    if tag.flaw == :open_quote {
+      prove @typed.text() == tag.text
+      syntax.unclosed_reads_back(@typed.text(), @separators)
+    } else {
+      prove @typed.text() == syntax.written(tag.text, @separators)
+      syntax.written_reads_back(tag.text, @separators)
+    }
+  }
+
   @gap = @finish_and_follow(at, check)
   original = @row.remove(@gap)
+  prove original == (old @row.tags)[at] and original.text.size > 0
+  prove if (old self).obeys(check) and original.flaw == :open_quote {
+    syntax.is_unclosed(original.text, @separators)
+  }
+
   @typed = draft_of(original, @separators)
   @activity = :reopened(original)
 }
@@ -484,9 +508,8 @@ fn Field.add_entries(edit self, entries: [Entry], check: fn(Str) -> Text?) {
   proved require @activity is not :armed(_)
   proved require every entry in entries { entry.text.size > 0 }
 
-  claim if old @row.tags.size == 0 and @are_different(entries) { @has_just(entries) }
   claim if entries.size == 0 { identical(self, old self) } else { @took(old self, entries) }
-  claim if (old self).obeys(check) { @obeys(check) }
+  claim if (old self).obeys(check) and @are_truthful(entries) { @obeys(check) }
 
   // Most keys end no entry, and shouldn't cost more in a field with many chips.
   if entries.is_empty() { return }
@@ -494,10 +517,12 @@ fn Field.add_entries(edit self, entries: [Entry], check: fn(Str) -> Text?) {
   for done, entry in entries {
     invariant tags.size == done
     invariant every at in 0..done {
-      tags[at].text == entries[at].text and tags[at].key == @key_of(entries[at].text)
+      is_tag_of(tags[at], entries[at]) and tags[at].key == @key_of(entries[at].text)
     }
 
-    invariant every tag in tags { is_marked_by(tag, check) }
+    invariant if @are_truthful(entries) {
+      every tag in tags { @is_marked_by(tag, check) }
+    }
 
     tags.push(Tag { text: entry.text, key: @key_of(entry.text), flaw: flaw_of(entry, check) })
   }
@@ -509,7 +534,10 @@ fn Field.add_tags(edit self, tags: [Tag]) {
   proved require @activity is not :armed(_)
   proved require every tag in tags { @is_sound(tag) }
 
-  claim if old @row.tags.size == 0 and row.has_no_duplicates(tags) { @row.tags == tags }
+  claim if row.are_all_new(old @row.tags, tags) {
+    @row.tags == (old @row.tags)[..old @gap] + tags + (old @row.tags)[old @gap..]
+  }
+
   claim (old self).is_kept_in(@row.tags) and @size() - @gap == old @row.tags.size - old @gap
   claim every tag in tags {
     @row.tags.has(tag) or (@repeated_keys.has(tag.key) and row.has_key(@row.tags, tag.key))
@@ -538,6 +566,11 @@ fn flaw_of(entry: Entry, check: fn(Str) -> Text?) -> Problem? {
 // If the entry needs quotes, the caret starts inside them, so that typing extends the entry. An
 // open quote comes back as it was written, so that closing or deleting it frees what it swallowed.
 fn draft_of(tag: Tag, separators: Separators) -> Draft {
+  claim if tag.flaw == :open_quote { result.before == tag.text and result.after == "" }
+  claim if tag.flaw != :open_quote {
+    result.before + result.after == syntax.written(tag.text, separators)
+  }
+
   written = syntax.written(tag.text, separators)
   if tag.flaw == :open_quote or written == tag.text { return Draft { before: tag.text } }
   Draft { before: written.trim_suffix(`"`), after: `"` }
@@ -581,6 +614,7 @@ spec fn Slot.takes(self, entries: [Entry], tags: [Tag], pointers: Set<Text>) -> 
     and tags.size <= @tags.size + entries.size
     and @loses_none_of(entries, tags, pointers)
     and @adds_only(entries, tags)
+    and @keeps_order_of(entries, tags)
     and @points_to_duplicates(entries, pointers)
 }
 
@@ -605,8 +639,23 @@ spec fn Slot.loses_none_of(self, entries: [Entry], tags: [Tag], pointers: Set<Te
 
 spec fn Slot.adds_only(self, entries: [Entry], tags: [Tag]) -> Bool {
   every tag in tags {
-    @tags.has(tag) or any entry in entries { entry.text == tag.text }
+    @tags.has(tag) or any entry in entries { is_tag_of(tag, entry) }
   }
+}
+
+// If none of the entries is a duplicate, they're all at the gap, in order.
+spec fn Slot.keeps_order_of(self, entries: [Entry], tags: [Tag]) -> Bool {
+  if any at in 0..entries.size { @is_duplicate(entries, at) } { return true }
+  tags.size == @tags.size + entries.size
+    and every at, entry in entries { tags.get(@gap + at) is some(tag) and is_tag_of(tag, entry) }
+}
+
+spec fn is_tag_of(tag: Tag, entry: Entry) -> Bool {
+  tag.text == entry.text and (tag.flaw == :open_quote) == entry.has_open_quote
+}
+
+spec fn are_just(entries: [Entry], tag: Tag) -> Bool {
+  entries.size == 1 and is_tag_of(tag, entries[0])
 }
 
 // Each entry that's a duplicate points to its chip, and no other chip is pointed to.
@@ -634,6 +683,8 @@ spec fn Field.corrects_same_as(self, earlier: Field) -> Bool {
 // The text was typed, and `split` is what it made of the draft before the caret. Spaces that are
 // typed with no draft leave the pointers as they were.
 spec fn Field.has_typed(self, earlier: Field, text: Str, split: Split) -> Bool {
+  opaque
+
   has_ended = split.entries.size > 0
   is_only_spacing = earlier.typed.is_empty() and unicode.trim(text).is_empty() and not has_ended
   @typed == Draft { before: split.rest, after: earlier.typed.after }
@@ -651,6 +702,8 @@ spec fn Field.keeps_row_of(self, earlier: Field) -> Bool {
 
 // Either the draft became chips, whose entries these are, or the key kept to the draft.
 spec fn Field.edited_or_finished(self, earlier: Field, key: Key, entries: [Entry]) -> Bool {
+  opaque
+
   (was, now) = (earlier.typed, @typed)
   is_edited = match key {
     :backspace => now.before.is_prefix_of(was.before) and now.after == was.after
@@ -670,6 +723,8 @@ internal spec fn Field.keeps_correction_of(self, earlier: Field) -> Bool {
 
 // The original is back at the caret, unless the app has added a duplicate of it meanwhile.
 spec fn Field.restored(self, earlier: Field, original: Tag) -> Bool {
+  opaque
+
   (tags, gap) = (earlier.row.tags, earlier.gap)
   is_duplicate = row.has_key(tags, original.key)
   @typed.is_empty()
@@ -686,16 +741,22 @@ spec fn Field.arms(self, key: Key, at: Size) -> Bool {
 
 // Each chip is marked as this check says. That holds of a new field, and each call keeps it so.
 internal spec fn Field.obeys(self, check: fn(Str) -> Text?) -> Bool {
-  (every tag in @row.tags { is_marked_by(tag, check) })
-    and if @activity is :reopened(original) { is_marked_by(original, check) } else { true }
+  (every tag in @row.tags { @is_marked_by(tag, check) })
+    and if @activity is :reopened(original) { @is_marked_by(original, check) } else { true }
 }
 
-spec fn is_marked_by(tag: Tag, check: fn(Str) -> Text?) -> Bool {
+spec fn Field.is_marked_by(self, tag: Tag, check: fn(Str) -> Text?) -> Bool {
   match tag.flaw {
     none => check(tag.text) is none
     some(:invalid(reason)) => check(tag.text) is some(said) and said == reason
-    some(:open_quote) => true
+    some(:open_quote) => syntax.is_unclosed(tag.text, @separators)
     some(:over_limit(_)) => false
+  }
+}
+
+spec fn Field.are_truthful(self, entries: [Entry]) -> Bool {
+  every entry in entries {
+    not entry.has_open_quote or syntax.is_unclosed(entry.text, @separators)
   }
 }
 
@@ -711,14 +772,4 @@ internal spec fn Field.has_options(self, options: Options) -> Bool {
 // duplicate.
 spec fn Field.is_sound(self, tag: Tag) -> Bool {
   tag.text.size > 0 and tag.key == @key_of(tag.text)
-}
-
-spec fn Field.are_different(self, entries: [Entry]) -> Bool {
-  every i in 0..entries.size {
-    every j in 0..i { @key_of(entries[i].text) != @key_of(entries[j].text) }
-  }
-}
-
-spec fn Field.has_just(self, entries: [Entry]) -> Bool {
-  @row.tags.size == entries.size and every at, entry in entries { @row.tags[at].text == entry.text }
 }

@@ -288,3 +288,93 @@ pub proof fn typing_splits_like_pasting(first: [Char], later: [Char], separators
   earlier_entries_stay(typed.entries, typed.piece, separators)
   earlier_entries_stay(typed.entries, typed.piece + later, separators)
 }
+
+// This text, when it's finished, is one entry: itself, with an open quote.
+pub spec fn is_unclosed(text: Str, separators: Separators) -> Bool {
+  opaque
+
+  ended(scanned(ready([]), chars_of(text), separators))
+    == [Found { chars: chars_of(text), has_open_quote: true }]
+}
+
+spec fn is_open_piece(piece: [Char], separators: Separators) -> Bool {
+  scanned(ready([]), piece, separators) == State { entries: [], piece, mode: :in_quotes }
+}
+
+proof fn trimming_leaves_quote_open(piece: [Char], separators: Separators) {
+  require is_open_piece(piece, separators)
+
+  claim is_open_piece(trimmed(piece), separators)
+
+  if piece.last() is some(last) and last.is_space() {
+    trimming_leaves_quote_open(piece[..piece.size - 1], separators)
+  }
+}
+
+proof fn pairing_follows_quotes(inner: [Char], separators: Separators) {
+  require undoubled(inner).pairing != :broken
+
+  claim scanned(ready([]), ['"'] + inner, separators).mode
+    == if undoubled(inner).pairing == :paired { :in_quotes } else { :word_start }
+}
+
+proof fn open_piece_reads_back(piece: [Char], separators: Separators) {
+  require is_open_piece(piece, separators)
+
+  spec chars = trimmed(piece)
+  claim meaning(chars) == chars
+  claim ended(scanned(ready([]), chars, separators)) == [Found { chars, has_open_quote: true }]
+
+  trimming_leaves_quote_open(piece, separators)
+  if is_quoted(chars) {
+    pairing_follows_quotes(chars[1..chars.size - 1], separators)
+    prove chars[..chars.size - 1] == ['"'] + chars[1..chars.size - 1]
+  }
+}
+
+proof fn separators_end_no_open_quote(chars: [Char], separators: Separators) {
+  claim every entry in scanned(ready([]), chars, separators).entries { not entry.has_open_quote }
+}
+
+proof fn open_entries_read_back(chars: [Char], separators: Separators) {
+  claim every entry in ended(scanned(ready([]), chars, separators)) {
+    if entry.has_open_quote {
+      ended(scanned(ready([]), entry.chars, separators)) == [entry]
+    }
+  }
+
+  spec state = scanned(ready([]), chars, separators)
+  separators_end_no_open_quote(chars, separators)
+  piece_scans_as_itself(chars, separators)
+  if state.mode == :in_quotes { open_piece_reads_back(state.piece, separators) }
+}
+
+pub proof fn unclosed_reads_back(text: Text, separators: Separators) {
+  require is_unclosed(text, separators)
+
+  spec entries = entries_in(text, separators)
+  claim entries.size == 1 and entries[0].text == text and entries[0].has_open_quote
+
+  chars_decide(entries[0].text, text)
+}
+
+proof fn last_quote_is_last_byte(text: Text) {
+  require text.size <= Size.max_items(), chars_of(text).last() == '"'
+
+  claim text.ends_with(`"`)
+
+  spec code_points = utf8_chars(text)
+  prove code_points == codes(text.char_list())
+  unicode.utf8_round_trips_text(text)
+  prove code_points == code_points[..code_points.size - 1] + [34]
+}
+
+pub proof fn written_reads_back(text: Text, separators: Separators) {
+  require text.size > 0
+
+  spec entries = entries_in(written(text, separators), separators)
+  claim entries.size == 1 and entries[0].text == text and not entries[0].has_open_quote
+
+  entry_reads_back([], chars_of(text), separators)
+  chars_decide(entries[0].text, text)
+}

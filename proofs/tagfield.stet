@@ -1,0 +1,26 @@
+// A lemma for proved.stet, which can't read the field's private parts.
+part of tagfield
+
+// If the draft of a reopened chip is finished as that chip's own entry, the chip is back.
+internal proof fn chip_comes_back(
+  earlier: Field,
+  later: Field,
+  entries: [Entry],
+  check: fn(Str) -> Text?,
+) {
+  require earlier.activity is :reopened(original)
+    and are_just(entries, original)
+    and not row.has_key(earlier.row.tags, original.key)
+  require earlier.takes(entries, later.row.tags, later.repeated_keys)
+  require earlier.obeys(check), later.obeys(check), identical(earlier.key_of, later.key_of)
+
+  claim later.row.tags == earlier.tags_with_reopened()
+
+  if earlier.activity is :reopened(original) {
+    prove later.row.tags.size == earlier.row.tags.size + 1
+    spec finished = later.row.tags[earlier.gap]
+    prove is_tag_of(finished, entries[0])
+    prove later.is_marked_by(finished, check)
+    prove finished == original
+  }
+}

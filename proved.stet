@@ -22,6 +22,7 @@ pub type Call =
 
 fn make_call(edit field: Field, call: Call, options: Options, check: fn(Str) -> Text?) {
   claim if (old field).obeys(check) { field.obeys(check) }
+  claim if (old field).is_valid() { field.is_valid() }
   claim if (old field).has_options(options) { field.has_options(options) }
 
   match call {
@@ -40,6 +41,22 @@ fn make_call(edit field: Field, call: Call, options: Options, check: fn(Str) -> 
   }
 }
 
+// Any field that an app can have. It meets all that the laws below require of one.
+pub fn field_after(options: Options, calls: [Call], with_any: AnyCheck) -> Field {
+  claim if succeeds { result.is_valid() and result.has_options(options) }
+  claim if succeeds { result.obeys(entry => with_any.check(entry)) }
+
+  var field = Field.new(options)
+  for call in calls {
+    invariant field.is_valid() and field.has_options(options)
+    invariant field.obeys(entry => with_any.check(entry))
+
+    make_call(edit field, call, options, entry => with_any.check(entry))
+  }
+
+  field
+}
+
 // Whatever is done to a field, the app is never handed an entry that its check refuses, or more
 // entries than its limit.
 pub fn submit_after(options: Options, calls: [Call], with_any: AnyCheck) -> List<Text> {
@@ -54,13 +71,7 @@ pub fn submit_after(options: Options, calls: [Call], with_any: AnyCheck) -> List
     with_any.check(entry) is some(said) and said == reason
   }
 
-  var field = Field.new(options)
-  for call in calls {
-    invariant field.obeys(entry => with_any.check(entry)) and field.has_options(options)
-
-    make_call(edit field, call, options, entry => with_any.check(entry))
-  }
-
+  var field = field_after(options, calls, with_any)
   field.submit(entry => with_any.check(entry))
 }
 
@@ -78,7 +89,7 @@ pub fn copy_and_paste(
   with_any: AnyCheck,
 ) -> Field {
   require start <= end <= from.size()
-  proved require from.has_options(options)
+  proved require from.is_valid() and from.has_options(options)
 
   claim succeeds and result.draft() == "" and result.size() == end - start
   claim if succeeds {
@@ -143,7 +154,9 @@ pub fn reopen_and_finish(
   with_any: AnyCheck,
 ) {
   require at < field.size()
-  proved require field.has_options(options) and field.obeys(entry => with_any.check(entry))
+  proved require field.is_valid()
+    and field.has_options(options)
+    and field.obeys(entry => with_any.check(entry))
 
   claim field.tags().has((old field).tags()[at]) and field.draft() == ""
   claim if (old field).draft() == "" { field.tags() == (old field).tags() }

@@ -73,9 +73,11 @@ pub type Field {
 }
   where gap <= row.tags.size
     and if activity is :armed(at) { at < row.tags.size and at <= gap <= at + 1 } else { true }
-  claim every tag in @row.tags { @is_sound(tag) }
-  claim if @activity is :reopened(original) { @is_sound(original) }
-  claim if @activity is :armed(_) { @typed.is_empty() }
+  // This isn't a claim on the type, since each importer would then prove it again for its checks.
+  claim every method except [restore, add_entries, add_tags] {
+    if (old self).is_valid() { @is_valid() }
+  }
+
   claim every pub method {
     @separators == old @separators and @limit == old @limit and identical(@key_of, old @key_of)
   }
@@ -84,6 +86,7 @@ pub fn Field.new(options: Options = Options {}) -> Field fails QuoteAsSeparator 
   claim fails == options.separators.char_list().has('"')
   claim if succeeds {
     result.has_options(options)
+      and result.is_valid()
       and result.row.tags.size == 0
       and result.typed.is_empty()
       and result.activity == :typing
@@ -141,10 +144,12 @@ pub fn Field.caret(self) -> Caret {
 pub fn Field.press(edit self, key: Key, check: fn(Str) -> Text?) -> Bool {
   // Only the armed chip can leave the row. Backspace and Delete remove it, and Enter reopens it.
   claim if old @activity is :armed(at) and key is :backspace | :delete | :enter {
-    @row.tags == (old @row.tags).without(at)
-      and @activity == if key == :enter { :reopened((old @row.tags)[at]) } else { :typing }
-      and @gap == at
-      and @repeated_keys.is_empty()
+    if (old self).is_valid() {
+      @row.tags == (old @row.tags).without(at)
+        and @activity == if key == :enter { :reopened((old @row.tags)[at]) } else { :typing }
+        and @gap == at
+        and @repeated_keys.is_empty()
+    }
   } else {
     (old self).is_kept_in(@row.tags)
   }
@@ -382,7 +387,8 @@ pub fn Field.reopen(edit self, at: Size, check: fn(Str) -> Text?) {
   claim if (old self).obeys(check) { @obeys(check) }
 
   // The draft reads back as the chip's own entry.
-  claim if (old self).obeys(check)
+  claim if (old self).is_valid()
+      and (old self).obeys(check)
       and syntax.entries_in(@typed.text(), @separators) returns read_back {
     are_just(read_back, (old @row.tags)[at])
   } by {
@@ -398,7 +404,7 @@ pub fn Field.reopen(edit self, at: Size, check: fn(Str) -> Text?) {
 
   @gap = @finish_and_follow(at, check)
   original = @row.remove(@gap)
-  prove original == (old @row.tags)[at] and original.text.size > 0
+  prove original == (old @row.tags)[at]
   prove if (old self).obeys(check) and original.flaw == :open_quote {
     syntax.is_unclosed(original.text, @separators)
   }
@@ -444,16 +450,20 @@ fn Field.problems(self) -> List<Problem?> {
 
 // Forgets what only lasts until the next input.
 fn Field.begin_input(edit self) {
+  claim @activity is not :armed(_)
+
   @disarm()
   @repeated_keys.clear()
 }
 
 fn Field.disarm(edit self) {
+  claim @activity is not :armed(_)
+
   if @activity is :armed(_) { @activity = :typing }
 }
 
 fn Field.finish_draft(edit self, check: fn(Str) -> Text?) {
-  proved require @activity is not :armed(_)
+  require @activity is not :armed(_)
 
   claim (old self).is_kept_in(@row.tags)
   claim if old @repeated_keys.is_empty() {
@@ -468,13 +478,14 @@ fn Field.finish_draft(edit self, check: fn(Str) -> Text?) {
 }
 
 fn Field.clear_draft(edit self) {
+  claim @activity is :typing
+
   @typed = Draft {}
   @activity = :typing
 }
 
 fn Field.restore(edit self, original: Tag) {
-  proved require @is_sound(original)
-
+  claim if (old self).is_valid() and are_sound([original], @key_of) { @is_valid() }
   claim (old self).is_kept_in(@row.tags) and @restored(old self, original)
 
   @begin_input()
@@ -505,9 +516,9 @@ fn Field.finish_and_follow(edit self, position: Size, check: fn(Str) -> Text?) -
 }
 
 fn Field.add_entries(edit self, entries: [Entry], check: fn(Str) -> Text?) {
-  proved require @activity is not :armed(_)
-  proved require every entry in entries { entry.text.size > 0 }
+  require @activity is not :armed(_)
 
+  claim if (old self).is_valid() and entries.all(entry => entry.text.size > 0) { @is_valid() }
   claim if entries.size == 0 { identical(self, old self) } else { @took(old self, entries) }
   claim if (old self).obeys(check) and @are_truthful(entries) { @obeys(check) }
 
@@ -531,9 +542,9 @@ fn Field.add_entries(edit self, entries: [Entry], check: fn(Str) -> Text?) {
 }
 
 fn Field.add_tags(edit self, tags: [Tag]) {
-  proved require @activity is not :armed(_)
-  proved require every tag in tags { @is_sound(tag) }
+  require @activity is not :armed(_)
 
+  claim if (old self).is_valid() and are_sound(tags, @key_of) { @is_valid() }
   claim if row.are_all_new(old @row.tags, tags) {
     @row.tags == (old @row.tags)[..old @gap] + tags + (old @row.tags)[old @gap..]
   }
@@ -555,6 +566,7 @@ fn Field.add_tags(edit self, tags: [Tag]) {
   old_size = @size()
   @repeated_keys = @row.insert(@gap, tags)
   @gap += @size() - old_size
+  prove every tag in @row.tags { (old @row.tags).has(tag) or tags.has(tag) }
 }
 
 // An open quote may have swallowed other entries, so its text isn't offered to the check as one.
@@ -768,8 +780,17 @@ internal spec fn Field.has_options(self, options: Options) -> Bool {
     and identical(@key_of, options.key_of)
 }
 
+// This holds of a new field, and each call keeps it so.
+internal spec fn Field.is_valid(self) -> Bool {
+  are_sound(@row.tags, @key_of) and match @activity {
+    :typing => true
+    :armed(_) => @typed.is_empty()
+    :reopened(original) => are_sound([original], @key_of)
+  }
+}
+
 // An empty entry wouldn't survive a copy, and a stale key could make a copy drop one as a
 // duplicate.
-spec fn Field.is_sound(self, tag: Tag) -> Bool {
-  tag.text.size > 0 and tag.key == @key_of(tag.text)
+spec fn are_sound(tags: [Tag], key_of: fn(Str) -> Text) -> Bool {
+  every tag in tags { tag.text.size > 0 and tag.key == key_of(tag.text) }
 }

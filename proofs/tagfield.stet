@@ -12,6 +12,7 @@ internal proof fn chip_comes_back(
     and are_just(entries, original)
     and not row.has_key(earlier.row.tags, original.key)
   require earlier.takes(entries, later.row.tags, later.repeated_keys)
+  require earlier.is_valid(), later.is_valid()
   require earlier.obeys(check), later.obeys(check), identical(earlier.key_of, later.key_of)
 
   claim later.row.tags == earlier.tags_with_reopened()

@@ -52,7 +52,8 @@ pub fn Draft.remove_after(edit self) -> Text {
   text = @text()
   start = unicode.grapheme_start(text, @before.size)
   end = start + unicode.first_graphemes(text[start..], 1).size
-  removed = copy text[@before.size..end]
-  @after.replace_range(0, removed.size, "")
+  size = Size.of(end - @before.size) else panic("a character ends after each byte that it has")
+  removed = copy @after[..size]
+  @after.replace_range(0, size, "")
   removed
 }

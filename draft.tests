@@ -48,3 +48,25 @@ test "moving never changes the text" (start: Draft, offset: Int) {
   draft.move_right()
   expect draft.text() == start.text()
 }
+
+// One character of each kind that joins its neighbors by a rule of its own: an accent, a joiner, an
+// emoji, half a flag, Hangul letters, a Devanagari letter and its link, a prefix and a line break.
+const joiners: List<Char> =
+  "a\u{301}\u{200d}🚀🇳\u{1100}\u{1161}\u{915}\u{94d}\u{600}\r\n".char_list()
+
+test "from anywhere in any short text, the caret goes to the next or the previous character" {
+  for number in 0..joiners.size.pow(4) {
+    chars = List.filled_by(4, at => joiners[number / joiners.size.pow(at) % joiners.size])
+    text = Text.from_chars(chars)
+    var stops: List<Int> = [0]
+    for character in unicode.graphemes(text) { stops.push(stops[stops.size - 1] + character.size) }
+    for cut in 1..chars.size {
+      start = Draft { before: Text.from_chars(chars[..cut]), after: Text.from_chars(chars[cut..]) }
+      var left = copy start, right = copy start
+      left.move_left()
+      right.move_right()
+      expect left.before.size == stops.last_where(stop => stop < start.before.size)
+      expect right.before.size == stops.first_where(stop => stop > start.before.size)
+    }
+  }
+}

@@ -1,4 +1,9 @@
 // The rules that take several calls to state. These functions are only here for their proofs.
+
+// This covers the whole package. It isn't in tagfield.stet, where each importer would have to prove
+// it again.
+must only panic explicitly
+
 import ./syntax
 import ./tagfield { Field, Key, Options, Unresolved }
 

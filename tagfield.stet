@@ -273,6 +273,7 @@ pub fn Field.paste(edit self, text: Str, check: fn(Str) -> Text?) {
 
 // Turns the draft into chips. Call it when the field loses the focus.
 pub fn Field.finish(edit self, check: fn(Str) -> Text?) {
+  claim @gap >= old @gap and @row.tags.size - @gap == old @row.tags.size - old @gap
   claim @took(old self, syntax.entries_in((old @typed).text(), old @separators))
   claim @typed.is_empty() and @activity == :typing
   claim if (old self).obeys(check) { @obeys(check) }
@@ -465,6 +466,7 @@ fn Field.disarm(edit self) {
 fn Field.finish_draft(edit self, check: fn(Str) -> Text?) {
   require @activity is not :armed(_)
 
+  claim @gap >= old @gap and @row.tags.size - @gap == old @row.tags.size - old @gap
   claim (old self).is_kept_in(@row.tags)
   claim if old @repeated_keys.is_empty() {
     @took(old self, syntax.entries_in((old @typed).text(), old @separators))
@@ -501,7 +503,8 @@ fn Field.finish_and_follow(edit self, position: Size, check: fn(Str) -> Text?) -
 
   claim @took(old self, syntax.entries_in((old @typed).text(), old @separators))
   claim (old self).is_kept_in(@row.tags)
-  claim @typed.is_empty() and @activity == :typing and result <= @size()
+  claim @typed.is_empty() and @activity == :typing
+  claim result <= @row.tags.size and (position == old @row.tags.size or result < @row.tags.size)
   claim result
     == if position < old @gap { position } else { @size() - (old @row.tags.size - position) }
   claim if position < old @row.tags.size {
@@ -518,6 +521,7 @@ fn Field.finish_and_follow(edit self, position: Size, check: fn(Str) -> Text?) -
 fn Field.add_entries(edit self, entries: [Entry], check: fn(Str) -> Text?) {
   require @activity is not :armed(_)
 
+  claim @gap >= old @gap and @row.tags.size - @gap == old @row.tags.size - old @gap
   claim if (old self).is_valid() and entries.all(entry => entry.text.size > 0) { @is_valid() }
   claim if entries.size == 0 { identical(self, old self) } else { @took(old self, entries) }
   claim if (old self).obeys(check) and @are_truthful(entries) { @obeys(check) }
@@ -544,12 +548,13 @@ fn Field.add_entries(edit self, entries: [Entry], check: fn(Str) -> Text?) {
 fn Field.add_tags(edit self, tags: [Tag]) {
   require @activity is not :armed(_)
 
+  claim @gap >= old @gap and @row.tags.size - @gap == old @row.tags.size - old @gap
   claim if (old self).is_valid() and are_sound(tags, @key_of) { @is_valid() }
   claim if row.are_all_new(old @row.tags, tags) {
     @row.tags == (old @row.tags)[..old @gap] + tags + (old @row.tags)[old @gap..]
   }
 
-  claim (old self).is_kept_in(@row.tags) and @size() - @gap == old @row.tags.size - old @gap
+  claim (old self).is_kept_in(@row.tags)
   claim every tag in tags {
     @row.tags.has(tag) or (@repeated_keys.has(tag.key) and row.has_key(@row.tags, tag.key))
   }

@@ -53,7 +53,7 @@ pub fn field_after(options: Options, calls: [Call], with_any: AnyCheck) -> Field
 
   var field = Field.new(options)
   for call in calls {
-    invariant field.is_valid() and field.has_options(options)
+    // This is the heart of the proof: no call can make a mark disagree with the check.
     invariant field.obeys(entry => with_any.check(entry))
 
     make_call(edit field, call, options, entry => with_any.check(entry))
@@ -108,7 +108,6 @@ pub fn copy_and_paste(
   read_back = syntax.reads_back(entries, separators)
   copied = from.copy_range(start, end)
   prove copied == syntax.joined(entries, separators)
-  prove every i, entry in read_back { options.key_of(entry.text) == from.tags()[start + i].key }
   prove every i in 0..read_back.size {
     every j in 0..i {
       options.key_of(read_back[i].text) != options.key_of(read_back[j].text)

@@ -122,9 +122,6 @@ pub fn problems(tags: [Tag], limit: Size?) -> List<Problem?> {
   for done, tag in tags {
     invariant found.size == done
     invariant accepted == min(flawless_count(tags[..done]), limit else done)
-    invariant every at in 0..done {
-      shows(found[at], tags[at], flawless_count(tags[..at]), limit)
-    }
 
     if tag.flaw is not none {
       found.push(tag.flaw)

@@ -306,7 +306,6 @@ pub fn Field.submit(edit self, check: fn(Str) -> Text?) -> List<Text> fails Unre
 
   @finish(check)
   for at, chip in @chips() {
-    invariant every tag in @row.tags[..at] { tag.flaw is none }
     invariant row.flawless_count(@row.tags[..at]) == at and at <= (@limit else at)
 
     if chip.problem is some(problem) { fail Unresolved { at, entry: chip.text, problem } }
@@ -395,10 +394,8 @@ pub fn Field.reopen(edit self, at: Size, check: fn(Str) -> Text?) {
   } by {
     spec tag = (old @row.tags)[at]
     if tag.flaw == :open_quote {
-      prove @typed.text() == tag.text
       syntax.unclosed_reads_back(@typed.text(), @separators)
     } else {
-      prove @typed.text() == syntax.written(tag.text, @separators)
       syntax.written_reads_back(tag.text, @separators)
     }
   }
@@ -406,9 +403,6 @@ pub fn Field.reopen(edit self, at: Size, check: fn(Str) -> Text?) {
   @gap = @finish_and_follow(at, check)
   original = @row.remove(@gap)
   prove original == (old @row.tags)[at]
-  prove if (old self).obeys(check) and original.flaw == :open_quote {
-    syntax.is_unclosed(original.text, @separators)
-  }
 
   @typed = draft_of(original, @separators)
   @activity = :reopened(original)
@@ -494,7 +488,6 @@ fn Field.restore(edit self, original: Tag) {
   @clear_draft()
   @add_tags([original])
   prove if @size() > old @row.tags.size { @row.tags[old @gap] == original }
-  prove (@size() == old @row.tags.size) == row.has_key(old @row.tags, original.key)
 }
 
 // Finishes the draft, whose chips push the later ones along, and returns where a position went.
@@ -571,7 +564,6 @@ fn Field.add_tags(edit self, tags: [Tag]) {
   old_size = @size()
   @repeated_keys = @row.insert(@gap, tags)
   @gap += @size() - old_size
-  prove every tag in @row.tags { (old @row.tags).has(tag) or tags.has(tag) }
 }
 
 // An open quote may have swallowed other entries, so its text isn't offered to the check as one.

@@ -283,9 +283,7 @@ pub proof fn typing_splits_like_pasting(first: [Char], later: [Char], separators
     == ended(scanned(ready([]), first + later, separators))
 
   piece_scans_as_itself(first, separators)
-  scans_in_parts(ready([]), first, later, separators)
   scans_in_parts(ready(typed.entries), typed.piece, later, separators)
-  earlier_entries_stay(typed.entries, typed.piece, separators)
   earlier_entries_stay(typed.entries, typed.piece + later, separators)
 }
 
@@ -326,10 +324,7 @@ proof fn open_piece_reads_back(piece: [Char], separators: Separators) {
   claim ended(scanned(ready([]), chars, separators)) == [Found { chars, has_open_quote: true }]
 
   trimming_leaves_quote_open(piece, separators)
-  if is_quoted(chars) {
-    pairing_follows_quotes(chars[1..chars.size - 1], separators)
-    prove chars[..chars.size - 1] == ['"'] + chars[1..chars.size - 1]
-  }
+  if is_quoted(chars) { pairing_follows_quotes(chars[1..chars.size - 1], separators) }
 }
 
 proof fn separators_end_no_open_quote(chars: [Char], separators: Separators) {
@@ -344,7 +339,6 @@ proof fn open_entries_read_back(chars: [Char], separators: Separators) {
   }
 
   spec state = scanned(ready([]), chars, separators)
-  separators_end_no_open_quote(chars, separators)
   piece_scans_as_itself(chars, separators)
   if state.mode == :in_quotes { open_piece_reads_back(state.piece, separators) }
 }
@@ -366,7 +360,6 @@ proof fn last_quote_is_last_byte(text: Text) {
   spec code_points = utf8_chars(text)
   prove code_points == codes(text.char_list())
   unicode.utf8_round_trips_text(text)
-  prove code_points == code_points[..code_points.size - 1] + [34]
 }
 
 pub proof fn written_reads_back(text: Text, separators: Separators) {

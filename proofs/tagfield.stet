@@ -16,12 +16,4 @@ internal proof fn chip_comes_back(
   require earlier.obeys(check), later.obeys(check), identical(earlier.key_of, later.key_of)
 
   claim later.row.tags == earlier.tags_with_reopened()
-
-  if earlier.activity is :reopened(original) {
-    prove later.row.tags.size == earlier.row.tags.size + 1
-    spec finished = later.row.tags[earlier.gap]
-    prove is_tag_of(finished, entries[0])
-    prove later.is_marked_by(finished, check)
-    prove finished == original
-  }
 }

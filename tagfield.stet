@@ -147,6 +147,7 @@ pub fn Field.press(edit self, key: Key, check: fn(Str) -> Text?) -> Bool {
     if (old self).is_valid() {
       @row.tags == (old @row.tags).without(at)
         and @activity == if key == :enter { :reopened((old @row.tags)[at]) } else { :typing }
+        and (key == :enter or @typed.is_empty())
         and @gap == at
         and @repeated_keys.is_empty()
     }
@@ -161,7 +162,8 @@ pub fn Field.press(edit self, key: Key, check: fn(Str) -> Text?) -> Bool {
     @has_typed(old self, "{c}", syntax.split((old self).typed.before + "{c}", @separators))
   }
 
-  claim if key is not :char(_) | :escape and old @activity is not :armed(_) {
+  claim if key is :left | :right | :home | :end
+      or (key is :backspace | :delete | :enter and old @activity is not :armed(_)) {
     @edited_or_finished(old self, key, syntax.entries_in((old @typed).text(), old @separators))
   }
 
@@ -257,7 +259,7 @@ pub fn Field.type_text(edit self, text: Str, check: fn(Str) -> Text?) {
 pub fn Field.paste(edit self, text: Str, check: fn(Str) -> Text?) {
   // The text is either still in the draft, or each of its entries is accounted for.
   spec whole = (old self).typed.before + text + (old self).typed.after
-  claim (@draft() == whole and @took_nothing(old self))
+  claim (@draft() == whole and @took_nothing(old self) and @corrects_same_as(old self))
     or (@typed.is_empty() and @took(old self, syntax.entries_in(whole, @separators)))
   claim if (old self).typed.is_empty() { @typed.is_empty() }
   claim if (old self).typed.is_empty() { @took(old self, syntax.entries_in(text, @separators)) }
@@ -273,7 +275,10 @@ pub fn Field.paste(edit self, text: Str, check: fn(Str) -> Text?) {
 
 // Turns the draft into chips. Call it when the field loses the focus.
 pub fn Field.finish(edit self, check: fn(Str) -> Text?) {
+  // `took` says this too, here and in the helpers. It's repeated since guards only use short
+  // claims.
   claim @gap >= old @gap and @row.tags.size - @gap == old @row.tags.size - old @gap
+
   claim @took(old self, syntax.entries_in((old @typed).text(), old @separators))
   claim @typed.is_empty() and @activity == :typing
   claim if (old self).obeys(check) { @obeys(check) }
@@ -709,7 +714,8 @@ spec fn Field.keeps_row_of(self, earlier: Field) -> Bool {
   @row.tags == earlier.row.tags and @gap == earlier.gap and @repeated_keys == earlier.repeated_keys
 }
 
-// Either the draft became chips, whose entries these are, or the key kept to the draft.
+// Either the draft became chips, whose entries these are, or the key kept to the draft. Moving on
+// from a reopened chip only drops it if its text was erased.
 spec fn Field.edited_or_finished(self, earlier: Field, key: Key, entries: [Entry]) -> Bool {
   opaque
 
@@ -720,7 +726,7 @@ spec fn Field.edited_or_finished(self, earlier: Field, key: Key, entries: [Entry
     else => now.before + now.after == was.before + was.after
   }
 
-  (is_edited and @took_nothing(earlier))
+  (is_edited and @took_nothing(earlier) and (was.is_empty() or @corrects_same_as(earlier)))
     or (now.is_empty() and earlier.takes(entries, @row.tags, @repeated_keys))
 }
 

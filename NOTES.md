@@ -9,6 +9,9 @@
   end or in how an accent was typed. The caller can choose another rule.
 - **Is a copy meant for any field?** It's meant for one with the same separators. Any character may
   be a separator, so suiting every field would mean quoting every entry.
+- **What does Escape do if the app has added a duplicate of the reopened chip?** Rules 2 and 6
+  disagree there, and rule 2 wins: the added chip stays and is pointed to, so I may have another
+  spelling than I had.
 
 ## Rules that must always hold
 1. Nothing that I paste vanishes. Each entry becomes a chip, even if it's invalid or over the limit,
@@ -28,6 +31,10 @@
 - A chip that's corrected into a duplicate goes away, and points to the other chip.
 - A duplicate keeps the first spelling, even if that one is invalid.
 - The pointer to a duplicate lasts until the next input, other than a space typed with no draft.
+- A key that's left to the app still disarms a chip and ends the pointers, as Right does at the end
+  of the row.
+- Typing can leave the caret inside a character, as half a flag does before a flag. Right and Delete
+  then go as far as that character's end.
 - An entry is checked when it's finished, and not again unless it's reopened. An entry with an open
   quote isn't checked.
 - A chip with an open quote is copied in quotes of its own. So it pastes back as the same text, but

@@ -71,24 +71,53 @@ are dropped, and so are empty entries.
 | `a, "b, c` | `a`, and `"b, c` with the problem `open_quote`. |
 
 ## What's proved
-- Splitting a paste drops nothing but separators, spaces and quotes, and keeps the rest in order.
-- After a paste, either its text is still in the draft, or each of its entries is a chip or points
-  to the chip that it duplicates. That holds whatever the limit is, and no earlier chip is lost.
-- No two chips are duplicates by the field's `key_of`.
-- Pasting `copy_all()` into a new field with the same options gives the same entries in order.
-- No key takes a chip out of the row unless that chip was armed.
-- `submit` returns every chip's text. It succeeds exactly when no chip is marked invalid or has an
-  open quote, and there are no more than the limit. Marking a chip by your check is only tested.
+- **No entry is lost.** After a paste, either its text is still in the draft, or each of its entries
+  is a chip or points to the chip that it duplicates, whatever the limit is. So does each entry that
+  is typed, added or completed, or that's in a draft which a key, a click or `submit` finishes.
+- Splitting drops nothing but separators, spaces and quotes, and keeps the rest in order. Typing
+  keeps the unfinished end of its text, and splits as pasting the same text would.
+- **The other chips stay,** in order. New ones go where the caret is, and each is one of the entries.
+  If none of the entries is a duplicate, they keep their order.
+- **No two chips are duplicates** by the field's `key_of`. A chip is pointed to exactly when the last
+  input had a duplicate of it, not counting spaces typed with no draft.
+- **A copy pastes back.** Pasting `copy_all()` or any `copy_range` into a new field with the same
+  options gives the same entries in order.
+- **A key only takes out the armed chip.** Backspace and Delete remove it, Enter reopens it, and no
+  other key takes out any chip. Only Backspace and Delete arm one, and only with no draft. `remove`
+  and `reopen` take out just the chip that they're given.
+- **`submit` never returns an entry that your check refuses,** or more than the limit, whatever calls
+  came before. It succeeds exactly when the check passed every chip, none has an open quote and
+  there are no more than the limit. Otherwise it names the first chip with a problem. Either way it
+  finishes the draft and keeps every chip.
+- **A reopened chip comes back** in its place and with its problem, if it's finished unchanged by
+  Enter or `finish`, or if Escape is pressed while it's still being corrected.
+- `chips()` shows each stored chip's text and problem, and which are armed, pointed to or over the
+  limit. `draft()`, `caret()` and `reopened()` report what's stored too.
+- No index, slice or position in the package is out of range, so the caret and the armed chip stay
+  within the row.
 
-The proofs about calls that take a `check` are for the checks in this project, one of which stands
-for any function without effects. They're about the chips that the field stores, and that `chips()`
-reports those faithfully is only tested.
+The rules that span several calls are in proved.stet. A project that adds the package doesn't have
+to prove any of this again.
+
+### Where the proofs stop
+- They're about calls that return, with any `key_of` and any `check` that has no effects. What they
+  say of a chip's problem, of `submit` and of finishing a reopened chip also takes every call to be
+  given the same check. A chip isn't checked again if your check changes its mind.
+- "Entries" are whatever the package's own splitting finds. That it cuts in the right places is only
+  tested, and so is what the default `key_of` calls a duplicate.
+- If the app adds a duplicate of a reopened chip, Escape points to that one and adds nothing.
+- Two things are checked at run time, and panic if they're false: that a position which you pass is
+  in range, and that the `unicode` package's characters end where it says that they do.
 
 ## What's only tested
-Where entries are cut, what each key does, reopening and Escape, and which chips show which problem
-are tested by examples, and against a plain model over long random sessions. The mouse calls and
-moving over emoji and accents are tested by examples and by generated sessions. That the caret and
-the armed chip stay within the row is checked at run time.
+These are tested by examples, and against a plain model over long random sessions: where entries are
+cut, where a key moves the caret and how much it erases, when it arms a chip, which keys are left to
+the app, when a paste is only a fragment, and the order of new chips when some are duplicates. The
+sessions make every call, with accents, emoji and wide spaces, several sets of separators, three
+rules for duplicates, and a check that changes its mind.
 
-test/large.stet pastes 200,000 addresses at a time, which takes about half a second. Finishing an
+test/importing.sh adds the package to a new project, and there proves and runs the example above and
+a program whose checks have effects.
+
+test/large.stet pastes 200,000 addresses at a time, which takes less than half a second. Finishing an
 entry takes time in proportion to the number of chips, as `chips()` does, so add many in one call.

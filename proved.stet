@@ -69,6 +69,11 @@ pub fn submit_after(options: Options, calls: [Call], with_any: AnyCheck) -> List
     every entry in result { with_any.check(entry) is none }
   }
 
+  // Nor is it handed several entries that a stray quote has run together.
+  claim if succeeds {
+    every entry in result { not syntax.hides_entries(entry, separators_in(options)) }
+  }
+
   claim if succeeds and options.limit is some(most) { result.size <= most }
 
   // And an entry is only called invalid for the reason that the check gives.

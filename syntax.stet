@@ -78,6 +78,35 @@ pub fn joined(entries: [Text], separators: Separators) -> Text {
   text
 }
 
+// Says whether an entry may really be several, which a stray quote has run together. Only its text
+// decides that, so the answer is the same for a copy.
+pub fn hides_entries(entry: Str, separators: Separators) -> Bool {
+  claim if result and entries_in(entry, separators) returns read_back {
+    read_back.size == 1 and read_back[0].text == entry
+  }
+
+  has_runaway_quote(entry.char_list(), separators)
+    and entries_in(entry, separators) is [only]
+    and only.text == entry
+}
+
+// After a separator, a quote is still open at the end, or is closed by one that begins a word, as
+// the second quote does in `"Jo <jo@x.org>, "Al" <al@x.org>`.
+fn has_runaway_quote(chars: [Char], separators: Separators) -> Bool {
+  var mode: Mode = :word_start, has_separator = false, follows_gap = false
+  for at, c in chars {
+    if has_separator and mode == :in_quotes and c == '"' and follows_gap {
+      if chars.get(at + 1) is some(next) and next != '"' and not next.is_space() { return true }
+    }
+
+    if is_separator(c, separators) { has_separator = true }
+    follows_gap = c.is_space() or is_separator(c, separators)
+    mode = mode_after(mode, c)
+  }
+
+  has_separator and mode == :in_quotes
+}
+
 // A closing quote leads back to word_start, so a doubled quote closes and then opens again.
 type Mode = word_start | in_word | in_quotes
 
@@ -90,8 +119,10 @@ fn mode_after(mode: Mode, c: Char) -> Mode {
 }
 
 fn ends_entry(mode: Mode, c: Char, separators: Separators) -> Bool {
-  mode != :in_quotes and (c is '\n' | '\r' or separators.has(c))
+  mode != :in_quotes and is_separator(c, separators)
 }
+
+fn is_separator(c: Char, separators: Separators) -> Bool { c is '\n' | '\r' or separators.has(c) }
 
 // The piece is the entry that's being read, as it was written but without the spaces before it.
 type Reader { entries: List<Entry> = [], piece: List<Char> = [], mode: Mode = :word_start }

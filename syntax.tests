@@ -37,6 +37,20 @@ test "a quote that's never closed takes the rest of the text, and says so" {
   expect entries_in(text, [',']) == [Entry { text, has_open_quote: true }]
 }
 
+test "a quote that's left open over a separator hides entries" {
+  text = each(`"a, b`, "\"a\nb", `a "b,`, `"a, ""b""`, `"a, "b" c`, `"a,"b" c`, `"a, b "c" d`)
+  expect hides_entries(text, [','])
+}
+
+test "other quotes hide none" {
+  well_quoted = [`"Doe, Jo" <j@x>`, `"Doe, Jo"<j@x>`, `"Doe, " <j@x>`, `"a, ""b""" c`, `"a,b" "c"`]
+  with_no_separator = [`"a`, `"a; b`, `"a "b" c`]
+  only_written_in_quotes = [`5" nail, steel`, `a, "b, c`, ` "a, b`]
+  for text in well_quoted { expect not hides_entries(text, [',']) }
+  for text in with_no_separator { expect not hides_entries(text, [',']) }
+  for text in only_written_in_quotes { expect not hides_entries(text, [',']) }
+}
+
 test "text that's being typed keeps its unfinished entry as it was written" {
   expect split(`a, "b, c `, [',']) == Split { entries: [Entry { text: "a" }], rest: `"b, c ` }
   expect split("a, ", [',']) == Split { entries: [Entry { text: "a" }], rest: "" }

@@ -297,7 +297,9 @@ pub fn Field.submit(edit self, check: fn(Str) -> Text?) -> List<Text> fails Unre
   claim succeeds == (@row.tags.all(tag => tag.flaw is none) and @size() <= (@limit else @size()))
   claim if succeeds { result == @row.tags.map(tag => tag.text) }
   claim if succeeds and (old self).obeys(check) {
-    every entry in result { check(entry) is none }
+    every entry in result {
+      check(entry) is none and not syntax.hides_entries(entry, @separators)
+    }
   }
 
   claim if fails Unresolved { at, entry, problem } {

@@ -17,3 +17,47 @@ test "the quote that opens a later name doesn't pass for the missing one" {
   for key in [tagfield.Key.home, :delete] { _ = field.press(key, no_digits) }
   expect field.submit(no_digits) == ["Jo <jo@x>", "cy@x", `"Al" <al@x>`, "bo@x"]
 }
+
+// The ways that a mail program writes a recipient, with # for the address.
+const styles: List<Text> = ["#", "Al <#>", `"Al" <#>`, `"Doe, Jo" <#>`, `"Doe, Jo"<#>`]
+
+// Lists of three recipients in every mix of styles.
+fn lists_of(addresses: [Text; 3], joiner: Str) -> List<Text> {
+  var lists = List<Text>()
+  for first in styles {
+    for second in styles {
+      for third in styles {
+        mix = [first, second, third]
+        lists.push(List.filled_by(3, at => mix[at].replace("#", addresses[at])).join(joiner))
+      }
+    }
+  }
+
+  lists
+}
+
+// Every way to add one quote to a list, or to leave one out.
+fn slips_in(list: Str) -> List<Text> {
+  var slips = List<Text>()
+  for at in 0..list.size {
+    slips.push(list[..at] + `"` + list[at..])
+    if list[at] == '"' { slips.push(list[..at] + list[at + 1..]) }
+  }
+
+  slips
+}
+
+fn is_one_recipient_or_marked(chip: Chip) -> Bool {
+  chip.text.count("@") <= 1 or chip.problem is not none
+}
+
+test "wherever a quote slips, no accepted chip holds two recipients, even in a copy" {
+  for list in lists_of(["a@x", "b@x", "c@x"], each(", ", ",", "\n")) {
+    expect pasted(list).chips().map(chip => chip.problem) == [none, none, none]
+    for slip in slips_in(list) {
+      field = pasted(slip)
+      expect field.chips().all(is_one_recipient_or_marked)
+      expect pasted(field.copy_all()).chips().all(is_one_recipient_or_marked)
+    }
+  }
+}

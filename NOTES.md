@@ -37,8 +37,8 @@
   then go as far as that character's end.
 - An entry is checked when it's finished, and not again unless it's reopened. An entry with an open
   quote isn't checked.
-- A chip with an open quote is copied in quotes of its own. So it pastes back as the same text, but
-  is then checked like any other entry.
+- A chip with an open quote is copied in quotes of its own, so it pastes back as the same text. If it
+  has no separator, and so hides no entries, it's then checked like any other entry.
 - Only `"` is a quote. Curly quotes, apostrophes and backslashes are ordinary characters.
 - Quotes keep the spaces and line breaks inside them, so a chip may hold those. Drawing control
   characters safely is the app's job.

@@ -69,6 +69,11 @@ are dropped, and so are empty entries.
 | `"Doe, Jo" <jo@x.org>` | The same text. Any other entry keeps them. |
 | `5" nail, 6" nail` | `5" nail` and `6" nail`. A quote only opens at the start of a word. |
 | `a, "b, c` | `a`, and `"b, c` with the problem `open_quote`. |
+| `"Jo <jo@x.org>, "Al" <al@x.org>` | The same text, with that problem, since the quote that closes the first one begins a word. |
+
+Text like the last two *hides entries*: it has a separator, and a quote that was left open. It always
+has the problem `open_quote`, even if it's copied, added or completed. To free the entries, reopen the
+chip and close or delete the quote.
 
 ## What's proved
 - **No entry is lost.** After a paste, either its text is still in the draft, or each of its entries

@@ -71,7 +71,7 @@ pub fn submit_after(options: Options, calls: [Call], with_any: AnyCheck) -> List
 
   // Nor is it handed several entries that a stray quote has run together.
   claim if succeeds {
-    every entry in result { not syntax.hides_entries(entry, separators_in(options)) }
+    every entry in result { not syntax.is_run_together(entry, separators_in(options)) }
   }
 
   claim if succeeds and options.limit is some(most) { result.size <= most }

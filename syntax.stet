@@ -81,24 +81,26 @@ pub fn joined(entries: [Text], separators: Separators) -> Text {
 // Says whether an entry may really be several, which a stray quote has run together. Only its text
 // decides that, so the answer is the same for a copy.
 pub fn hides_entries(entry: Str, separators: Separators) -> Bool {
-  claim if result and entries_in(entry, separators) returns read_back {
-    read_back.size == 1 and read_back[0].text == entry
+  claim result == is_run_together(entry, separators)
+
+  if not has_runaway_quote(entry, separators) { return false }
+  read_back = entries_in(entry, separators)
+  prove if read_back.size == 1 and chars_of(read_back[0].text) == chars_of(entry) {
+    read_back[0].text == entry
+  } by {
+    chars_decide(read_back[0].text, entry)
   }
 
-  has_runaway_quote(entry.char_list(), separators)
-    and entries_in(entry, separators) is [only]
-    and only.text == entry
+  read_back.size == 1 and read_back[0].text == entry
 }
 
 // After a separator, a quote is still open at the end, or is closed by one that begins a word, as
 // the second quote does in `"Jo <jo@x.org>, "Al" <al@x.org>`.
-fn has_runaway_quote(chars: [Char], separators: Separators) -> Bool {
-  var mode: Mode = :word_start, has_separator = false, follows_gap = false
-  for at, c in chars {
-    if has_separator and mode == :in_quotes and c == '"' and follows_gap {
-      if chars.get(at + 1) is some(next) and next != '"' and not next.is_space() { return true }
-    }
-
+fn has_runaway_quote(text: Str, separators: Separators) -> Bool {
+  var mode: Mode = :word_start, has_separator = false, follows_gap = false, is_suspect = false
+  for c in text.chars {
+    if is_suspect and c != '"' and not c.is_space() { return true }
+    is_suspect = has_separator and follows_gap and mode == :in_quotes and c == '"'
     if is_separator(c, separators) { has_separator = true }
     follows_gap = c.is_space() or is_separator(c, separators)
     mode = mode_after(mode, c)

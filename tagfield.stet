@@ -298,7 +298,7 @@ pub fn Field.submit(edit self, check: fn(Str) -> Text?) -> List<Text> fails Unre
   claim if succeeds { result == @row.tags.map(tag => tag.text) }
   claim if succeeds and (old self).obeys(check) {
     every entry in result {
-      check(entry) is none and not syntax.hides_entries(entry, @separators)
+      check(entry) is none and not syntax.is_run_together(entry, @separators)
     }
   }
 
@@ -397,13 +397,15 @@ pub fn Field.reopen(edit self, at: Size, check: fn(Str) -> Text?) {
   claim if (old self).is_valid()
       and (old self).obeys(check)
       and syntax.entries_in(@typed.text(), @separators) returns read_back {
-    are_just(read_back, (old @row.tags)[at])
+    are_just(read_back, (old @row.tags)[at], @separators)
   } by {
     spec tag = (old @row.tags)[at]
-    if tag.flaw == :open_quote {
-      syntax.unclosed_reads_back(@typed.text(), @separators)
-    } else {
+    if tag.flaw != :open_quote {
       syntax.written_reads_back(tag.text, @separators)
+    } else if syntax.is_run_together(tag.text, @separators) {
+      syntax.run_together_reads_back(@typed.text(), @separators)
+    } else {
+      syntax.unclosed_reads_back(@typed.text(), @separators)
     }
   }
 
@@ -532,14 +534,15 @@ fn Field.add_entries(edit self, entries: [Entry], check: fn(Str) -> Text?) {
   for done, entry in entries {
     invariant tags.size == done
     invariant every at in 0..done {
-      is_tag_of(tags[at], entries[at]) and tags[at].key == @key_of(entries[at].text)
+      is_tag_of(tags[at], entries[at], @separators) and tags[at].key == @key_of(entries[at].text)
     }
 
     invariant if @are_truthful(entries) {
       every tag in tags { @is_marked_by(tag, check) }
     }
 
-    tags.push(Tag { text: entry.text, key: @key_of(entry.text), flaw: flaw_of(entry, check) })
+    flaw = flaw_of(entry, @separators, check)
+    tags.push(Tag { text: entry.text, key: @key_of(entry.text), flaw })
   }
 
   @add_tags(tags)
@@ -574,8 +577,8 @@ fn Field.add_tags(edit self, tags: [Tag]) {
 }
 
 // An open quote may have swallowed other entries, so its text isn't offered to the check as one.
-fn flaw_of(entry: Entry, check: fn(Str) -> Text?) -> Problem? {
-  if entry.has_open_quote { return :open_quote }
+fn flaw_of(entry: Entry, separators: Separators, check: fn(Str) -> Text?) -> Problem? {
+  if entry.has_open_quote or syntax.hides_entries(entry.text, separators) { return :open_quote }
   :invalid(try check(entry.text))
 }
 
@@ -613,14 +616,15 @@ spec fn Field.took(self, earlier: Field, entries: [Entry]) -> Bool {
 }
 
 spec fn Field.takes(self, entries: [Entry], tags: [Tag], pointers: Set<Text>) -> Bool {
-  Slot { tags: @row.tags, gap: @gap, key_of: @key_of }.takes(entries, tags, pointers)
+  slot = Slot { tags: @row.tags, gap: @gap, separators: @separators, key_of: @key_of }
+  slot.takes(entries, tags, pointers)
 }
 
 spec fn Field.is_kept_in(self, tags: [Tag]) -> Bool { is_kept_in(@row.tags, @gap, tags) }
 
 // All that decides what becomes of an entry. Most calls change other parts of the field before they
 // finish the draft, and leaving those out keeps their proofs quick.
-spec data Slot { tags: List<Tag>, gap: Size, key_of: fn(Str) -> Text }
+spec data Slot { tags: List<Tag>, gap: Size, separators: Separators, key_of: fn(Str) -> Text }
 
 // If these entries go in at the caret, they may leave these tags, and pointers to these keys.
 spec fn Slot.takes(self, entries: [Entry], tags: [Tag], pointers: Set<Text>) -> Bool {
@@ -655,23 +659,25 @@ spec fn Slot.loses_none_of(self, entries: [Entry], tags: [Tag], pointers: Set<Te
 
 spec fn Slot.adds_only(self, entries: [Entry], tags: [Tag]) -> Bool {
   every tag in tags {
-    @tags.has(tag) or any entry in entries { is_tag_of(tag, entry) }
+    @tags.has(tag) or any entry in entries { is_tag_of(tag, entry, @separators) }
   }
 }
 
 // If none of the entries is a duplicate, they're all at the gap, in order.
 spec fn Slot.keeps_order_of(self, entries: [Entry], tags: [Tag]) -> Bool {
   if any at in 0..entries.size { @is_duplicate(entries, at) } { return true }
-  tags.size == @tags.size + entries.size
-    and every at, entry in entries { tags.get(@gap + at) is some(tag) and is_tag_of(tag, entry) }
+  tags.size == @tags.size + entries.size and every at, entry in entries {
+    tags.get(@gap + at) is some(tag) and is_tag_of(tag, entry, @separators)
+  }
 }
 
-spec fn is_tag_of(tag: Tag, entry: Entry) -> Bool {
-  tag.text == entry.text and (tag.flaw == :open_quote) == entry.has_open_quote
+spec fn is_tag_of(tag: Tag, entry: Entry, separators: Separators) -> Bool {
+  is_open = entry.has_open_quote or syntax.is_run_together(entry.text, separators)
+  tag.text == entry.text and (tag.flaw == :open_quote) == is_open
 }
 
-spec fn are_just(entries: [Entry], tag: Tag) -> Bool {
-  entries.size == 1 and is_tag_of(tag, entries[0])
+spec fn are_just(entries: [Entry], tag: Tag, separators: Separators) -> Bool {
+  entries.size == 1 and is_tag_of(tag, entries[0], separators)
 }
 
 // Each entry that's a duplicate points to its chip, and no other chip is pointed to.
@@ -763,6 +769,7 @@ internal spec fn Field.obeys(self, check: fn(Str) -> Text?) -> Bool {
 }
 
 spec fn Field.is_marked_by(self, tag: Tag, check: fn(Str) -> Text?) -> Bool {
+  if syntax.is_run_together(tag.text, @separators) { return tag.flaw == :open_quote }
   match tag.flaw {
     none => check(tag.text) is none
     some(:invalid(reason)) => check(tag.text) is some(said) and said == reason

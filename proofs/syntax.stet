@@ -352,6 +352,23 @@ pub proof fn unclosed_reads_back(text: Text, separators: Separators) {
   chars_decide(entries[0].text, text)
 }
 
+// This text has a runaway quote, and when it's finished, is one entry: itself.
+pub spec fn is_run_together(text: Str, separators: Separators) -> Bool {
+  opaque
+
+  entries = ended(scanned(ready([]), chars_of(text), separators))
+  has_runaway_quote(text, separators) and entries.size == 1 and entries[0].chars == chars_of(text)
+}
+
+pub proof fn run_together_reads_back(text: Text, separators: Separators) {
+  require is_run_together(text, separators)
+
+  spec entries = entries_in(text, separators)
+  claim entries.size == 1 and entries[0].text == text
+
+  chars_decide(entries[0].text, text)
+}
+
 proof fn last_quote_is_last_byte(text: Text) {
   require text.size <= Size.max_items(), chars_of(text).last() == '"'
 

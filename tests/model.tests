@@ -84,7 +84,25 @@ fn Model.cells(self) -> List<Cell> { @left + @right }
 
 fn Model.check(self, entry: Str) -> Text? { refusal(entry, @banned) }
 
+// The text is one entry, but has a separator before a quote that looks as if it was left open.
+fn Model.hides_entries(self, text: Str) -> Bool {
+  cut = cut_entry(text, @separators)
+  if cut.rest is not none or meaning(text) != text { return false }
+  (chars, breaks) = (text.char_list(), "{@separators}\r\n".char_list())
+  first = chars.find_where(c => breaks.has(c)) else return false
+  for at in first + 1..chars.size - 1 {
+    (previous, next) = (chars[at - 1], chars[at + 1])
+    closes = chars[at] == '"' and cut_entry(Text.from_chars(chars[..at]), @separators).is_open
+    begins_word =
+      (previous.is_space() or breaks.has(previous)) and next != '"' and not next.is_space()
+    if closes and begins_word { return true }
+  }
+
+  cut.is_open
+}
+
 fn Model.checked(self, text: Str) -> Cell {
+  if @hides_entries(text) { return Cell { text, problem: :open_quote } }
   Cell { text, problem: @check(text).map(reason => Problem.invalid(reason)) }
 }
 

@@ -1,6 +1,6 @@
 // A quote that's left open swallows the entries after it.
-import tagfield { Chip }
-import ./helpers { no_digits, pasted }
+import tagfield { Chip, Options }
+import ./helpers { no_digits, pasted, picture }
 
 test "a copy of an open quote that swallowed entries keeps its problem" {
   field = pasted(`ann, "bo, cy`)
@@ -60,4 +60,22 @@ test "wherever a quote slips, no accepted chip holds two recipients, even in a c
       expect pasted(field.copy_all()).chips().all(is_one_recipient_or_marked)
     }
   }
+}
+
+// Recipients are duplicates if they have the same address, as in the demo.
+fn address_in(entry: Str) -> Text { entry.cut_last('<').1?.strip_suffix(">") else entry }
+
+const by_address = Options { key_of: address_in }
+
+test "entries that a quote swallowed aren't dropped when the last one is a duplicate" {
+  field = pasted(`al@x, "Jo <jo@x>, cy@x, Al <al@x>`, by_address)
+  expect picture(field) == `[al@x]["Jo <jo@x>, cy@x, Al <al@x>]!|`
+  expect pasted(field.copy_all(), by_address).chips() == field.chips()
+}
+
+test "the entries that a quote swallowed only have their own text as a duplicate" {
+  swallowed = `"Jo <jo@x>, Al <al@x>`
+  var field = pasted(swallowed, by_address)
+  field.paste("al@x, {swallowed}", no_digits)
+  expect picture(field) == "[{swallowed}]!*[al@x]|"
 }

@@ -633,6 +633,7 @@ spec fn Slot.takes(self, entries: [Entry], tags: [Tag], pointers: Set<Text>) -> 
   is_kept_in(@tags, @gap, tags)
     and tags.size <= @tags.size + entries.size
     and @loses_none_of(entries, tags, pointers)
+    and @drops_only_duplicates(entries, tags)
     and @adds_only(entries, tags)
     and @keeps_order_of(entries, tags)
     and @points_to_duplicates(entries, pointers)
@@ -655,6 +656,22 @@ spec fn Slot.loses_none_of(self, entries: [Entry], tags: [Tag], pointers: Set<Te
       tag.key == @key_of(entry.text) and (tag.text == entry.text or pointers.has(tag.key))
     }
   }
+}
+
+// A chip only stands for some other text if the app calls them the same, and neither hides entries.
+spec fn Slot.drops_only_duplicates(self, entries: [Entry], tags: [Tag]) -> Bool {
+  if not are_sound(@tags, @key_of) { return true }
+  every entry in entries {
+    any tag in tags {
+      tag.text == entry.text or @may_stand_for(tag.text, entry.text)
+    }
+  }
+}
+
+spec fn Slot.may_stand_for(self, kept: Str, dropped: Str) -> Bool {
+  @key_of(kept) == @key_of(dropped)
+    and not syntax.is_run_together(kept, @separators)
+    and not syntax.is_run_together(dropped, @separators)
 }
 
 spec fn Slot.adds_only(self, entries: [Entry], tags: [Tag]) -> Bool {

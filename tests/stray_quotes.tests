@@ -79,3 +79,16 @@ test "the entries that a quote swallowed only have their own text as a duplicate
   field.paste("al@x, {swallowed}", no_digits)
   expect picture(field) == "[{swallowed}]!*[al@x]|"
 }
+
+test "wherever a quote slips, every address can still be seen, even in a copy" {
+  addresses = each<[Text; 3]>(["a@x", "b@x", "a@x"], ["a@x", "b@x", "b@x"], ["a@x", "a@x", "b@x"])
+  for list in lists_of(addresses, each(", ", "\n")) {
+    expect pasted(list, by_address).size() == 2
+    for slip in slips_in(list) {
+      field = pasted(slip, by_address)
+      shown = picture(field).replace(`"`, "")
+      expect shown.contains("a@x") and shown.contains("b@x")
+      expect pasted(field.copy_all(), by_address).size() == field.size()
+    }
+  }
+}

@@ -72,8 +72,9 @@ are dropped, and so are empty entries.
 | `"Jo <jo@x.org>, "Al" <al@x.org>` | The same text, with that problem, since the quote that closes the first one begins a word. |
 
 Text like the last two *hides entries*: it has a separator, and a quote that was left open. It always
-has the problem `open_quote`, even if it's copied, added or completed. To free the entries, reopen the
-chip and close or delete the quote.
+has the problem `open_quote`, even if it's copied, added or completed. Your `check` and `key_of` never
+see it, and its only duplicate is the very same text. To free the entries, reopen the chip and close
+or delete the quote.
 
 ## What's proved
 - **No entry is lost.** After a paste, either its text is still in the draft, or each of its entries
@@ -83,8 +84,8 @@ chip and close or delete the quote.
   keeps the unfinished end of its text, and splits as pasting the same text would.
 - **The other chips stay,** in order. New ones go where the caret is, and each is one of the entries.
   If none of the entries is a duplicate, they keep their order.
-- **No two chips are duplicates** by the field's `key_of`. A chip is pointed to exactly when the last
-  input had a duplicate of it, not counting spaces typed with no draft.
+- **No two chips are duplicates** by the field's `key_of`, or by their text if they hide entries. A
+  chip is pointed to exactly when the last input had a duplicate of it, not counting spaces typed with no draft.
 - **A copy pastes back.** Pasting `copy_all()` or any `copy_range` into a new field with the same
   options gives the same entries in order.
 - **A key only takes out the armed chip.** Backspace and Delete remove it, Enter reopens it, and no

@@ -115,7 +115,8 @@ pub fn copy_and_paste(
   prove copied == syntax.joined(entries, separators)
   prove every i in 0..read_back.size {
     every j in 0..i {
-      options.key_of(read_back[i].text) != options.key_of(read_back[j].text)
+      tagfield.identity(read_back[i].text, separators, options.key_of)
+        != tagfield.identity(read_back[j].text, separators, options.key_of)
     }
   }
 

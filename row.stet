@@ -14,9 +14,12 @@ pub Problem is Shown {
   }
 }
 
+// What an entry is compared by: the key that the app gives it, or else its very text.
+pub type Identity = keyed(Text) | verbatim(Text)
+
 // Tags with the same key are duplicates. The flaw is what's wrong with the text itself. Being over
 // the limit depends on the other tags, so it's never stored.
-pub data Tag { text: Text, key: Text, flaw: Problem? = none }
+pub data Tag { text: Text, key: Identity, flaw: Problem? = none }
 
 pub type Row { pub readonly tags: List<Tag> }
   claim has_no_duplicates(@tags)
@@ -27,7 +30,7 @@ pub spec fn has_no_duplicates(tags: [Tag]) -> Bool {
   }
 }
 
-pub spec fn has_key(tags: [Tag], key: Str) -> Bool {
+pub spec fn has_key(tags: [Tag], key: Identity) -> Bool {
   any tag in tags { tag.key == key }
 }
 
@@ -36,7 +39,7 @@ pub spec fn are_all_new(held: [Tag], new: [Tag]) -> Bool {
 }
 
 // Among the new tags, one has this key, which a held tag or an earlier new one has already.
-pub spec fn is_repeated(key: Str, held: [Tag], new: [Tag]) -> Bool {
+pub spec fn is_repeated(key: Identity, held: [Tag], new: [Tag]) -> Bool {
   any at in 0..new.size {
     new[at].key == key and (has_key(held, key) or any earlier in 0..at { new[earlier].key == key })
   }
@@ -45,7 +48,7 @@ pub spec fn is_repeated(key: Str, held: [Tag], new: [Tag]) -> Bool {
 pub fn Row.new() -> Row { Row { tags: [] } }
 
 // Inserts the tags whose keys are new, and returns the keys of the rest.
-pub fn Row.insert(edit self, at: Size, new: [Tag]) -> Set<Text> {
+pub fn Row.insert(edit self, at: Size, new: [Tag]) -> Set<Identity> {
   require at <= @tags.size
 
   // The old tags stay as they were, on either side of the added ones.
@@ -68,7 +71,7 @@ pub fn Row.insert(edit self, at: Size, new: [Tag]) -> Set<Text> {
     if has_key(old @tags, tag.key) or has_key(new[..index], tag.key) { result.has(tag.key) }
   }
 
-  var keys = Set.of(@tags.map(tag => tag.key)), repeated = Set<Text>()
+  var keys = Set.of(@tags.map(tag => tag.key)), repeated = Set<Identity>()
   later = @tags.split_off(at)
   for index, tag in new {
     invariant at <= @tags.size <= at + index and @tags[..at] == (old @tags)[..at]

@@ -1,9 +1,12 @@
-fn tag(text: Str, flaw: Problem? = none) -> Tag { Tag { text, key: text.lower_ascii(), flaw } }
+fn tag(text: Str, flaw: Problem? = none) -> Tag {
+  Tag { text, key: :keyed(text.lower_ascii()), flaw }
+}
 
 test "new tags go in at the position, and a duplicate keeps its first spelling and place" {
   var row = Row.new()
   expect row.insert(0, [tag("a"), tag("z")]).is_empty()
-  expect row.insert(1, [tag("b"), tag("Z"), tag("c"), tag("B")]) == Set.of<Text>(["z", "b"])
+  expect row.insert(1, [tag("b"), tag("Z"), tag("c"), tag("B")])
+    == Set.of([tag("z").key, tag("b").key])
   expect row.tags == [tag("a"), tag("b"), tag("c"), tag("z")]
 }
 

@@ -11,7 +11,7 @@ part proofs/tagfield
 
 import unicode
 import ./draft { Draft }
-import ./row { Row, Tag }
+import ./row { Identity, Row, Tag }
 import ./syntax { Entry, Separators, Split }
 
 pub type Problem = row.Problem
@@ -21,7 +21,8 @@ pub data Options {
   separators: Text = ",",
   // How many valid chips are accepted. Any more stay visible, with the problem `over_limit`.
   limit: Size? = none,
-  // Entries with the same key are duplicates. Pass `exact` to tell "Rust" from "rust".
+  // Entries with the same key are duplicates. Pass `exact` to tell "Rust" from "rust". It isn't
+  // asked about entries that a stray quote has run together.
   key_of: fn(Str) -> Text = unicode.name_key,
 }
 
@@ -69,7 +70,7 @@ pub type Field {
   gap: Size = 0,
   typed: Draft = Draft {},
   activity: Activity = :typing,
-  repeated_keys: Set<Text> = Set(),
+  repeated_keys: Set<Identity> = Set(),
 }
   where gap <= row.tags.size
     and if activity is :armed(at) { at < row.tags.size and at <= gap <= at + 1 } else { true }
@@ -490,7 +491,7 @@ fn Field.clear_draft(edit self) {
 }
 
 fn Field.restore(edit self, original: Tag) {
-  claim if (old self).is_valid() and are_sound([original], @key_of) { @is_valid() }
+  claim if (old self).is_valid() and are_sound([original], @separators, @key_of) { @is_valid() }
   claim (old self).is_kept_in(@row.tags) and @restored(old self, original)
 
   @begin_input()
@@ -532,27 +533,26 @@ fn Field.add_entries(edit self, entries: [Entry], check: fn(Str) -> Text?) {
   if entries.is_empty() { return }
   var tags = List<Tag>()
   for done, entry in entries {
-    invariant tags.size == done
-    invariant every at in 0..done {
-      is_tag_of(tags[at], entries[at], @separators) and tags[at].key == @key_of(entries[at].text)
-    }
-
+    invariant @slot().are_tags_of(tags, entries[..done])
     invariant if @are_truthful(entries) {
       every tag in tags { @is_marked_by(tag, check) }
     }
 
-    flaw = flaw_of(entry, @separators, check)
-    tags.push(Tag { text: entry.text, key: @key_of(entry.text), flaw })
+    tags.push(@tag_of(entry, check))
   }
 
+  spec slot = @slot()
   @add_tags(tags)
+  proof only_duplicates_are_dropped(slot, entries, @row.tags)
+  proof order_is_kept(slot, entries, tags, @row.tags)
+  proof duplicates_are_pointed_to(slot, entries, tags, @repeated_keys)
 }
 
 fn Field.add_tags(edit self, tags: [Tag]) {
   require @activity is not :armed(_)
 
   claim @gap >= old @gap and @row.tags.size - @gap == old @row.tags.size - old @gap
-  claim if (old self).is_valid() and are_sound(tags, @key_of) { @is_valid() }
+  claim if (old self).is_valid() and are_sound(tags, @separators, @key_of) { @is_valid() }
   claim if row.are_all_new(old @row.tags, tags) {
     @row.tags == (old @row.tags)[..old @gap] + tags + (old @row.tags)[old @gap..]
   }
@@ -576,9 +576,21 @@ fn Field.add_tags(edit self, tags: [Tag]) {
   @gap += @size() - old_size
 }
 
-// An open quote may have swallowed other entries, so its text isn't offered to the check as one.
-fn flaw_of(entry: Entry, separators: Separators, check: fn(Str) -> Text?) -> Problem? {
-  if entry.has_open_quote or syntax.hides_entries(entry.text, separators) { return :open_quote }
+// The app's functions expect one entry. Given text that hides several, they might judge it by one
+// of them, and so accept or drop the rest unseen.
+fn Field.tag_of(self, entry: Entry, check: fn(Str) -> Text?) -> Tag {
+  claim result.key == identity(entry.text, @separators, @key_of)
+
+  text = entry.text
+  if syntax.hides_entries(text, @separators) {
+    return Tag { text, key: :verbatim(text), flaw: :open_quote }
+  }
+
+  Tag { text, key: :keyed(@key_of(text)), flaw: flaw_of(entry, check) }
+}
+
+fn flaw_of(entry: Entry, check: fn(Str) -> Text?) -> Problem? {
+  if entry.has_open_quote { return :open_quote }
   :invalid(try check(entry.text))
 }
 
@@ -615,9 +627,12 @@ spec fn Field.took(self, earlier: Field, entries: [Entry]) -> Bool {
     and @row.tags.size - @gap == earlier.row.tags.size - earlier.gap
 }
 
-spec fn Field.takes(self, entries: [Entry], tags: [Tag], pointers: Set<Text>) -> Bool {
-  slot = Slot { tags: @row.tags, gap: @gap, separators: @separators, key_of: @key_of }
-  slot.takes(entries, tags, pointers)
+spec fn Field.takes(self, entries: [Entry], tags: [Tag], pointers: Set<Identity>) -> Bool {
+  @slot().takes(entries, tags, pointers)
+}
+
+spec fn Field.slot(self) -> Slot {
+  Slot { tags: @row.tags, gap: @gap, separators: @separators, key_of: @key_of }
 }
 
 spec fn Field.is_kept_in(self, tags: [Tag]) -> Bool { is_kept_in(@row.tags, @gap, tags) }
@@ -626,8 +641,10 @@ spec fn Field.is_kept_in(self, tags: [Tag]) -> Bool { is_kept_in(@row.tags, @gap
 // finish the draft, and leaving those out keeps their proofs quick.
 spec data Slot { tags: List<Tag>, gap: Size, separators: Separators, key_of: fn(Str) -> Text }
 
+spec fn Slot.identity(self, text: Text) -> Identity { identity(text, @separators, @key_of) }
+
 // If these entries go in at the caret, they may leave these tags, and pointers to these keys.
-spec fn Slot.takes(self, entries: [Entry], tags: [Tag], pointers: Set<Text>) -> Bool {
+spec fn Slot.takes(self, entries: [Entry], tags: [Tag], pointers: Set<Identity>) -> Bool {
   opaque
 
   is_kept_in(@tags, @gap, tags)
@@ -650,17 +667,19 @@ spec fn is_kept_in(earlier: [Tag], gap: Size, tags: [Tag]) -> Bool {
 }
 
 // Each entry is a chip, or else the chip that it duplicates is pointed to.
-spec fn Slot.loses_none_of(self, entries: [Entry], tags: [Tag], pointers: Set<Text>) -> Bool {
+spec fn Slot.loses_none_of(self, entries: [Entry], tags: [Tag], pointers: Set<Identity>) -> Bool {
   every entry in entries {
     any tag in tags {
-      tag.key == @key_of(entry.text) and (tag.text == entry.text or pointers.has(tag.key))
+      tag.key == @identity(entry.text) and (tag.text == entry.text or pointers.has(tag.key))
     }
   }
 }
 
 // A chip only stands for some other text if the app calls them the same, and neither hides entries.
 spec fn Slot.drops_only_duplicates(self, entries: [Entry], tags: [Tag]) -> Bool {
-  if not are_sound(@tags, @key_of) { return true }
+  opaque
+
+  if not are_sound(@tags, @separators, @key_of) { return true }
   every entry in entries {
     any tag in tags {
       tag.text == entry.text or @may_stand_for(tag.text, entry.text)
@@ -693,25 +712,31 @@ spec fn is_tag_of(tag: Tag, entry: Entry, separators: Separators) -> Bool {
   tag.text == entry.text and (tag.flaw == :open_quote) == is_open
 }
 
+spec fn Slot.are_tags_of(self, tags: [Tag], entries: [Entry]) -> Bool {
+  tags.size == entries.size and every at, entry in entries {
+    is_tag_of(tags[at], entry, @separators) and tags[at].key == @identity(entry.text)
+  }
+}
+
 spec fn are_just(entries: [Entry], tag: Tag, separators: Separators) -> Bool {
   entries.size == 1 and is_tag_of(tag, entries[0], separators)
 }
 
 // Each entry that's a duplicate points to its chip, and no other chip is pointed to.
-spec fn Slot.points_to_duplicates(self, entries: [Entry], pointers: Set<Text>) -> Bool {
+spec fn Slot.points_to_duplicates(self, entries: [Entry], pointers: Set<Identity>) -> Bool {
   (every at, entry in entries {
-    if @is_duplicate(entries, at) { pointers.has(@key_of(entry.text)) }
+    if @is_duplicate(entries, at) { pointers.has(@identity(entry.text)) }
   })
     and every key in pointers {
-      any at, entry in entries { @key_of(entry.text) == key and @is_duplicate(entries, at) }
+      any at, entry in entries { @identity(entry.text) == key and @is_duplicate(entries, at) }
     }
 }
 
 // This entry has the key of a chip, or of an entry before it.
 spec fn Slot.is_duplicate(self, entries: [Entry], at: Size) -> Bool {
   entry = entries.get(at) else return false
-  row.has_key(@tags, @key_of(entry.text))
-    or any before in 0..at { @key_of(entries[before].text) == @key_of(entry.text) }
+  row.has_key(@tags, @identity(entry.text))
+    or any before in 0..at { @identity(entries[before].text) == @identity(entry.text) }
 }
 
 // No chip is armed, and the one that was reopened, if any, still is.
@@ -811,15 +836,23 @@ internal spec fn Field.has_options(self, options: Options) -> Bool {
 
 // This holds of a new field, and each call keeps it so.
 internal spec fn Field.is_valid(self) -> Bool {
-  are_sound(@row.tags, @key_of) and match @activity {
+  are_sound(@row.tags, @separators, @key_of) and match @activity {
     :typing => true
     :armed(_) => @typed.is_empty()
-    :reopened(original) => are_sound([original], @key_of)
+    :reopened(original) => are_sound([original], @separators, @key_of)
   }
 }
 
 // An empty entry wouldn't survive a copy, and a stale key could make a copy drop one as a
 // duplicate.
-spec fn are_sound(tags: [Tag], key_of: fn(Str) -> Text) -> Bool {
-  every tag in tags { tag.text.size > 0 and tag.key == key_of(tag.text) }
+spec fn are_sound(tags: [Tag], separators: Separators, key_of: fn(Str) -> Text) -> Bool {
+  every tag in tags {
+    tag.text.size > 0 and tag.key == identity(tag.text, separators, key_of)
+  }
+}
+
+internal spec fn identity(text: Text, separators: Separators, key_of: fn(Str) -> Text) -> Identity {
+  opaque
+
+  if syntax.is_run_together(text, separators) { :verbatim(text) } else { :keyed(key_of(text)) }
 }

@@ -1,4 +1,4 @@
-// A lemma for proved.stet, which can't read the field's private parts.
+// Lemmas that read the field's private parts.
 part of tagfield
 
 // If the draft of a reopened chip is finished as that chip's own entry, the chip is back.
@@ -17,4 +17,37 @@ internal proof fn chip_comes_back(
   require earlier.separators == later.separators
 
   claim later.row.tags == earlier.tags_with_reopened()
+}
+
+// Texts only have the same identity if they're the same, or one may stand for the other.
+proof fn only_duplicates_are_dropped(slot: Slot, entries: [Entry], tags: [Tag]) {
+  require every entry in entries { row.has_key(tags, slot.identity(entry.text)) }
+  require every tag in tags { slot.tags.has(tag) or tag.key == slot.identity(tag.text) }
+
+  claim slot.drops_only_duplicates(entries, tags)
+}
+
+// The last two put what the row says of the new tags in terms of their entries.
+proof fn order_is_kept(slot: Slot, entries: [Entry], new: [Tag], tags: [Tag]) {
+  require slot.gap <= slot.tags.size, slot.are_tags_of(new, entries)
+  require if row.are_all_new(slot.tags, new) {
+    tags == slot.tags[..slot.gap] + new + slot.tags[slot.gap..]
+  }
+
+  claim slot.keeps_order_of(entries, tags)
+}
+
+proof fn duplicates_are_pointed_to(
+  slot: Slot,
+  entries: [Entry],
+  new: [Tag],
+  pointers: Set<Identity>,
+) {
+  require slot.are_tags_of(new, entries)
+  require every key in pointers { row.is_repeated(key, slot.tags, new) }
+  require every at, tag in new {
+    if row.has_key(slot.tags, tag.key) or row.has_key(new[..at], tag.key) { pointers.has(tag.key) }
+  }
+
+  claim slot.points_to_duplicates(entries, pointers)
 }

@@ -106,8 +106,12 @@ fn Model.checked(self, text: Str) -> Cell {
   Cell { text, problem: @check(text).map(reason => Problem.invalid(reason)) }
 }
 
+fn Model.are_duplicates(self, a: Str, b: Str) -> Bool {
+  a == b or (@key_of(a) == @key_of(b) and not @hides_entries(a) and not @hides_entries(b))
+}
+
 fn Model.place(edit self, cell: Cell) {
-  if @cells().first_where(other => @key_of(other.text) == @key_of(cell.text)) is some(same) {
+  if @cells().first_where(other => @are_duplicates(other.text, cell.text)) is some(same) {
     @repeats.push(same.text)
   } else {
     @left.push(cell)

@@ -1,4 +1,4 @@
-import tagfield { Field, Key, Options }
+import tagfield { Chip, Field, Key, Options }
 import unicode
 import ./helpers { no_digits, pasted }
 
@@ -31,6 +31,10 @@ fn apply(edit field: Field, step: Step) {
   }
 }
 
+fn hides_entries(chip: Chip) -> Bool {
+  chip.problem == :open_quote and chip.text.chars.any(c => c is ',' | '\n' | '\r')
+}
+
 test "any mix of keys, clicks and text leaves a field that can be drawn" (steps: List<Step>) {
   var field = pasted("a, r2, e\u{301}🇳🇿, \"b,c\", d", Options { limit: 3 })
   for step in steps {
@@ -38,7 +42,9 @@ test "any mix of keys, clicks and text leaves a field that can be drawn" (steps:
     (chips, draft, caret) = (field.chips(), field.draft(), field.caret())
     expect caret.gap <= chips.size and draft.is_boundary(caret.offset)
     expect chips.count(chip => chip.is_armed) <= if draft.is_empty() { 1 } else { 0 }
-    expect Set.of(chips.map(chip => unicode.name_key(chip.text))).size == chips.size
+    single = chips.filter(chip => not hides_entries(chip))
+    expect Set.of(single.map(chip => unicode.name_key(chip.text))).size == single.size
+    expect Set.of(chips.map(chip => chip.text)).size == chips.size
 
     accepted = chips.filter(chip => chip.problem is none)
     expect accepted.size <= 3 and accepted.all(chip => no_digits(chip.text) is none)

@@ -24,6 +24,10 @@ test "a paste needs no separator after its last entry" {
   expect picture(pasted("ann, bo\r\ncy")) == "[ann][bo][cy]|"
 }
 
+test "a list whose lines end in a word processor's line breaks is split" {
+  expect picture(pasted("ann\u{2028}bo\u{b}cy")) == "[ann][bo][cy]|"
+}
+
 test "a paste continues the draft, and only finishes it if it ends an entry" {
   var field = Field.new()
   field.type_text("ann@", no_digits)

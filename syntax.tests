@@ -9,6 +9,15 @@ test "separators and line breaks end entries, and blank entries don't count" {
   expect texts_in("").is_empty()
 }
 
+// White space either starts a new line or moves along the same one.
+test "with no separators, a character ends an entry exactly if it starts a new line" {
+  for code in 0..=0xffff {
+    c = Char.of(u32(code)) else continue
+    is_horizontal = c == '\t' or unicode.category(c) == :space_separator
+    expect texts_in("a{c}b", "").size == if c.is_space() and not is_horizontal { 2 } else { 1 }
+  }
+}
+
 test "the caller's separators may be any characters, or none" {
   expect texts_in("東京、大阪，a,b", "、，") == ["東京", "大阪", "a,b"]
   expect texts_in(`a  b "c d"`, " ") == ["a", "b", "c d"]

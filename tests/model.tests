@@ -8,12 +8,14 @@ import unicode
 // The problem is the one that the entry had when it was finished.
 data Cell { text: Text, problem: Problem? }
 
+const line_breaks = "\n\u{b}\u{c}\r\u{85}\u{2028}\u{2029}"
+
 // The text before the first separator outside quotes, and after it if there is one.
 data Cut { piece: Text, rest: Text? = none, is_open: Bool = false }
 
 fn cut_entry(text: Str, separators: Str) -> Cut {
   chars = text.char_list()
-  breaks = "{separators}\r\n".char_list()
+  breaks = "{separators}{line_breaks}".char_list()
   var at = 0, may_open = true
   while at < chars.size {
     if breaks.has(chars[at]) {
@@ -88,7 +90,7 @@ fn Model.check(self, entry: Str) -> Text? { refusal(entry, @banned) }
 fn Model.hides_entries(self, text: Str) -> Bool {
   cut = cut_entry(text, @separators)
   if cut.rest is not none or meaning(text) != text { return false }
-  (chars, breaks) = (text.char_list(), "{@separators}\r\n".char_list())
+  (chars, breaks) = (text.char_list(), "{@separators}{line_breaks}".char_list())
   first = chars.find_where(c => breaks.has(c)) else return false
   for at in first + 1..chars.size - 1 {
     (previous, next) = (chars[at - 1], chars[at + 1])
@@ -278,7 +280,7 @@ fn Model.chips(self) -> List<Chip> {
 // A session draws its characters from one of these. With few of them, entries are often duplicates.
 const alphabets: List<Text> = [
   "aaAbc1,, \"\n",
-  "aA1,;、 \"\r\n\t\u{a0}",
+  "aA1,;、 \"\r\n\t\u{a0}\u{2028}",
   "eéÉ\u{301}1,、 \"",
   "🇳🇿👩🚀\u{200d}\u{301},;\"",
 ]

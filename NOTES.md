@@ -39,6 +39,8 @@
   quote isn't checked.
 - A chip with an open quote is copied in quotes of its own, so it pastes back as the same text. If it
   has no separator, and so hides no entries, it's then checked like any other entry.
+- Each of Unicode's line breaks ends an entry, such as U+2028 or a vertical tab. A tab doesn't, unless
+  it's a separator.
 - Only `"` is a quote. Curly quotes, apostrophes and backslashes are ordinary characters.
 - Quotes keep the spaces and line breaks inside them, so a chip may hold those. Drawing control
   characters safely is the app's job.

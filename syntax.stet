@@ -124,7 +124,12 @@ fn ends_entry(mode: Mode, c: Char, separators: Separators) -> Bool {
   mode != :in_quotes and is_separator(c, separators)
 }
 
-fn is_separator(c: Char, separators: Separators) -> Bool { c is '\n' | '\r' or separators.has(c) }
+fn is_separator(c: Char, separators: Separators) -> Bool { is_line_break(c) or separators.has(c) }
+
+// These are all of Unicode's. Word processors write some of the rarer ones for Shift-Enter.
+fn is_line_break(c: Char) -> Bool {
+  c is '\n' | '\u{b}' | '\u{c}' | '\r' | '\u{85}' | '\u{2028}' | '\u{2029}'
+}
 
 // The piece is the entry that's being read, as it was written but without the spaces before it.
 type Reader { entries: List<Entry> = [], piece: List<Char> = [], mode: Mode = :word_start }

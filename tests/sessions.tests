@@ -32,7 +32,8 @@ fn apply(edit field: Field, step: Step) {
 }
 
 fn hides_entries(chip: Chip) -> Bool {
-  chip.problem == :open_quote and chip.text.chars.any(c => c is ',' | '\n' | '\r')
+  chip.problem == :open_quote
+    and chip.text.chars.any(c => c is ',' | '\n'..='\r' | '\u{85}' | '\u{2028}' | '\u{2029}')
 }
 
 test "any mix of keys, clicks and text leaves a field that can be drawn" (steps: List<Step>) {

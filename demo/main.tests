@@ -17,3 +17,19 @@ test "a pasted list shows its problems, and is only sent once they're corrected"
   _ = screen_after(edit app, "\x7f\r@x.org\r\r")
   expect app.recipients == [`"Doe, Jo" <jo@x.org>`, "bo@x.org"]
 }
+
+// Pastes some text and presses Enter.
+fn sent_after(paste: Str) -> List<Text> {
+  var app = App.new()
+  _ = screen_after(edit app, "\x1b[200~{paste}\x1b[201~\r")
+  app.recipients
+}
+
+test "a spreadsheet's row of recipients isn't sent as one, or dropped as a duplicate" {
+  row = "Jo <jo@x.org>\tAl <al@x.org>"
+  expect sent_after(each("jo@x.org\tal@x.org", row, "al@x.org, {row}")).is_empty()
+}
+
+test "a recipient isn't printed as two lines, or with a terminal's commands" {
+  expect sent_after(each("\"Doe\nJo\" <jo@x.org>", "jo\x1b[2J@x.org")).is_empty()
+}

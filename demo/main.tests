@@ -33,3 +33,22 @@ test "a spreadsheet's row of recipients isn't sent as one, or dropped as a dupli
 test "a recipient isn't printed as two lines, or with a terminal's commands" {
   expect sent_after(each("\"Doe\nJo\" <jo@x.org>", "jo\x1b[2J@x.org")).is_empty()
 }
+
+const ways_to_write: List<Text> = ["#", "<#>", "Jo <#>", "# <#>", `"#" <#>`, `"Jo @ Home, Ltd"<#>`]
+
+test "whatever is between two recipients, both are sent or neither is" {
+  jo = ways_to_write[each(0..ways_to_write.size)].replace("#", "jo@x.org")
+  for way in ways_to_write {
+    al = way.replace("#", "al@x.org")
+    expect sent_after("al@x.org; {jo}; {al}") == ["al@x.org", jo]
+    for gap in ["", " ", "\t", "\u{a0}", "，", " and "] {
+      expect sent_after("{jo}{gap}{al}").size != 1
+      expect sent_after("al@x.org; {jo}{gap}{al}").size != 1
+    }
+  }
+}
+
+test "whatever is sent is safe to print" (name: Text, user: Text) {
+  entry = "{name} <{user}@x.org>"
+  expect check_address(entry) is not none or not entry.chars.any(c => c.is_unsafe_to_print())
+}

@@ -10,16 +10,28 @@ import extra/tui { Run, Style }
 type App { field: Field, refusal: Text = "", recipients: List<Text> = [] }
 
 // The address in "Ann <ann@example.org>", or else the whole entry.
-fn address_in(entry: Str) -> Str { entry.cut_last('<').1?.strip_suffix(">") else entry }
+fn address_in(entry: Str) -> Str {
+  (name, rest) = entry.cut_last('<')
+  address = rest?.strip_suffix(">") else return entry
+  if is_name_for(name.trim(), address) { address } else { entry }
+}
+
+// Outside quotes, an @ may belong to another recipient, who mustn't pass for part of a name.
+fn is_name_for(name: Str, address: Str) -> Bool {
+  is_quoted = name.starts_with(`"`) and name.ends_with(`"`) and name.count(`"`) == 2
+  is_quoted or name == address or not name.has('@')
+}
 
 fn address_key(entry: Str) -> Text { unicode.name_key(address_in(entry)) }
 
 fn check_address(entry: Str) -> Text? {
+  if entry.chars.any(c => c.is_unsafe_to_print()) { return "can't have a control character" }
   address = address_in(entry)
+  if address.count("@") > 1 { return "has more than one @" }
   (user, domain) = address.cut('@')
   if domain is none { return "needs an @" }
   if user.is_empty() or domain == "" { return "needs something on each side of the @" }
-  if address.has(' ') { "can't have a space" } else { none }
+  if address.chars.any(c => c.is_space()) { "can't have a space" } else { none }
 }
 
 fn App.new() -> App {

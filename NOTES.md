@@ -6,16 +6,37 @@
   it stays visible. The other reading, that the newest is the excess one, would let a copied field
   accept different chips than the original did.
 - **What makes two entries duplicates?** By default, differing only in case, in spaces at either
-  end or in how an accent was typed. The caller can choose another rule.
+  end or in how an accent was typed. The caller can choose another rule. An invisible character
+  counts, so `ann` with a zero-width space isn't `ann`. The default could ignore those.
+- **Can an invalid entry be a duplicate, or have one?** Yes, and the first spelling stays. So a valid
+  `rust` adds nothing beside an invalid `Rust`, and if `key_of` keeps only digits, `ann, bo` leaves
+  one chip. Comparing invalid entries word for word would show both, but a copy could then lose one
+  if the check changed its mind.
 - **Is a copy meant for any field?** It's meant for one with the same separators. Any character may
   be a separator, so suiting every field would mean quoting every entry.
-- **What does Escape do if the app has added a duplicate of the reopened chip?** Rules 2 and 6
-  disagree there, and rule 2 wins: the added chip stays and is pointed to, so I may have another
-  spelling than I had.
+- **What does Escape do if the app has added a duplicate of the reopened chip?** The added chip stays
+  and is pointed to, so I may have another spelling than I had, against rule 6. Putting mine back in
+  its place would keep rules 2 and 6, but a key would delete a chip that wasn't armed, against rule 4.
+- **How long can Escape undo a correction?** Until any of it is finished. Typing `bo,` before the
+  text ends it. So does erasing the text and then pressing Backspace once more, or pasting nothing,
+  and then the chip is gone. It could last until Enter or the loss of focus.
+- **Should a copy have the chip that's being corrected?** It doesn't, so `copy_all()` is one entry
+  short during a correction. It could have the original, or the draft.
+- **Should a suggestion replace a draft that holds several entries?** It replaces all of it. So if I
+  delete the quote in `"bo, cy, di` and pick a suggestion for `bo`, I lose `cy` and `di`. It could
+  replace just the entry at the caret.
+- **Should `submit` check every chip again?** It doesn't, so if the check has changed its mind, it can
+  return an entry that the check now refuses, against rule 5. Checking again would cost a call for
+  each chip.
+- **Is it right that an entry like `"a, b` can never be accepted?** It can't be told from a list with
+  a stray quote once it's copied, so it's always marked, even as a saved entry. Accepting it would
+  let a copy pass several entries off as one.
+- **Should other quoting protect a separator?** It doesn't, so `label:"a, b"`, `Jo <"doe,jo"@x.org>`,
+  `“a, b”` and `"a \"b, c\" d"` are each cut in two. A quote could also open after punctuation.
 
 ## Rules that must always hold
 1. Nothing that I paste vanishes. Each entry becomes a chip, even if it's invalid or over the limit,
-   or else points to the chip that already has it.
+   or else points to the chip that already has it. That includes entries that a stray quote swallowed.
 2. A duplicate adds nothing, so I never have the same entry twice.
 3. If I copy my chips and paste them into an empty field, I get the same entries in the same order.
 4. A key never deletes a chip that wasn't armed first.
@@ -25,11 +46,11 @@
 ## Other rules that a user would notice
 - A chip with a problem of its own uses none of the limit, and an excess chip is accepted as soon as
   there's room for it.
-- A reopened chip keeps its share of the limit, and isn't among the chips or in a copy.
+- A reopened chip keeps its share of the limit, and isn't among the chips. So nothing is pointed to
+  if I reopen a chip while the draft is a duplicate of it.
 - Erasing a reopened chip's text and then finishing it, or moving on, removes the chip.
 - An entry that needs quotes reopens with them, and the caret starts before the closing one.
 - A chip that's corrected into a duplicate goes away, and points to the other chip.
-- A duplicate keeps the first spelling, even if that one is invalid.
 - The pointer to a duplicate lasts until the next input, other than a space typed with no draft.
 - A key that's left to the app still disarms a chip and ends the pointers, as Right does at the end
   of the row.

@@ -71,21 +71,24 @@ are dropped, and so are empty entries.
 | `a, "b, c` | `a`, and `"b, c` with the problem `open_quote`. |
 | `"Jo <jo@x.org>, "Al" <al@x.org>` | The same text, with that problem, since the quote that closes the first one begins a word. |
 
-Text like the last two *hides entries*: it has a separator, and a quote that was left open. It always
-has the problem `open_quote`, even if it's copied, added or completed. Your `check` and `key_of` never
-see it, and its only duplicate is the very same text. To free the entries, reopen the chip and close
-or delete the quote.
+The marked chips in the last two rows *hide entries*: each has a separator, and a quote that was left
+open. Such text has the problem `open_quote` even if it's copied, added or completed. Your `check` and
+`key_of` never see it, and its only duplicate is the very same text. To free the entries, reopen the
+chip and close or delete the quote.
 
 ## What's proved
 - **No entry is lost.** After a paste, either its text is still in the draft, or each of its entries
   is a chip or points to the chip that it duplicates, whatever the limit is. So does each entry that
   is typed, added or completed, or that's in a draft which a key, a click or `submit` finishes.
+- **Hidden entries stay visible.** Text that hides entries is only dropped if a chip has the very same
+  text, no other entry is dropped for it, and `submit` never returns it.
 - Splitting drops nothing but separators, spaces and quotes, and keeps the rest in order. Typing
   keeps the unfinished end of its text, and splits as pasting the same text would.
 - **The other chips stay,** in order. New ones go where the caret is, and each is one of the entries.
   If none of the entries is a duplicate, they keep their order.
 - **No two chips are duplicates** by the field's `key_of`, or by their text if they hide entries. A
-  chip is pointed to exactly when the last input had a duplicate of it, not counting spaces typed with no draft.
+  chip is pointed to exactly when the last input had a duplicate of it, not counting spaces typed with
+  no draft.
 - **A copy pastes back.** Pasting `copy_all()` or any `copy_range` into a new field with the same
   options gives the same entries in order.
 - **A key only takes out the armed chip.** Backspace and Delete remove it, Enter reopens it, and no
@@ -110,7 +113,10 @@ to prove any of this again.
   say of a chip's problem, of `submit` and of finishing a reopened chip also takes every call to be
   given the same check. A chip isn't checked again if your check changes its mind.
 - "Entries" are whatever the package's own splitting finds. That it cuts in the right places is only
-  tested, and so is what the default `key_of` calls a duplicate.
+  tested, and so are which text hides entries and what the default `key_of` calls a duplicate. A
+  stray quote that pairs up neatly, as in `"bolt, 5" nail`, isn't noticed.
+- The draft isn't protected as chips are. `complete` replaces all of it, Escape drops whatever was
+  typed or pasted into a reopened chip, and a reopened chip whose text is erased goes with no arming.
 - If the app adds a duplicate of a reopened chip, Escape points to that one and adds nothing.
 - Two things are checked at run time, and panic if they're false: that a position which you pass is
   in range, and that the `unicode` package's characters end where it says that they do.
@@ -120,7 +126,8 @@ These are tested by examples, and against a plain model over long random session
 cut, where a key moves the caret and how much it erases, when it arms a chip, which keys are left to
 the app, when a paste is only a fragment, and the order of new chips when some are duplicates. The
 sessions make every call, with accents, emoji and wide spaces, several sets of separators, three
-rules for duplicates, and a check that changes its mind.
+rules for duplicates, and a check that changes its mind. Other tests add or drop a quote at every
+place in lists of recipients, and expect that none of them is lost or accepted as part of another.
 
 test/importing.sh adds the package to a new project, and there proves and runs the example above and
 a program whose checks have effects.

@@ -335,7 +335,8 @@ pub fn Field.add(edit self, entries: [Text], check: fn(Str) -> Text?) {
 
 // Replaces the draft with a chip for this entry, as when the user picks a suggestion.
 pub fn Field.complete(edit self, entry: Str, check: fn(Str) -> Text?) {
-  claim @took(old self, if entry.size > 0 { [Entry { text: entry }] } else { [] })
+  spec entries = syntax.entries_in((old @typed).text(), old @separators)
+  claim @took(old self, (old self).with_suggestion(entries, entry))
   claim @typed.is_empty() and @activity == :typing
   claim if (old self).obeys(check) { @obeys(check) }
 
@@ -619,6 +620,22 @@ spec fn Field.shares_ahead_of(self, at: Size) -> Int {
 spec fn Field.tags_with_reopened(self) -> [Tag] {
   :reopened(original) = @activity else return @row.tags
   @row.tags[..@gap] + [original] + @row.tags[@gap..]
+}
+
+// The draft's entries, with a suggestion in place of the one that the caret is in. If that one is
+// what's left of a chip that hid entries, and still hides some, the suggestion follows it instead.
+spec fn Field.with_suggestion(self, entries: [Entry], suggestion: Text) -> [Entry] {
+  at = syntax.ended_count(@typed.before, @separators)
+  (earlier, later) = (entries.first_items(at), entries.last_items(max(entries.size - at, 0)))
+  suggested = if suggestion.size > 0 { [Entry { text: suggestion }] } else { [] }
+  if later.size == 0 or not syntax.is_in_entry(@typed.before, @typed.after, @separators) {
+    return earlier + suggested + later
+  }
+
+  is_kept = @activity is :reopened(original)
+    and syntax.is_run_together(original.text, @separators)
+    and syntax.is_run_together(later[0].text, @separators)
+  earlier + (if is_kept { [later[0]] } else { [] }) + suggested + later[1..]
 }
 
 // The entries went in just before the caret, and nothing else happened to the chips.

@@ -388,3 +388,21 @@ pub proof fn written_reads_back(text: Text, separators: Separators) {
   entry_reads_back([], chars_of(text), separators)
   chars_decide(entries[0].text, text)
 }
+
+// How many entries the separators in this text have ended.
+pub spec fn ended_count(text: Str, separators: Separators) -> Int {
+  scanned(ready([]), chars_of(text), separators).entries.size
+}
+
+// A caret between these texts is in an entry that isn't blank: wherever Enter would cut after the
+// caret, it has found more entries by then than those that end before the caret.
+pub spec fn is_in_entry(before: Str, after: Str, separators: Separators) -> Bool {
+  opaque
+
+  at_caret = scanned(ready([]), chars_of(before), separators)
+  every end in 0..=chars_of(after).size {
+    state = scanned(at_caret, chars_of(after)[..end], separators)
+    is_cut = end == chars_of(after).size or ends_entry(state.mode, chars_of(after)[end], separators)
+    if is_cut { ended(state).size > at_caret.entries.size }
+  }
+}

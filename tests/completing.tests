@@ -16,13 +16,16 @@ fn completed(edit field: Field, suggestion: Str) -> Text {
   picture(field)
 }
 
-// A field whose draft is this text, with the caret at the |. Typing would end its entries, so it's
-// pasted as a fragment behind a quote, which is then deleted.
+// A field whose draft is this text, with the caret at the |. Typing it would end its entries, so
+// it's built from its end, with each character put behind a quote that's then deleted.
 fn drafting(text: Str) -> Field {
   var field = Field.new()
-  field.type_text(`"`, no_digits)
-  field.paste(text.replace("|", ""), no_digits)
-  _ = after(edit field, [:home, :delete])
+  for c in text.replace("|", "").char_list().reversed() {
+    field.type_text(`"` + "{c}", no_digits)
+    field.move_in_draft(0)
+    _ = after(edit field, [:delete])
+  }
+
   field.move_in_draft(text.find_or_end('|'))
   expect picture(field) == text
   field
@@ -88,4 +91,25 @@ test "so is one that's typed into a reopened chip which hid nothing" {
   field.reopen(0, no_digits)
   field.type_text(", J", no_digits)
   expect completed(edit field, "jo") == "[jo]|"
+}
+
+// The ways that an entry can be written, with # for its name. The last two are blank.
+const ways_to_write: List<Text> = ["#", " # #  ", `"#, #" <#>`, `5" #`, "", " "]
+
+test "wherever the caret is, a suggestion takes the place of its entry and of no other" {
+  separator = each(",", "\n")
+  pieces =
+    ["a", "b", "c"].map(name => ways_to_write[each(0..ways_to_write.size)].replace("#", name))
+  draft = pieces.join(separator)
+  var start = 0
+  for at, piece in pieces {
+    var expected = copy pieces
+    expected[at] = "x"
+    for caret in start..=start + piece.size {
+      var field = drafting("{draft[..caret]}|{draft[caret..]}")
+      expect completed(edit field, "x") == picture(pasted(expected.join(separator)))
+    }
+
+    start += piece.size + 1
+  }
 }

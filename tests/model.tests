@@ -219,6 +219,19 @@ fn Model.paste(edit self, text: Str) {
   if @write(text) or was_empty { @finish() } else { @before = with_fragment }
 }
 
+// Types the draft as far as the end of the caret's entry, swaps that entry, and finishes the rest.
+fn Model.complete(edit self, suggestion: Str) {
+  @begin()
+  hid_entries = @original is some(cell) and @hides_entries(cell.text)
+  _ = @write("")
+  cut = cut_entry(@before + @after, @separators)
+  at_caret = meaning(cut.piece)
+  if hid_entries and @hides_entries(at_caret) { @place(@checked(at_caret)) }
+  if suggestion != "" { @place(@checked(suggestion)) }
+  (@before, @after) = (cut.rest else "", "")
+  @finish()
+}
+
 // A key is left to the app if all that it did was what any input does: disarm, and end a pointer.
 fn Model.press(edit self, key: Key) -> Bool {
   var idle = copy self
@@ -380,8 +393,7 @@ fn use_app(edit field: Field, edit model: Model, edit dice: Dice) {
     }
     :complete => {
       field.complete(text, entry => model.check(entry))
-      (model.before, model.after, model.original) = ("", "", none)
-      model.add([text])
+      model.complete(text)
     }
     :finish => {
       field.finish(entry => model.check(entry))

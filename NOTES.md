@@ -22,9 +22,6 @@
   and then the chip is gone. It could last until Enter or the loss of focus.
 - **Should a copy have the chip that's being corrected?** It doesn't, so `copy_all()` is one entry
   short during a correction. It could have the original, or the draft.
-- **Should a suggestion replace a draft that holds several entries?** It replaces all of it. So if I
-  delete the quote in `"bo, cy, di` and pick a suggestion for `bo`, I lose `cy` and `di`. It could
-  replace just the entry at the caret.
 - **Should `submit` check every chip again?** It doesn't, so if the check has changed its mind, it can
   return an entry that the check now refuses, against rule 5. Checking again would cost a call for
   each chip.
@@ -42,6 +39,7 @@
 4. A key never deletes a chip that wasn't armed first.
 5. The app is never handed an invalid entry, or more entries than its limit.
 6. If I reopen a chip and change nothing, or press Escape, I have the chip that I had.
+7. Picking a suggestion loses no entry but the one that it replaces.
 
 ## Other rules that a user would notice
 - A chip with a problem of its own uses none of the limit, and an excess chip is accepted as soon as
@@ -51,6 +49,9 @@
 - Erasing a reopened chip's text and then finishing it, or moving on, removes the chip.
 - An entry that needs quotes reopens with them, and the caret starts before the closing one.
 - A chip that's corrected into a duplicate goes away, and points to the other chip.
+- For a suggestion, the draft is cut where Enter would cut it. A caret just before a separator is in
+  the entry before it, and one just after is in the next. If that's blank, nothing is replaced. The
+  other entries keep their order on either side of the suggestion, and the caret ends after them all.
 - The pointer to a duplicate lasts until the next input, other than a space typed with no draft.
 - A key that's left to the app still disarms a chip and ends the pointers, as Right does at the end
   of the row.

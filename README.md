@@ -43,7 +43,8 @@ demo/main.stet is a recipient box that you can type in. To try it in a terminal,
 | `type_text(text, check)`, `paste(text, check)` | Put text at the caret. A paste also finishes its last entry, unless it ends no entry and continues a draft. |
 | `finish(check)` | Turns the draft into chips, as when the field loses the focus. |
 | `submit(check)` | Finishes the draft and returns the entries. It fails with `Unresolved` if any chip has a problem. |
-| `add(entries, check)`, `complete(entry, check)` | Add saved entries, or replace the draft with a suggestion. Neither splits them. |
+| `add(entries, check)` | Adds saved entries, without splitting or trimming them. |
+| `complete(entry, check)` | Finishes the draft with a suggestion in place of the entry that the caret is in. The suggestion isn't split or trimmed, and an empty one just takes that entry out. |
 | `arm(at, check)`, `reopen(at, check)`, `remove(at)`, `move_to_gap(gap, check)`, `move_in_draft(offset)` | For the mouse. A position counts the chips that are showing, and one that's out of range panics. |
 | `copy_all()`, `copy_range(start, end)` | Return chips as text for the clipboard, quoted where that's needed. |
 | `chips()`, `size()` | Each chip has `text`, `problem`, `is_armed` and `is_repeated`. A problem is `invalid(reason)`, `open_quote` or `over_limit(limit)`, and can be printed. |
@@ -74,14 +75,18 @@ are dropped, and so are empty entries.
 The marked chips in the last two rows *hide entries*: each has a separator, and a quote that was left
 open. Such text has the problem `open_quote` even if it's copied, added or completed. Your `check` and
 `key_of` never see it, and its only duplicate is the very same text. To free the entries, reopen the
-chip and close or delete the quote.
+chip and close or delete the quote. If a suggestion is picked while the reopened text still hides
+entries, that text becomes a marked chip again, and the suggestion follows it.
 
 ## What's proved
 - **No entry is lost.** After a paste, either its text is still in the draft, or each of its entries
   is a chip or points to the chip that it duplicates, whatever the limit is. So does each entry that
   is typed, added or completed, or that's in a draft which a key, a click or `submit` finishes.
-- **Hidden entries stay visible.** Text that hides entries is only dropped if a chip has the very same
-  text, no other entry is dropped for it, and `submit` never returns it.
+- **A suggestion replaces only the entry at the caret.** Each of the draft's other entries becomes a
+  chip or points to its duplicate. Nothing is replaced if the caret is in a blank entry, or in text
+  that still hides entries while a chip that hid some is being corrected.
+- **Hidden entries stay visible.** When text that hides entries is finished, it's only dropped if a
+  chip has the very same text. No other entry is dropped for it, and `submit` never returns it.
 - Splitting drops nothing but separators, spaces and quotes, and keeps the rest in order. Typing
   keeps the unfinished end of its text, and splits as pasting the same text would.
 - **The other chips stay,** in order. New ones go where the caret is, and each is one of the entries.
@@ -115,8 +120,9 @@ to prove any of this again.
 - "Entries" are whatever the package's own splitting finds. That it cuts in the right places is only
   tested, and so are which text hides entries and what the default `key_of` calls a duplicate. A
   stray quote that pairs up neatly, as in `"bolt, 5" nail`, isn't noticed.
-- The draft isn't protected as chips are. `complete` replaces all of it, Escape drops whatever was
-  typed or pasted into a reopened chip, and a reopened chip whose text is erased goes with no arming.
+- The draft isn't protected as chips are. Escape drops whatever was typed or pasted into a reopened
+  chip, and a reopened chip whose text is erased goes with no arming. Unless a chip that hid entries
+  is being corrected, `complete` replaces all that an open quote holds, as it does `"Doe, J`.
 - If the app adds a duplicate of a reopened chip, Escape points to that one and adds nothing.
 - Two things are checked at run time, and panic if they're false: that a position which you pass is
   in range, and that the `unicode` package's characters end where it says that they do.

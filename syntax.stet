@@ -45,6 +45,35 @@ pub fn entries_in(text: Str, separators: Separators) -> List<Entry> {
   reader.entries
 }
 
+// Where a caret is among the entries of some text: after `ahead` of them, and in the next one
+// unless it's in a blank entry, which doesn't count.
+pub data Place { ahead: Size, is_blank: Bool }
+
+// Finds the caret that's between these two texts. Its entry runs to the next separator.
+pub fn place_between(before: Str, after: Str, separators: Separators) -> Place {
+  claim result.ahead == ended_count(before, separators)
+  claim result.is_blank == not is_in_entry(before, after, separators)
+
+  var reader = read_chars(before.char_list(), separators), end = 0
+  ahead = reader.entries.size
+  chars = after.char_list()
+  spec at_caret = reader.state()
+  while end < chars.size and not ends_entry(reader.mode, chars[end], separators) {
+    invariant end <= chars.size and reader.state() == scanned(at_caret, chars[..end], separators)
+    invariant reader.entries.size == ahead
+    invariant every at in 0..end {
+      not ends_entry(scanned(at_caret, chars[..at], separators).mode, chars[at], separators)
+    }
+
+    reader.extend_piece(chars[end])
+    end += 1
+  }
+
+  proof first_cut_decides(before, after, end, separators)
+  reader.end_entry()
+  Place { ahead, is_blank: reader.entries.size == ahead }
+}
+
 // Returns an entry as it would have to be typed.
 pub fn written(entry: Str, separators: Separators) -> Text {
   claim chars_of(result) == spelled(chars_of(entry), separators)
@@ -142,15 +171,16 @@ fn read_chars(chars: [Char], separators: Separators) -> Reader {
   for at, c in chars {
     invariant reader.state() == scanned(ready([]), chars[..at], separators)
 
-    if ends_entry(reader.mode, c, separators) {
-      reader.end_entry()
-    } else if not (reader.piece.is_empty() and c.is_space()) {
-      reader.piece.push(c)
-      reader.mode = mode_after(reader.mode, c)
-    }
+    if ends_entry(reader.mode, c, separators) { reader.end_entry() } else { reader.extend_piece(c) }
   }
 
   reader
+}
+
+fn Reader.extend_piece(edit self, c: Char) {
+  if @piece.is_empty() and c.is_space() { return }
+  @piece.push(c)
+  @mode = mode_after(@mode, c)
 }
 
 fn Reader.end_entry(edit self) {

@@ -333,15 +333,18 @@ pub fn Field.add(edit self, entries: [Text], check: fn(Str) -> Text?) {
   @add_entries(entries.filter(text => not text.is_empty()).map(text => Entry { text }), check)
 }
 
-// Replaces the draft with a chip for this entry, as when the user picks a suggestion.
+// Finishes the draft with this entry in place of the one that the caret is in, as when the user
+// picks a suggestion. The entry is checked, but isn't split or trimmed.
 pub fn Field.complete(edit self, entry: Str, check: fn(Str) -> Text?) {
   spec entries = syntax.entries_in((old @typed).text(), old @separators)
   claim @took(old self, (old self).with_suggestion(entries, entry))
   claim @typed.is_empty() and @activity == :typing
   claim if (old self).obeys(check) { @obeys(check) }
 
+  completed = @completed_entries(entry)
+  @begin_input()
   @clear_draft()
-  @add([entry], check)
+  @add_entries(completed, check)
 }
 
 // Finishes the draft where it is, and puts the caret after `gap` of the chips that were showing.
@@ -482,6 +485,30 @@ fn Field.finish_draft(edit self, check: fn(Str) -> Text?) {
 
   @add_entries(syntax.entries_in(@typed.text(), @separators), check)
   @clear_draft()
+}
+
+fn Field.completed_entries(self, suggestion: Str) -> List<Entry> {
+  claim result == @with_suggestion(syntax.entries_in(@typed.text(), @separators), suggestion)
+  claim result.all(entry => entry.text.size > 0) and @are_truthful(result)
+
+  var entries = syntax.entries_in(@typed.text(), @separators)
+  place = syntax.place_between(@typed.before, @typed.after, @separators)
+  proof syntax.place_is_in_range(@typed.before, @typed.after, @typed.text(), @separators)
+  var at = place.ahead
+  if not place.is_blank {
+    if @still_hides_entries(entries[at].text) { at += 1 } else { _ = entries.remove(at) }
+  }
+
+  if not suggestion.is_empty() { entries.insert(at, Entry { text: suggestion }) }
+  entries
+}
+
+// A half-typed name such as `"Doe, J` looks as if it hides entries too. What tells them apart is
+// that the draft came from a chip which hid some.
+fn Field.still_hides_entries(self, text: Str) -> Bool {
+  @activity is :reopened(original)
+    and syntax.hides_entries(original.text, @separators)
+    and syntax.hides_entries(text, @separators)
 }
 
 fn Field.clear_draft(edit self) {

@@ -406,3 +406,49 @@ pub spec fn is_in_entry(before: Str, after: Str, separators: Separators) -> Bool
     if is_cut { ended(state).size > at_caret.entries.size }
   }
 }
+
+proof fn entries_only_grow(state: State, chars: [Char], size: Int, separators: Separators) {
+  require 0 <= size <= chars.size
+
+  claim scanned(state, chars[..size], separators).entries.size
+    <= scanned(state, chars, separators).entries.size
+}
+
+// Whether the caret's entry is blank is settled at the first place after it where Enter would cut.
+proof fn first_cut_decides(before: Str, after: Str, end: Int, separators: Separators) {
+  spec at_caret = scanned(ready([]), chars_of(before), separators)
+  spec chars = chars_of(after)
+
+  require 0 <= end <= chars.size
+  require every at in 0..end {
+    not ends_entry(scanned(at_caret, chars[..at], separators).mode, chars[at], separators)
+  }
+
+  spec state = scanned(at_caret, chars[..end], separators)
+
+  require end == chars.size or ends_entry(state.mode, chars[end], separators)
+
+  claim is_in_entry(before, after, separators) == (ended(state).size > at_caret.entries.size)
+
+  prove every later in end + 1..=chars.size {
+    scanned(at_caret, chars[..later], separators).entries.size >= ended(state).size
+  } by {
+    entries_only_grow(at_caret, chars[..later], end + 1, separators)
+  }
+}
+
+// The caret's place is among the entries of the whole text.
+pub proof fn place_is_in_range(before: Text, after: Text, whole: Text, separators: Separators) {
+  require whole.bytes == before.bytes + after.bytes
+
+  spec count = entries_in(whole, separators).size
+  claim ended_count(before, separators) <= count
+  claim if is_in_entry(before, after, separators) { ended_count(before, separators) < count }
+
+  utf8_chars_join(before, after)
+  prove codes(chars_of(whole)) == codes(chars_of(before)) + codes(chars_of(after))
+  prove chars_of(whole) == chars_of(before) + chars_of(after)
+  scans_in_parts(ready([]), chars_of(before), chars_of(after), separators)
+  entries_only_grow(ready([]), chars_of(whole), chars_of(before).size, separators)
+  prove chars_of(after)[..chars_of(after).size] == chars_of(after)
+}

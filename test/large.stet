@@ -49,4 +49,14 @@ fn main() {
     for key in [tagfield.Key.home, :delete, :enter] { _ = other.press(key, any_entry) }
     other.size() == count
   })
+
+  var third = Field.new()
+  timed("complete one of many", () => {
+    third.paste(`"` + other.copy_all(), any_entry)
+    third.reopen(0, any_entry)
+    for key in [tagfield.Key.home, :delete] { _ = third.press(key, any_entry) }
+    third.move_in_draft(third.draft().size / 2)
+    third.complete("ann@example.org", any_entry)
+    third.size() == count
+  })
 }

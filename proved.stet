@@ -46,7 +46,7 @@ fn make_call(edit field: Field, call: Call, options: Options, check: fn(Str) -> 
   }
 }
 
-// Any field that an app can have. It meets all that the laws below require of one.
+// Any field that an app with one check can have. It meets all that the laws below require of one.
 pub fn field_after(options: Options, calls: [Call], with_any: AnyCheck) -> Field {
   claim if succeeds { result.is_valid() and result.has_options(options) }
   claim if succeeds { result.obeys(entry => with_any.check(entry)) }
@@ -62,9 +62,21 @@ pub fn field_after(options: Options, calls: [Call], with_any: AnyCheck) -> Field
   field
 }
 
-// Whatever is done to a field, the app is never handed an entry that its check refuses, or more
-// entries than its limit.
-pub fn submit_after(options: Options, calls: [Call], with_any: AnyCheck) -> List<Text> {
+// Any field at all, since each call has a check of its own.
+pub fn field_after_any_checks(options: Options, calls: [(Call, AnyCheck)]) -> Field {
+  claim if succeeds { result.is_valid() and result.has_options(options) }
+
+  var field = Field.new(options)
+  for (call, with_any) in calls {
+    make_call(edit field, call, options, entry => with_any.check(entry))
+  }
+
+  field
+}
+
+// Whatever is done to a field, and with whatever checks, the app is never handed an entry that the
+// check it submits with refuses, or more entries than its limit.
+pub fn submit_after(options: Options, calls: [(Call, AnyCheck)], with_any: AnyCheck) -> List<Text> {
   claim if succeeds {
     every entry in result { with_any.check(entry) is none }
   }
@@ -81,7 +93,7 @@ pub fn submit_after(options: Options, calls: [Call], with_any: AnyCheck) -> List
     with_any.check(entry) is some(said) and said == reason
   }
 
-  var field = field_after(options, calls, with_any)
+  var field = field_after_any_checks(options, calls)
   field.submit(entry => with_any.check(entry))
 }
 

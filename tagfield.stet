@@ -297,10 +297,14 @@ pub fn Field.submit(edit self, check: fn(Str) -> Text?) -> List<Text> fails Unre
 
   claim succeeds == (@row.tags.all(tag => tag.flaw is none) and @size() <= (@limit else @size()))
   claim if succeeds { result == @row.tags.map(tag => tag.text) }
-  claim if succeeds and (old self).obeys(check) {
-    every entry in result {
-      check(entry) is none and not syntax.is_run_together(entry, @separators)
-    }
+  claim if succeeds and (old self).is_valid() {
+    every entry in result { not syntax.is_run_together(entry, @separators) }
+  }
+
+  // Only this check counts, whatever the earlier ones said.
+  claim @obeys(check)
+  claim if succeeds {
+    every entry in result { check(entry) is none }
   }
 
   claim if fails Unresolved { at, entry, problem } {
@@ -309,8 +313,6 @@ pub fn Field.submit(edit self, check: fn(Str) -> Text?) -> List<Text> fails Unre
       and @chips()[at].problem == problem
       and every chip in @chips()[..at] { chip.problem is none }
   }
-
-  claim if (old self).obeys(check) { @obeys(check) }
 
   @finish(check)
   for at, chip in @chips() {
@@ -400,7 +402,6 @@ pub fn Field.reopen(edit self, at: Size, check: fn(Str) -> Text?) {
 
   // The draft reads back as the chip's own entry.
   claim if (old self).is_valid()
-      and (old self).obeys(check)
       and syntax.entries_in(@typed.text(), @separators) returns read_back {
     are_just(read_back, (old @row.tags)[at], @separators)
   } by {
@@ -489,7 +490,7 @@ fn Field.finish_draft(edit self, check: fn(Str) -> Text?) {
 
 fn Field.completed_entries(self, suggestion: Str) -> List<Entry> {
   claim result == @with_suggestion(syntax.entries_in(@typed.text(), @separators), suggestion)
-  claim result.all(entry => entry.text.size > 0) and @are_truthful(result)
+  claim @are_truthful(result)
 
   var entries = syntax.entries_in(@typed.text(), @separators)
   place = syntax.place_between(@typed.before, @typed.after, @separators)
@@ -553,20 +554,22 @@ fn Field.add_entries(edit self, entries: [Entry], check: fn(Str) -> Text?) {
   require @activity is not :armed(_)
 
   claim @gap >= old @gap and @row.tags.size - @gap == old @row.tags.size - old @gap
-  claim if (old self).is_valid() and entries.all(entry => entry.text.size > 0) { @is_valid() }
+  claim if (old self).is_valid() and @are_truthful(entries) { @is_valid() }
   claim if entries.size == 0 { identical(self, old self) } else { @took(old self, entries) }
-  claim if (old self).obeys(check) and @are_truthful(entries) { @obeys(check) }
+  claim if (old self).obeys(check) { @obeys(check) }
 
   // Most keys end no entry, and shouldn't cost more in a field with many chips.
   if entries.is_empty() { return }
   var tags = List<Tag>()
   for done, entry in entries {
     invariant @slot().are_tags_of(tags, entries[..done])
-    invariant if @are_truthful(entries) {
-      every tag in tags { @is_marked_by(tag, check) }
-    }
+    invariant every tag in tags { is_marked_by(tag, check) }
 
     tags.push(@tag_of(entry, check))
+  }
+
+  prove if @are_truthful(entries) { are_sound(tags, @separators, @key_of) } by {
+    new_tags_are_sound(self, entries, tags)
   }
 
   spec slot = @slot()
@@ -848,25 +851,26 @@ spec fn Field.arms(self, key: Key, at: Size) -> Bool {
   @typed.is_empty() and ((key == :backspace and at == @gap - 1) or (key == :delete and at == @gap))
 }
 
-// Each chip is marked as this check says. That holds of a new field, and each call keeps it so.
+// Each chip is marked as this check says. That holds of a new field and after `submit`, and each
+// call that's given the same check keeps it so.
 internal spec fn Field.obeys(self, check: fn(Str) -> Text?) -> Bool {
-  (every tag in @row.tags { @is_marked_by(tag, check) })
-    and if @activity is :reopened(original) { @is_marked_by(original, check) } else { true }
+  (every tag in @row.tags { is_marked_by(tag, check) })
+    and if @activity is :reopened(original) { is_marked_by(original, check) } else { true }
 }
 
-spec fn Field.is_marked_by(self, tag: Tag, check: fn(Str) -> Text?) -> Bool {
-  if syntax.is_run_together(tag.text, @separators) { return tag.flaw == :open_quote }
+spec fn is_marked_by(tag: Tag, check: fn(Str) -> Text?) -> Bool {
   match tag.flaw {
     none => check(tag.text) is none
     some(:invalid(reason)) => check(tag.text) is some(said) and said == reason
-    some(:open_quote) => syntax.is_unclosed(tag.text, @separators)
+    some(:open_quote) => true
     some(:over_limit(_)) => false
   }
 }
 
 spec fn Field.are_truthful(self, entries: [Entry]) -> Bool {
   every entry in entries {
-    not entry.has_open_quote or syntax.is_unclosed(entry.text, @separators)
+    entry.text.size > 0
+      and (not entry.has_open_quote or syntax.is_unclosed(entry.text, @separators))
   }
 }
 
@@ -891,8 +895,16 @@ internal spec fn Field.is_valid(self) -> Bool {
 // duplicate.
 spec fn are_sound(tags: [Tag], separators: Separators, key_of: fn(Str) -> Text) -> Bool {
   every tag in tags {
-    tag.text.size > 0 and tag.key == identity(tag.text, separators, key_of)
+    tag.text.size > 0
+      and tag.key == identity(tag.text, separators, key_of)
+      and has_true_quote_mark(tag, separators)
   }
+}
+
+// Text that hides entries is marked as an open quote, and other text only is if it has one.
+spec fn has_true_quote_mark(tag: Tag, separators: Separators) -> Bool {
+  if syntax.is_run_together(tag.text, separators) { return tag.flaw == :open_quote }
+  tag.flaw != :open_quote or syntax.is_unclosed(tag.text, separators)
 }
 
 internal spec fn identity(text: Text, separators: Separators, key_of: fn(Str) -> Text) -> Identity {

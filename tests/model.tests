@@ -5,7 +5,7 @@ import random { Rng }
 import tagfield { Caret, Chip, Field, Key, Options, Problem, Unresolved }
 import unicode
 
-// The problem is the one that the entry had when it was finished.
+// The problem is the one that the entry had when it was finished, or last submitted.
 data Cell { text: Text, problem: Problem? }
 
 const line_breaks = "\n\u{b}\u{c}\r\u{85}\u{2028}\u{2029}"
@@ -145,6 +145,10 @@ fn Model.finish(edit self) {
   }
 
   (@before, @original) = ("", none)
+}
+
+fn Model.checked_again(self, cells: [Cell]) -> List<Cell> {
+  cells.map(cell => if cell.problem == :open_quote { cell } else { @checked(cell.text) })
 }
 
 // Finishes the draft, and moves past this many chips: to the left of the draft, if it's negative.
@@ -403,6 +407,8 @@ fn use_app(edit field: Field, edit model: Model, edit dice: Dice) {
     :submit => {
       model.begin()
       model.finish()
+      model.left = model.checked_again(model.left)
+      model.right = model.checked_again(model.right)
       expect_submit(edit field, model)
     }
     :copy_range => {

@@ -22,9 +22,6 @@
   and then the chip is gone. It could last until Enter or the loss of focus.
 - **Should a copy have the chip that's being corrected?** It doesn't, so `copy_all()` is one entry
   short during a correction. It could have the original, or the draft.
-- **Should `submit` check every chip again?** It doesn't, so if the check has changed its mind, it can
-  return an entry that the check now refuses, against rule 5. Checking again would cost a call for
-  each chip.
 - **Is it right that an entry like `"a, b` can never be accepted?** It can't be told from a list with
   a stray quote once it's copied, so it's always marked, even as a saved entry. Accepting it would
   let a copy pass several entries off as one.
@@ -37,7 +34,8 @@
 2. A duplicate adds nothing, so I never have the same entry twice.
 3. If I copy my chips and paste them into an empty field, I get the same entries in the same order.
 4. A key never deletes a chip that wasn't armed first.
-5. The app is never handed an invalid entry, or more entries than its limit.
+5. The app is never handed an entry that the check it submits with refuses, whatever checks came
+   before, or more entries than its limit.
 6. If I reopen a chip and change nothing, or press Escape, I have the chip that I had.
 7. Picking a suggestion loses no entry but the one that it replaces.
 
@@ -57,8 +55,8 @@
   of the row.
 - Typing can leave the caret inside a character, as half a flag does before a flag. Right and Delete
   then go as far as that character's end.
-- An entry is checked when it's finished, and not again unless it's reopened. An entry with an open
-  quote isn't checked.
+- An entry is checked when it's finished, and again at each `submit`, which counts the limit afresh.
+  An entry with an open quote isn't checked, and keeps that problem.
 - A chip with an open quote is copied in quotes of its own, so it pastes back as the same text. If it
   has no separator, and so hides no entries, it's then checked like any other entry.
 - Each of Unicode's line breaks ends an entry, such as U+2028 or a vertical tab. A tab doesn't, unless

@@ -42,7 +42,7 @@ demo/main.stet is a recipient box that you can type in. To try it in a terminal,
 | `press(key, check)` | Handles a key. It returns false if the key is left to the app, as Enter is with no draft. |
 | `type_text(text, check)`, `paste(text, check)` | Put text at the caret. A paste also finishes its last entry, unless it ends no entry and continues a draft. |
 | `finish(check)` | Turns the draft into chips, as when the field loses the focus. |
-| `submit(check)` | Finishes the draft and returns the entries. It fails with `Unresolved` if any chip has a problem. |
+| `submit(check)` | Checks every chip again, finishes the draft and returns the entries. It fails with `Unresolved` if any chip has a problem, and the new marks stay either way. No other call checks chips again. |
 | `add(entries, check)` | Adds saved entries, without splitting or trimming them. |
 | `complete(entry, check)` | Finishes the draft with a suggestion in place of the entry that the caret is in. The suggestion isn't split or trimmed, and an empty one just takes that entry out. |
 | `arm(at, check)`, `reopen(at, check)`, `remove(at)`, `move_to_gap(gap, check)`, `move_in_draft(offset)` | For the mouse. A position counts the chips that are showing, and one that's out of range panics. |
@@ -99,10 +99,11 @@ entries, that text becomes a marked chip again, and the suggestion follows it.
 - **A key only takes out the armed chip.** Backspace and Delete remove it, Enter reopens it, and no
   other key takes out any chip. Only Backspace and Delete arm one, and only with no draft. `remove`
   and `reopen` take out just the chip that they're given.
-- **`submit` never returns an entry that your check refuses,** or more than the limit, whatever calls
-  came before. It succeeds exactly when the check passed every chip, none has an open quote and
-  there are no more than the limit. Otherwise it names the first chip with a problem. Either way it
-  finishes the draft and keeps every chip.
+- **`submit` never returns an entry that its check refuses,** or more than the limit, whatever calls
+  and checks came before. It succeeds exactly when that check passes every chip, none has an open
+  quote and there are no more than the limit. Otherwise it names the first chip with a problem.
+  Either way it finishes the draft and keeps every chip, marked as that check says or else with the
+  open quote that it had.
 - **A reopened chip comes back** in its place and with its problem, if it's finished unchanged by
   Enter or `finish`, or if Escape is pressed while it's still being corrected.
 - `chips()` shows each stored chip's text and problem, and which are armed, pointed to or over the
@@ -115,8 +116,7 @@ to prove any of this again.
 
 ### Where the proofs stop
 - They're about calls that return, with any `key_of` and any `check` that has no effects. What they
-  say of a chip's problem, of `submit` and of finishing a reopened chip also takes every call to be
-  given the same check. A chip isn't checked again if your check changes its mind.
+  say of finishing a reopened chip also takes it to be given the check that marked the chips.
 - "Entries" are whatever the package's own splitting finds. That it cuts in the right places is only
   tested, and so are which text hides entries and what the default `key_of` calls a duplicate. A
   stray quote that pairs up neatly, as in `"bolt, 5" nail`, isn't noticed.
@@ -134,6 +134,7 @@ the app, when a paste is only a fragment, and the order of new chips when some a
 sessions make every call, with accents, emoji and wide spaces, several sets of separators, three
 rules for duplicates, and a check that changes its mind. Other tests add or drop a quote at every
 place in lists of recipients, and expect that none of them is lost or accepted as part of another.
+Which entries your check is asked about, and how often, is tested by examples.
 
 test/importing.sh adds the package to a new project, and there proves and runs the example above and
 a program whose checks have effects.

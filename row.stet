@@ -106,6 +106,26 @@ pub fn Row.remove(edit self, at: Size) -> Tag {
   @tags.remove(at)
 }
 
+// Gives each tag the flaw that this check finds, unless it has an open quote.
+pub fn Row.check_again(edit self, check: fn(Str) -> Text?) {
+  claim @tags.size == old @tags.size
+  claim @tags == checked_again(old @tags, check)
+
+  for edit tag in @tags {
+    if tag.flaw != :open_quote { tag.flaw = flaw_by(check, tag.text) }
+  }
+}
+
+pub spec fn checked_again(tags: [Tag], check: fn(Str) -> Text?) -> [Tag] {
+  tags.map(tag => if tag.flaw == :open_quote {
+    tag
+  } else {
+    Tag { ..tag, flaw: flaw_by(check, tag.text) }
+  })
+}
+
+pub fn flaw_by(check: fn(Str) -> Text?, text: Str) -> Problem? { :invalid(try check(text)) }
+
 // Returns each tag's problem. Only tags without a flaw count toward the limit.
 pub fn problems(tags: [Tag], limit: Size?) -> List<Problem?> {
   claim result.size == tags.size

@@ -288,11 +288,14 @@ pub fn Field.finish(edit self, check: fn(Str) -> Text?) {
   @finish_draft(check)
 }
 
-// Finishes the draft and returns every entry. It fails if any chip has a problem, so that nothing
-// which the user can see is silently left out.
+// Checks every chip again, finishes the draft and returns every entry. It fails if any chip has a
+// problem, so that nothing which the user can see is silently left out.
 pub fn Field.submit(edit self, check: fn(Str) -> Text?) -> List<Text> fails Unresolved {
-  // Whether or not it succeeds, it finishes the draft and keeps every chip.
-  claim @took(old self, syntax.entries_in((old @typed).text(), old @separators))
+  // Whether or not it succeeds, it finishes the draft and keeps every chip, with its new mark.
+  spec checked = Slot { ..(old self).slot(), tags: row.checked_again(old @row.tags, check) }
+  spec entries = syntax.entries_in((old @typed).text(), old @separators)
+  claim checked.takes(entries, @row.tags, @repeated_keys)
+  claim @row.tags.size - @gap == old @row.tags.size - old @gap
   claim @typed.is_empty() and @activity == :typing
 
   claim succeeds == (@row.tags.all(tag => tag.flaw is none) and @size() <= (@limit else @size()))
@@ -314,7 +317,9 @@ pub fn Field.submit(edit self, check: fn(Str) -> Text?) -> List<Text> fails Unre
       and every chip in @chips()[..at] { chip.problem is none }
   }
 
-  @finish(check)
+  @activity = :typing  // A reopened chip is about to be replaced, so it needs no new mark.
+  @row.check_again(check)
+  @finish(check)  // This comes last, so that the draft's entries aren't checked twice.
   for at, chip in @chips() {
     invariant row.flawless_count(@row.tags[..at]) == at and at <= (@limit else at)
 
@@ -611,6 +616,7 @@ fn Field.add_tags(edit self, tags: [Tag]) {
 // of them, and so accept or drop the rest unseen.
 fn Field.tag_of(self, entry: Entry, check: fn(Str) -> Text?) -> Tag {
   claim result.key == identity(entry.text, @separators, @key_of)
+  claim is_tag_of(result, entry, @separators)
 
   text = entry.text
   if syntax.hides_entries(text, @separators) {
@@ -621,8 +627,7 @@ fn Field.tag_of(self, entry: Entry, check: fn(Str) -> Text?) -> Tag {
 }
 
 fn flaw_of(entry: Entry, check: fn(Str) -> Text?) -> Problem? {
-  if entry.has_open_quote { return :open_quote }
-  :invalid(try check(entry.text))
+  if entry.has_open_quote { :open_quote } else { row.flaw_by(check, entry.text) }
 }
 
 // If the entry needs quotes, the caret starts inside them, so that typing extends the entry. An

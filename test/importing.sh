@@ -64,6 +64,9 @@ d was d, at 1
 checked d
 e of 4, after 3 checks
 a 1; d in a 1; d; f
+checked a 1
+checked d
+checked f
 a 1 / d / f
 TEXT
 prove_and_run

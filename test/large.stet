@@ -6,6 +6,10 @@ const count = 200_000
 
 fn any_entry(_entry: Str) -> Text? { none }
 
+fn needs_at(entry: Str) -> Text? {
+  if entry.has('@') { none } else { "needs an @" }
+}
+
 fn timed(name: Str, work: fn() -> Bool) {
   start = Clock.monotonic()
   if not work() { panic("{name} gave the wrong answer") }
@@ -59,4 +63,6 @@ fn main() {
     third.complete("ann@example.org", any_entry)
     third.size() == count
   })
+
+  timed("submit", () => (third.submit(needs_at) catch _ { return false }).size == count)
 }

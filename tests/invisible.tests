@@ -1,5 +1,5 @@
 // Text that's copied from a file or a contacts app often has characters that nobody can see.
-import tagfield { Options }
+import tagfield { Field, Options }
 import ./helpers { no_digits, pasted, picture }
 
 const three_spellings = "\u{feff}ann@x.org,ann@x.org,\u{202a}Ann@x.org\u{202c}"
@@ -24,4 +24,33 @@ test "a joiner counts" {
   var field = pasted("ab")
   field.paste(joined, no_digits)
   expect picture(field) == "[ab][{joined}]|"
+}
+
+// The byte order mark, the zero-width space, and the marks that set the direction of text.
+const marks = "\u{feff}\u{200b}\u{200e}\u{200f}\u{202a}\u{202b}\u{202c}\u{202d}\u{202e}"
+  + "\u{2066}\u{2067}\u{2068}\u{2069}"
+
+fn are_duplicates(a: Str, b: Str) -> Bool {
+  var field = Field.new()
+  field.add([a, b], no_digits)
+  field.size() == 1
+}
+
+test "a character inside an entry is ignored exactly if it's one of the marks" {
+  for code in 0..=0xffff {
+    c = Char.of(u32(code)) else continue
+    expect are_duplicates("ab", "a{c}b") == marks.char_list().has(c)
+  }
+}
+
+// A mark mustn't shield a space at either end, part a letter from its accent or end a word.
+test "wherever marks are put, an entry has the duplicates that it had without them" {
+  (entry, same) = each((" Ann ", "ann"), ("Zoe\u{308}", "zoë"), ("ΟΔΟΣ", "οδος"), ("ΑΣΑ", "ασα"))
+  chars = entry.char_list()
+  for mark in marks.chars {
+    for at in 0..=chars.size {
+      marked = Text.from_chars(chars[..at] + [mark, mark] + chars[at..])
+      expect are_duplicates(marked, same) and not are_duplicates(marked, "{same}x")
+    }
+  }
 }

@@ -57,7 +57,8 @@ fn caret_stops(draft: Str) -> List<Int> {
 
 // The default rule for duplicates, for the characters that the sessions use.
 fn folded(entry: Str) -> Text {
-  unicode.trim(entry).lower_ascii().replace("É", "é").replace("é", "e\u{301}")
+  visible = entry.replace("\u{feff}", "").replace("\u{202c}", "")
+  unicode.trim(visible).lower_ascii().replace("É", "é").replace("é", "e\u{301}")
 }
 
 fn itself(entry: Str) -> Text { entry }
@@ -299,6 +300,7 @@ const alphabets: List<Text> = [
   "aaAbc1,, \"\n",
   "aA1,;、 \"\r\n\t\u{a0}\u{2028}",
   "eéÉ\u{301}1,、 \"",
+  "aAe\u{301}\u{feff}\u{202c}\u{200c},, \"",
   "🇳🇿👩🚀\u{200d}\u{301},;\"",
 ]
 

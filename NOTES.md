@@ -5,9 +5,6 @@
   chips. So an entry added at the front of a full field pushes the last chip over the limit, where
   it stays visible. The other reading, that the newest is the excess one, would let a copied field
   accept different chips than the original did.
-- **What makes two entries duplicates?** By default, differing only in case, in spaces at either
-  end or in how an accent was typed. The caller can choose another rule. An invisible character
-  counts, so `ann` with a zero-width space isn't `ann`. The default could ignore those.
 - **Can an invalid entry be a duplicate, or have one?** Yes, and the first spelling stays. So a valid
   `rust` adds nothing beside an invalid `Rust`, and if `key_of` keeps only digits, `ann, bo` leaves
   one chip. Comparing invalid entries word for word would show both, but a copy could then lose one
@@ -62,6 +59,8 @@
 - Each of Unicode's line breaks ends an entry, such as U+2028 or a vertical tab. A tab doesn't, unless
   it's a separator.
 - Only `"` is a quote. Curly quotes, apostrophes and backslashes are ordinary characters.
+- An invisible mark is only ignored when entries are compared. Elsewhere it's part of a word, so it
+  isn't trimmed, and a quote just after one doesn't open.
 - Quotes keep the spaces and line breaks inside them, so a chip may hold those. Drawing control
   characters safely is the app's job.
 - A copy joins entries with the first separator and a space, or with line breaks if there's none.

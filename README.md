@@ -38,7 +38,7 @@ demo/main.stet is a recipient box that you can type in. To try it in a terminal,
 ## Calls
 | Call | What it does |
 |-|-|
-| `Field.new(Options { separators, limit, key_of })` | The defaults are a comma, no limit, and duplicates that ignore case. Entries with the same `key_of` are duplicates, and `tagfield.exact` makes case count. It fails if `"` is a separator. |
+| `Field.new(Options { separators, limit, key_of })` | The defaults are a comma, no limit, and the rule for [duplicates](#duplicates) below. It fails if `"` is a separator. |
 | `press(key, check)` | Handles a key. It returns false if the key is left to the app, as Enter is with no draft. |
 | `type_text(text, check)`, `paste(text, check)` | Put text at the caret. A paste also finishes its last entry, unless it ends no entry and continues a draft. |
 | `finish(check)` | Turns the draft into chips, as when the field loses the focus. |
@@ -59,6 +59,16 @@ demo/main.stet is a recipient box that you can type in. To try it in a terminal,
 | `left`, `right` | Moves. At the draft's edge, finishes it and passes the next chip, if there is one. | Passes a chip | Disarms it, and moves |
 | `home`, `end` | Goes to the draft's edge, and from there to the field's | Goes to the field's edge | Disarms it, and moves |
 | `escape` | Puts back a reopened chip | | Disarms it |
+
+## Duplicates
+Entries with the same `key_of` are duplicates. The first spelling stays, and its text isn't altered.
+
+The default ignores case, spaces at either end, how an accent was typed, and these invisible marks:
+U+FEFF, U+200B, U+200E, U+200F, U+202A to U+202E, and U+2066 to U+2069. Any other invisible character
+counts, including the joiners U+200C and U+200D, so two chips can still look alike.
+
+Under `tagfield.exact`, only identical entries are duplicates. A `key_of` of your own is given each
+entry with its marks still in it.
 
 ## Quotes
 A separator or a line break ends an entry, unless it's between double quotes. Spaces around an entry
@@ -134,7 +144,8 @@ the app, when a paste is only a fragment, and the order of new chips when some a
 sessions make every call, with accents, emoji and wide spaces, several sets of separators, three
 rules for duplicates, and a check that changes its mind. Other tests add or drop a quote at every
 place in lists of recipients, and expect that none of them is lost or accepted as part of another.
-Which entries your check is asked about, and how often, is tested by examples.
+Which entries your check is asked about, and how often, is tested by examples. Which characters the
+default `key_of` ignores is tested for each one up to U+FFFF.
 
 test/importing.sh adds the package to a new project, and there proves and runs the example above and
 a program whose checks have effects.

@@ -23,7 +23,20 @@ pub data Options {
   limit: Size? = none,
   // Entries with the same key are duplicates. Pass `exact` to tell "Rust" from "rust". It isn't
   // asked about entries that a stray quote has run together.
-  key_of: fn(Str) -> Text = unicode.name_key,
+  key_of: fn(Str) -> Text = visible_key,
+}
+
+// The marks go first, since one could shield a space at the end, or part a letter from its accent.
+fn visible_key(entry: Str) -> Text {
+  if entry.is_ascii() { return unicode.name_key(entry) }  // Most entries needn't be copied.
+  unicode.name_key(Text.from_chars(entry.chars.filter(c => not is_invisible_mark(c))))
+}
+
+// The byte order mark, the zero-width space, and marks that set the direction of text. The joiners
+// U+200C and U+200D aren't here, since they change how words and emoji look.
+fn is_invisible_mark(c: Char) -> Bool {
+  c is '\u{feff}' | '\u{200b}' | '\u{200e}' | '\u{200f}' | '\u{202a}'..='\u{202e}'
+    | '\u{2066}'..='\u{2069}'
 }
 
 // A `key_of` under which only identical entries are duplicates.

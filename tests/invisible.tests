@@ -54,3 +54,9 @@ test "wherever marks are put, an entry has the duplicates that it had without th
     }
   }
 }
+
+test "chips with marks survive a copy and a paste" {
+  var field = Field.new()
+  field.add(["\u{feff}ann", "\u{200b}", "\u{202a}\"b, c\"\u{202c}", "\u{feff} d"], no_digits)
+  expect field.size() == 4 and pasted(field.copy_all()).chips() == field.chips()
+}

@@ -1,30 +1,5 @@
 # Notes
 
-## Open questions about the spec
-- **Which entries are the excess ones?** Those past the limit in reading order, counting only valid
-  chips. So an entry added at the front of a full field pushes the last chip over the limit, where
-  it stays visible. The other reading, that the newest is the excess one, would let a copied field
-  accept different chips than the original did.
-- **Can an invalid entry be a duplicate, or have one?** Yes, and the first spelling stays. So a valid
-  `rust` adds nothing beside an invalid `Rust`, and if `key_of` keeps only digits, `ann, bo` leaves
-  one chip. Comparing invalid entries word for word would show both, but a copy could then lose one
-  if the check changed its mind.
-- **Is a copy meant for any field?** It's meant for one with the same separators. Any character may
-  be a separator, so suiting every field would mean quoting every entry.
-- **What does Escape do if the app has added a duplicate of the reopened chip?** The added chip stays
-  and is pointed to, so I may have another spelling than I had, against rule 6. Putting mine back in
-  its place would keep rules 2 and 6, but a key would delete a chip that wasn't armed, against rule 4.
-- **How long can Escape undo a correction?** Until any of it is finished. Typing `bo,` before the
-  text ends it. So does erasing the text and then pressing Backspace once more, or pasting nothing,
-  and then the chip is gone. It could last until Enter or the loss of focus.
-- **Should a copy have the chip that's being corrected?** It doesn't, so `copy_all()` is one entry
-  short during a correction. It could have the original, or the draft.
-- **Is it right that an entry like `"a, b` can never be accepted?** It can't be told from a list with
-  a stray quote once it's copied, so it's always marked, even as a saved entry. Accepting it would
-  let a copy pass several entries off as one.
-- **Should other quoting protect a separator?** It doesn't, so `label:"a, b"`, `Jo <"doe,jo"@x.org>`,
-  `“a, b”` and `"a \"b, c\" d"` are each cut in two. A quote could also open after punctuation.
-
 ## Rules that must always hold
 1. Nothing that I paste vanishes. Each entry becomes a chip, even if it's invalid or over the limit,
    or else points to the chip that already has it. That includes entries that a stray quote swallowed.
@@ -33,14 +8,22 @@
 4. A key never deletes a chip that wasn't armed first.
 5. The app is never handed an entry that the check it submits with refuses, whatever checks came
    before, or more entries than its limit.
-6. If I reopen a chip and change nothing, or press Escape, I have the chip that I had.
+6. Escape gives a reopened chip back while it's still being corrected. Finishing it unchanged gives
+   the same entry, checked again. If the app has added a duplicate meanwhile, either one points to
+   that chip instead.
 7. Picking a suggestion loses no entry but the one that it replaces.
 
 ## Other rules that a user would notice
+- The excess entries are the valid ones past the limit in reading order. So an entry that's added at
+  the front of a full field pushes the last chip over the limit.
+- An invalid entry can be a duplicate, or have one, and the first spelling stays. So a valid `rust`
+  adds nothing beside an invalid `Rust`.
 - A chip with a problem of its own uses none of the limit, and an excess chip is accepted as soon as
   there's room for it.
 - A reopened chip keeps its share of the limit, and isn't among the chips. So nothing is pointed to
   if I reopen a chip while the draft is a duplicate of it.
+- A correction ends when any of it is finished, as when I type `bo,` before the text. It also ends if
+  I erase the text and then press Backspace once more, or paste nothing, and the chip is then gone.
 - Erasing a reopened chip's text and then finishing it, or moving on, removes the chip.
 - An entry that needs quotes reopens with them, and the caret starts before the closing one.
 - A chip that's corrected into a duplicate goes away, and points to the other chip.
@@ -56,11 +39,16 @@
   An entry with an open quote isn't checked, and keeps that problem.
 - A chip with an open quote is copied in quotes of its own, so it pastes back as the same text. If it
   has no separator, and so hides no entries, it's then checked like any other entry.
+- An entry like `"a, b` can never be accepted, even as a saved entry.
 - Each of Unicode's line breaks ends an entry, such as U+2028 or a vertical tab. A tab doesn't, unless
   it's a separator.
-- Only `"` is a quote. Curly quotes, apostrophes and backslashes are ordinary characters.
+- Only `"` is a quote. Curly quotes, apostrophes and backslashes are ordinary characters. So
+  `“a, b”` and `"a \"b, c\" d"` are each cut in two. So are `label:"a, b"` and `Jo <"doe,jo"@x.org>`,
+  since a quote doesn't open after punctuation.
 - An invisible mark is only ignored when entries are compared. Elsewhere it's part of a word, so it
   isn't trimmed, and a quote just after one doesn't open.
 - Quotes keep the spaces and line breaks inside them, so a chip may hold those. Drawing control
   characters safely is the app's job.
-- A copy joins entries with the first separator and a space, or with line breaks if there's none.
+- A copy joins entries with the first separator and a space, or with line breaks if there's none. It's
+  meant for a field with the same separators.
+- A copy leaves out the chip that's being corrected.

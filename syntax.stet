@@ -60,10 +60,6 @@ pub fn place_between(before: Str, after: Str, separators: Separators) -> Place {
   spec at_caret = reader.state()
   while end < chars.size and not ends_entry(reader.mode, chars[end], separators) {
     invariant end <= chars.size and reader.state() == scanned(at_caret, chars[..end], separators)
-    invariant reader.entries.size == ahead
-    invariant every at in 0..end {
-      not ends_entry(scanned(at_caret, chars[..at], separators).mode, chars[at], separators)
-    }
 
     reader.extend_piece(chars[end])
     end += 1

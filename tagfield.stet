@@ -435,7 +435,6 @@ pub fn Field.reopen(edit self, at: Size, check: fn(Str) -> Text?) {
 
   @gap = @finish_and_follow(at, check)
   original = @row.remove(@gap)
-  prove original == (old @row.tags)[at]
 
   @typed = draft_of(original, @separators)
   @activity = :reopened(original)

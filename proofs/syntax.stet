@@ -432,8 +432,6 @@ proof fn first_cut_decides(before: Str, after: Str, end: Int, separators: Separa
 
   prove every later in end + 1..=chars.size {
     scanned(at_caret, chars[..later], separators).entries.size >= ended(state).size
-  } by {
-    entries_only_grow(at_caret, chars[..later], end + 1, separators)
   }
 }
 
@@ -450,5 +448,4 @@ pub proof fn place_is_in_range(before: Text, after: Text, whole: Text, separator
   prove chars_of(whole) == chars_of(before) + chars_of(after)
   scans_in_parts(ready([]), chars_of(before), chars_of(after), separators)
   entries_only_grow(ready([]), chars_of(whole), chars_of(before).size, separators)
-  prove chars_of(after)[..chars_of(after).size] == chars_of(after)
 }

@@ -5,13 +5,16 @@
    or else points to the chip that already has it. That includes entries that a stray quote swallowed.
 2. A duplicate adds nothing, so I never have the same entry twice.
 3. If I copy my chips and paste them into an empty field, I get the same entries in the same order.
-4. A key never deletes a chip that wasn't armed first.
+4. A key never deletes a chip that wasn't armed first. Each selected chip is armed.
 5. The app is never handed an entry that the check it submits with refuses, whatever checks came
    before, or more entries than its limit.
 6. Escape gives a reopened chip back while it's still being corrected. Finishing it unchanged gives
    the same entry, checked again. If the app has added a duplicate meanwhile, either one points to
    that chip instead.
 7. Picking a suggestion loses no entry but the one that it replaces.
+8. A cut removes exactly the chips that I see selected, and pasting its text into an empty field
+   gives those entries in order.
+9. Selecting never removes, changes or reorders a chip.
 
 ## Other rules that a user would notice
 - The excess entries are the valid ones past the limit in reading order. So an entry that's added at
@@ -24,15 +27,25 @@
   if I reopen a chip while the draft is a duplicate of it.
 - A correction ends when any of it is finished, as when I type `bo,` before the text. It also ends if
   I erase the text and then press Backspace once more, or paste nothing, and the chip is then gone.
-- Erasing a reopened chip's text and then finishing it, or moving on, removes the chip.
+- Erasing a reopened chip's text and then finishing it, or moving on, removes the chip. A click,
+  select all and select problems each finish it.
 - An entry that needs quotes reopens with them, and the caret starts before the closing one.
 - A chip that's corrected into a duplicate goes away, and points to the other chip.
 - For a suggestion, the draft is cut where Enter would cut it. A caret just before a separator is in
   the entry before it, and one just after is in the next. If that's blank, nothing is replaced. The
   other entries keep their order on either side of the suggestion, and the caret ends after them all.
-- The pointer to a duplicate lasts until the next input, other than a space typed with no draft.
-- A key that's left to the app still disarms a chip and ends the pointers, as Right does at the end
-  of the row.
+- The pointer to a duplicate lasts until the next input, other than a space typed with no draft, a
+  copy, or a cut with no selection. So a Shift key ends it even with nowhere to go, and so does Enter
+  with several chips selected.
+- A key that's left to the app still ends the selection and the pointers, as Right does at the end of
+  the row.
+- A Shift key counts as the first move from an armed chip even if no chip is beyond it. So if I arm
+  the last chip, Shift+Right keeps it selected, and Shift+Left then unselects it.
+- Shift-clicking the chip that Backspace, Delete or a click armed leaves the caret where it is, and
+  puts the anchor on the chip's other side.
+- If a Shift-click finishes a draft, the anchor is after the draft's chips.
+- A Shift key with nowhere to go doesn't start a new selection after a Ctrl-click or select problems.
+- If no chip shows a problem, select problems ends the selection and leaves the caret.
 - Typing can leave the caret inside a character, as half a flag does before a flag. Right and Delete
   then go as far as that character's end.
 - An entry is checked when it's finished, and again at each `submit`, which counts the limit afresh.

@@ -23,12 +23,16 @@ pub data Options {
   limit: Size? = none,
   // Entries with the same key are duplicates. Pass `exact` to tell "Rust" from "rust". It isn't
   // asked about entries that a stray quote has run together.
-  key_of: fn(Str) -> Text = visible_key,
+  key_of: fn(Str) -> Text = default_key,
 }
 
-// The marks go first, since one could shield a space at the end, or part a letter from its accent.
-fn visible_key(entry: Str) -> Text {
+// The default `key_of`, which ignores case, spaces at either end, how an accent was typed, and
+// invisible marks. A `key_of` of your own can call it.
+pub fn default_key(entry: Str) -> Text {
   if entry.is_ascii() { return unicode.name_key(entry) }  // Most entries needn't be copied.
+
+  // The marks go first, since one could shield a space at the end, or part a letter from its
+  // accent.
   unicode.name_key(Text.from_chars(entry.chars.filter(c => not is_invisible_mark(c))))
 }
 

@@ -1,9 +1,8 @@
 // A recipient box in the terminal. It prints the addresses when Enter is pressed with no draft.
 import io
 import screen_io { ScreenIo }
-import tagfield { Chip, Field, Key, Options }
+import tagfield { Chip, Field, Key, Options, default_key }
 import terminal
-import unicode
 import extra/term_ui as ui
 import extra/tui { Run, Style }
 
@@ -22,7 +21,8 @@ fn is_name_for(name: Str, address: Str) -> Bool {
   is_quoted or name == address or not name.has('@')
 }
 
-fn address_key(entry: Str) -> Text { unicode.name_key(address_in(entry)) }
+// The inner call drops any invisible mark after the >, which would hide the address.
+fn address_key(entry: Str) -> Text { default_key(address_in(default_key(entry))) }
 
 fn check_address(entry: Str) -> Text? {
   if entry.chars.any(c => c.is_unsafe_to_print()) { return "can't have a control character" }

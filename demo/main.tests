@@ -34,6 +34,14 @@ test "a recipient isn't printed as two lines, or with a terminal's commands" {
   expect sent_after(each("\"Doe\nJo\" <jo@x.org>", "jo\x1b[2J@x.org")).is_empty()
 }
 
+test "an address isn't sent twice if one copy has an invisible mark" {
+  mark = each("\u{feff}", "\u{200b}")
+  marked = each("#ann@x.org", "ann@x.org#", "Ann <#ann@x.org>", "#<ann@x.org>", "<Ann@x.org>#")
+    .replace("#", mark)
+  expect sent_after("ann@x.org, {marked}") == ["ann@x.org"]
+  expect sent_after("{marked}, ann@x.org") == [marked]
+}
+
 const ways_to_write: List<Text> = ["#", "<#>", "Jo <#>", "# <#>", `"#" <#>`, `"Jo @ Home, Ltd"<#>`]
 
 test "whatever is between two recipients, both are sent or neither is" {

@@ -19,6 +19,13 @@ test "the marks count for any other key, and in text that hides entries" {
 
 fn lower_case(entry: Str) -> Text { entry.lower_ascii() }
 
+test "an app's own key can build on the default" {
+  field = pasted("{three_spellings}, ANN@y.org", Options { key_of: user_key })
+  expect picture(field) == "[\u{feff}ann@x.org]*|"
+}
+
+fn user_key(entry: Str) -> Text { tagfield.default_key(entry.cut('@').0) }
+
 test "a joiner counts" {
   joined = each("a\u{200d}b", "a\u{200c}b")
   var field = pasted("ab")

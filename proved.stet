@@ -5,7 +5,7 @@
 must only panic explicitly
 
 import ./syntax
-import ./tagfield { Field, Key, Options, Unresolved }
+import ./tagfield { Field, Key, Move, Options, Unresolved }
 
 // A stored function stands for any check, so proofs that pass it cover more than the demo's.
 pub data AnyCheck { check: fn(Str) -> Text? }
@@ -13,6 +13,7 @@ pub data AnyCheck { check: fn(Str) -> Text? }
 // Every call that can change a field.
 pub type Call =
   | press(Key)
+  | press_with_shift(Move)
   | type_text(Text)
   | paste(Text)
   | finish
@@ -32,6 +33,7 @@ fn make_call(edit field: Field, call: Call, options: Options, check: fn(Str) -> 
 
   match call {
     :press(key) => _ = field.press(key, check)
+    :press_with_shift(move) => _ = field.press_with_shift(move)
     :type_text(text) => field.type_text(text, check)
     :paste(text) => field.paste(text, check)
     :finish => field.finish(check)

@@ -1,5 +1,7 @@
 // The finished entries in order, with no duplicates.
 
+import ./selection { Selection }
+
 // Why a chip isn't accepted. `invalid` holds the reason that the caller's check gave, and
 // `over_limit` holds the limit.
 pub type Problem = invalid(Text) | open_quote | over_limit(Size)
@@ -104,6 +106,26 @@ pub fn Row.remove(edit self, at: Size) -> Tag {
   claim result == (old @tags)[at] and @tags == (old @tags).without(at)
 
   @tags.remove(at)
+}
+
+// Removes the selected tags in one pass.
+pub fn Row.remove_selected(edit self, selection: Selection) {
+  claim are_at(@tags, old @tags, selection.outside(old @tags.size))
+
+  var kept = List<Tag>()
+  for at, tag in take replace(edit @tags, []) {
+    invariant are_at(kept, old @tags, selection.outside(at))
+
+    if not selection.has(at) { kept.push(tag) }
+  }
+
+  @tags = kept
+}
+
+// These are the tags that were at those positions.
+pub spec fn are_at(tags: [Tag], earlier: [Tag], positions: [Int]) -> Bool {
+  tags.size == positions.size
+    and every index, at in positions { 0 <= at < earlier.size and tags[index] == earlier[at] }
 }
 
 // Gives each tag the flaw that this check finds, unless it has an open quote.

@@ -12,6 +12,7 @@ part proofs/tagfield
 import unicode
 import ./draft { Draft }
 import ./row { Identity, Row, Tag }
+import ./selection { Selection }
 import ./syntax { Entry, Separators, Split }
 
 pub type Problem = row.Problem
@@ -56,10 +57,14 @@ pub QuoteAsSeparator is Shown {
 
 pub type Key = char(Char) | enter | backspace | delete | left | right | home | end | escape
 
+// The keys that select when Shift is held. They aren't more cases of Key, since an app's `match` on
+// a Key would then stop compiling.
+pub type Move = left | right | home | end
+
 pub data Chip {
   text: Text,
   problem: Problem? = none,
-  // The next Backspace or Delete removes this chip.
+  // This chip is selected, so the next Backspace or Delete removes it.
   is_armed: Bool = false,
   // The last input had a duplicate of this chip, and added nothing for it.
   is_repeated: Bool = false,
@@ -75,9 +80,9 @@ pub Unresolved is Shown {
   fn text(self) -> Text { "{@entry}: {@problem}" }
 }
 
-// An armed chip is beside the caret, and the draft is empty. A reopened chip has left the row for
-// the draft, and is kept here so that Escape can put it back.
-type Activity = typing | armed(Size) | reopened(Tag)
+// A selection has at least one chip, and the draft is then empty. A reopened chip has left the row
+// for the draft, and is kept here so that Escape can put it back.
+type Activity = typing | selected(Selection) | reopened(Tag)
 
 pub type Field {
   separators: Separators,
@@ -90,7 +95,7 @@ pub type Field {
   repeated_keys: Set<Identity> = Set(),
 }
   where gap <= row.tags.size
-    and if activity is :armed(at) { at < row.tags.size and at <= gap <= at + 1 } else { true }
+    and if activity is :selected(selection) { selection.fits(gap, row.tags.size) } else { true }
   // This isn't a claim on the type, since each importer would then prove it again for its checks.
   claim every method except [restore, add_entries, add_tags] {
     if (old self).is_valid() { @is_valid() }
@@ -122,7 +127,7 @@ pub fn Field.chips(self) -> List<Chip> {
   claim every at, tag in @row.tags {
     result[at].text == tag.text
       and row.shows(result[at].problem, tag, @shares_ahead_of(at), @limit)
-      and result[at].is_armed == (@activity is :armed(armed) and armed == at)
+      and result[at].is_armed == (@activity is :selected(selection) and selection.has(at))
       and result[at].is_repeated == @repeated_keys.has(tag.key)
   }
 
@@ -130,7 +135,7 @@ pub fn Field.chips(self) -> List<Chip> {
   List.filled_by(@size(), at => Chip {
     text: @row.tags[at].text,
     problem: problems[at],
-    is_armed: @activity == :armed(at),
+    is_armed: @is_selected(at),
     is_repeated: @repeated_keys.has(@row.tags[at].key),
   })
 }
@@ -160,20 +165,20 @@ pub fn Field.caret(self) -> Caret {
 // Handles a key. It returns false if the field had no use for it, so that the app can submit a form
 // at an Enter, or move the focus at an arrow.
 pub fn Field.press(edit self, key: Key, check: fn(Str) -> Text?) -> Bool {
-  // Only the armed chip can leave the row. Backspace and Delete remove it, and Enter reopens it.
-  claim if old @activity is :armed(at) and key is :backspace | :delete | :enter {
+  // Only selected chips can leave the row. Backspace and Delete remove them, and Enter reopens one
+  // that's selected alone.
+  claim if old @activity is :selected(_) and key is :backspace | :delete | :enter {
     if (old self).is_valid() {
-      @row.tags == (old @row.tags).without(at)
-        and @activity == if key == :enter { :reopened((old @row.tags)[at]) } else { :typing }
-        and (key == :enter or @typed.is_empty())
-        and @gap == at
-        and @repeated_keys.is_empty()
+      if key == :enter { @entered_selection_of(old self) } else { @removed_selection_of(old self) }
     }
   } else {
     (old self).is_kept_in(@row.tags)
   }
 
-  claim if @activity is :armed(at) { old @activity is not :armed(_) and (old self).arms(key, at) }
+  // A key can arm one chip if none is selected. Only Enter can leave a selection as it was.
+  claim if @activity is :selected(selection) {
+    if old @activity is :selected(_) { key == :enter } else { (old self).arms(key, selection) }
+  }
 
   // Text only leaves the draft by becoming chips, unless it's erased or Escape drops a correction.
   claim if key is :char(c) {
@@ -181,11 +186,11 @@ pub fn Field.press(edit self, key: Key, check: fn(Str) -> Text?) -> Bool {
   }
 
   claim if key is :left | :right | :home | :end
-      or (key is :backspace | :delete | :enter and old @activity is not :armed(_)) {
+      or (key is :backspace | :delete | :enter and old @activity is not :selected(_)) {
     @edited_or_finished(old self, key, syntax.entries_in((old @typed).text(), old @separators))
   }
 
-  claim if key == :enter and old @activity is not :armed(_) {
+  claim if key == :enter and old @activity is not :selected(_) {
     @typed.is_empty() and @activity == :typing
   }
 
@@ -197,7 +202,7 @@ pub fn Field.press(edit self, key: Key, check: fn(Str) -> Text?) -> Bool {
   claim if old @activity is :reopened(_) { @keeps_correction_of(old self) }
   claim if old @activity is :reopened(original) and key == :escape { @restored(old self, original) }
 
-  // A key that's left to the app does no more than disarm a chip, and end the pointers.
+  // A key that's left to the app does no more than end the selection and the pointers.
   claim if not result {
     @took_nothing(old self) and @typed == old @typed and @corrects_same_as(old self)
   }
@@ -206,9 +211,9 @@ pub fn Field.press(edit self, key: Key, check: fn(Str) -> Text?) -> Bool {
 
   match (key, @activity) {
     (:char(c), _) => @type_text("{c}", check)
-    (:backspace | :delete, :armed(at)) => _ = @remove(at)
-    (:enter, :armed(at)) => @reopen(at, check)
-    (:escape, :armed(_)) => @begin_input()
+    (:backspace | :delete, :selected(_)) => @remove_selection()
+    (:enter, :selected(_)) => @enter_selection(check)
+    (:escape, :selected(_)) => @begin_input()
     (:enter, :reopened(_)) => @finish(check)
     (:escape, :reopened(original)) => @restore(original)
     else => return @press_at_caret(key, check)
@@ -219,7 +224,7 @@ pub fn Field.press(edit self, key: Key, check: fn(Str) -> Text?) -> Bool {
 
 fn Field.press_at_caret(edit self, key: Key, check: fn(Str) -> Text?) -> Bool {
   claim (old self).is_kept_in(@row.tags)
-  claim if @activity is :armed(at) { (old self).arms(key, at) }
+  claim if @activity is :selected(selection) { (old self).arms(key, selection) }
   claim if key == :escape { not result }
   claim if key == :enter and old @activity is not :reopened(_) {
     @typed.is_empty() and @activity == :typing
@@ -239,9 +244,9 @@ fn Field.press_at_caret(edit self, key: Key, check: fn(Str) -> Text?) -> Bool {
   match key {
     :enter if not @typed.is_empty() => @finish_draft(check)
     :backspace if has_before => _ = @typed.remove_before()
-    :backspace if @typed.is_empty() and @gap > 0 => @activity = :armed(@gap - 1)
+    :backspace if @typed.is_empty() and @gap > 0 => @activity = :selected(:armed(@gap - 1))
     :delete if has_after => _ = @typed.remove_after()
-    :delete if @typed.is_empty() and @gap < @size() => @activity = :armed(@gap)
+    :delete if @typed.is_empty() and @gap < @size() => @activity = :selected(:armed(@gap))
     :left if has_before => @typed.move_left()
     :left if @gap > 0 => @move_to_gap(@gap - 1, check)
     :right if has_after => @typed.move_right()
@@ -253,6 +258,28 @@ fn Field.press_at_caret(edit self, key: Key, check: fn(Str) -> Text?) -> Bool {
     else => return false
   }
 
+  true
+}
+
+// Handles a key with Shift held, by moving the caret and selecting the chips between it and the
+// anchor. It returns false if the key is left to the app.
+pub fn Field.press_with_shift(edit self, move: Move) -> Bool {
+  claim @row.tags == old @row.tags and @typed == old @typed and @repeated_keys.is_empty()
+  claim if not result { @gap == old @gap and @corrects_same_as(old self) }
+  claim if old @activity is :reopened(_) { not result }
+
+  @repeated_keys.clear()
+  if @activity is :reopened(_) or (@activity is :typing and not @typed.is_empty()) { return false }
+  (anchor, caret) = @start_of_move(is_forward: move is :right | :end)
+  target = match move {
+    :left => if caret > 0 { caret - 1 } else { caret }
+    :right => if caret < @size() { caret + 1 } else { caret }
+    :home => 0
+    :end => @size()
+  }
+
+  if target == caret and anchor == caret { return false }
+  @select_between(anchor, target)
   true
 }
 
@@ -400,12 +427,12 @@ pub fn Field.arm(edit self, at: Size, check: fn(Str) -> Text?) {
 
   spec entries = syntax.entries_in((old @typed).text(), old @separators)
   claim (old self).takes(entries, @row.tags, @repeated_keys) and @typed.is_empty()
-  claim @activity is :armed(chosen) and @row.tags[chosen] == (old @row.tags)[at]
+  claim @activity is :selected(:armed(chosen)) and @row.tags[chosen] == (old @row.tags)[at]
   claim if (old self).obeys(check) { @obeys(check) }
 
   armed = @finish_and_follow(at, check)
   @gap = armed + 1
-  @activity = :armed(armed)
+  @activity = :selected(:armed(armed))
 }
 
 // Finishes the draft, and turns a chip back into a draft in its place, as a double click would.
@@ -479,22 +506,72 @@ fn Field.problems(self) -> List<Problem?> {
   problems
 }
 
+fn Field.is_selected(self, at: Int) -> Bool {
+  @activity is :selected(selection) and selection.has(at)
+}
+
+fn Field.selected_positions(self) -> List<Size> {
+  if @activity is :selected(selection) { selection.positions(@size()) } else { [] }
+}
+
+// The anchor and the caret that a move starts from. An armed chip is put between them.
+fn Field.start_of_move(self, is_forward: Bool) -> (Size, Size) {
+  match @activity {
+    :selected(:armed(at)) => if is_forward { (at, at + 1) } else { (at + 1, at) }
+    :selected(:span(anchor, caret)) => (anchor, caret)
+    :typing | :reopened(_) => (@gap, @gap)
+  }
+}
+
+fn Field.select_between(edit self, anchor: Size, caret: Size) {
+  require anchor <= @size() and caret <= @size()
+
+  @activity = :typing
+  @gap = caret
+  if anchor != caret { @activity = :selected(:span(anchor, caret)) }
+}
+
+// Removes the selected chips, if there are any, and leaves the caret where the first was.
+fn Field.remove_selection(edit self) {
+  claim if (old self).is_valid() and old @activity is :selected(_) {
+    @removed_selection_of(old self)
+  }
+
+  :selected(selection) = @activity else return
+  positions = selection.positions(@size())
+  first = positions.first() else return
+  @begin_input()
+  @gap = first
+  if positions.size == 1 { _ = @row.remove(first) } else { @row.remove_selected(selection) }
+}
+
+// Reopens a chip that's selected alone. Several stay selected.
+fn Field.enter_selection(edit self, check: fn(Str) -> Text?) {
+  claim if (old self).is_valid() and old @activity is :selected(_) {
+    @entered_selection_of(old self)
+  }
+
+  claim if (old self).obeys(check) { @obeys(check) }
+
+  if @selected_positions() is [at] { @reopen(at, check) } else { @repeated_keys.clear() }
+}
+
 // Forgets what only lasts until the next input.
 fn Field.begin_input(edit self) {
-  claim @activity is not :armed(_)
+  claim @activity is not :selected(_)
 
   @disarm()
   @repeated_keys.clear()
 }
 
 fn Field.disarm(edit self) {
-  claim @activity is not :armed(_)
+  claim @activity is not :selected(_)
 
-  if @activity is :armed(_) { @activity = :typing }
+  if @activity is :selected(_) { @activity = :typing }
 }
 
 fn Field.finish_draft(edit self, check: fn(Str) -> Text?) {
-  require @activity is not :armed(_)
+  require @activity is not :selected(_)
 
   claim @gap >= old @gap and @row.tags.size - @gap == old @row.tags.size - old @gap
   claim (old self).is_kept_in(@row.tags)
@@ -572,7 +649,7 @@ fn Field.finish_and_follow(edit self, position: Size, check: fn(Str) -> Text?) -
 }
 
 fn Field.add_entries(edit self, entries: [Entry], check: fn(Str) -> Text?) {
-  require @activity is not :armed(_)
+  require @activity is not :selected(_)
 
   claim @gap >= old @gap and @row.tags.size - @gap == old @row.tags.size - old @gap
   claim if (old self).is_valid() and @are_truthful(entries) { @is_valid() }
@@ -601,7 +678,7 @@ fn Field.add_entries(edit self, entries: [Entry], check: fn(Str) -> Text?) {
 }
 
 fn Field.add_tags(edit self, tags: [Tag]) {
-  require @activity is not :armed(_)
+  require @activity is not :selected(_)
 
   claim @gap >= old @gap and @row.tags.size - @gap == old @row.tags.size - old @gap
   claim if (old self).is_valid() and are_sound(tags, @separators, @key_of) { @is_valid() }
@@ -807,9 +884,36 @@ spec fn Slot.is_duplicate(self, entries: [Entry], at: Size) -> Bool {
     or any before in 0..at { @identity(entries[before].text) == @identity(entry.text) }
 }
 
-// No chip is armed, and the one that was reopened, if any, still is.
+// The chips that weren't selected are all that's left, and the caret is where the first other was.
+spec fn Field.removed_selection_of(self, earlier: Field) -> Bool {
+  opaque
+
+  :selected(selection) = earlier.activity else return false
+  row.are_at(@row.tags, earlier.row.tags, selection.outside(earlier.row.tags.size))
+    and selection.inside(earlier.row.tags.size).first() == @gap
+    and @activity == :typing
+    and @typed.is_empty()
+    and @repeated_keys.is_empty()
+}
+
+// A chip that was selected alone is reopened in its place, and several are as they were.
+spec fn Field.entered_selection_of(self, earlier: Field) -> Bool {
+  opaque
+
+  :selected(selection) = earlier.activity else return false
+  tags = earlier.row.tags
+  [at] = selection.inside(tags.size)
+    else return @took_nothing(earlier) and @typed.is_empty() and @activity == earlier.activity
+
+  @row.tags == tags.without(at)
+    and @activity == :reopened(tags[at])
+    and @gap == at
+    and @repeated_keys.is_empty()
+}
+
+// No chip is selected, and the one that was reopened, if any, still is.
 spec fn Field.corrects_same_as(self, earlier: Field) -> Bool {
-  @activity == if earlier.activity is :armed(_) { :typing } else { earlier.activity }
+  @activity == if earlier.activity is :selected(_) { :typing } else { earlier.activity }
 }
 
 // The text was typed, and `split` is what it made of the draft before the caret. Spaces that are
@@ -868,7 +972,8 @@ spec fn Field.restored(self, earlier: Field, original: Tag) -> Bool {
 }
 
 // With no draft, Backspace arms the chip before the caret, and Delete arms the one after it.
-spec fn Field.arms(self, key: Key, at: Size) -> Bool {
+spec fn Field.arms(self, key: Key, selection: Selection) -> Bool {
+  :armed(at) = selection else return false
   @typed.is_empty() and ((key == :backspace and at == @gap - 1) or (key == :delete and at == @gap))
 }
 
@@ -907,7 +1012,7 @@ internal spec fn Field.has_options(self, options: Options) -> Bool {
 internal spec fn Field.is_valid(self) -> Bool {
   are_sound(@row.tags, @separators, @key_of) and match @activity {
     :typing => true
-    :armed(_) => @typed.is_empty()
+    :selected(_) => @typed.is_empty()
     :reopened(original) => are_sound([original], @separators, @key_of)
   }
 }

@@ -1,4 +1,4 @@
-import tagfield { Chip, Field, Key, Options }
+import tagfield { Chip, Field, Key, Move, Options }
 
 pub fn no_digits(entry: Str) -> Text? {
   if entry.bytes.any(byte => byte.is_digit()) { "has a digit" } else { none }
@@ -13,6 +13,12 @@ pub fn pasted(text: Str, options: Options = Options {}) -> Field {
 // Presses keys that the field has to use, and returns its picture.
 pub fn after(edit field: Field, keys: [Key]) -> Text {
   for key in keys { expect field.press(key, no_digits) }
+  picture(field)
+}
+
+// The same with Shift held.
+pub fn shifted(edit field: Field, moves: [Move]) -> Text {
+  for move in moves { expect field.press_with_shift(move) }
   picture(field)
 }
 

@@ -2,7 +2,7 @@
 // shares no code with the package. Each session draws its separators, its limit and its rule for
 // duplicates, and its check changes its mind along the way.
 import random { Rng }
-import tagfield { Caret, Chip, Field, Key, Options, Problem, Unresolved }
+import tagfield { Caret, Chip, Field, Key, Move, Options, Problem, Unresolved }
 import unicode
 
 // The problem is the one that the entry had when it was finished, or last submitted.
@@ -78,7 +78,10 @@ data Model {
   right: List<Cell> = [],
   before: Text = "",
   after: Text = "",
-  armed: Text? = none,
+  // The selected chips, in any order.
+  armed: List<Text> = [],
+  // This is none until a move, and again once the selection ends.
+  anchor: Int? = none,
   original: Cell? = none,
   repeats: List<Text> = [],
 }
@@ -182,7 +185,8 @@ fn Model.joined(self, cells: [Cell]) -> Text {
 }
 
 fn Model.reopen(edit self, text: Str) {
-  cell = @cells().first_where(each => each.text == text) else panic("no such chip")
+  cell = @cells()[@position(text)]
+  @put_caret(@position(text))
   @drop(text)
   @original = cell
   if @is_plain(text) or cell.problem == :open_quote {
@@ -192,15 +196,61 @@ fn Model.reopen(edit self, text: Str) {
   }
 }
 
-fn Model.begin(edit self) { (@armed, @repeats) = (none, []) }
+fn Model.begin(edit self) { (@armed, @anchor, @repeats) = ([], none, []) }
+
+fn Model.has_draft(self) -> Bool { @before + @after != "" or @original is not none }
+
+fn Model.position(self, text: Str) -> Int {
+  @cells().find_where(cell => cell.text == text) else panic("no such chip")
+}
+
+fn Model.put_caret(edit self, gap: Int) {
+  cells = @cells()
+  (@left, @right) = (cells[..gap], cells[gap..])
+}
+
+// Puts the anchor behind a chip that was armed, and the caret ahead of it.
+fn Model.drop_anchor(edit self, is_forward: Bool) {
+  if @anchor is not none or @armed.is_empty() { return }
+  at = @position(@armed[0])
+  @anchor = if is_forward { at } else { at + 1 }
+  @put_caret(if is_forward { at + 1 } else { at })
+}
+
+// Takes the caret to a gap, and selects what's between it and the anchor.
+fn Model.stretch(edit self, gap: Int) {
+  anchor = @anchor else @left.size
+  @put_caret(gap)
+  @armed = @cells()[min(anchor, gap)..max(anchor, gap)].map(cell => cell.text)
+  @anchor = if @armed.is_empty() { none } else { anchor }
+}
+
+fn Model.press_with_shift(edit self, move: Move) -> Bool {
+  @repeats = []
+  if @has_draft() { return false }
+  is_forward = move is :right | :end
+  @drop_anchor(is_forward)
+  room = if is_forward { @right.size } else { @left.size }
+  if room == 0 { return not @armed.is_empty() }
+  steps = if move is :left | :right { 1 } else { room }
+  @stretch(@left.size + if is_forward { steps } else { -steps })
+  true
+}
+
+fn Model.selected(self) -> List<Cell> { @cells().filter(cell => @armed.has(cell.text)) }
+
+fn Model.drop_selected(edit self) {
+  @put_caret(@position(@selected()[0].text))
+  for text in copy @armed { @drop(text) }
+  @begin()
+}
 
 // Finishes the draft, and puts the caret just after the chip that was clicked. Returns its text.
 fn Model.click(edit self, at: Size) -> Text {
   text = @cells()[at].text
   @begin()
   @finish()
-  found = @cells().find_where(cell => cell.text == text) else panic("no such chip")
-  @leave(found + 1 - @left.size)
+  @leave(@position(text) + 1 - @left.size)
   text
 }
 
@@ -239,9 +289,19 @@ fn Model.complete(edit self, suggestion: Str) {
 
 // A key is left to the app if all that it did was what any input does: disarm, and end a pointer.
 fn Model.press(edit self, key: Key) -> Bool {
+  if key is :backspace | :delete and not @armed.is_empty() {
+    @drop_selected()
+    return true
+  }
+
+  if key == :enter and @armed.size > 1 {
+    @repeats = []
+    return true
+  }
+
   var idle = copy self
   idle.begin()
-  is_for_field = key is :char(_) or (key == :escape and @armed is not none)
+  is_for_field = key is :char(_) or (key == :escape and not @armed.is_empty())
   @obey(key)
   is_for_field or self != idle
 }
@@ -253,16 +313,14 @@ fn Model.obey(edit self, key: Key) {
   if key is not :char(_) { @begin() }
   match key {
     :char(c) => @type_text("{c}")
-    :enter => if armed is some(text) { @reopen(text) } else { @finish() }
+    :enter => if armed is [text] { @reopen(text) } else { @finish() }
     :escape => if @original.take() is some(cell) {
       (@before, @after) = ("", "")
       @place(cell)
     }
-    :backspace | :delete => if armed is some(text) {
-      @drop(text)
-    } else if draft == "" {
+    :backspace | :delete => if draft == "" {
       neighbor = if key == :backspace { @left.last() } else { @right.first() }
-      if neighbor is some(cell) { (@armed, @original) = (cell.text, none) }
+      if neighbor is some(cell) { (@armed, @original) = ([cell.text], none) }
     } else if key == :backspace {
       @before = draft[..previous]
     } else {
@@ -291,7 +349,7 @@ fn Model.chips(self) -> List<Chip> {
     if at >= @left.size and @original is some(cell) and cell.problem is none { ahead += 1 }
     excess: Problem? = if @limit is some(most) and ahead >= most { :over_limit(most) } else { none }
     problem = cells[at].problem else excess
-    Chip { text, problem, is_armed: @armed == text, is_repeated: @repeats.has(text) }
+    Chip { text, problem, is_armed: @armed.has(text), is_repeated: @repeats.has(text) }
   })
 }
 
@@ -332,11 +390,17 @@ fn Dice.text(edit self, longest: Size) -> Text {
 
 // Presses a key or pastes, in both.
 fn use_keyboard(edit field: Field, edit model: Model, edit dice: Dice) {
-  kind = dice.below(10)
+  kind = dice.below(12)
   if kind == 0 {
     text = dice.text(11)
     field.paste(text, entry => model.check(entry))
     model.paste(text)
+  } else if kind >= 10 {
+    for _ in 0..=dice.below(3) {
+      move = Move.all[dice.below(Move.all.size)]
+      expect field.press_with_shift(move) == model.press_with_shift(move)
+      expect_same(field, model)
+    }
   } else {
     key: Key = if kind < 4 { :char(dice.character()) } else { keys[dice.below(keys.size)] }
     expect field.press(key, entry => model.check(entry)) == model.press(key)
@@ -352,7 +416,7 @@ fn use_mouse(edit field: Field, edit model: Model, edit dice: Dice) {
     :arm => {
       at = dice.below(cells.size)
       field.arm(at, entry => model.check(entry))
-      model.armed = model.click(at)
+      model.armed = [model.click(at)]
     }
     :reopen => {
       at = dice.below(cells.size)
@@ -440,6 +504,13 @@ fn expect_submit(edit field: Field, model: Model) {
   expect field.submit(entry => model.check(entry)) == chips.map(chip => chip.text)
 }
 
+fn expect_same(field: Field, model: Model) {
+  expect field.chips() == model.chips() and field.size() == model.cells().size
+  expect field.draft() == model.before + model.after
+  expect field.caret() == Caret { gap: model.left.size, offset: model.before.size }
+  expect field.reopened() == model.original?.text
+}
+
 // Returns a new field, and its model.
 fn new_pair(edit dice: Dice) -> (Field, Model) {
   separators = separator_sets[dice.below(separator_sets.size)]
@@ -472,9 +543,6 @@ test "a field agrees with the model" (seed: u64) {
       else => use_keyboard(edit field, edit model, edit dice)
     }
 
-    expect field.chips() == model.chips() and field.size() == model.cells().size
-    expect field.draft() == model.before + model.after
-    expect field.caret() == Caret { gap: model.left.size, offset: model.before.size }
-    expect field.reopened() == model.original?.text
+    expect_same(field, model)
   }
 }

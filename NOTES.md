@@ -41,8 +41,8 @@
   the row.
 - A Shift key counts as the first move from an armed chip even if no chip is beyond it. So if I arm
   the last chip, Shift+Right keeps it selected, and Shift+Left then unselects it.
-- Shift-clicking the chip that Backspace, Delete or a click armed leaves the caret where it is, and
-  puts the anchor on the chip's other side.
+- Shift-clicking the armed chip puts the anchor before it and the caret after it, even if it was
+  Delete that armed it.
 - If a Shift-click finishes a draft, the anchor is after the draft's chips.
 - A Shift key with nowhere to go doesn't start a new selection after a Ctrl-click or select problems.
 - If no chip shows a problem, select problems ends the selection and leaves the caret.

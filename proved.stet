@@ -23,6 +23,8 @@ pub type Call =
   | move_to_gap(Size)
   | move_in_draft(Size)
   | arm(Size)
+  | select_to(Size)
+  | select_all
   | reopen(Size)
   | remove(Size)
 
@@ -43,6 +45,8 @@ fn make_call(edit field: Field, call: Call, options: Options, check: fn(Str) -> 
     :move_to_gap(gap) => if gap <= field.size() { field.move_to_gap(gap, check) }
     :move_in_draft(offset) => field.move_in_draft(offset)
     :arm(at) => if at < field.size() { field.arm(at, check) }
+    :select_to(at) => if at < field.size() { field.select_to(at, check) }
+    :select_all => field.select_all(check)
     :reopen(at) => if at < field.size() { field.reopen(at, check) }
     :remove(at) => if at < field.size() { _ = field.remove(at) }
   }

@@ -435,6 +435,30 @@ pub fn Field.arm(edit self, at: Size, check: fn(Str) -> Text?) {
   @activity = :selected(:armed(armed))
 }
 
+// Finishes the draft, and takes the caret just far enough from the anchor to select a chip, as a
+// Shift-click on it would.
+pub fn Field.select_to(edit self, at: Size, check: fn(Str) -> Text?) {
+  require at < @size()
+
+  claim if (old self).is_valid() { @only_finished(old self) }
+  claim if (old self).obeys(check) { @obeys(check) }
+
+  clicked = @finish_for_click(at, check)
+  is_behind = @activity is :selected(:armed(armed)) and clicked < armed
+  (anchor, _) = @start_of_move(is_forward: not is_behind)
+  @select_between(anchor, if clicked < anchor { clicked } else { clicked + 1 })
+}
+
+// Finishes the draft and selects every chip, with the anchor at the start and the caret at the end.
+pub fn Field.select_all(edit self, check: fn(Str) -> Text?) {
+  claim @only_finished(old self) and @gap == @size()
+  claim every at in 0..@size() { @is_selected(at) }
+  claim if (old self).obeys(check) { @obeys(check) }
+
+  @finish(check)
+  @select_between(0, @size())
+}
+
 // Finishes the draft, and turns a chip back into a draft in its place, as a double click would.
 pub fn Field.reopen(edit self, at: Size, check: fn(Str) -> Text?) {
   require at < @size()
@@ -648,6 +672,25 @@ fn Field.finish_and_follow(edit self, position: Size, check: fn(Str) -> Text?) -
   if position < old_gap { position } else { position + (@gap - old_gap) }
 }
 
+// The same for a click that builds on the selection. If there is one, there's no draft to finish.
+fn Field.finish_for_click(edit self, at: Size, check: fn(Str) -> Text?) -> Size {
+  require at < @size()
+
+  claim result < @size() and @row.tags[result] == (old @row.tags)[at]
+  claim if (old self).is_valid() { @only_finished(old self) }
+  claim if old @activity is :selected(_) {
+    result == at and identical(self, Field { ..old self, repeated_keys: @repeated_keys })
+  } else {
+    @activity == :typing
+  }
+
+  claim if (old self).obeys(check) { @obeys(check) }
+
+  if @activity is not :selected(_) { return @finish_and_follow(at, check) }
+  @repeated_keys.clear()
+  at
+}
+
 fn Field.add_entries(edit self, entries: [Entry], check: fn(Str) -> Text?) {
   require @activity is not :selected(_)
 
@@ -770,6 +813,15 @@ spec fn Field.with_suggestion(self, entries: [Entry], suggestion: Text) -> [Entr
 spec fn Field.took(self, earlier: Field, entries: [Entry]) -> Bool {
   earlier.takes(entries, @row.tags, @repeated_keys)
     and @row.tags.size - @gap == earlier.row.tags.size - earlier.gap
+}
+
+// The draft became chips, and nothing else happened to them. With no draft, they're as they were.
+spec fn Field.only_finished(self, earlier: Field) -> Bool {
+  entries = syntax.entries_in(earlier.typed.text(), earlier.separators)
+  earlier.takes(entries, @row.tags, @repeated_keys)
+    and (not earlier.typed.is_empty() or @row.tags == earlier.row.tags)
+    and @typed.is_empty()
+    and @activity is not :reopened(_)
 }
 
 spec fn Field.takes(self, entries: [Entry], tags: [Tag], pointers: Set<Identity>) -> Bool {

@@ -237,6 +237,25 @@ fn Model.press_with_shift(edit self, move: Move) -> Bool {
   true
 }
 
+// Finishes any draft, and keeps any selection.
+fn Model.settle(edit self) {
+  @repeats = []
+  @finish()
+}
+
+fn Model.select_to(edit self, text: Str) {
+  @settle()
+  at = @position(text)
+  @drop_anchor(is_forward: @armed.all(armed => @position(armed) <= at))
+  @stretch(if at < (@anchor else @left.size) { at } else { at + 1 })
+}
+
+fn Model.select_all(edit self) {
+  @settle()
+  @anchor = 0
+  @stretch(@cells().size)
+}
+
 fn Model.selected(self) -> List<Cell> { @cells().filter(cell => @armed.has(cell.text)) }
 
 fn Model.drop_selected(edit self) {
@@ -407,16 +426,25 @@ fn use_keyboard(edit field: Field, edit model: Model, edit dice: Dice) {
   }
 }
 
-type Click = arm | reopen | remove | gap | draft
+type Click = arm | select_to | select_all | reopen | remove | gap | draft
 
 fn use_mouse(edit field: Field, edit model: Model, edit dice: Dice) {
   cells = model.cells()
   match Click.all[dice.below(Click.all.size)] {
-    :arm | :reopen | :remove if cells.is_empty() => {}
+    :arm | :select_to | :reopen | :remove if cells.is_empty() => {}
     :arm => {
       at = dice.below(cells.size)
       field.arm(at, entry => model.check(entry))
       model.armed = [model.click(at)]
+    }
+    :select_to => {
+      at = dice.below(cells.size)
+      field.select_to(at, entry => model.check(entry))
+      model.select_to(cells[at].text)
+    }
+    :select_all => {
+      field.select_all(entry => model.check(entry))
+      model.select_all()
     }
     :reopen => {
       at = dice.below(cells.size)
@@ -538,7 +566,7 @@ test "a field agrees with the model" (seed: u64) {
   var (field, model) = new_pair(edit dice)
   for _ in 0..300 {
     match if uses_only_keyboard { 0 } else { dice.below(8) } {
-      6 => use_mouse(edit field, edit model, edit dice)
+      5 | 6 => use_mouse(edit field, edit model, edit dice)
       7 => use_app(edit field, edit model, edit dice)
       else => use_keyboard(edit field, edit model, edit dice)
     }

@@ -82,3 +82,66 @@ test "any other input ends the selection, and acts from the caret" {
 
   expect after(edit field, [key]) == expected
 }
+
+test "a Shift-click goes on from the anchor, and typing doesn't replace the selection" {
+  var field = pasted(five)
+  _ = after(edit field, [:backspace])
+  expect shifted(edit field, [:left]) == "[a][b][c]|<d><e>"
+  field.select_to(1, no_digits)
+  expect picture(field) == "[a]|<b><c><d><e>"
+  expect after(edit field, [:char('x'), :char(',')]) == "[a][x]|[b][c][d][e]"
+}
+
+test "a Shift-click keeps the armed chip, on whichever side it is" {
+  var field = pasted(five)
+  if each(true, false) {
+    field.arm(2, no_digits)
+  } else {
+    _ = after(edit field, [:left, :left, :left, :delete])
+  }
+
+  (at, expected) = each((0, "|<a><b><c>[d][e]"), (2, "[a][b]<c>|[d][e]"), (3, "[a][b]<c><d>|[e]"))
+  field.select_to(at, no_digits)
+  expect picture(field) == expected
+}
+
+test "a Shift-click finishes a correction, so Escape then only ends the selection" {
+  var field = pasted("a, b, c")
+  field.reopen(1, no_digits)
+  field.type_text("x", no_digits)
+  field.select_to(0, no_digits)
+  expect picture(field) == "|<a><bx>[c]"
+  expect after(edit field, [:escape]) == "|[a][bx][c]"
+}
+
+test "a Shift-click selects the chip that was under it, even if the draft moves that" {
+  var field = pasted("a, b, c")
+  _ = after(edit field, [:home, :char('x')])
+  field.select_to(1, no_digits)
+  expect picture(field) == "[x]<a><b>|[c]"
+}
+
+test "select all includes the draft, and a paste doesn't replace the selection" {
+  var field = pasted("a, b")
+  field.type_text("c", no_digits)
+  expect not field.press_with_shift(:left)
+  expect picture(field) == "[a][b]c|"
+  field.select_all(no_digits)
+  expect picture(field) == "<a><b><c>|"
+  field.paste("B, d", no_digits)
+  expect picture(field) == "[a][b]*[c][d]|"
+}
+
+test "select all anchors at the start, and points to the draft's duplicate" {
+  var field = pasted("a, b")
+  _ = after(edit field, [:home, :char('B')])
+  field.select_all(no_digits)
+  expect picture(field) == "<a><b>*|"
+  expect shifted(edit field, [:left]) == "<a>|[b]"
+}
+
+test "select all selects nothing in an empty field" {
+  var field = Field.new()
+  field.select_all(no_digits)
+  expect not field.press(each(:backspace, :enter, :escape), no_digits)
+}

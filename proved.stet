@@ -24,7 +24,9 @@ pub type Call =
   | move_in_draft(Size)
   | arm(Size)
   | select_to(Size)
+  | toggle(Size)
   | select_all
+  | select_problems
   | reopen(Size)
   | remove(Size)
 
@@ -46,7 +48,9 @@ fn make_call(edit field: Field, call: Call, options: Options, check: fn(Str) -> 
     :move_in_draft(offset) => field.move_in_draft(offset)
     :arm(at) => if at < field.size() { field.arm(at, check) }
     :select_to(at) => if at < field.size() { field.select_to(at, check) }
+    :toggle(at) => if at < field.size() { field.toggle(at, check) }
     :select_all => field.select_all(check)
+    :select_problems => field.select_problems(check)
     :reopen(at) => if at < field.size() { field.reopen(at, check) }
     :remove(at) => if at < field.size() { _ = field.remove(at) }
   }

@@ -5,11 +5,14 @@ pub type Selection =
   | armed(Size)
   // The chips between two gaps: the anchor, and the caret.
   | span(Size, Size)
+  // Any chips, wherever the caret is. The next move starts afresh.
+  | picked(Set<Size>)
 
 pub fn Selection.has(self, at: Int) -> Bool {
   match self {
     :armed(armed) => at == armed
     :span(anchor, caret) => min(anchor, caret) <= at < max(anchor, caret)
+    :picked(positions) => at >= 0 and positions.has(at)
   }
 }
 
@@ -18,6 +21,7 @@ pub fn Selection.fits(self, gap: Size, size: Size) -> Bool {
   match self {
     :armed(at) => at < size and at <= gap <= at + 1
     :span(anchor, caret) => anchor <= size and anchor != caret and caret == gap
+    :picked(positions) => not positions.is_empty()
   }
 }
 
@@ -37,10 +41,23 @@ pub fn Selection.positions(self, size: Size) -> List<Size> {
   found
 }
 
+// The same as a set. One that was picked is handed over, so that each Ctrl-click is quick.
+pub fn Selection.into_set(take self, size: Size) -> Set<Size> {
+  match take self {
+    :picked(positions) => positions
+    other => Set.of(other.positions(size))
+  }
+}
+
 pub spec fn Selection.inside(self, size: Int) -> [Int] {
   range_list(0, size).filter(at => @has(at))
 }
 
 pub spec fn Selection.outside(self, size: Int) -> [Int] {
   range_list(0, size).filter(at => not @has(at))
+}
+
+pub spec fn Selection.is_within(self, size: Int) -> Bool {
+  :picked(positions) = self else return true
+  every at in positions { at < size }
 }

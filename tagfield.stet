@@ -278,7 +278,7 @@ pub fn Field.press_with_shift(edit self, move: Move) -> Bool {
     :end => @size()
   }
 
-  if target == caret and anchor == caret { return false }
+  if target == caret and anchor == caret { return @activity is :selected(_) }
   @select_between(anchor, target)
   true
 }
@@ -449,6 +449,49 @@ pub fn Field.select_to(edit self, at: Size, check: fn(Str) -> Text?) {
   @select_between(anchor, if clicked < anchor { clicked } else { clicked + 1 })
 }
 
+// Finishes the draft, selects or unselects one chip and puts the caret after it, as a Ctrl-click on
+// it would.
+pub fn Field.toggle(edit self, at: Size, check: fn(Str) -> Text?) {
+  require at < @size()
+
+  claim if (old self).is_valid() { @only_finished(old self) }
+  claim @gap > 0 and @row.tags[@gap - 1] == (old @row.tags)[at]
+  claim @is_selected(@gap - 1) != (old self).is_selected(at)
+  claim every other in 0..@size() {
+    other == @gap - 1 or @is_selected(other) == (old self).is_selected(other)
+  }
+
+  claim if (old self).obeys(check) { @obeys(check) }
+
+  clicked = @finish_for_click(at, check)
+  var picked = if @take_selection() is some(selection) {
+    selection.into_set(@size())
+  } else {
+    Set<Size>()
+  }
+
+  if not picked.swap_remove(clicked) { picked.add(clicked) }
+  @gap = clicked + 1
+  if not picked.is_empty() { @activity = :selected(:picked(picked)) }
+}
+
+// Finishes the draft, selects the chips that show a problem and puts the caret after the last one.
+pub fn Field.select_problems(edit self, check: fn(Str) -> Text?) {
+  claim @only_finished(old self)
+  claim every chip in @chips() { chip.is_armed == (chip.problem is not none) }
+  claim if (old self).obeys(check) { @obeys(check) }
+
+  @finish(check)
+  var picked = Set<Size>()
+  for at, problem in @problems() {
+    if problem is none { continue }
+    picked.add(at)
+    @gap = at + 1
+  }
+
+  if not picked.is_empty() { @activity = :selected(:picked(picked)) }
+}
+
 // Finishes the draft and selects every chip, with the anchor at the start and the caret at the end.
 pub fn Field.select_all(edit self, check: fn(Str) -> Text?) {
   claim @only_finished(old self) and @gap == @size()
@@ -538,12 +581,18 @@ fn Field.selected_positions(self) -> List<Size> {
   if @activity is :selected(selection) { selection.positions(@size()) } else { [] }
 }
 
+// Ends the selection, and returns it.
+fn Field.take_selection(edit self) -> Selection? {
+  if @activity is not :selected(_) { return none }
+  if replace(edit @activity, :typing) is :selected(selection) { selection } else { none }
+}
+
 // The anchor and the caret that a move starts from. An armed chip is put between them.
 fn Field.start_of_move(self, is_forward: Bool) -> (Size, Size) {
   match @activity {
     :selected(:armed(at)) => if is_forward { (at, at + 1) } else { (at + 1, at) }
     :selected(:span(anchor, caret)) => (anchor, caret)
-    :typing | :reopened(_) => (@gap, @gap)
+    :selected(:picked(_)) | :typing | :reopened(_) => (@gap, @gap)
   }
 }
 
@@ -561,7 +610,7 @@ fn Field.remove_selection(edit self) {
     @removed_selection_of(old self)
   }
 
-  :selected(selection) = @activity else return
+  selection = @take_selection() else return
   positions = selection.positions(@size())
   first = positions.first() else return
   @begin_input()
@@ -1064,7 +1113,7 @@ internal spec fn Field.has_options(self, options: Options) -> Bool {
 internal spec fn Field.is_valid(self) -> Bool {
   are_sound(@row.tags, @separators, @key_of) and match @activity {
     :typing => true
-    :selected(_) => @typed.is_empty()
+    :selected(selection) => @typed.is_empty() and selection.is_within(@row.tags.size)
     :reopened(original) => are_sound([original], @separators, @key_of)
   }
 }

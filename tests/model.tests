@@ -82,6 +82,8 @@ data Model {
   armed: List<Text> = [],
   // This is none until a move, and again once the selection ends.
   anchor: Int? = none,
+  // The selection was made by a Ctrl-click, or by select problems.
+  is_picked: Bool = false,
   original: Cell? = none,
   repeats: List<Text> = [],
 }
@@ -196,7 +198,9 @@ fn Model.reopen(edit self, text: Str) {
   }
 }
 
-fn Model.begin(edit self) { (@armed, @anchor, @repeats) = ([], none, []) }
+fn Model.begin(edit self) {
+  (@armed, @anchor, @is_picked, @repeats) = ([], none, false, [])
+}
 
 fn Model.has_draft(self) -> Bool { @before + @after != "" or @original is not none }
 
@@ -211,7 +215,7 @@ fn Model.put_caret(edit self, gap: Int) {
 
 // Puts the anchor behind a chip that was armed, and the caret ahead of it.
 fn Model.drop_anchor(edit self, is_forward: Bool) {
-  if @anchor is not none or @armed.is_empty() { return }
+  if @anchor is not none or @is_picked or @armed.is_empty() { return }
   at = @position(@armed[0])
   @anchor = if is_forward { at } else { at + 1 }
   @put_caret(if is_forward { at + 1 } else { at })
@@ -223,6 +227,7 @@ fn Model.stretch(edit self, gap: Int) {
   @put_caret(gap)
   @armed = @cells()[min(anchor, gap)..max(anchor, gap)].map(cell => cell.text)
   @anchor = if @armed.is_empty() { none } else { anchor }
+  @is_picked = false
 }
 
 fn Model.press_with_shift(edit self, move: Move) -> Bool {
@@ -254,6 +259,21 @@ fn Model.select_all(edit self) {
   @settle()
   @anchor = 0
   @stretch(@cells().size)
+}
+
+fn Model.toggle(edit self, text: Str) {
+  @settle()
+  if @armed.has(text) { @armed.retain(other => other != text) } else { @armed.push(text) }
+  (@anchor, @is_picked) = (none, not @armed.is_empty())
+  @put_caret(@position(text) + 1)
+}
+
+fn Model.select_problems(edit self) {
+  @begin()
+  @finish()
+  @armed = @chips().filter(chip => chip.problem is not none).map(chip => chip.text)
+  @is_picked = not @armed.is_empty()
+  if @armed.last() is some(text) { @put_caret(@position(text) + 1) }
 }
 
 fn Model.selected(self) -> List<Cell> { @cells().filter(cell => @armed.has(cell.text)) }
@@ -426,12 +446,12 @@ fn use_keyboard(edit field: Field, edit model: Model, edit dice: Dice) {
   }
 }
 
-type Click = arm | select_to | select_all | reopen | remove | gap | draft
+type Click = arm | select_to | toggle | select_all | select_problems | reopen | remove | gap | draft
 
 fn use_mouse(edit field: Field, edit model: Model, edit dice: Dice) {
   cells = model.cells()
   match Click.all[dice.below(Click.all.size)] {
-    :arm | :select_to | :reopen | :remove if cells.is_empty() => {}
+    :arm | :select_to | :toggle | :reopen | :remove if cells.is_empty() => {}
     :arm => {
       at = dice.below(cells.size)
       field.arm(at, entry => model.check(entry))
@@ -445,6 +465,17 @@ fn use_mouse(edit field: Field, edit model: Model, edit dice: Dice) {
     :select_all => {
       field.select_all(entry => model.check(entry))
       model.select_all()
+    }
+    :toggle => for _ in 0..=dice.below(3) {
+      at = dice.below(field.size())
+      text = model.cells()[at].text
+      field.toggle(at, entry => model.check(entry))
+      model.toggle(text)
+      expect_same(field, model)
+    }
+    :select_problems => {
+      field.select_problems(entry => model.check(entry))
+      model.select_problems()
     }
     :reopen => {
       at = dice.below(cells.size)

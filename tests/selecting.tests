@@ -145,3 +145,58 @@ test "select all selects nothing in an empty field" {
   field.select_all(no_digits)
   expect not field.press(each(:backspace, :enter, :escape), no_digits)
 }
+
+test "a Ctrl-click leaves the other chips, and the next move starts a new selection" {
+  var field = pasted(five)
+  field.arm(2, no_digits)
+  field.select_to(2, no_digits)
+  expect picture(field) == "[a][b]<c>|[d][e]"
+  _ = shifted(edit field, [:right])
+  field.toggle(0, no_digits)
+  field.toggle(2, no_digits)
+  expect picture(field) == "<a>[b][c]|<d>[e]"
+  expect shifted(edit field, [:left]) == "[a][b]|<c>[d][e]"
+}
+
+test "a Shift key with nowhere to go keeps the picked chips, and a Shift-click doesn't" {
+  var field = pasted(five)
+  field.toggle(0, no_digits)
+  field.toggle(4, no_digits)
+  expect shifted(edit field, [:right, :end]) == "<a>[b][c][d]<e>|"
+  field.select_to(3, no_digits)
+  expect picture(field) == "[a][b][c]|<d><e>"
+}
+
+test "a chip that's picked alone is reopened or deleted, however far away the caret is" {
+  var field = pasted(five)
+  for at in [1, 3, 3] { field.toggle(at, no_digits) }
+  expect picture(field) == "[a]<b>[c][d]|[e]"
+  (key, expected) =
+    each<(tagfield.Key, Text)>((:enter, "[a]b|[c][d][e]"), (:backspace, "[a]|[c][d][e]"))
+
+  expect after(edit field, [key]) == expected
+}
+
+test "unselecting the last selected chip leaves no selection" {
+  var field = pasted("a, b")
+  field.arm(1, no_digits)
+  field.toggle(1, no_digits)
+  expect not field.press_with_shift(:right) and not field.press(:enter, no_digits)
+  expect after(edit field, [:backspace]) == "[a]<b>|"
+}
+
+test "select problems includes the draft's, and chips that the draft pushes over the limit" {
+  var field = pasted("a, b, c1, d", Options { limit: 3 })
+  _ = after(edit field, [:home, :char('x'), :enter, :char('2')])
+  field.select_problems(no_digits)
+  expect picture(field) == "[x]<2>![a][b]<c1>!<d>!|"
+  expect after(edit field, [:delete]) == "[x]|[a][b]"
+}
+
+test "with no problems, select problems ends the selection and leaves the caret" {
+  var field = pasted("a, b, c")
+  _ = shifted(edit field, [:left, :left])
+  field.select_problems(no_digits)
+  expect picture(field) == "[a]|[b][c]"
+  expect not field.press(:escape, no_digits)
+}

@@ -27,6 +27,7 @@ pub type Call =
   | toggle(Size)
   | select_all
   | select_problems
+  | cut_selection
   | reopen(Size)
   | remove(Size)
 
@@ -51,6 +52,7 @@ fn make_call(edit field: Field, call: Call, options: Options, check: fn(Str) -> 
     :toggle(at) => if at < field.size() { field.toggle(at, check) }
     :select_all => field.select_all(check)
     :select_problems => field.select_problems(check)
+    :cut_selection => _ = field.cut_selection()
     :reopen(at) => if at < field.size() { field.reopen(at, check) }
     :remove(at) => if at < field.size() { _ = field.remove(at) }
   }

@@ -562,6 +562,24 @@ pub fn Field.copy_range(self, start: Size, end: Size) -> Text {
   syntax.joined(@row.tags[start..end].map(tag => tag.text), @separators)
 }
 
+// The same for the selected chips. The text is empty if there are none.
+pub fn Field.copy_selection(self) -> Text {
+  syntax.joined(@selected_positions().map(at => @row.tags[at].text), @separators)
+}
+
+// Returns that text, and removes those chips as Delete would. With no selection, it does nothing.
+pub fn Field.cut_selection(edit self) -> Text {
+  claim result == (old self).copy_selection()
+  claim if old @activity is not :selected(_) { identical(self, old self) }
+  claim if (old self).is_valid() and old @activity is :selected(_) {
+    @removed_selection_of(old self)
+  }
+
+  text = @copy_selection()
+  @remove_selection()
+  text
+}
+
 // A reopened chip keeps its share of the limit, so that no other chip changes while it's edited.
 fn Field.problems(self) -> List<Problem?> {
   claim result.size == @row.tags.size

@@ -505,7 +505,7 @@ fn use_mouse(edit field: Field, edit model: Model, edit dice: Dice) {
   }
 }
 
-type Call = type_text | add | complete | finish | submit | copy_range | change_check
+type Call = type_text | add | complete | finish | submit | copy_range | cut | change_check
 
 // Makes one of the calls that an app makes by itself, in both.
 fn use_app(edit field: Field, edit model: Model, edit dice: Dice) {
@@ -543,6 +543,10 @@ fn use_app(edit field: Field, edit model: Model, edit dice: Dice) {
       expect field.copy_range(start, end) == model.joined(cells[start..end])
       expect field.copy_all() == model.joined(cells)
     }
+    :cut => {
+      expect field.cut_selection() == model.joined(model.selected())
+      if not model.armed.is_empty() { model.drop_selected() }
+    }
     :change_check => model.banned = dice.character()
   }
 }
@@ -568,6 +572,7 @@ fn expect_same(field: Field, model: Model) {
   expect field.draft() == model.before + model.after
   expect field.caret() == Caret { gap: model.left.size, offset: model.before.size }
   expect field.reopened() == model.original?.text
+  expect field.copy_selection() == model.joined(model.selected())
 }
 
 // Returns a new field, and its model.

@@ -1,0 +1,78 @@
+import tagfield { Field, Move, Options }
+import ./helpers { after, no_digits, pasted, picture, shifted }
+
+test "a copy gives the selected chips in the row's order, and changes nothing" {
+  var field = pasted("a, b, c, d, e")
+  _ = shifted(edit field, [:left, :left, :left, :right])
+  expect field.copy_selection() == "d, e" and picture(field) == "[a][b][c]|<d><e>"
+  field.toggle(0, no_digits)
+  expect field.copy_selection() == "a, d, e"
+}
+
+test "a cut removes scattered chips, and leaves the caret where the first was" {
+  var field = pasted("a, b, c, d, e")
+  field.arm(2, no_digits)
+  field.select_to(2, no_digits)
+  _ = shifted(edit field, [:right])
+  for at in [0, 2] { field.toggle(at, no_digits) }
+  expect field.cut_selection() == "a, d" and picture(field) == "|[b][c][e]"
+}
+
+test "the chips with problems can be cut, and paste back as they were" {
+  var field = pasted(`a, b1, c, d, "e, f`, Options { limit: 2 })
+  field.select_problems(no_digits)
+  expect picture(field) == `[a]<b1>![c]<d>!<"e, f>!|`
+  text = field.cut_selection()
+  expect text == `b1, d, """e, f"` and picture(field) == "[a]|[c]"
+  expect field.submit(no_digits) == ["a", "c"]
+  expect picture(pasted(text)) == `[b1]![d]["e, f]!|`
+}
+
+test "an armed chip is a selection of one" {
+  var field = pasted(`"a,b", c`)
+  _ = after(edit field, [:home, :delete])
+  expect field.cut_selection() == `"a,b"` and picture(field) == "|[c]"
+}
+
+test "with no selection, a copy and a cut leave the draft and the pointers alone" {
+  var field = pasted("a, b")
+  (typed, expected) = each(("c", "[a][b]c|"), ("A,c", "[a]*[b]c|"), ("A,", "[a]*[b]|"))
+  field.type_text(typed, no_digits)
+  expect field.copy_selection() == "" and field.cut_selection() == ""
+  expect picture(field) == expected
+}
+
+type Gesture = shift(Move) | arm(u8) | select_to(u8) | toggle(u8) | select_all | select_problems
+
+fn select(edit field: Field, gesture: Gesture) {
+  match gesture {
+    :shift(move) => _ = field.press_with_shift(move)
+    :arm(pick) => field.arm(Int(pick) % field.size(), no_digits)
+    :select_to(pick) => field.select_to(Int(pick) % field.size(), no_digits)
+    :toggle(pick) => field.toggle(Int(pick) % field.size(), no_digits)
+    :select_all => field.select_all(no_digits)
+    :select_problems => field.select_problems(no_digits)
+  }
+}
+
+fn texts(field: Field) -> List<Text> { field.chips().map(chip => chip.text) }
+
+test "selecting changes no chip, and a cut moves just those that show as armed" (
+  entries: List<Text>,
+  separators: Text,
+  gestures: List<Gesture>,
+) {
+  options = Options { separators: separators.replace(`"`, ""), limit: 3 }
+  var field = Field.new(options)
+  field.add(["a", "r2", `"b, c`] + entries, no_digits)
+  was = field.chips().map(chip => (chip.text, chip.problem))
+  for gesture in gestures {
+    select(edit field, gesture)
+    expect field.chips().map(chip => (chip.text, chip.problem)) == was
+  }
+
+  chips = field.chips()
+  other = pasted(field.cut_selection(), options)
+  expect texts(other) == chips.filter(chip => chip.is_armed).map(chip => chip.text)
+  expect texts(field) == chips.filter(chip => not chip.is_armed).map(chip => chip.text)
+}

@@ -65,4 +65,54 @@ fn main() {
   })
 
   timed("submit", () => (third.submit(needs_at) catch _ { return false }).size == count)
+  time_selections(first)
+}
+
+fn refuses_odd(entry: Str) -> Text? {
+  digit = entry.cut('@').0.bytes.last() else panic("each address has a number")
+  if digit % 2 == 1 { "is odd" } else { none }
+}
+
+fn time_selections(text: Str) {
+  var full = Field.new()
+  full.paste(text, refuses_odd)
+  full.paste(text, refuses_odd)  // The pointers to these duplicates mustn't slow each click down.
+  chips = full.chips()
+  odd = chips.filter(chip => chip.problem is not none).map(chip => chip.text).join(", ")
+  even = chips.filter(chip => chip.problem is none).map(chip => chip.text).join(", ")
+
+  var field = copy full
+  timed("select problems and cut", () => {
+    field.select_problems(any_entry)
+    field.cut_selection() == odd and field.size() == count / 2
+  })
+
+  if field.copy_all() != even { panic("the cut left the wrong chips") }
+
+  field = copy full
+  timed("select all, Ctrl-click half and delete", () => {
+    field.select_all(any_entry)
+    for at in 0..count by 2 { field.toggle(at, any_entry) }
+    field.press(:delete, any_entry) and field.size() == count / 2
+  })
+
+  if field.copy_all() != even { panic("Delete left the wrong chips") }
+
+  timed("Ctrl-click half and delete", () => {
+    for at in 1..count by 2 { full.toggle(at, any_entry) }
+    full.press(:delete, any_entry) and full.size() == count / 2
+  })
+
+  timed("Shift-click and Shift+Left over every chip", () => {
+    full.move_to_gap(0, any_entry)
+    for at in 0..full.size() { full.select_to(at, any_entry) }
+    while full.caret().gap > 0 { _ = full.press_with_shift(:left) }
+    full.press_with_shift(:end) and full.press(:delete, any_entry) and full.size() == 0
+  })
+
+  timed("hold Backspace", () => {
+    field.move_to_gap(field.size(), any_entry)
+    while field.press(:backspace, any_entry) {}
+    field.size() == 0
+  })
 }

@@ -1,12 +1,12 @@
 // A recipient box in the terminal. It prints the addresses when Enter is pressed with no draft.
 import io
 import screen_io { ScreenIo }
-import tagfield { Chip, Field, Key, Options, default_key }
+import tagfield { Chip, Field, Key, Move, Options, default_key }
 import terminal
 import extra/term_ui as ui
 import extra/tui { Run, Style }
 
-type App { field: Field, refusal: Text = "", recipients: List<Text> = [] }
+type App { field: Field, notice: Text = "", recipients: List<Text> = [] }
 
 // The address in "Ann <ann@example.org>", or else the whole entry.
 fn address_in(entry: Str) -> Str {
@@ -53,23 +53,45 @@ fn field_key(key: tui.Key) -> Key? {
   }
 }
 
+fn field_move(key: tui.Key) -> Move? {
+  match key {
+    :left => :left
+    :right => :right
+    :home => :home
+    :end => :end
+    else => none
+  }
+}
+
 fn App.handle(edit self, event: tui.Event) -> Bool {
-  @refusal = ""
+  @notice = ""
   match event {
     :paste(text) => @field.paste(text, check_address)
     :key(pressed, :plain) => {
       key = field_key(pressed) else return false
       if not @field.press(key, check_address) and key == :enter { @send() }
     }
+    :key(pressed, :shift) => return @field.press_with_shift(field_move(pressed) else return false)
+    :key(:char('a'), :ctrl) => @field.select_all(check_address)
+    :key(:char('p'), :ctrl) => @field.select_problems(check_address)
+    :key(:char('y'), :ctrl) => @put_on_clipboard(@field.copy_selection())  // Ctrl-C quits.
+    :key(:char('x'), :ctrl) => @put_on_clipboard(@field.cut_selection())
     else => return false
   }
 
   true
 }
 
+// The text is shown too, since some terminals ignore the request.
+fn App.put_on_clipboard(edit self, text: Str) {
+  if text.is_empty() { return }
+  ScreenIo.write(tui.copy_to_clipboard(text))
+  @notice = "Copied {text}"
+}
+
 fn App.send(edit self) {
   @recipients = @field.submit(check_address) catch e {
-    @refusal = "Not sent. Correct or delete {e.entry}"
+    @notice = "Not sent. Correct or delete {e.entry}"
     return
   }
 
@@ -93,11 +115,14 @@ fn field_runs(field: Field) -> List<Run> {
     + chips[caret.gap..].flat_map(chip_runs)
 }
 
+const selection_help = "Select: Shift-←/→/Home/End, ^A all, ^P problems. ^Y copies, and ^X cuts."
+
 fn view(edit app: App) {
   ui.intercept_keys(event => app.handle(event))
   ui.panel("To", () => ui.styled_text(field_runs(app.field)))
   ui.label("Backspace arms a chip, and Enter then reopens it. Ctrl-C quits.", Style { dim: true })
-  ui.label(app.refusal, Style { bold: true })
+  ui.label(selection_help, Style { dim: true })
+  ui.label(app.notice, Style { bold: true })
   for chip in app.field.chips() {
     if chip.is_repeated { ui.label("{chip.text} is already there") }
     if chip.problem is some(problem) { ui.label("{chip.text}: {problem}", Style { color: :red }) }

@@ -1,8 +1,10 @@
-fn screen_after(edit app: App, keys: Str) -> Text {
+fn frame_after(edit app: App, keys: Str) -> tui.Frame {
   var session = ui.Session.new((80, 12))
   session.send_keys(keys)
-  session.render((edit provider) => with ui.View = edit provider { view(edit app) }).text()
+  session.render((edit provider) => with ui.View = edit provider { view(edit app) })
 }
+
+fn screen_after(edit app: App, keys: Str) -> Text { frame_after(edit app, keys).text() }
 
 test "a pasted list shows its problems, and is only sent once they're corrected" {
   var app = App.new()
@@ -59,4 +61,34 @@ test "whatever is between two recipients, both are sent or neither is" {
 test "whatever is sent is safe to print" (name: Text, user: Text) {
   entry = "{name} <{user}@x.org>"
   expect check_address(entry) is not none or not entry.chars.any(c => c.is_unsafe_to_print())
+}
+
+const three_pasted = "\x1b[200~al@x.org, bo, cy@x.org\x1b[201~"
+
+test "the Shift keys, Ctrl-A and Ctrl-P select, and Enter doesn't send several selected chips" {
+  (keys, expected) = each(
+    ("\x1b[1;2D\x1b[1;2D", "[bo] [cy@x.org]"),
+    ("\x1b[1;2H\x1b[1;2C", "[bo] [cy@x.org]"),
+    ("\x1b[H\x1b[1;2F", "[al@x.org] [bo] [cy@x.org]"),
+    ("\x01", "[al@x.org] [bo] [cy@x.org]"),
+    ("\x10\x7f\x01", "[al@x.org] [cy@x.org]"),
+  )
+
+  var app = App.new()
+  frame = frame_after(edit app, "{three_pasted}{keys}\r")
+  expect ui.highlighted_text(frame).replace(" ", "").trim() == expected.replace(" ", "")
+  expect app.recipients.is_empty() and not frame.text().contains("Not sent")
+  expect frame.text().contains(selection_help)
+}
+
+test "Ctrl-Y copies and Ctrl-X cuts, but neither empties the clipboard" {
+  var app = App.new()
+  _ = screen_after(edit app, "{three_pasted}\x19\x18")
+  expect ScreenIo.write never called
+
+  expect screen_after(edit app, "\x01\x19").contains("[al@x.org] [bo] [cy@x.org] │")
+  screen = screen_after(edit app, "\x10\x18")
+  expect screen.contains("[al@x.org] │ [cy@x.org]") and screen.contains("Copied bo")
+  expect ScreenIo.write.calls.map(call => call.args.text)
+    == [tui.copy_to_clipboard("al@x.org, bo, cy@x.org"), tui.copy_to_clipboard("bo")]
 }

@@ -155,6 +155,38 @@ pub proof fn copy_all_is_widest_range(field: Field) {
   claim field.copy_all() == field.copy_range(0, field.tags().size)
 }
 
+// A cut removes exactly the chips that show as armed, and pasting its text into an empty field
+// gives those entries in order. `cut_selection` claims that a copy gives the same text.
+pub fn cut_and_paste(edit from: Field, options: Options, with_any: AnyCheck) -> Field {
+  proved require from.is_valid() and from.has_options(options)
+
+  spec shown = (old from).chips()
+  claim from.tags().map(tag => tag.text) == tagfield.texts_where(shown, is_armed: false)
+  claim succeeds and result.draft() == ""
+  claim if succeeds {
+    result.tags().map(tag => tag.text) == tagfield.texts_where(shown, is_armed: true)
+  }
+
+  var field = Field.new(options)
+  entries = from.selected_entries()
+  separators = separators_in(options)
+  read_back = syntax.reads_back(entries, separators)
+  cut = from.cut_selection()
+  prove cut == syntax.joined(entries, separators)
+  prove every i in 0..read_back.size {
+    every j in 0..i {
+      tagfield.identity(read_back[i].text, separators, options.key_of)
+        != tagfield.identity(read_back[j].text, separators, options.key_of)
+    }
+  }
+
+  field.paste(cut, entry => with_any.check(entry))
+  prove field.size() == read_back.size
+  prove every i, entry in read_back { field.tags()[i].text == entry.text }
+  prove field.tags().map(tag => tag.text) == entries
+  field
+}
+
 // If a chip is reopened, then however its text is edited, Escape gives back the row as it was. This
 // returns false if one of the keys ends the correction first.
 pub fn reopen_and_escape(edit field: Field, at: Size, keys: [Key], with_any: AnyCheck) -> Bool {

@@ -1,6 +1,6 @@
 // The finished entries in order, with no duplicates.
 
-import ./selection { Selection }
+import ./selection { Selection, all_others_are_outside }
 
 // Why a chip isn't accepted. `invalid` holds the reason that the caller's check gave, and
 // `over_limit` holds the limit.
@@ -108,18 +108,29 @@ pub fn Row.remove(edit self, at: Size) -> Tag {
   @tags.remove(at)
 }
 
-// Removes the selected tags in one pass.
-pub fn Row.remove_selected(edit self, selection: Selection) {
+// Removes the selected tags, and returns where the first of them was.
+pub fn Row.remove_selected(edit self, selection: Selection) -> Size? {
   claim are_at(@tags, old @tags, selection.outside(old @tags.size))
+  claim result == selection.inside(old @tags.size).first()
+  claim if result is some(first) { first <= @tags.size } else { @tags.size == old @tags.size }
+
+  positions = selection.positions(@tags.size)
+  if positions is [only] {
+    proof all_others_are_outside(selection, only, @tags.size)
+    _ = @tags.remove(only)  // This visits no earlier tag, so holding Backspace stays quick.
+    return only
+  }
 
   var kept = List<Tag>()
   for at, tag in take replace(edit @tags, []) {
     invariant are_at(kept, old @tags, selection.outside(at))
+    invariant kept.size >= min(at, positions.first() else at)
 
     if not selection.has(at) { kept.push(tag) }
   }
 
   @tags = kept
+  positions.first()
 }
 
 // These are the tags that were at those positions.

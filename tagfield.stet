@@ -12,7 +12,7 @@ part proofs/tagfield
 import unicode
 import ./draft { Draft }
 import ./row { Identity, Row, Tag }
-import ./selection { Selection }
+import ./selection { Selection, some_position_is_inside }
 import ./syntax { Entry, Separators, Split }
 
 pub type Problem = row.Problem
@@ -84,6 +84,8 @@ pub Unresolved is Shown {
 // for the draft, and is kept here so that Escape can put it back.
 type Activity = typing | selected(Selection) | reopened(Tag)
 
+// The `where` has only what guards need, and `is_valid` has the rest. One that says more makes each
+// importer prove most of the package's claims again, as test/importing.sh would show.
 pub type Field {
   separators: Separators,
   limit: Size?,
@@ -94,10 +96,13 @@ pub type Field {
   activity: Activity = :typing,
   repeated_keys: Set<Identity> = Set(),
 }
-  where gap <= row.tags.size
-    and if activity is :selected(selection) { selection.fits(gap, row.tags.size) } else { true }
+  where gap <= row.tags.size and match activity {
+    :selected(:armed(at)) => at < row.tags.size and at <= gap <= at + 1
+    :selected(:span(anchor, _)) => anchor <= row.tags.size
+    else => true
+  }
   // This isn't a claim on the type, since each importer would then prove it again for its checks.
-  claim every method except [restore, add_entries, add_tags] {
+  claim every method except [restore, add_entries, add_tags, select_between] {
     if (old self).is_valid() { @is_valid() }
   }
 
@@ -482,14 +487,18 @@ pub fn Field.select_problems(edit self, check: fn(Str) -> Text?) {
   claim if (old self).obeys(check) { @obeys(check) }
 
   @finish(check)
+  problems = @problems()
+  last = problems.find_last_where(problem => problem is not none) else return
   var picked = Set<Size>()
-  for at, problem in @problems() {
-    if problem is none { continue }
-    picked.add(at)
-    @gap = at + 1
+  for at, problem in problems {
+    invariant every done in picked { done < at and problems[done] is not none }
+    invariant every done in 0..at { problems[done] is none or picked.has(done) }
+
+    if problem is not none { picked.add(at) }
   }
 
-  if not picked.is_empty() { @activity = :selected(:picked(picked)) }
+  @gap = last + 1
+  @activity = :selected(:picked(picked))
 }
 
 // Finishes the draft and selects every chip, with the anchor at the start and the caret at the end.
@@ -563,9 +572,7 @@ pub fn Field.copy_range(self, start: Size, end: Size) -> Text {
 }
 
 // The same for the selected chips. The text is empty if there are none.
-pub fn Field.copy_selection(self) -> Text {
-  syntax.joined(@selected_positions().map(at => @row.tags[at].text), @separators)
-}
+pub fn Field.copy_selection(self) -> Text { syntax.joined(@selected_entries(), @separators) }
 
 // Returns that text, and removes those chips as Delete would. With no selection, it does nothing.
 pub fn Field.cut_selection(edit self) -> Text {
@@ -575,8 +582,14 @@ pub fn Field.cut_selection(edit self) -> Text {
     @removed_selection_of(old self)
   }
 
+  claim if (old self).is_valid() {
+    @row.tags.map(tag => tag.text) == texts_where((old self).chips(), is_armed: false)
+  }
+
+  spec earlier = self
   text = @copy_selection()
   @remove_selection()
+  proof texts_are_at_positions(earlier, earlier.chips(), false)
   text
 }
 
@@ -596,11 +609,29 @@ fn Field.is_selected(self, at: Int) -> Bool {
 }
 
 fn Field.selected_positions(self) -> List<Size> {
+  claim every at in result { at < @row.tags.size }
+
   if @activity is :selected(selection) { selection.positions(@size()) } else { [] }
+}
+
+internal fn Field.selected_entries(self) -> List<Text> {
+  claim result == texts_where(@chips(), is_armed: true)
+  claim if @is_valid() {
+    every i, entry in result {
+      entry.size > 0 and every j in 0..i {
+        identity(entry, @separators, @key_of) != identity(result[j], @separators, @key_of)
+      }
+    }
+  }
+
+  proof texts_are_at_positions(self, @chips(), true)
+  @selected_positions().map(at => @row.tags[at].text)
 }
 
 // Ends the selection, and returns it.
 fn Field.take_selection(edit self) -> Selection? {
+  claim @activity is not :selected(_)
+
   if @activity is not :selected(_) { return none }
   if replace(edit @activity, :typing) is :selected(selection) { selection } else { none }
 }
@@ -609,13 +640,15 @@ fn Field.take_selection(edit self) -> Selection? {
 fn Field.start_of_move(self, is_forward: Bool) -> (Size, Size) {
   match @activity {
     :selected(:armed(at)) => if is_forward { (at, at + 1) } else { (at + 1, at) }
-    :selected(:span(anchor, caret)) => (anchor, caret)
+    :selected(:span(anchor, _)) => (anchor, @gap)
     :selected(:picked(_)) | :typing | :reopened(_) => (@gap, @gap)
   }
 }
 
 fn Field.select_between(edit self, anchor: Size, caret: Size) {
   require anchor <= @size() and caret <= @size()
+
+  claim if (old self).is_valid() and @typed.is_empty() { @is_valid() }
 
   @activity = :typing
   @gap = caret
@@ -629,11 +662,12 @@ fn Field.remove_selection(edit self) {
   }
 
   selection = @take_selection() else return
-  positions = selection.positions(@size())
-  first = positions.first() else return
+  prove if (old self).is_valid() { selection.inside(@size()).size > 0 } by {
+    some_position_is_inside(selection, @gap, @size())
+  }
+
   @begin_input()
-  @gap = first
-  if positions.size == 1 { _ = @row.remove(first) } else { @row.remove_selected(selection) }
+  if @row.remove_selected(selection) is some(first) { @gap = first }
 }
 
 // Reopens a chip that's selected alone. Several stay selected.
@@ -1003,6 +1037,11 @@ spec fn Slot.is_duplicate(self, entries: [Entry], at: Size) -> Bool {
     or any before in 0..at { @identity(entries[before].text) == @identity(entry.text) }
 }
 
+// The entries of the chips that show as armed, or of those that don't.
+internal spec fn texts_where(chips: [Chip], is_armed: Bool) -> [Text] {
+  chips.filter(chip => chip.is_armed == is_armed).map(chip => chip.text)
+}
+
 // The chips that weren't selected are all that's left, and the caret is where the first other was.
 spec fn Field.removed_selection_of(self, earlier: Field) -> Bool {
   opaque
@@ -1131,7 +1170,7 @@ internal spec fn Field.has_options(self, options: Options) -> Bool {
 internal spec fn Field.is_valid(self) -> Bool {
   are_sound(@row.tags, @separators, @key_of) and match @activity {
     :typing => true
-    :selected(selection) => @typed.is_empty() and selection.is_within(@row.tags.size)
+    :selected(selection) => @typed.is_empty() and selection.fits(@gap, @row.tags.size)
     :reopened(original) => are_sound([original], @separators, @key_of)
   }
 }

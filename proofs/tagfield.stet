@@ -57,3 +57,23 @@ proof fn duplicates_are_pointed_to(
 
   claim slot.points_to_duplicates(entries, pointers)
 }
+
+// Picking chips by how they show is the same as picking them by the selection's positions.
+proof fn texts_are_at_positions(field: Field, chips: [Chip], is_armed: Bool) {
+  require chips.size <= field.row.tags.size
+  require every at, chip in chips {
+    chip.text == field.row.tags[at].text and chip.is_armed == field.is_selected(at)
+  }
+
+  spec texts = texts_where(chips, is_armed)
+  claim if field.activity is :selected(selection) {
+    positions = selection.positions_where(is_armed, chips.size)
+    texts.size == positions.size and every index, at in positions { texts[index] == chips[at].text }
+  } else {
+    texts == if is_armed { [] } else { chips.map(chip => chip.text) }
+  }
+
+  if chips.size > 0 {
+    texts_are_at_positions(field, chips[..chips.size - 1], is_armed)
+  }
+}

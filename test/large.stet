@@ -69,8 +69,7 @@ fn main() {
 }
 
 fn refuses_odd(entry: Str) -> Text? {
-  digit = entry.cut('@').0.bytes.last() else panic("each address has a number")
-  if digit % 2 == 1 { "is odd" } else { none }
+  if entry.cut('@').0.bytes.last() is some(digit) and digit % 2 == 1 { "is odd" } else { none }
 }
 
 fn time_selections(text: Str) {

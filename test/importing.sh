@@ -23,11 +23,19 @@ readme_block stet >src/main.stet
 readme_block text >"$scratch/expected"
 prove_and_run
 
-# This one makes every call, with a key of its own and checks that have effects.
+# This one makes every call, with a key of its own and checks that have effects. It also matches on
+# each Key, as an older app may, so it wouldn't compile if Key had another case.
 cat >src/main.stet <<'STET'
-import ui/tagfield { Field, Options }
+import ui/tagfield { Field, Key, Options }
 
-fn first_word(entry: Str) -> Text { entry.cut(' ').0 }
+fn first_word(entry: Str) -> Text { tagfield.default_key(entry.cut(' ').0) }
+
+fn is_arrow(key: Key) -> Bool {
+  match key {
+    :left | :right => true
+    :char(_) | :enter | :backspace | :delete | :home | :end | :escape => false
+  }
+}
 
 fn announce(entry: Str) -> Text? {
   Console.print("checked {entry}")
@@ -54,6 +62,13 @@ fn main() {
   Console.print("{field.remove(2)} of {field.chips().size + 1}, after {checks} checks")
   Console.print("{field.copy_range(0, 2)} in {field.copy_all()}")
   Console.print(field.submit(announce).join(" / "))
+
+  field.select_problems(announce)
+  field.select_all(announce)
+  field.select_to(1, announce)
+  _ = field.press_with_shift(if is_arrow(:left) { :left } else { :home })
+  field.toggle(2, announce)
+  Console.print("{field.copy_selection()} is {field.cut_selection()}, leaving {field.copy_all()}")
 }
 STET
 cat >"$scratch/expected" <<'TEXT'
@@ -68,5 +83,6 @@ checked a 1
 checked d
 checked f
 a 1 / d / f
+a 1; f is a 1; f, leaving d
 TEXT
 prove_and_run

@@ -33,7 +33,8 @@ bo needs an @
 ```
 
 demo/main.stet is a recipient box that you can type in. To try it in a terminal, run
-`stet build demo/main.stet -o tmp/demo && tmp/demo`.
+`stet build demo/main.stet -o tmp/demo && tmp/demo`. Its copy and cut need a terminal that lets
+programs set the clipboard.
 
 ## Calls
 | Call | What it does |
@@ -46,19 +47,43 @@ demo/main.stet is a recipient box that you can type in. To try it in a terminal,
 | `add(entries, check)` | Adds saved entries, without splitting or trimming them. |
 | `complete(entry, check)` | Finishes the draft with a suggestion in place of the entry that the caret is in. The suggestion isn't split or trimmed, and an empty one just takes that entry out. |
 | `arm(at, check)`, `reopen(at, check)`, `remove(at)`, `move_to_gap(gap, check)`, `move_in_draft(offset)` | For the mouse. A position counts the chips that are showing, and one that's out of range panics. |
-| `copy_all()`, `copy_range(start, end)` | Return chips as text for the clipboard, quoted where that's needed. |
-| `chips()`, `size()` | Each chip has `text`, `problem`, `is_armed` and `is_repeated`. A problem is `invalid(reason)`, `open_quote` or `over_limit(limit)`, and can be printed. |
+| `press_with_shift(move)`, `select_to(at, check)`, `toggle(at, check)`, `select_all(check)`, `select_problems(check)` | [Select chips](#selecting). The first returns false if the key is left to the app. |
+| `copy_all()`, `copy_range(start, end)`, `copy_selection()` | Return chips as text for the clipboard, in the row's order, quoted where that's needed. |
+| `cut_selection()` | Returns what `copy_selection()` would, and removes those chips as Delete does. With no selection, both return empty text and change nothing. |
+| `chips()`, `size()` | Each chip has `text`, `problem`, `is_armed` and `is_repeated`. Each selected chip is armed. A problem is `invalid(reason)`, `open_quote` or `over_limit(limit)`, and can be printed. |
 | `draft()`, `caret()`, `reopened()` | Draw the draft after `caret().gap` chips, with the caret `caret().offset` bytes into it. `reopened()` is the entry that it's correcting, if any. |
 
 ## Keys
-| Key | In a draft | With no draft | With a chip armed |
+| Key | In a draft | With no draft | With a selection |
 |-|-|-|-|
-| `char(c)` | Types it. A separator makes a chip of the text before the caret. | Starts a draft | Disarms it, and types |
-| `enter` | Finishes the draft | | Reopens it in its place |
-| `backspace`, `delete` | Deletes a character | Arms the chip before, or after | Deletes it |
-| `left`, `right` | Moves. At the draft's edge, finishes it and passes the next chip, if there is one. | Passes a chip | Disarms it, and moves |
-| `home`, `end` | Goes to the draft's edge, and from there to the field's | Goes to the field's edge | Disarms it, and moves |
-| `escape` | Puts back a reopened chip | | Disarms it |
+| `char(c)` | Types it. A separator makes a chip of the text before the caret. | Starts a draft | Ends it, and types |
+| `enter` | Finishes the draft | | Reopens one chip in its place. Several stay selected, and the key isn't left to the app. |
+| `backspace`, `delete` | Deletes a character | Arms the chip before, or after | Deletes its chips, and leaves the caret where the first was |
+| `left`, `right` | Moves. At the draft's edge, finishes it and passes the next chip, if there is one. | Passes a chip | Ends it, and moves |
+| `home`, `end` | Goes to the draft's edge, and from there to the field's | Goes to the field's edge | Ends it, and moves |
+| `escape` | Puts back a reopened chip | | Ends it |
+
+## Selecting
+Selected chips show as armed, and a chip that Backspace, Delete or `arm` armed is a selection of
+one.
+
+| Input | Call | What it does |
+|-|-|-|
+| Shift+Left, Right, Home or End | `press_with_shift(:left)`, and so on | Moves the caret past one chip, or to the field's edge. |
+| Shift-click | `select_to(at, check)` | Moves the caret just far enough from the anchor to include that chip. |
+| Select all | `select_all(check)` | Puts the anchor at the start, and the caret at the end. |
+| Ctrl-click | `toggle(at, check)` | Selects or unselects that chip, leaves the others, and puts the caret after it. |
+| Select problems | `select_problems(check)` | Selects just the chips that show a problem, and puts the caret after the last of them. |
+
+The first two are *moves*, which select the chips between the caret and the *anchor*. That's where
+the caret was before the first move, so moving back shrinks the selection. From an armed chip, the
+first move starts with the anchor behind that chip and the caret ahead of it. After the last two, it
+starts a new selection from the caret.
+
+A Shift key with nowhere to go keeps the selection, and is left to the app if there's none. It's
+also left to the app if there's a draft, or a chip is being corrected. The other four finish the
+draft first, as `arm` does. Any other input ends the selection, apart from a copy and the keys
+above, so typing and pasting never replace selected chips.
 
 ## Duplicates
 Entries with the same `key_of` are duplicates. The first spelling stays, and its text isn't altered.
@@ -92,7 +117,8 @@ entries, that text becomes a marked chip again, and the suggestion follows it.
 ## What's proved
 - **No entry is lost.** After a paste, either its text is still in the draft, or each of its entries
   is a chip or points to the chip that it duplicates, whatever the limit is. So does each entry that
-  is typed, added or completed, or that's in a draft which a key, a click or `submit` finishes.
+  is typed, added or completed, or that's in a draft which a key, a click, selecting or `submit`
+  finishes.
 - **A suggestion replaces only the entry at the caret.** Each of the draft's other entries becomes a
   chip or points to its duplicate. Nothing is replaced if the caret is in a blank entry, or in text
   that still hides entries while a chip that hid some is being corrected.
@@ -107,9 +133,17 @@ entries, that text becomes a marked chip again, and the suggestion follows it.
   no draft.
 - **A copy pastes back.** Pasting `copy_all()` or any `copy_range` into a new field with the same
   options gives the same entries in order.
-- **A key only takes out the armed chip.** Backspace and Delete remove it, Enter reopens it, and no
-  other key takes out any chip. Only Backspace and Delete arm one, and only with no draft. `remove`
-  and `reopen` take out just the chip that they're given.
+- **A cut removes exactly the chips that show as armed,** keeps the others in order, and leaves the
+  caret where the first was. Pasting its text into a new field with the same options gives those
+  entries in order, and `copy_selection()` is the same text. With no selection, a cut changes
+  nothing.
+- **Selecting never removes, changes or reorders a chip.** The most that it does to the row is
+  finish the draft. `select_all` selects every chip, `select_problems` exactly those that show a
+  problem, and `toggle` changes whether one chip is selected and no other.
+- **A key only takes out armed chips.** Backspace and Delete remove them all, Enter reopens one
+  that's armed alone, and no other key takes out any chip. Without Shift, only Backspace and Delete
+  arm a chip, and only with no draft. `remove` and `reopen` take out just the chip that they're
+  given.
 - **`submit` never returns an entry that its check refuses,** or more than the limit, whatever calls
   and checks came before. It succeeds exactly when that check passes every chip, none has an open
   quote and there are no more than the limit. Otherwise it names the first chip with a problem.
@@ -119,7 +153,7 @@ entries, that text becomes a marked chip again, and the suggestion follows it.
   Enter or `finish`, or if Escape is pressed while it's still being corrected.
 - `chips()` shows each stored chip's text and problem, and which are armed, pointed to or over the
   limit. `draft()`, `caret()` and `reopened()` report what's stored too.
-- No index, slice or position in the package is out of range, so the caret and the armed chip stay
+- No index, slice or position in the package is out of range, so the caret and the selection stay
   within the row.
 
 The rules that span several calls are in proved.stet. A project that adds the package doesn't have
@@ -132,16 +166,18 @@ to prove any of this again.
   tested, and so are which text hides entries and what the default `key_of` calls a duplicate. A
   stray quote that pairs up neatly, as in `"bolt, 5" nail`, isn't noticed.
 - The draft isn't protected as chips are. Escape drops whatever was typed or pasted into a reopened
-  chip, and a reopened chip whose text is erased goes with no arming. Unless a chip that hid entries
-  is being corrected, `complete` replaces all that an open quote holds, as it does `"Doe, J`.
+  chip, and a reopened chip whose text is erased goes with no arming, even if it's selecting that
+  finishes it. Unless a chip that hid entries is being corrected, `complete` replaces all that an
+  open quote holds, as it does `"Doe, J`.
 - If the app adds a duplicate of a reopened chip, Escape points to that one and adds nothing.
 - Two things are checked at run time, and panic if they're false: that a position which you pass is
   in range, and that the `unicode` package's characters end where it says that they do.
 
 ## What's only tested
 These are tested by examples, and against a plain model over long random sessions: where entries are
-cut, where a key moves the caret and how much it erases, when it arms a chip, which keys are left to
-the app, when a paste is only a fragment, and the order of new chips when some are duplicates. The
+cut, where a key moves the caret and how much it erases, when it arms a chip, which chips a Shift
+key or a Shift-click selects, where select problems leaves the caret, which keys are left to the
+app, when a paste is only a fragment, and the order of new chips when some are duplicates. The
 sessions make every call, with accents, emoji and wide spaces, several sets of separators, three
 rules for duplicates, and a check that changes its mind. Other tests add or drop a quote at every
 place in lists of recipients, and expect that none of them is lost or accepted as part of another.
@@ -149,7 +185,9 @@ Which entries your check is asked about, and how often, is tested by examples. W
 default `key_of` ignores is tested for each one up to U+FFFF.
 
 test/importing.sh adds the package to a new project, and there proves and runs the example above and
-a program whose checks have effects.
+a program whose checks have effects, and which matches on every `Key`.
 
-test/large.stet pastes 200,000 addresses at a time, which takes less than half a second. Finishing an
-entry takes time in proportion to the number of chips, as `chips()` does, so add many in one call.
+test/large.stet pastes 200,000 addresses at a time, which takes less than half a second. Finishing
+an entry takes time in proportion to the number of chips, as `chips()` does, so add many in one
+call. Selecting 100,000 scattered chips out of 200,000, by Ctrl-clicks or select problems, and then
+deleting or cutting them takes less time than the paste.

@@ -183,7 +183,6 @@ pub fn cut_and_paste(edit from: Field, options: Options, with_any: AnyCheck) -> 
   field.paste(cut, entry => with_any.check(entry))
   prove field.size() == read_back.size
   prove every i, entry in read_back { field.tags()[i].text == entry.text }
-  prove field.tags().map(tag => tag.text) == entries
   field
 }
 

@@ -123,6 +123,7 @@ pub fn Row.remove_selected(edit self, selection: Selection) -> Size? {
 
   var kept = List<Tag>()
   for at, tag in take replace(edit @tags, []) {
+    // What's kept so far is each earlier tag that isn't selected.
     invariant are_at(kept, old @tags, selection.outside(at))
     invariant kept.size >= min(at, positions.first() else at)
 

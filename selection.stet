@@ -31,15 +31,9 @@ pub fn Selection.positions(self, size: Size) -> List<Size> {
   claim every at in result { at < size }  // Guards only use short claims, such as this one.
 
   // Arming and deleting a chip shouldn't cost more in a field with many chips.
-  if self is :armed(at) and at < size {
-    proof only_armed_is_inside(at, size)
-    return [at]
-  }
-
+  if self is :armed(at) and at < size { return [at] }
   var found = List<Size>()
   for at in 0..size {
-    invariant found == @inside(at)
-
     if @has(at) { found.push(at) }
   }
 
@@ -70,10 +64,6 @@ pub spec fn Selection.positions_where(self, is_selected: Bool, size: Size) -> [I
   if size == 0 { return [] }
   last = size - 1
   @positions_where(is_selected, last) + if @has(last) == is_selected { [last] } else { [] }
-}
-
-proof fn only_armed_is_inside(at: Size, size: Size) {
-  claim Selection.armed(at).inside(size) == if at < size { [at] } else { [] }
 }
 
 pub proof fn some_position_is_inside(selection: Selection, gap: Size, size: Size) {

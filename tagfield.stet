@@ -810,9 +810,7 @@ fn Field.add_entries(edit self, entries: [Entry], check: fn(Str) -> Text?) {
     tags.push(@tag_of(entry, check))
   }
 
-  prove if @are_truthful(entries) { are_sound(tags, @separators, @key_of) } by {
-    new_tags_are_sound(self, entries, tags)
-  }
+  prove if @are_truthful(entries) { are_sound(tags, @separators, @key_of) }
 
   spec slot = @slot()
   @add_tags(tags)

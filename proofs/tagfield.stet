@@ -19,12 +19,6 @@ internal proof fn chip_comes_back(
   claim later.row.tags == earlier.tags_with_reopened()
 }
 
-proof fn new_tags_are_sound(field: Field, entries: [Entry], new: [Tag]) {
-  require field.are_truthful(entries), field.slot().are_tags_of(new, entries)
-
-  claim are_sound(new, field.separators, field.key_of)
-}
-
 // Texts only have the same identity if they're the same, or one may stand for the other.
 proof fn only_duplicates_are_dropped(slot: Slot, entries: [Entry], tags: [Tag]) {
   require every entry in entries { row.has_key(tags, slot.identity(entry.text)) }

@@ -15,6 +15,8 @@
 8. A cut removes exactly the chips that I see selected, and pasting its text into an empty field
    gives those entries in order.
 9. Selecting never removes, changes or reorders a chip.
+10. The check and the rule for duplicates judge an entry as its chip shows it.
+11. A field with no prefix drops none, and quotes nothing because of one.
 
 ## Other rules that a user would notice
 - The excess entries are the valid ones past the limit in reading order. So an entry that's added at
@@ -63,5 +65,14 @@
 - Quotes keep the spaces and line breaks inside them, so a chip may hold those. Drawing control
   characters safely is the app's job.
 - A copy joins entries with the first separator and a space, or with line breaks if there's none. It's
-  meant for a field with the same separators.
+  meant for a field with the same separators and prefix.
 - A copy leaves out the chip that's being corrected.
+- A chip that starts with the prefix, such as a saved `#a`, is copied and reopened in quotes if it
+  would lose the prefix without them. Rules 3, 6 and 8 need that. So it keeps the prefix when it's
+  corrected, unless I delete the quotes.
+- A quote just after the prefix doesn't open, as after any punctuation. So `#"a` gives `"a` with no
+  problem, and `#"a, b"` is cut in two.
+- A line break counts as a separator in a prefix, which then never matches. Nor does a prefix that
+  starts with a space, since no entry does outside quotes.
+- An invisible mark before the prefix keeps it from being first. The prefix is dropped even if an
+  accent or an emoji's mark follows it, as in the keycap `#️⃣`.

@@ -4,6 +4,8 @@
 // at the start of a word, so the inch marks in `5" nail, 6" nail` hide nothing. An entry that's
 // quoted from end to end loses its quotes, and "" inside it stands for one. Any other entry keeps
 // them, since `"Doe, Jane" <jane@example.com>` wouldn't be an address without them.
+//
+// A prefix plays no part in where entries are cut. It's dropped from each one afterward.
 
 part proofs/syntax
 
@@ -12,7 +14,8 @@ import unicode
 // The characters that end an entry. Line breaks always do, so they needn't be listed.
 pub type Separators = List<Char> where not it.has('"')
 
-pub data Entry { text: Text, has_open_quote: Bool = false }
+// A literal entry was quoted from end to end, or came from the app, so it has no prefix to drop.
+pub data Entry { text: Text, has_open_quote: Bool = false, is_literal: Bool = false }
 
 // The entries that a separator has ended, and the text after the last of them.
 pub data Split { entries: List<Entry>, rest: Text }
@@ -43,6 +46,21 @@ pub fn entries_in(text: Str, separators: Separators) -> List<Entry> {
   var reader = read_chars(text.char_list(), separators)
   reader.end_entry()
   reader.entries
+}
+
+// Returns the text that an entry's chip shows.
+pub fn without_prefix(entry: Entry, prefix: Str, separators: Separators) -> Str {
+  if entry.is_literal or entry.has_open_quote { return entry.text }
+  after_prefix(entry.text, prefix, separators) else entry.text
+}
+
+// Returns what follows the prefix and its spaces, or none if this text is to be left alone.
+fn after_prefix(text: Str, prefix: Str, separators: Separators) -> Str? {
+  start = text.first_bytes(prefix.size)
+  if prefix.is_empty() or not start.equals_no_case_ascii(prefix) { return none }
+  if prefix.chars.any(c => c == '"' or is_separator(c, separators)) { return none }
+  rest = unicode.trim(text[start.size..])
+  if rest.is_empty() or hides_entries(text, separators) { none } else { rest }
 }
 
 // Where a caret is among the entries of some text: after `ahead` of them, and in the next one
@@ -183,11 +201,13 @@ fn Reader.end_entry(edit self) {
   claim @state() == ready(ended((old self).state()))
 
   piece = without_trailing_spaces(@piece)
-  chars = unquoted(piece) else copy piece
+  inside_quotes = unquoted(piece)
+  is_literal = inside_quotes is not none
+  chars = inside_quotes else copy piece
   if not chars.is_empty() {
     text = Text.from_chars(chars)
     proof chars_survive(text, chars)
-    @entries.push(Entry { text, has_open_quote: @mode == :in_quotes })
+    @entries.push(Entry { text, has_open_quote: @mode == :in_quotes, is_literal })
   }
 
   @piece.clear()

@@ -65,6 +65,43 @@ test "text that's being typed keeps its unfinished entry as it was written" {
   expect split("a, ", [',']) == Split { entries: [Entry { text: "a" }], rest: "" }
 }
 
+fn shown_in(text: Str, prefix: Str, separators: Str = ",") -> List<Text> {
+  entries_in(text, separators.char_list())
+    .map(entry => copy without_prefix(entry, prefix, separators.char_list()))
+}
+
+test "a prefix is dropped once, from the start, with the spaces after it" {
+  expect shown_in("#a, \t# \u{3000}b c, ##d, # #e, f#, g #h", "#")
+    == ["a", "b c", "#d", "#e", "f#", "g #h"]
+  expect shown_in("to: a, to:b, to: ", "to: ") == ["a", "to:b", "to:"]
+}
+
+test "only the letters A to Z match in either case" {
+  expect shown_in("MAILTO:A, mailto:b, mailt", each("mailto:", "MailTo:")) == ["A", "b", "mailt"]
+  expect shown_in("éKa, Éka, é\u{212a}a, e\u{301}ka, 東京", "ék")
+    == ["a", "Éka", "é\u{212a}a", "e\u{301}ka", "東京"]
+}
+
+test "a prefix after an opening quote is ordinary text" {
+  expect shown_in(`"#a", " #b", "#c" d, "#e`, "#") == ["#a", " #b", `"#c" d`, `"#e`]
+}
+
+test "a prefix doesn't move the cuts, and what follows it keeps its quotes" {
+  expect shown_in(`#"a", # "b, c", #"", #"d, e"`, "#") == [`"a"`, `"b, c"`, `""`, `"d`, `e"`]
+  expect shown_in("# a #b", "#", " ") == ["#", "a", "b"]
+}
+
+test "an entry that's only the prefix is left alone, and so is one with an open quote" {
+  expect shown_in("MAILTO:, mailto:\u{a0}", "mailto:") == ["MAILTO:", "mailto:"]
+  text = each(`#a "b`, `# "`, `#a "b, #c`, `#a "b, "c" d`)
+  expect shown_in(text, "#") == [text]
+}
+
+test "a prefix that's empty, or has a quote or a separator, never matches" {
+  (prefix, text) = each(("", "a"), (`#"`, `#"a`), (`"#"`, `"#"a`), ("x:", "X:a"), (" #", " #a"))
+  expect shown_in(text, prefix, "x") == [text.trim()]
+}
+
 // Every text of up to max_size characters, from one character of each kind.
 fn small_texts(max_size: Int) -> List<Text> {
   var texts: List<Text> = [""], longest: List<Text> = [""]
@@ -107,16 +144,21 @@ test "entries are joined by the first separator, or by line breaks" {
   expect joined([], [',']) == ""
 }
 
+fn as_read_back(text: Str, separators: Separators) -> Entry {
+  Entry { text, is_literal: written(text, separators) != text }
+}
+
 test "every small entry reads back, whatever is beside it" {
   separators = each(",", " ", ", ", "é", "").char_list()
   for text in small_texts(5)[1..] {
     entries: List<Text> = [text, `"`, text, text]
     expect entries_in(joined(entries, separators), separators)
-      == entries.map(entry => Entry { text: entry })
+      == entries.map(entry => as_read_back(entry, separators))
   }
 }
 
 test "any entries read back" (texts: List<Text>, separators: Separators) {
   entries = texts.filter(text => not text.is_empty())
-  expect entries_in(joined(entries, separators), separators) == entries.map(text => Entry { text })
+  expect entries_in(joined(entries, separators), separators)
+    == entries.map(text => as_read_back(text, separators))
 }

@@ -134,9 +134,9 @@ pub fn copy_and_paste(
   entries = from.chips()[start..end].map(chip => chip.text)
   prove entries == from.tags()[start..end].map(tag => tag.text)
   separators = separators_in(options)
-  read_back = syntax.reads_back(entries, separators)
+  read_back = syntax.reads_back(entries, separators, options.prefix)
   copied = from.copy_range(start, end)
-  prove copied == syntax.joined(entries, separators)
+  prove copied == syntax.joined(entries, separators, options.prefix)
   prove every i in 0..read_back.size {
     every j in 0..i {
       tagfield.identity(read_back[i].text, separators, options.key_of)
@@ -170,9 +170,9 @@ pub fn cut_and_paste(edit from: Field, options: Options, with_any: AnyCheck) -> 
   var field = Field.new(options)
   entries = from.selected_entries()
   separators = separators_in(options)
-  read_back = syntax.reads_back(entries, separators)
+  read_back = syntax.reads_back(entries, separators, options.prefix)
   cut = from.cut_selection()
-  prove cut == syntax.joined(entries, separators)
+  prove cut == syntax.joined(entries, separators, options.prefix)
   prove every i in 0..read_back.size {
     every j in 0..i {
       tagfield.identity(read_back[i].text, separators, options.key_of)

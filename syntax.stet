@@ -49,13 +49,18 @@ pub fn entries_in(text: Str, separators: Separators) -> List<Entry> {
 }
 
 // Returns the text that an entry's chip shows.
-pub fn without_prefix(entry: Entry, prefix: Str, separators: Separators) -> Str {
+pub fn without_prefix(entry: Entry, separators: Separators, prefix: Str) -> Str {
+  claim result == shown(entry, separators, prefix)
+
   if entry.is_literal or entry.has_open_quote { return entry.text }
-  after_prefix(entry.text, prefix, separators) else entry.text
+  after_prefix(entry.text, separators, prefix) else entry.text
 }
 
 // Returns what follows the prefix and its spaces, or none if this text is to be left alone.
-fn after_prefix(text: Str, prefix: Str, separators: Separators) -> Str? {
+fn after_prefix(text: Str, separators: Separators, prefix: Str) -> Str? {
+  claim (result is not none) == loses_prefix(text, separators, prefix)
+  claim if result is some(rest) { rest == unicode.trim(text[prefix.size..]) }
+
   start = text.first_bytes(prefix.size)
   if prefix.is_empty() or not start.equals_no_case_ascii(prefix) { return none }
   if prefix.chars.any(c => c == '"' or is_separator(c, separators)) { return none }
@@ -89,31 +94,31 @@ pub fn place_between(before: Str, after: Str, separators: Separators) -> Place {
 }
 
 // Returns an entry as it would have to be typed.
-pub fn written(entry: Str, separators: Separators) -> Text {
-  claim chars_of(result) == spelled(chars_of(entry), separators)
+pub fn written(entry: Str, separators: Separators, prefix: Str = "") -> Text {
+  claim chars_of(result) == spelled(entry, separators, prefix)
   claim if result != entry { result.ends_with(`"`) } by { last_quote_is_last_byte(result) }
 
-  chars = written_chars(entry.char_list(), separators)
+  chars = written_chars(entry, separators, prefix)
   text = Text.from_chars(chars)
   proof chars_survive(text, chars)
   text
 }
 
 // Returns text that splits into these entries. It uses the first separator, or else line breaks.
-pub fn joined(entries: [Text], separators: Separators) -> Text {
-  claim chars_of(result) == listed(entries, separators)
+pub fn joined(entries: [Text], separators: Separators, prefix: Str = "") -> Text {
+  claim chars_of(result) == listed(entries, separators, prefix)
 
   separator = separators.first() else '\n'
   var chars = List<Char>()
   for at, entry in entries {
-    invariant chars == listed(entries[..at], separators)
+    invariant chars == listed(entries[..at], separators, prefix)
 
     if at > 0 {
       chars.push(separator)
       if not separator.is_space() { chars.push(' ') }
     }
 
-    chars.extend(written_chars(entry.char_list(), separators))
+    chars.extend(written_chars(entry, separators, prefix))
   }
 
   text = Text.from_chars(chars)
@@ -250,10 +255,14 @@ fn unquoted(piece: [Char]) -> List<Char>? {
 }
 
 // Quotes are only added where they're needed, so that other programs can read a copied address.
-fn written_chars(entry: [Char], separators: Separators) -> List<Char> {
-  claim result == spelled(entry, separators)
+fn written_chars(text: Str, separators: Separators, prefix: Str) -> List<Char> {
+  claim result == spelled(text, separators, prefix)
 
-  if reads_as_itself(entry, separators) { return copy entry }
+  entry = text.char_list()
+  if reads_as_itself(entry, separators) and after_prefix(text, separators, prefix) is none {
+    return entry
+  }
+
   var chars: List<Char> = ['"']
   for at, c in entry {
     invariant chars == ['"'] + doubled(entry[..at])

@@ -67,7 +67,7 @@ test "text that's being typed keeps its unfinished entry as it was written" {
 
 fn shown_in(text: Str, prefix: Str, separators: Str = ",") -> List<Text> {
   entries_in(text, separators.char_list())
-    .map(entry => copy without_prefix(entry, prefix, separators.char_list()))
+    .map(entry => copy without_prefix(entry, separators.char_list(), prefix))
 }
 
 test "a prefix is dropped once, from the start, with the spaces after it" {
@@ -135,6 +135,13 @@ test "an entry is only quoted if it would be misread" {
   expect written(" a", [',']) == `" a"`
   expect written(`"a"`, [',']) == `"""a"""`
   expect written(`say "hi`, [',']) == `"say ""hi"`
+}
+
+test "an entry that starts with the prefix is only quoted if it would lose it" {
+  plain = each("a#", "#", `#a "b, "c" d`)
+  expect written(plain, [','], "#") == plain
+  expect written("#a", [','], "#") == `"#a"`
+  expect joined(["TO:a", "b"], [','], "to:") == `"TO:a", b`
 }
 
 test "entries are joined by the first separator, or by line breaks" {

@@ -25,6 +25,9 @@ pub data Options {
   // Entries with the same key are duplicates. Pass `exact` to tell "Rust" from "rust". It isn't
   // asked about entries that a stray quote has run together.
   key_of: fn(Str) -> Text = default_key,
+  // This is dropped from the start of each typed or pasted entry, as "#" or "mailto:" might be. It
+  // never matches if it's empty, or has a quote or a separator.
+  prefix: Text = "",
 }
 
 // The default `key_of`, which ignores case, spaces at either end, how an accent was typed, and
@@ -90,6 +93,7 @@ pub type Field {
   separators: Separators,
   limit: Size?,
   key_of: fn(Str) -> Text,
+  prefix: Text,
   row: Row = Row.new(),
   gap: Size = 0,
   typed: Draft = Draft {},
@@ -107,7 +111,10 @@ pub type Field {
   }
 
   claim every pub method {
-    @separators == old @separators and @limit == old @limit and identical(@key_of, old @key_of)
+    @separators == old @separators
+      and @limit == old @limit
+      and identical(@key_of, old @key_of)
+      and @prefix == old @prefix
   }
 
 pub fn Field.new(options: Options = Options {}) -> Field fails QuoteAsSeparator {
@@ -121,7 +128,7 @@ pub fn Field.new(options: Options = Options {}) -> Field fails QuoteAsSeparator 
   }
 
   separators = Separators.of(options.separators.char_list()) else fail QuoteAsSeparator {}
-  Field { separators, limit: options.limit, key_of: options.key_of }
+  Field { separators, limit: options.limit, key_of: options.key_of, prefix: options.prefix }
 }
 
 // How many chips there are, including those with a problem.
@@ -378,19 +385,24 @@ pub fn Field.submit(edit self, check: fn(Str) -> Text?) -> List<Text> fails Unre
   @row.tags.map(tag => tag.text)
 }
 
-// Adds chips at the caret, such as saved entries. They're checked, but aren't split or trimmed.
-// Empty ones are skipped, and the draft is left alone.
+// Adds chips at the caret, such as saved entries. They're checked, but aren't split or trimmed, and
+// keep any prefix. Empty ones are skipped, and the draft is left alone.
 pub fn Field.add(edit self, entries: [Text], check: fn(Str) -> Text?) {
-  claim @took(old self, entries.filter(text => text.size > 0).map(text => Entry { text }))
+  claim @took(old self, entries
+    .filter(text => text.size > 0)
+    .map(text => Entry { text, is_literal: true }))
   claim @typed == old @typed and @corrects_same_as(old self)
   claim if (old self).obeys(check) { @obeys(check) }
 
   @begin_input()
-  @add_entries(entries.filter(text => not text.is_empty()).map(text => Entry { text }), check)
+  @add_entries(
+    entries.filter(text => not text.is_empty()).map(text => Entry { text, is_literal: true }),
+    check,
+  )
 }
 
 // Finishes the draft with this entry in place of the one that the caret is in, as when the user
-// picks a suggestion. The entry is checked, but isn't split or trimmed.
+// picks a suggestion. The entry is checked, but isn't split or trimmed, and keeps any prefix.
 pub fn Field.complete(edit self, entry: Str, check: fn(Str) -> Text?) {
   spec entries = syntax.entries_in((old @typed).text(), old @separators)
   claim @took(old self, (old self).with_suggestion(entries, entry))
@@ -528,11 +540,11 @@ pub fn Field.reopen(edit self, at: Size, check: fn(Str) -> Text?) {
   // The draft reads back as the chip's own entry.
   claim if (old self).is_valid()
       and syntax.entries_in(@typed.text(), @separators) returns read_back {
-    are_just(read_back, (old @row.tags)[at], @separators)
+    are_just(read_back, (old @row.tags)[at], @separators, @prefix)
   } by {
     spec tag = (old @row.tags)[at]
     if tag.flaw != :open_quote {
-      syntax.written_reads_back(tag.text, @separators)
+      syntax.written_reads_back(tag.text, @separators, @prefix)
     } else if syntax.is_run_together(tag.text, @separators) {
       syntax.run_together_reads_back(@typed.text(), @separators)
     } else {
@@ -543,7 +555,7 @@ pub fn Field.reopen(edit self, at: Size, check: fn(Str) -> Text?) {
   @gap = @finish_and_follow(at, check)
   original = @row.remove(@gap)
 
-  @typed = draft_of(original, @separators)
+  @typed = draft_of(original, @separators, @prefix)
   @activity = :reopened(original)
 }
 
@@ -568,11 +580,13 @@ pub fn Field.copy_all(self) -> Text { @copy_range(0, @size()) }
 pub fn Field.copy_range(self, start: Size, end: Size) -> Text {
   require start <= end <= @size()
 
-  syntax.joined(@row.tags[start..end].map(tag => tag.text), @separators)
+  syntax.joined(@row.tags[start..end].map(tag => tag.text), @separators, @prefix)
 }
 
 // The same for the selected chips. The text is empty if there are none.
-pub fn Field.copy_selection(self) -> Text { syntax.joined(@selected_entries(), @separators) }
+pub fn Field.copy_selection(self) -> Text {
+  syntax.joined(@selected_entries(), @separators, @prefix)
+}
 
 // Returns that text, and removes those chips as Delete would. With no selection, it does nothing.
 pub fn Field.cut_selection(edit self) -> Text {
@@ -723,7 +737,10 @@ fn Field.completed_entries(self, suggestion: Str) -> List<Entry> {
     if @still_hides_entries(entries[at].text) { at += 1 } else { _ = entries.remove(at) }
   }
 
-  if not suggestion.is_empty() { entries.insert(at, Entry { text: suggestion }) }
+  if not suggestion.is_empty() {
+    entries.insert(at, Entry { text: suggestion, is_literal: true })
+  }
+
   entries
 }
 
@@ -850,30 +867,30 @@ fn Field.add_tags(edit self, tags: [Tag]) {
 // The app's functions expect one entry. Given text that hides several, they might judge it by one
 // of them, and so accept or drop the rest unseen.
 fn Field.tag_of(self, entry: Entry, check: fn(Str) -> Text?) -> Tag {
-  claim result.key == identity(entry.text, @separators, @key_of)
-  claim is_tag_of(result, entry, @separators)
+  claim result.key == identity(result.text, @separators, @key_of)
+  claim is_tag_of(result, entry, @separators, @prefix)
 
-  text = entry.text
+  text = syntax.without_prefix(entry, @separators, @prefix)
   if syntax.hides_entries(text, @separators) {
     return Tag { text, key: :verbatim(text), flaw: :open_quote }
   }
 
-  Tag { text, key: :keyed(@key_of(text)), flaw: flaw_of(entry, check) }
-}
-
-fn flaw_of(entry: Entry, check: fn(Str) -> Text?) -> Problem? {
-  if entry.has_open_quote { :open_quote } else { row.flaw_by(check, entry.text) }
+  Tag {
+    text,
+    key: :keyed(@key_of(text)),
+    flaw: if entry.has_open_quote { :open_quote } else { row.flaw_by(check, text) },
+  }
 }
 
 // If the entry needs quotes, the caret starts inside them, so that typing extends the entry. An
 // open quote comes back as it was written, so that closing or deleting it frees what it swallowed.
-fn draft_of(tag: Tag, separators: Separators) -> Draft {
+fn draft_of(tag: Tag, separators: Separators, prefix: Str) -> Draft {
   claim if tag.flaw == :open_quote { result.before == tag.text and result.after == "" }
   claim if tag.flaw != :open_quote {
-    result.before + result.after == syntax.written(tag.text, separators)
+    result.before + result.after == syntax.written(tag.text, separators, prefix)
   }
 
-  written = syntax.written(tag.text, separators)
+  written = syntax.written(tag.text, separators, prefix)
   if tag.flaw == :open_quote or written == tag.text { return Draft { before: tag.text } }
   Draft { before: written.trim_suffix(`"`), after: `"` }
 }
@@ -897,7 +914,7 @@ spec fn Field.tags_with_reopened(self) -> [Tag] {
 spec fn Field.with_suggestion(self, entries: [Entry], suggestion: Text) -> [Entry] {
   at = syntax.ended_count(@typed.before, @separators)
   (earlier, later) = (entries.first_items(at), entries.last_items(max(entries.size - at, 0)))
-  suggested = if suggestion.size > 0 { [Entry { text: suggestion }] } else { [] }
+  suggested = if suggestion.size > 0 { [Entry { text: suggestion, is_literal: true }] } else { [] }
   if later.size == 0 or not syntax.is_in_entry(@typed.before, @typed.after, @separators) {
     return earlier + suggested + later
   }
@@ -928,16 +945,27 @@ spec fn Field.takes(self, entries: [Entry], tags: [Tag], pointers: Set<Identity>
 }
 
 spec fn Field.slot(self) -> Slot {
-  Slot { tags: @row.tags, gap: @gap, separators: @separators, key_of: @key_of }
+  Slot { tags: @row.tags, gap: @gap, separators: @separators, key_of: @key_of, prefix: @prefix }
 }
 
 spec fn Field.is_kept_in(self, tags: [Tag]) -> Bool { is_kept_in(@row.tags, @gap, tags) }
 
 // All that decides what becomes of an entry. Most calls change other parts of the field before they
 // finish the draft, and leaving those out keeps their proofs quick.
-spec data Slot { tags: List<Tag>, gap: Size, separators: Separators, key_of: fn(Str) -> Text }
+spec data Slot {
+  tags: List<Tag>,
+  gap: Size,
+  separators: Separators,
+  key_of: fn(Str) -> Text,
+  prefix: Text,
+}
 
-spec fn Slot.identity(self, text: Text) -> Identity { identity(text, @separators, @key_of) }
+// An entry is shown, and compared, without its prefix.
+spec fn Slot.shown(self, entry: Entry) -> Str { syntax.shown(entry, @separators, @prefix) }
+
+spec fn Slot.identity(self, entry: Entry) -> Identity {
+  identity(@shown(entry), @separators, @key_of)
+}
 
 // If these entries go in at the caret, they may leave these tags, and pointers to these keys.
 spec fn Slot.takes(self, entries: [Entry], tags: [Tag], pointers: Set<Identity>) -> Bool {
@@ -966,7 +994,7 @@ spec fn is_kept_in(earlier: [Tag], gap: Size, tags: [Tag]) -> Bool {
 spec fn Slot.loses_none_of(self, entries: [Entry], tags: [Tag], pointers: Set<Identity>) -> Bool {
   every entry in entries {
     any tag in tags {
-      tag.key == @identity(entry.text) and (tag.text == entry.text or pointers.has(tag.key))
+      tag.key == @identity(entry) and (tag.text == @shown(entry) or pointers.has(tag.key))
     }
   }
 }
@@ -978,7 +1006,7 @@ spec fn Slot.drops_only_duplicates(self, entries: [Entry], tags: [Tag]) -> Bool 
   if not are_sound(@tags, @separators, @key_of) { return true }
   every entry in entries {
     any tag in tags {
-      tag.text == entry.text or @may_stand_for(tag.text, entry.text)
+      tag.text == @shown(entry) or @may_stand_for(tag.text, @shown(entry))
     }
   }
 }
@@ -991,7 +1019,7 @@ spec fn Slot.may_stand_for(self, kept: Str, dropped: Str) -> Bool {
 
 spec fn Slot.adds_only(self, entries: [Entry], tags: [Tag]) -> Bool {
   every tag in tags {
-    @tags.has(tag) or any entry in entries { is_tag_of(tag, entry, @separators) }
+    @tags.has(tag) or any entry in entries { is_tag_of(tag, entry, @separators, @prefix) }
   }
 }
 
@@ -999,40 +1027,41 @@ spec fn Slot.adds_only(self, entries: [Entry], tags: [Tag]) -> Bool {
 spec fn Slot.keeps_order_of(self, entries: [Entry], tags: [Tag]) -> Bool {
   if any at in 0..entries.size { @is_duplicate(entries, at) } { return true }
   tags.size == @tags.size + entries.size and every at, entry in entries {
-    tags.get(@gap + at) is some(tag) and is_tag_of(tag, entry, @separators)
+    tags.get(@gap + at) is some(tag) and is_tag_of(tag, entry, @separators, @prefix)
   }
 }
 
-spec fn is_tag_of(tag: Tag, entry: Entry, separators: Separators) -> Bool {
-  is_open = entry.has_open_quote or syntax.is_run_together(entry.text, separators)
-  tag.text == entry.text and (tag.flaw == :open_quote) == is_open
+spec fn is_tag_of(tag: Tag, entry: Entry, separators: Separators, prefix: Str) -> Bool {
+  text = syntax.shown(entry, separators, prefix)
+  is_open = entry.has_open_quote or syntax.is_run_together(text, separators)
+  tag.text == text and (tag.flaw == :open_quote) == is_open
 }
 
 spec fn Slot.are_tags_of(self, tags: [Tag], entries: [Entry]) -> Bool {
   tags.size == entries.size and every at, entry in entries {
-    is_tag_of(tags[at], entry, @separators) and tags[at].key == @identity(entry.text)
+    is_tag_of(tags[at], entry, @separators, @prefix) and tags[at].key == @identity(entry)
   }
 }
 
-spec fn are_just(entries: [Entry], tag: Tag, separators: Separators) -> Bool {
-  entries.size == 1 and is_tag_of(tag, entries[0], separators)
+spec fn are_just(entries: [Entry], tag: Tag, separators: Separators, prefix: Str) -> Bool {
+  entries.size == 1 and is_tag_of(tag, entries[0], separators, prefix)
 }
 
 // Each entry that's a duplicate points to its chip, and no other chip is pointed to.
 spec fn Slot.points_to_duplicates(self, entries: [Entry], pointers: Set<Identity>) -> Bool {
   (every at, entry in entries {
-    if @is_duplicate(entries, at) { pointers.has(@identity(entry.text)) }
+    if @is_duplicate(entries, at) { pointers.has(@identity(entry)) }
   })
     and every key in pointers {
-      any at, entry in entries { @identity(entry.text) == key and @is_duplicate(entries, at) }
+      any at, entry in entries { @identity(entry) == key and @is_duplicate(entries, at) }
     }
 }
 
 // This entry has the key of a chip, or of an entry before it.
 spec fn Slot.is_duplicate(self, entries: [Entry], at: Size) -> Bool {
   entry = entries.get(at) else return false
-  row.has_key(@tags, @identity(entry.text))
-    or any before in 0..at { @identity(entries[before].text) == @identity(entry.text) }
+  row.has_key(@tags, @identity(entry))
+    or any before in 0..at { @identity(entries[before]) == @identity(entry) }
 }
 
 // The entries of the chips that show as armed, or of those that don't.
@@ -1162,6 +1191,7 @@ internal spec fn Field.has_options(self, options: Options) -> Bool {
   @separators == options.separators.chars.remaining()
     and @limit == options.limit
     and identical(@key_of, options.key_of)
+    and @prefix == options.prefix
 }
 
 // This holds of a new field, and each call keeps it so.

@@ -2,7 +2,7 @@
 // is written reads back, and that splitting drops no content.
 part of syntax
 
-spec data Found { chars: List<Char>, has_open_quote: Bool }
+spec data Found { chars: List<Char>, has_open_quote: Bool, is_literal: Bool = false }
 spec data State { entries: List<Found>, piece: List<Char>, mode: Mode }
 
 spec fn ready(entries: [Found]) -> State { State { entries, piece: [], mode: :word_start } }
@@ -21,7 +21,8 @@ spec fn scanned(state: State, chars: [Char], separators: Separators) -> State {
 spec fn ended(state: State) -> [Found] {
   chars = meaning(trimmed(state.piece))
   if chars.size == 0 { return state.entries }
-  state.entries + [Found { chars, has_open_quote: state.mode == :in_quotes }]
+  is_literal = is_quoted(trimmed(state.piece))
+  state.entries + [Found { chars, has_open_quote: state.mode == :in_quotes, is_literal }]
 }
 
 spec fn trimmed(chars: [Char]) -> [Char] {
@@ -73,8 +74,36 @@ spec fn needs_no_quotes(entry: [Char], separators: Separators) -> Bool {
     and not is_quoted(entry)
 }
 
-spec fn spelled(entry: [Char], separators: Separators) -> [Char] {
-  if needs_no_quotes(entry, separators) { entry } else { ['"'] + doubled(entry) + ['"'] }
+// Text that was typed like this, outside quotes, starts with a prefix that can match. It has more
+// than that, and hides no entries.
+spec fn loses_prefix(text: Str, separators: Separators, prefix: Str) -> Bool {
+  opaque
+
+  prefix.size > 0
+    and (every c in chars_of(prefix) { c != '"' and not is_separator(c, separators) })
+    and text.is_boundary(prefix.size)
+    and text[..prefix.size].equals_no_case_ascii(prefix)
+    and unicode.trim(text[prefix.size..]).size > 0
+    and not is_run_together(text, separators)
+}
+
+// The text of an entry's chip.
+pub spec fn shown(entry: Entry, separators: Separators, prefix: Str) -> Str {
+  opaque
+
+  is_dropped = not entry.is_literal
+    and not entry.has_open_quote
+    and loses_prefix(entry.text, separators, prefix)
+  if is_dropped { unicode.trim(entry.text[prefix.size..]) } else { entry.text }
+}
+
+spec fn is_written_bare(text: Str, separators: Separators, prefix: Str) -> Bool {
+  needs_no_quotes(chars_of(text), separators) and not loses_prefix(text, separators, prefix)
+}
+
+spec fn spelled(text: Str, separators: Separators, prefix: Str) -> [Char] {
+  entry = chars_of(text)
+  if is_written_bare(text, separators, prefix) { entry } else { ['"'] + doubled(entry) + ['"'] }
 }
 
 spec fn joiner(separators: Separators) -> [Char] {
@@ -82,17 +111,21 @@ spec fn joiner(separators: Separators) -> [Char] {
   if separator.is_space() { [separator] } else { [separator, ' '] }
 }
 
-spec fn listed(entries: [Text], separators: Separators) -> [Char] {
+spec fn listed(entries: [Text], separators: Separators, prefix: Str) -> [Char] {
   if entries.size == 0 { return [] }
-  last = spelled(chars_of(entries[entries.size - 1]), separators)
+  last = spelled(entries[entries.size - 1], separators, prefix)
   if entries.size == 1 { return last }
-  listed(entries[..entries.size - 1], separators) + joiner(separators) + last
+  listed(entries[..entries.size - 1], separators, prefix) + joiner(separators) + last
 }
 
 spec fn chars_of(text: Str) -> [Char] { text.chars.remaining() }
 
 spec fn found(entries: [Entry]) -> [Found] {
-  entries.map(entry => Found { chars: chars_of(entry.text), has_open_quote: entry.has_open_quote })
+  entries.map(entry => Found {
+    chars: chars_of(entry.text),
+    has_open_quote: entry.has_open_quote,
+    is_literal: entry.is_literal,
+  })
 }
 
 spec fn Reader.state(self) -> State {
@@ -139,14 +172,20 @@ proof fn undoubling_undoes(entry: [Char]) {
   claim undoubled(doubled(entry)) == Undoubled { chars: entry, pairing: :paired }
 }
 
-proof fn entry_reads_back(earlier: [Found], entry: [Char], separators: Separators) {
-  require entry.size > 0
+spec fn as_found(text: Str, separators: Separators, prefix: Str) -> Found {
+  is_literal = not is_written_bare(text, separators, prefix)
+  Found { chars: chars_of(text), has_open_quote: false, is_literal }
+}
 
-  spec state = scanned(ready(earlier), spelled(entry, separators), separators)
+proof fn entry_reads_back(earlier: [Found], text: Text, separators: Separators, prefix: Str) {
+  require text.size > 0
+
+  spec state = scanned(ready(earlier), spelled(text, separators, prefix), separators)
   claim state.mode != :in_quotes
-  claim ended(state) == earlier + [Found { chars: entry, has_open_quote: false }]
+  claim ended(state) == earlier + [as_found(text, separators, prefix)]
 
-  if needs_no_quotes(entry, separators) {
+  spec entry = chars_of(text)
+  if is_written_bare(text, separators, prefix) {
     earlier_entries_stay(earlier, entry, separators)
   } else {
     quotes_hide_separators(earlier, entry, separators)
@@ -159,39 +198,45 @@ proof fn joiner_ends_entry(state: State, separators: Separators) {
   claim scanned(state, joiner(separators), separators) == ready(ended(state))
 }
 
-spec fn as_found(entries: [Text]) -> [Found] {
-  entries.map(entry => Found { chars: chars_of(entry), has_open_quote: false })
+spec fn all_found(entries: [Text], separators: Separators, prefix: Str) -> [Found] {
+  entries.map(entry => as_found(entry, separators, prefix))
 }
 
-proof fn list_reads_back(entries: [Text], separators: Separators) {
+proof fn list_reads_back(entries: [Text], separators: Separators, prefix: Str) {
   require every entry in entries { entry.size > 0 }
 
-  spec state = scanned(ready([]), listed(entries, separators), separators)
-  claim state.mode != :in_quotes and ended(state) == as_found(entries)
+  spec state = scanned(ready([]), listed(entries, separators, prefix), separators)
+  claim state.mode != :in_quotes and ended(state) == all_found(entries, separators, prefix)
 
   if entries.size > 0 {
     spec earlier = entries[..entries.size - 1]
-    spec last = chars_of(entries[entries.size - 1])
-    entry_reads_back(as_found(earlier), last, separators)
+    spec last = entries[entries.size - 1]
+    entry_reads_back(all_found(earlier, separators, prefix), last, separators, prefix)
     if entries.size > 1 {
-      spec start = listed(earlier, separators)
-      list_reads_back(earlier, separators)
+      spec start = listed(earlier, separators, prefix)
+      list_reads_back(earlier, separators, prefix)
       joiner_ends_entry(scanned(ready([]), start, separators), separators)
-      scans_in_parts(ready([]), start + joiner(separators), spelled(last, separators), separators)
+      scans_in_parts(
+        ready([]),
+        start + joiner(separators),
+        spelled(last, separators, prefix),
+        separators,
+      )
     }
   }
 }
 
 // Copying entries and splitting the copy gives the same entries, in the same order.
-pub fn reads_back(entries: [Text], separators: Separators) -> List<Entry> {
+pub fn reads_back(entries: [Text], separators: Separators, prefix: Str) -> List<Entry> {
   proved require every entry in entries { entry.size > 0 }
 
-  claim result == entries_in(joined(entries, separators), separators)
+  claim result == entries_in(joined(entries, separators, prefix), separators)
   claim result.size == entries.size
   claim every at, entry in result { entry.text == entries[at] and not entry.has_open_quote }
+  claim every at, entry in result { shown(entry, separators, prefix) == entries[at] }
 
-  read_back = entries_in(joined(entries, separators), separators)
-  proof list_reads_back(entries, separators)
+  read_back = entries_in(joined(entries, separators, prefix), separators)
+  proof list_reads_back(entries, separators, prefix)
   prove every at in 0..entries.size {
     read_back[at].text == entries[at] and not read_back[at].has_open_quote
   } by {
@@ -379,13 +424,14 @@ proof fn last_quote_is_last_byte(text: Text) {
   unicode.utf8_round_trips_text(text)
 }
 
-pub proof fn written_reads_back(text: Text, separators: Separators) {
+pub proof fn written_reads_back(text: Text, separators: Separators, prefix: Str) {
   require text.size > 0
 
-  spec entries = entries_in(written(text, separators), separators)
+  spec entries = entries_in(written(text, separators, prefix), separators)
   claim entries.size == 1 and entries[0].text == text and not entries[0].has_open_quote
+  claim shown(entries[0], separators, prefix) == text
 
-  entry_reads_back([], chars_of(text), separators)
+  entry_reads_back([], text, separators, prefix)
   chars_decide(entries[0].text, text)
 }
 

@@ -9,7 +9,7 @@ internal proof fn chip_comes_back(
   check: fn(Str) -> Text?,
 ) {
   require earlier.activity is :reopened(original)
-    and are_just(entries, original, earlier.separators)
+    and are_just(entries, original, earlier.separators, earlier.prefix)
     and not row.has_key(earlier.row.tags, original.key)
   require earlier.takes(entries, later.row.tags, later.repeated_keys)
   require earlier.is_valid(), later.is_valid()
@@ -21,8 +21,10 @@ internal proof fn chip_comes_back(
 
 // Texts only have the same identity if they're the same, or one may stand for the other.
 proof fn only_duplicates_are_dropped(slot: Slot, entries: [Entry], tags: [Tag]) {
-  require every entry in entries { row.has_key(tags, slot.identity(entry.text)) }
-  require every tag in tags { slot.tags.has(tag) or tag.key == slot.identity(tag.text) }
+  require every entry in entries { row.has_key(tags, slot.identity(entry)) }
+  require every tag in tags {
+    slot.tags.has(tag) or tag.key == identity(tag.text, slot.separators, slot.key_of)
+  }
 
   claim slot.drops_only_duplicates(entries, tags)
 }

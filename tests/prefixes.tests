@@ -1,0 +1,95 @@
+// A field's prefix is dropped from what's typed or pasted.
+import tagfield { Chip, Field, Options }
+import ./helpers { after, no_digits, pasted, picture }
+
+const hash = Options { prefix: "#" }
+
+test "a paste drops the prefix from the start of each entry, with the spaces after it" {
+  expect picture(pasted("#rust, go,  # web dev, c#", hash)) == "[rust][go][web dev][c#]|"
+}
+
+test "the draft shows the prefix until the entry is finished" {
+  var field = Field.new(hash)
+  field.type_text("#ru", no_digits)
+  expect picture(field) == "#ru|"
+  field.type_text("st,", no_digits)
+  expect picture(field) == "[rust]|"
+  field.type_text("#RUST", no_digits)
+  expect after(edit field, [:enter]) == "[rust]*|"
+}
+
+fn no_colon(entry: Str) -> Text? {
+  if entry.has(':') { "has a colon" } else { none }
+}
+
+test "the check and the rule for duplicates see an entry without its prefix" {
+  var field = Field.new(Options { prefix: "mailto:" })
+  field.paste("MAILTO:ann@x.org, mailto:bo@x.org, ann@x.org", no_colon)
+  expect picture(field) == "[ann@x.org]*[bo@x.org]|"
+  expect field.submit(no_colon) == ["ann@x.org", "bo@x.org"]
+}
+
+test "the prefix matches in either case, even if duplicates don't" {
+  options = Options { prefix: "to:", key_of: tagfield.exact }
+  expect picture(pasted("TO:a, to:A, To:a", options)) == "[a]*[A]|"
+}
+
+test "a paste after a typed prefix is only a fragment" {
+  var field = Field.new(hash)
+  field.type_text("#", no_digits)
+  field.paste("rust", no_digits)
+  expect picture(field) == "#rust|"
+  expect field.submit(no_digits) == ["rust"]
+}
+
+test "a duplicate with the prefix uses none of the limit" {
+  expect pasted("#a, a, #b, #c", Options { ..hash, limit: 2 }).chips() == [
+    Chip { text: "a", is_repeated: true },
+    Chip { text: "b" },
+    Chip { text: "c", problem: :over_limit(2) },
+  ]
+}
+
+test "a corrected chip loses the prefix too" {
+  var field = pasted("a, b", hash)
+  field.reopen(0, no_digits)
+  expect after(edit field, [:home, :char('#'), :char('x'), :enter]) == "[xa]|[b]"
+}
+
+test "an entry that's marked for an open quote keeps the prefix" {
+  expect pasted(`#a, #b "c, #d`, hash).chips()
+    == [Chip { text: "a" }, Chip { text: `#b "c, #d`, problem: :open_quote }]
+}
+
+test "by default there's no prefix" {
+  field = pasted("#a, a, mailto:b")
+  expect picture(field) == "[#a][a][mailto:b]|" and field.copy_all() == "#a, a, mailto:b"
+}
+
+test "saved entries and suggestions keep the prefix, but the draft's other entries don't" {
+  var field = pasted(`"#a, #b, #c`, hash)
+  field.reopen(0, no_digits)
+  expect after(edit field, [:home, :delete, :right, :right, :right]) == "#a,| #b, #c"
+  field.complete("#bob", no_digits)
+  field.add(["#a", "# d"], no_digits)
+  expect picture(field) == "[a][#bob][c][#a][# d]|"
+}
+
+test "a chip that starts with the prefix is copied or cut in quotes, so that it pastes back" {
+  var field = pasted(`a, ##a, "#b", #, #"c"`, hash)
+  expect picture(field) == `[a][#a][#b][#]["c"]|`
+  text = field.copy_all()
+  expect text == `a, "#a", "#b", #, """c"""`
+  expect pasted(text, hash).chips() == field.chips()
+  field.select_all(no_digits)
+  expect field.cut_selection() == text
+}
+
+test "it reopens in quotes too, and only loses the prefix if they're deleted" {
+  var field = pasted("##a", hash)
+  field.reopen(0, no_digits)
+  expect picture(field) == `"#a|"`
+  expect after(edit field, [:enter]) == "[#a]|"
+  expect after(edit field, [:backspace, :enter, :char('b'), :enter]) == "[#ab]|"
+  expect after(edit field, [:backspace, :enter, :delete, :home, :delete, :enter]) == "[ab]|"
+}

@@ -1,6 +1,6 @@
 // Compares every call of the field with a slow, plain model over long random sessions. The model
-// shares no code with the package. Each session draws its separators, its limit and its rule for
-// duplicates, and its check changes its mind along the way.
+// shares no code with the package. Each session draws its separators, its limit, its prefix and its
+// rule for duplicates, and its check changes its mind along the way.
 import random { Rng }
 import tagfield { Caret, Chip, Field, Key, Move, Options, Problem, Unresolved }
 import unicode
@@ -73,6 +73,7 @@ data Model {
   separators: Text,
   limit: Size?,
   key_of: fn(Str) -> Text,
+  prefix: Text,
   banned: Char = '1',
   left: List<Cell> = [],
   right: List<Cell> = [],
@@ -109,6 +110,16 @@ fn Model.hides_entries(self, text: Str) -> Bool {
   cut.is_open
 }
 
+// What a piece with no open quote means, once it has lost any prefix.
+fn Model.entry_of(self, piece: Str) -> Text {
+  text = unicode.trim(piece)
+  stops = "\"{@separators}{line_breaks}".char_list()
+  can_match = @prefix != "" and not @prefix.chars.any(c => stops.has(c))
+  has_prefix = text.lower_ascii().starts_with(@prefix.lower_ascii()) and text.size > @prefix.size
+  if not can_match or not has_prefix or @hides_entries(text) { return meaning(piece) }
+  without_leading_spaces(text[@prefix.size..])
+}
+
 fn Model.checked(self, text: Str) -> Cell {
   if @hides_entries(text) { return Cell { text, problem: :open_quote } }
   Cell { text, problem: @check(text).map(reason => Problem.invalid(reason)) }
@@ -134,7 +145,7 @@ fn Model.write(edit self, text: Str) -> Bool {
     @before = without_leading_spaces(@before)
     cut = cut_entry(@before, @separators)
     @before = cut.rest else return has_ended
-    entry = meaning(cut.piece)
+    entry = @entry_of(cut.piece)
     if entry.is_empty() { continue }
     @place(@checked(entry))
     (has_ended, @original) = (true, none)
@@ -147,7 +158,7 @@ fn Model.finish(edit self) {
   if cut_entry(@before, @separators).is_open {
     @place(Cell { text, problem: :open_quote })
   } else if text != "" {
-    @place(@checked(text))
+    @place(@checked(@entry_of(@before)))
   }
 
   (@before, @original) = ("", none)
@@ -172,7 +183,7 @@ fn Model.drop(edit self, text: Str) {
 }
 
 fn Model.is_plain(self, text: Str) -> Bool {
-  cut_entry(text, @separators) == Cut { piece: text } and meaning(text) == text
+  cut_entry(text, @separators) == Cut { piece: text } and @entry_of(text) == text
 }
 
 fn Model.joined(self, cells: [Cell]) -> Text {
@@ -576,11 +587,12 @@ fn expect_same(field: Field, model: Model) {
 }
 
 // Returns a new field, and its model.
-fn new_pair(edit dice: Dice) -> (Field, Model) {
+fn new_pair(edit dice: Dice, has_prefix: Bool) -> (Field, Model) {
   separators = separator_sets[dice.below(separator_sets.size)]
   limit: Size? = if dice.below(3) == 0 { none } else { dice.below(6) }
-  options = Options { separators, limit }
-  model = Model { separators, limit, key_of: folded }
+  prefix = if has_prefix { "{dice.character()}{dice.text(1)}" } else { "" }
+  options = Options { separators, limit, prefix }
+  model = Model { separators, limit, key_of: folded, prefix }
   match dice.below(4) {
     0 => (
       Field.new(Options { ..options, key_of: tagfield.exact }),
@@ -599,7 +611,7 @@ test "a field agrees with the model" (seed: u64) {
   alphabet = alphabets[each(0..alphabets.size)].char_list()
   uses_only_keyboard = each(true, false)
   var dice = Dice { rng: random.new(seed), alphabet }
-  var (field, model) = new_pair(edit dice)
+  var (field, model) = new_pair(edit dice, has_prefix: each(false, true))
   for _ in 0..300 {
     match if uses_only_keyboard { 0 } else { dice.below(8) } {
       5 | 6 => use_mouse(edit field, edit model, edit dice)

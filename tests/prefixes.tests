@@ -93,3 +93,32 @@ test "it reopens in quotes too, and only loses the prefix if they're deleted" {
   expect after(edit field, [:backspace, :enter, :char('b'), :enter]) == "[#ab]|"
   expect after(edit field, [:backspace, :enter, :delete, :home, :delete, :enter]) == "[ab]|"
 }
+
+// Every text of up to six characters, from one character of each kind.
+fn small_texts() -> List<Text> {
+  var texts = List<Text>(), longest: List<Text> = [""]
+  for _ in 0..6 {
+    longest = longest.flat_map(text => ["#", "a", ",", " ", `"`].map(end => "{text}{end}"))
+    texts.extend(longest)
+  }
+
+  texts
+}
+
+fn entries_of(field: Field) -> List<Text> { field.chips().map(chip => chip.text) }
+
+test "every small entry, pasted or saved, survives a copy and an unchanged correction" {
+  is_saved = each(false, true)
+  for text in small_texts() {
+    var field = Field.new(hash)
+    if is_saved { field.add([text], no_digits) } else { field.paste(text, no_digits) }
+    field.finish(no_digits)
+    expect entries_of(pasted(field.copy_all(), hash)) == entries_of(field)
+    chips = field.chips()
+    for at in 0..chips.size {
+      field.reopen(at, no_digits)
+      field.finish(no_digits)
+      expect field.chips() == chips
+    }
+  }
+}

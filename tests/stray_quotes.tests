@@ -80,6 +80,23 @@ test "the entries that a quote swallowed only have their own text as a duplicate
   expect picture(field) == "[{swallowed}]!*[al@x]|"
 }
 
+test "wherever a quote slips, a prefix changes no cut and no mark, and the chips paste back" {
+  options = Options { prefix: "to:" }
+  for list in lists_of(["to:a@x", "to: b@x", "to:c@x"], each(", ", ",to:", "\nto: ")) {
+    for slip in slips_in(list) {
+      (field, plain) = (pasted(slip, options), pasted(slip).chips())
+      expect field.size() == plain.size
+      for at, chip in field.chips() {
+        expect chip.problem == plain[at].problem and plain[at].text.ends_with(chip.text)
+        expect chip.problem is none or chip.text == plain[at].text
+      }
+
+      expect pasted(field.copy_all(), options).chips().map(chip => chip.text)
+        == field.chips().map(chip => chip.text)
+    }
+  }
+}
+
 test "wherever a quote slips, every address can still be seen, even in a copy" {
   addresses = each<[Text; 3]>(["a@x", "b@x", "a@x"], ["a@x", "b@x", "b@x"], ["a@x", "a@x", "b@x"])
   for list in lists_of(addresses, each(", ", "\n")) {

@@ -35,7 +35,8 @@ fn check_address(entry: Str) -> Text? {
 }
 
 fn App.new() -> App {
-  App { field: Field.new(Options { separators: ",;", limit: 4, key_of: address_key }) }
+  options = Options { separators: ",;", limit: 4, key_of: address_key, prefix: "mailto:" }
+  App { field: Field.new(options) }
 }
 
 fn field_key(key: tui.Key) -> Key? {

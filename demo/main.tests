@@ -27,6 +27,10 @@ fn sent_after(paste: Str) -> List<Text> {
   app.recipients
 }
 
+test "an address that's copied from a link is sent without its mailto:, and only once" {
+  expect sent_after("mailto:di@x.org; MAILTO:al@x.org; di@x.org") == ["di@x.org", "al@x.org"]
+}
+
 test "a spreadsheet's row of recipients isn't sent as one, or dropped as a duplicate" {
   row = "Jo <jo@x.org>\tAl <al@x.org>"
   expect sent_after(each("jo@x.org\tal@x.org", row, "al@x.org, {row}")).is_empty()

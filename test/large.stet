@@ -66,6 +66,26 @@ fn main() {
 
   timed("submit", () => (third.submit(needs_at) catch _ { return false }).size == count)
   time_selections(first)
+  time_prefixes(first)
+}
+
+fn time_prefixes(text: Str) {
+  options = Options { prefix: "mailto:" }
+  var field = Field.new(options)
+  links = text.replace(`"Doe`, `MAILTO: "Doe`)
+  timed("paste with a prefix", () => {
+    field.paste(links, any_entry)
+    field.size() == count
+  })
+
+  if field.copy_all() != text { panic("the prefixes weren't dropped") }
+
+  var saved = Field.new(options), empty = Field.new(options)
+  saved.add(List.filled_by(count, n => "mailto:user{n}@example.org"), any_entry)
+  timed("copy and paste chips that have the prefix", () => {
+    empty.paste(saved.copy_all(), any_entry)
+    empty.chips() == saved.chips()
+  })
 }
 
 fn refuses_odd(entry: Str) -> Text? {

@@ -52,6 +52,15 @@ pub fn entries_in(text: Str, separators: Separators) -> List<Entry> {
 pub fn without_prefix(entry: Entry, separators: Separators, prefix: Str) -> Str {
   claim result == shown(entry, separators, prefix)
 
+  // No entry vanishes, or loses more than its prefix and spaces.
+  claim if entry.text.size > 0 { result.size > 0 }
+  claim result == entry.text or result == unicode.trim(entry.text[prefix.size..])
+  claim result == entry.text or entry.text[..prefix.size].equals_no_case_ascii(prefix)
+
+  // Nothing is dropped from what the app gave, or from text that a stray quote has marked.
+  spec is_marked = entry.has_open_quote or is_run_together(entry.text, separators)
+  claim if prefix.is_empty() or entry.is_literal or is_marked { result == entry.text }
+
   if entry.is_literal or entry.has_open_quote { return entry.text }
   after_prefix(entry.text, separators, prefix) else entry.text
 }

@@ -375,7 +375,9 @@ pub fn Field.submit(edit self, check: fn(Str) -> Text?) -> List<Text> fails Unre
 
   @activity = :typing  // A reopened chip is about to be replaced, so it needs no new mark.
   @row.check_again(check)
+  spec slot = @slot()
   @finish(check)  // This comes last, so that the draft's entries aren't checked twice.
+  proof same_slots_take_alike(slot, checked, entries, @row.tags, @repeated_keys)
   for at, chip in @chips() {
     invariant row.flawless_count(@row.tags[..at]) == at and at <= (@limit else at)
 

@@ -80,9 +80,9 @@ spec fn loses_prefix(text: Str, separators: Separators, prefix: Str) -> Bool {
   opaque
 
   prefix.size > 0
-    and (every c in chars_of(prefix) { c != '"' and not is_separator(c, separators) })
     and text.is_boundary(prefix.size)
     and text[..prefix.size].equals_no_case_ascii(prefix)
+    and (every c in chars_of(prefix) { c != '"' and not is_separator(c, separators) })
     and unicode.trim(text[prefix.size..]).size > 0
     and not is_run_together(text, separators)
 }
@@ -365,7 +365,7 @@ proof fn open_piece_reads_back(piece: [Char], separators: Separators) {
   require is_open_piece(piece, separators)
 
   spec chars = trimmed(piece)
-  claim meaning(chars) == chars
+  claim not is_quoted(chars)
   claim ended(scanned(ready([]), chars, separators)) == [Found { chars, has_open_quote: true }]
 
   trimming_leaves_quote_open(piece, separators)
@@ -379,7 +379,7 @@ proof fn separators_end_no_open_quote(chars: [Char], separators: Separators) {
 proof fn open_entries_read_back(chars: [Char], separators: Separators) {
   claim every entry in ended(scanned(ready([]), chars, separators)) {
     if entry.has_open_quote {
-      ended(scanned(ready([]), entry.chars, separators)) == [entry]
+      not entry.is_literal and ended(scanned(ready([]), entry.chars, separators)) == [entry]
     }
   }
 

@@ -19,6 +19,19 @@ internal proof fn chip_comes_back(
   claim later.row.tags == earlier.tags_with_reopened()
 }
 
+// This is plain to see, but the search is long and unsteady if it's left to `submit`'s own proof.
+proof fn same_slots_take_alike(
+  a: Slot,
+  b: Slot,
+  entries: [Entry],
+  tags: [Tag],
+  pointers: Set<Identity>,
+) {
+  require identical(a, b), a.takes(entries, tags, pointers)
+
+  claim b.takes(entries, tags, pointers)
+}
+
 // Texts only have the same identity if they're the same, or one may stand for the other.
 proof fn only_duplicates_are_dropped(slot: Slot, entries: [Entry], tags: [Tag]) {
   require every entry in entries { row.has_key(tags, slot.identity(entry)) }

@@ -824,6 +824,8 @@ fn Field.add_entries(edit self, entries: [Entry], check: fn(Str) -> Text?) {
   var tags = List<Tag>()
   for done, entry in entries {
     invariant @slot().are_tags_of(tags, entries[..done])
+
+    // The check has judged the text that each tag shows, which has lost any prefix.
     invariant every tag in tags { is_marked_by(tag, check) }
 
     tags.push(@tag_of(entry, check))

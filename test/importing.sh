@@ -23,8 +23,8 @@ readme_block stet >src/main.stet
 readme_block text >"$scratch/expected"
 prove_and_run
 
-# This one makes every call, with a key of its own and checks that have effects. It also matches on
-# each Key, as an older app may, so it wouldn't compile if Key had another case.
+# This one makes every call, with a prefix, a key of its own and checks that have effects. It also
+# matches on each Key, as an older app may, so it wouldn't compile if Key had another case.
 cat >src/main.stet <<'STET'
 import ui/tagfield { Field, Key, Options }
 
@@ -43,7 +43,7 @@ fn announce(entry: Str) -> Text? {
 }
 
 fn main() {
-  var field = Field.new(Options { separators: ";", key_of: first_word }), checks = 0
+  var field = Field.new(Options { separators: ";", key_of: first_word, prefix: "#" }), checks = 0
   field.add(["a 1", "a 2", "b"], entry => {
     checks += 1
     if entry == "b" { "isn't allowed" } else { none }
@@ -52,7 +52,7 @@ fn main() {
   field.type_text("c", announce)
   field.move_in_draft(0)
   field.complete("d", announce)
-  field.paste("e; f", announce)
+  field.paste("e; #f", announce)
   field.move_to_gap(0, announce)
   field.arm(1, announce)
   _ = field.press(:delete, announce)

@@ -1,5 +1,10 @@
 # Notes
 
+## Open questions
+- Does "apps keep working" cover one that takes `Options` apart by a pattern with no `..`? The prefix
+  is a new field of `Options`, since the ticket counts it among the options, so such a pattern needs
+  `..` added before it compiles. An app that builds `Options` or reads its fields needs no change.
+
 ## Rules that must always hold
 1. Nothing that I paste vanishes. Each entry becomes a chip, even if it's invalid or over the limit,
    or else points to the chip that already has it. That includes entries that a stray quote swallowed.

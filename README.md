@@ -33,13 +33,13 @@ bo needs an @
 ```
 
 demo/main.stet is a recipient box that you can type in. To try it in a terminal, run
-`stet build demo/main.stet -o tmp/demo && tmp/demo`. Its copy and cut need a terminal that lets
-programs set the clipboard.
+`stet build demo/main.stet -o tmp/demo && tmp/demo`. It drops `mailto:`. Its copy and cut need a
+terminal that lets programs set the clipboard.
 
 ## Calls
 | Call | What it does |
 |-|-|
-| `Field.new(Options { separators, limit, key_of })` | The defaults are a comma, no limit, and the rule for [duplicates](#duplicates) below. It fails if `"` is a separator. |
+| `Field.new(Options { separators, limit, key_of, prefix })` | The defaults are a comma, no limit, the rule for [duplicates](#duplicates) below, and no [prefix](#a-prefix). It fails if `"` is a separator. |
 | `press(key, check)` | Handles a key. It returns false if the key is left to the app, as Enter is with no draft. |
 | `type_text(text, check)`, `paste(text, check)` | Put text at the caret. A paste also finishes its last entry, unless it ends no entry and continues a draft. |
 | `finish(check)` | Turns the draft into chips, as when the field loses the focus. |
@@ -114,6 +114,22 @@ open. Such text has the problem `open_quote` even if it's copied, added or compl
 chip and close or delete the quote. If a suggestion is picked while the reopened text still hides
 entries, that text becomes a marked chip again, and the suggestion follows it.
 
+## A prefix
+A `prefix` such as `"#"` or `"mailto:"` is dropped from a typed or pasted entry when that's finished,
+along with any spaces after it. Until then, the draft shows what was typed. Your `check` and `key_of`
+are given the entry as its chip shows it. The letters A to Z match in either case, whatever `key_of`
+is. A prefix that's empty, or that has a quote or a separator, never matches.
+
+| Text, with the prefix `#` | Entries |
+|-|-|
+| `#rust, # web dev, ##a, c#` | `rust`, `web dev`, `#a` and `c#`. It's dropped once, and only from the start. |
+| `"#a"` | `#a`. After an opening quote, it's ordinary text. |
+| `# "a, b"` | `"a, b"`. Entries are cut before it's dropped, and what's left keeps its quotes. |
+| `#, #b "c, #d` | `#` and `#b "c, #d`. It stays if it's the whole entry, or the entry has the problem `open_quote`. |
+
+What you pass to `add` or `complete` keeps its prefix. A chip like `#a` is copied and reopened as
+`"#a"`, so that it comes back the same.
+
 ## What's proved
 - **No entry is lost.** After a paste, either its text is still in the draft, or each of its entries
   is a chip or points to the chip that it duplicates, whatever the limit is. So does each entry that
@@ -126,6 +142,10 @@ entries, that text becomes a marked chip again, and the suggestion follows it.
   chip has the very same text. No other entry is dropped for it, and `submit` never returns it.
 - Splitting drops nothing but separators, spaces and quotes, and keeps the rest in order. Typing
   keeps the unfinished end of its text, and splits as pasting the same text would.
+- **An entry loses its prefix just as described above,** and nothing else but spaces. It's never left
+  empty. A saved entry or a suggestion loses nothing, and nor does any entry if there's no prefix.
+  Each chip is marked and compared by the text that it shows. In the other rules here, an entry is
+  what's left once its prefix is dropped.
 - **The other chips stay,** in order. New ones go where the caret is, and each is one of the entries.
   If none of the entries is a duplicate, they keep their order.
 - **No two chips are duplicates** by the field's `key_of`, or by their text if they hide entries. A
@@ -178,16 +198,16 @@ These are tested by examples, and against a plain model over long random session
 cut, where a key moves the caret and how much it erases, when it arms a chip, which chips a Shift
 key or a Shift-click selects, where select problems leaves the caret, which keys are left to the
 app, when a paste is only a fragment, and the order of new chips when some are duplicates. The
-sessions make every call, with accents, emoji and wide spaces, several sets of separators, three
-rules for duplicates, and a check that changes its mind. Other tests add or drop a quote at every
-place in lists of recipients, and expect that none of them is lost or accepted as part of another.
-Which entries your check is asked about, and how often, is tested by examples. Which characters the
-default `key_of` ignores is tested for each one up to U+FFFF.
+sessions make every call, with accents, emoji and wide spaces, several sets of separators, a prefix
+or none, three rules for duplicates, and a check that changes its mind. Other tests add or drop a
+quote at every place in lists of recipients, and expect that none of them is lost or accepted as
+part of another. Which entries your check is asked about, and how often, is tested by examples.
+Which characters the default `key_of` ignores is tested for each one up to U+FFFF.
 
 test/importing.sh adds the package to a new project, and there proves and runs the example above and
 a program whose checks have effects, and which matches on every `Key`.
 
-test/large.stet pastes 200,000 addresses at a time, which takes less than half a second. Finishing
-an entry takes time in proportion to the number of chips, as `chips()` does, so add many in one
-call. Selecting 100,000 scattered chips out of 200,000, by Ctrl-clicks or select problems, and then
-deleting or cutting them takes less time than the paste.
+test/large.stet pastes 200,000 addresses at a time, which takes less than half a second, with a
+prefix or without. Finishing an entry takes time in proportion to the number of chips, as `chips()`
+does, so add many in one call. Selecting 100,000 scattered chips out of 200,000, by Ctrl-clicks or
+select problems, and then deleting or cutting them takes less time than the paste.

@@ -131,26 +131,26 @@ What you pass to `add` or `complete` keeps its prefix. A chip like `#a` is copie
 `"#a"`, so that it comes back the same.
 
 ## What's proved
-- **No entry is lost.** After a paste, either its text is still in the draft, or each of its entries
-  is a chip or points to the chip that it duplicates, whatever the limit is. So does each entry that
-  is typed, added or completed, or that's in a draft which a key, a click, selecting or `submit`
-  finishes.
+In these rules, an entry is what's left once any prefix is dropped.
+
+- **No entry is lost.** Each finished entry becomes a chip, or points to the chip that it duplicates,
+  whatever the limit is. That holds whether it's pasted, typed, added or completed, and whichever call
+  finishes the draft. A paste that isn't finished stays in the draft.
 - **A suggestion replaces only the entry at the caret.** Each of the draft's other entries becomes a
-  chip or points to its duplicate. Nothing is replaced if the caret is in a blank entry, or in text
-  that still hides entries while a chip that hid some is being corrected.
-- **Hidden entries stay visible.** When text that hides entries is finished, it's only dropped if a
-  chip has the very same text. No other entry is dropped for it, and `submit` never returns it.
-- Splitting drops nothing but separators, spaces and quotes, and keeps the rest in order. Typing
-  keeps the unfinished end of its text, and splits as pasting the same text would.
+  chip or points to its duplicate. Nothing is replaced if the caret is in a blank entry. And if you
+  reopen a chip that hid entries, the text at the caret is kept for as long as it still hides some.
+- **Hidden entries stay visible.** Text that hides entries is only a duplicate of the very same text,
+  and `submit` never returns it.
+- **Splitting drops nothing but separators, spaces and quotes,** and keeps the rest in order. Typed
+  text is split as pasted text is, and its unfinished end stays in the draft.
 - **An entry loses its prefix just as described above,** and nothing else but spaces. It's never left
   empty. A saved entry or a suggestion loses nothing, and nor does any entry if there's no prefix.
-  Each chip is marked and compared by the text that it shows. In the other rules here, an entry is
-  what's left once its prefix is dropped.
+  The check and the rule for duplicates judge the text that the chip shows.
 - **The other chips stay,** in order. New ones go where the caret is, and each is one of the entries.
   If none of the entries is a duplicate, they keep their order.
 - **No two chips are duplicates** by the field's `key_of`, or by their text if they hide entries. A
-  chip is pointed to exactly when the last input had a duplicate of it, not counting spaces typed with
-  no draft.
+  chip is pointed to exactly when the last input had a duplicate of it. A space typed with no draft
+  doesn't count as input, and nor does a copy, or a cut with no selection.
 - **A copy pastes back.** Pasting `copy_all()` or any `copy_range` into a new field with the same
   options gives the same entries in order.
 - **A cut removes exactly the chips that show as armed,** keeps the others in order, and leaves the
@@ -167,8 +167,8 @@ What you pass to `add` or `complete` keeps its prefix. A chip like `#a` is copie
 - **`submit` never returns an entry that its check refuses,** or more than the limit, whatever calls
   and checks came before. It succeeds exactly when that check passes every chip, none has an open
   quote and there are no more than the limit. Otherwise it names the first chip with a problem.
-  Either way it finishes the draft and keeps every chip, marked as that check says or else with the
-  open quote that it had.
+  Either way it finishes the draft and keeps every chip. A chip with an open quote keeps that problem,
+  and the rest are marked as that check says.
 - **A reopened chip comes back** in its place and with its problem, if it's finished unchanged by
   Enter or `finish`, or if Escape is pressed while it's still being corrected.
 - `chips()` shows each stored chip's text and problem, and which are armed, pointed to or over the
@@ -176,20 +176,26 @@ What you pass to `add` or `complete` keeps its prefix. A chip like `#a` is copie
 - No index, slice or position in the package is out of range, so the caret and the selection stay
   within the row.
 
-The rules that span several calls are in proved.stet. A project that adds the package doesn't have
-to prove any of this again.
+The rules that span several calls are in proved.stet. A project that adds the package needn't write
+any proofs for it. Its `stet prove` does prove some of the package's claims again for its own checks,
+which takes some seconds and may save a file in proofs/found/.
 
 ### Where the proofs stop
-- They're about calls that return, with any `key_of` and any `check` that has no effects. What they
-  say of finishing a reopened chip also takes it to be given the check that marked the chips.
-- "Entries" are whatever the package's own splitting finds. That it cuts in the right places is only
-  tested, and so are which text hides entries and what the default `key_of` calls a duplicate. A
-  stray quote that pairs up neatly, as in `"bolt, 5" nail`, isn't noticed.
+- They're about calls that return, with any `key_of` and any `check` that has no effects. They don't
+  cover what an app draws, or the demo.
+- A reopened chip that's finished unchanged is checked again, so it's only proved to keep its problem
+  if the check is the same.
+- "Entries" are whatever the package's own splitting finds. These are only tested: that it cuts in
+  the right places, that it drops the right spaces and quotes, which text hides entries, and what the
+  default `key_of` calls a duplicate. A stray quote that pairs up neatly, as in `"bolt, 5" nail`,
+  isn't noticed.
 - The draft isn't protected as chips are. Escape drops whatever was typed or pasted into a reopened
   chip, and a reopened chip whose text is erased goes with no arming, even if it's selecting that
   finishes it. Unless a chip that hid entries is being corrected, `complete` replaces all that an
   open quote holds, as it does `"Doe, J`.
-- If the app adds a duplicate of a reopened chip, Escape points to that one and adds nothing.
+- A reopened chip isn't among the chips. So if you reopen one while the draft is a duplicate of it,
+  the draft goes and nothing is pointed to. If the app adds a duplicate of it, Escape points to that
+  one and adds nothing.
 - Two things are checked at run time, and panic if they're false: that a position which you pass is
   in range, and that the `unicode` package's characters end where it says that they do.
 

@@ -1,5 +1,5 @@
 // A chip that needs quotes reopens with them, and erasing the opening one erases both.
-import tagfield { Field, Options }
+import tagfield { Field, Key, Options }
 import ./helpers { after, no_digits, pasted }
 
 test "erasing a quoted chip leaves no quote, and it's still being corrected" {
@@ -20,4 +20,42 @@ test "Home and Delete take both quotes off a saved entry, which then loses its p
   field.reopen(0, no_digits)
   expect after(edit field, [:home, :delete]) == "|#rust"
   expect after(edit field, [:enter]) == "[rust]|"
+}
+
+// Every text of up to four characters, from one character of each kind.
+fn small_texts() -> List<Text> {
+  var texts = List<Text>(), longest: List<Text> = [""]
+  for _ in 0..4 {
+    longest =
+      longest.flat_map(text => ["#", "a", ",", " ", `"`, "\u{301}"].map(end => "{text}{end}"))
+    texts.extend(longest)
+  }
+
+  texts
+}
+
+fn correcting(entry: Text) -> Field {
+  var field = Field.new(Options { prefix: "#" })
+  field.add([entry], no_digits)
+  field.reopen(0, no_digits)
+  field
+}
+
+test "whatever a chip was, erasing it and typing another gives just what was typed" {
+  for entry in small_texts() {
+    var field = correcting(entry)
+    while field.caret().offset > 0 { _ = after(edit field, [:backspace]) }
+    field.type_text("c", no_digits)
+    expect field.submit(no_digits) == ["c"]
+  }
+}
+
+test "whichever key erases the opening quote, just the text between the quotes is left" {
+  keys = each<List<Key>>([:home, :delete], [:home, :right, :backspace])
+  for entry in small_texts() {
+    var field = correcting(entry)
+    if field.draft() == entry { continue }
+    _ = after(edit field, keys)
+    expect field.draft() == entry.replace(`"`, `""`) and field.reopened() == entry
+  }
 }

@@ -356,6 +356,21 @@ fn Model.press(edit self, key: Key) -> Bool {
   is_for_field or self != idle
 }
 
+// Erases this part of the draft, unless it has the opening quote of a correction that's quoted from
+// end to end. Then the two quotes go instead.
+fn Model.erase(edit self, start: Int, end: Int) {
+  draft = @before + @after
+  is_quoted = meaning(draft) != unicode.trim(draft)
+  if @original is not none and is_quoted and start <= draft.find_or_end('"') < end {
+    (ahead, behind) = (draft.cut('"').0, draft.cut_last('"').1 else "")
+    bare = ahead + draft[ahead.size + 1..draft.size - behind.size - 1] + behind
+    caret = max(@before.size - 1, start)
+    (@before, @after) = (bare[..caret], bare[caret..])
+  } else {
+    (@before, @after) = (draft[..start], draft[end..])
+  }
+}
+
 fn Model.obey(edit self, key: Key) {
   (armed, draft, at) = (@armed, @before + @after, @before.size)
   previous = caret_stops(draft).last_where(stop => stop < at) else at
@@ -372,9 +387,9 @@ fn Model.obey(edit self, key: Key) {
       neighbor = if key == :backspace { @left.last() } else { @right.first() }
       if neighbor is some(cell) { (@armed, @original) = ([cell.text], none) }
     } else if key == :backspace {
-      @before = draft[..previous]
+      @erase(previous, at)
     } else {
-      @after = draft[next..]
+      @erase(at, next)
     }
     :left | :home => if at > 0 {
       to = if key == :left { previous } else { 0 }

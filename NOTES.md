@@ -37,6 +37,9 @@
 - Erasing a reopened chip's text and then finishing it, or moving on, removes the chip. A click,
   select all and select problems each finish it.
 - An entry that needs quotes reopens with them, and the caret starts before the closing one.
+- A correction still counts as quoted from end to end if it has spaces around its quotes. Erasing
+  the opening one takes just the two quotes, so a doubled quote stays doubled, and an accent on the
+  opening one stays. Erasing the closing one leaves the opening one.
 - A chip that's corrected into a duplicate goes away, and points to the other chip.
 - For a suggestion, the draft is cut where Enter would cut it. A caret just before a separator is in
   the entry before it, and one just after is in the next. If that's blank, nothing is replaced. The

@@ -58,7 +58,7 @@ terminal that lets programs set the clipboard.
 |-|-|-|-|
 | `char(c)` | Types it. A separator makes a chip of the text before the caret. | Starts a draft | Ends it, and types |
 | `enter` | Finishes the draft | | Reopens one chip in its place. Several stay selected, and the key isn't left to the app. |
-| `backspace`, `delete` | Deletes a character | Arms the chip before, or after | Deletes its chips, and leaves the caret where the first was |
+| `backspace`, `delete` | Deletes a character. In a correction that's quoted from end to end, the closing quote goes with the opening one. | Arms the chip before, or after | Deletes its chips, and leaves the caret where the first was |
 | `left`, `right` | Moves. At the draft's edge, finishes it and passes the next chip, if there is one. | Passes a chip | Ends it, and moves |
 | `home`, `end` | Goes to the draft's edge, and from there to the field's | Goes to the field's edge | Ends it, and moves |
 | `escape` | Puts back a reopened chip | | Ends it |

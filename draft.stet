@@ -34,13 +34,15 @@ pub fn Draft.move_right(edit self) {
   @before.add(passed)
 }
 
+// The character before the caret, which is empty if there's none.
+pub fn Draft.previous(self) -> Str { @before[unicode.grapheme_start(@before, @before.size - 1)..] }
+
 // Removes the character before the caret, if there is one, and returns it.
 pub fn Draft.remove_before(edit self) -> Text {
   claim @before + result == old @before and @after == old @after
 
-  start = unicode.grapheme_start(@before, @before.size - 1)
-  removed = copy @before[start..]
-  @before.truncate(start)
+  removed = copy @previous()
+  @before.truncate(@before.size - removed.size)
   removed
 }
 
@@ -56,4 +58,19 @@ pub fn Draft.remove_after(edit self) -> Text {
   removed = copy @after[..size]
   @after.replace_range(0, size, "")
   removed
+}
+
+// Removes the first quote, and the last one after the caret. An accent on either of them stays.
+pub fn Draft.remove_outer_quotes(edit self) {
+  if @after.find_last('"') is some(at) { @after.replace_range(at, at + 1, "") }
+  edit side = if @before.has('"') { @before } else { @after }
+  if side.find('"') is some(at) { side.replace_range(at, at + 1, "") }
+}
+
+pub spec fn Draft.is_without_outer_quotes(self, earlier: Draft) -> Bool {
+  was = earlier.before.bytes + earlier.after.bytes
+  was.find('"') is some(first)
+    and was.find_last('"') is some(last)
+    and first < last
+    and @before.bytes + @after.bytes == was[..first] + was[first + 1..last] + was[last + 1..]
 }

@@ -135,6 +135,9 @@ pub fn joined(entries: [Text], separators: Separators, prefix: Str = "") -> Text
   text
 }
 
+// Says whether text is quoted from end to end, apart from any spaces around it.
+pub fn is_all_quoted(text: Str) -> Bool { unquoted(unicode.trim(text).char_list()) is not none }
+
 // Says whether an entry may really be several, which a stray quote has run together. Only its text
 // decides that, so the answer is the same for a copy.
 pub fn hides_entries(entry: Str, separators: Separators) -> Bool {

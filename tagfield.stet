@@ -255,6 +255,7 @@ fn Field.press_at_caret(edit self, key: Key, check: fn(Str) -> Text?) -> Bool {
   has_after = not @typed.after.is_empty()
   match key {
     :enter if not @typed.is_empty() => @finish_draft(check)
+    :backspace | :delete if @erases_opening_quote(key) => @typed.remove_outer_quotes()
     :backspace if has_before => _ = @typed.remove_before()
     :backspace if @typed.is_empty() and @gap > 0 => @activity = :selected(:armed(@gap - 1))
     :delete if has_after => _ = @typed.remove_after()
@@ -271,6 +272,19 @@ fn Field.press_at_caret(edit self, key: Key, check: fn(Str) -> Text?) -> Bool {
   }
 
   true
+}
+
+// A chip may reopen in quotes that the user never typed, so the closing one mustn't be left behind.
+fn Field.erases_opening_quote(self, key: Key) -> Bool {
+  if @activity is not :reopened(_) { return false }
+  is_at_quote = if key == :backspace {
+    @typed.previous().starts_with(`"`)
+      and @typed.before.find('"') == @typed.before.size - @typed.previous().size
+  } else {
+    @typed.after.starts_with(`"`) and not @typed.before.has('"')
+  }
+
+  is_at_quote and syntax.is_all_quoted(@typed.text())
 }
 
 // Handles a key with Shift held, by moving the caret and selecting the chips between it and the
@@ -1132,6 +1146,7 @@ spec fn Field.edited_or_finished(self, earlier: Field, key: Key, entries: [Entry
 
   (was, now) = (earlier.typed, @typed)
   is_edited = match key {
+    :backspace | :delete if earlier.erases_opening_quote(key) => now.is_without_outer_quotes(was)
     :backspace => now.before.is_prefix_of(was.before) and now.after == was.after
     :delete => now.before == was.before and was.after.ends_with(now.after)
     else => now.before + now.after == was.before + was.after

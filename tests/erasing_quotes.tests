@@ -59,3 +59,23 @@ test "whichever key erases the opening quote, just the text between the quotes i
     expect field.draft() == entry.replace(`"`, `""`) and field.reopened() == entry
   }
 }
+
+test "spaces around the quotes make no difference" {
+  var field = correcting("a, b")
+  expect after(edit field, [:end, :char(' '), :home, :delete]) == "|a, b "
+}
+
+test "elsewhere a key erases one character" {
+  var field = correcting(`a, "b"`)
+  expect after(edit field, [:backspace]) == `"a, ""b"|"`
+
+  field = correcting("a, b")
+  expect after(edit field, [:delete]) == `"a, b|`
+
+  field = correcting(`"a" "b"`)
+  expect after(edit field, [:home, :delete]) == `|a" "b"`
+
+  field = Field.new()
+  field.type_text(`"a, b"`, no_digits)
+  expect after(edit field, [:home, :delete]) == `|a, b"`
+}

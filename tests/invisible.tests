@@ -62,6 +62,24 @@ test "wherever marks are put, an entry has the duplicates that it had without th
   }
 }
 
+test "a mark at either end of a pasted entry is dropped, and a quote can open after one" {
+  text = "\u{feff}\"Doe, Jo\" <jo@x.org>, \u{202a}al@x.org\u{202c}, \u{200b}"
+  field = pasted(text, each(Options {}, Options { key_of: tagfield.exact }))
+  expect picture(field) == `["Doe, Jo" <jo@x.org>][al@x.org]|`
+}
+
+test "a mark at the top of a file makes no chip, and doesn't shield the prefix" {
+  expect picture(pasted("\u{feff}\nal")) == "[al]|"
+  expect picture(pasted("\u{feff}#go, go, #\u{200b}c", Options { prefix: "#" })) == "[go]*[c]|"
+}
+
+test "saved entries keep their marks, even in a copy" {
+  var field = Field.new()
+  field.add(["\u{feff}a", "\u{200b}"], no_digits)
+  expect picture(field) == "[\u{feff}a][\u{200b}]|"
+  expect pasted(field.copy_all()).chips() == field.chips()
+}
+
 test "chips with marks survive a copy and a paste" {
   var field = Field.new()
   field.add(["\u{feff}ann", "\u{200b}", "\u{202a}\"b, c\"\u{202c}", "\u{feff} d"], no_digits)

@@ -1,6 +1,6 @@
 // A chip that needs quotes reopens with them, and erasing the opening one erases both.
 import tagfield { Field, Key, Options }
-import ./helpers { after, no_digits, pasted }
+import ./helpers { after, no_digits, pasted, small_texts }
 
 test "erasing a quoted chip leaves no quote, and it's still being corrected" {
   var field = pasted(`"a, b"`)
@@ -22,17 +22,8 @@ test "Home and Delete take both quotes off a saved entry, which then loses its p
   expect after(edit field, [:enter]) == "[rust]|"
 }
 
-// Every text of up to four characters, from one character of each kind.
-fn small_texts() -> List<Text> {
-  var texts = List<Text>(), longest: List<Text> = [""]
-  for _ in 0..4 {
-    longest =
-      longest.flat_map(text => ["#", "a", ",", " ", `"`, "\u{301}"].map(end => "{text}{end}"))
-    texts.extend(longest)
-  }
-
-  texts
-}
+// Every entry of up to four characters, from one character of each kind.
+fn small_entries() -> List<Text> { small_texts(["#", "a", ",", " ", `"`, "\u{301}"], 4) }
 
 fn correcting(entry: Text) -> Field {
   var field = Field.new(Options { prefix: "#" })
@@ -42,7 +33,7 @@ fn correcting(entry: Text) -> Field {
 }
 
 test "whatever a chip was, erasing it and typing another gives just what was typed" {
-  for entry in small_texts() {
+  for entry in small_entries() {
     var field = correcting(entry)
     while field.caret().offset > 0 { _ = after(edit field, [:backspace]) }
     field.type_text("c", no_digits)
@@ -52,7 +43,7 @@ test "whatever a chip was, erasing it and typing another gives just what was typ
 
 test "whichever key erases the opening quote, just the text between the quotes is left" {
   keys = each<List<Key>>([:home, :delete], [:home, :right, :backspace])
-  for entry in small_texts() {
+  for entry in small_entries() {
     var field = correcting(entry)
     if field.draft() == entry { continue }
     _ = after(edit field, keys)

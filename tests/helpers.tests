@@ -38,3 +38,14 @@ fn chip_picture(chip: Chip) -> Text {
   if chip.is_repeated { text.add("*") }
   text
 }
+
+// Every text that's made of from one to max_size of these pieces.
+pub fn small_texts(pieces: [Text], max_size: Int) -> List<Text> {
+  var texts = List<Text>(), longest: List<Text> = [""]
+  for _ in 0..max_size {
+    longest = longest.flat_map(text => pieces.map(end => "{text}{end}"))
+    texts.extend(longest)
+  }
+
+  texts
+}

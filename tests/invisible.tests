@@ -1,6 +1,6 @@
 // Text that's copied from a file or a contacts app often has characters that nobody can see.
 import tagfield { Field, Options }
-import ./helpers { no_digits, pasted, picture }
+import ./helpers { no_digits, pasted, picture, small_texts }
 
 const three_spellings = "\u{feff}ann@x.org,ann@x.org,\u{202a}Ann@x.org\u{202c}"
 
@@ -71,6 +71,41 @@ test "a mark at either end of a pasted entry is dropped, and a quote can open af
 test "a mark at the top of a file makes no chip, and doesn't shield the prefix" {
   expect picture(pasted("\u{feff}\nal")) == "[al]|"
   expect picture(pasted("\u{feff}#go, go, #\u{200b}c", Options { prefix: "#" })) == "[go]*[c]|"
+}
+
+test "a character is dropped from an entry's ends exactly if it's a space or one of the marks" {
+  for code in 0..=0xffff {
+    c = Char.of(u32(code)) else continue
+    if c is ',' | '"' { continue }
+    is_dropped = c.is_space() or marks.char_list().has(c)
+    entries = pasted("{c}a{c}").chips().map(chip => chip.text)
+    expect entries == [if is_dropped { "a" } else { "{c}a{c}" }]
+  }
+}
+
+// All that can be seen of a field that this text was typed or pasted into.
+fn outcome(text: Str, is_typed: Bool) -> Text {
+  var field = Field.new(Options { prefix: "#", key_of: tagfield.exact })
+  if is_typed {
+    for c in text.chars { _ = field.press(:char(c), no_digits) }
+  } else {
+    field.paste(text, no_digits)
+  }
+
+  "{picture(field)} {field.copy_all()}"
+}
+
+test "wherever a mark is typed or pasted, it does just what a space would" {
+  is_typed = each(false, true)
+  for text in small_texts(["#", "a", ",", `"`, " "], 6) {
+    expect outcome(text.replace(" ", "\u{200b}"), is_typed)
+      == outcome(text.replace(" ", "\u{a0}"), is_typed).replace("\u{a0}", "\u{200b}")
+  }
+}
+
+test "a mark only ends an entry if it's a separator" {
+  expect picture(pasted("a\u{200b}b c", Options { separators: " " })) == "[a\u{200b}b][c]|"
+  expect picture(pasted("a\u{200b}b c", Options { separators: "\u{200b}" })) == "[a][b c]|"
 }
 
 test "saved entries keep their marks, even in a copy" {

@@ -10,6 +10,11 @@ data Cell { text: Text, problem: Problem? }
 
 const line_breaks = "\n\u{b}\u{c}\r\u{85}\u{2028}\u{2029}"
 
+// A space, or one of the invisible marks that the sessions use.
+fn is_spacing(c: Char) -> Bool { c.is_space() or c is '\u{feff}' | '\u{202c}' }
+
+fn trimmed(text: Str) -> Str { unicode.trim_where(text, is_spacing) }
+
 // The text before the first separator outside quotes, and after it if there is one.
 data Cut { piece: Text, rest: Text? = none, is_open: Bool = false }
 
@@ -25,7 +30,7 @@ fn cut_entry(text: Str, separators: Str) -> Cut {
     if may_open and chars[at] == '"' {
       at += 2 + (chars[at + 1..].find('"') else return Cut { piece: text, is_open: true })
     } else {
-      may_open = chars[at].is_space()
+      may_open = is_spacing(chars[at])
       at += 1
     }
   }
@@ -34,14 +39,14 @@ fn cut_entry(text: Str, separators: Str) -> Cut {
 }
 
 fn meaning(piece: Str) -> Text {
-  text = unicode.trim(piece)
+  text = trimmed(piece)
   inner = text.strip_prefix(`"`)?.strip_suffix(`"`) else return text
   if inner.replace(`""`, "").has('"') { text } else { inner.replace(`""`, `"`) }
 }
 
 fn without_leading_spaces(text: Str) -> Text {
   chars = text.char_list()
-  Text.from_chars(chars[chars.find_where(c => not c.is_space()) else chars.size..])
+  Text.from_chars(chars[chars.find_where(c => not is_spacing(c)) else chars.size..])
 }
 
 // The offsets between the characters that a person sees, and at either end.
@@ -103,7 +108,7 @@ fn Model.hides_entries(self, text: Str) -> Bool {
     (previous, next) = (chars[at - 1], chars[at + 1])
     closes = chars[at] == '"' and cut_entry(Text.from_chars(chars[..at]), @separators).is_open
     begins_word =
-      (previous.is_space() or breaks.has(previous)) and next != '"' and not next.is_space()
+      (is_spacing(previous) or breaks.has(previous)) and next != '"' and not is_spacing(next)
     if closes and begins_word { return true }
   }
 
@@ -112,7 +117,7 @@ fn Model.hides_entries(self, text: Str) -> Bool {
 
 // What a piece with no open quote means, once it has lost any prefix.
 fn Model.entry_of(self, piece: Str) -> Text {
-  text = unicode.trim(piece)
+  text = trimmed(piece)
   stops = "\"{@separators}{line_breaks}".char_list()
   can_match = @prefix != "" and not @prefix.chars.any(c => stops.has(c))
   has_prefix = text.lower_ascii().starts_with(@prefix.lower_ascii()) and text.size > @prefix.size
@@ -314,7 +319,7 @@ fn Model.add(edit self, entries: [Text]) {
 fn Model.type_text(edit self, text: Str) {
   repeats = @repeats
   @begin()
-  if @before + @after == "" and text.chars.all(c => c.is_space()) { @repeats = repeats }
+  if @before + @after == "" and text.chars.all(c => is_spacing(c)) { @repeats = repeats }
   _ = @write(text)
 }
 
@@ -360,7 +365,7 @@ fn Model.press(edit self, key: Key) -> Bool {
 // end to end. Then the two quotes go instead.
 fn Model.erase(edit self, start: Int, end: Int) {
   draft = @before + @after
-  is_quoted = meaning(draft) != unicode.trim(draft)
+  is_quoted = meaning(draft) != trimmed(draft)
   if @original is not none and is_quoted and start <= draft.find_or_end('"') < end {
     (ahead, behind) = (draft.cut('"').0, draft.cut_last('"').1 else "")
     bare = ahead + draft[ahead.size + 1..draft.size - behind.size - 1] + behind
@@ -427,7 +432,7 @@ const alphabets: List<Text> = [
   "🇳🇿👩🚀\u{200d}\u{301},;\"",
 ]
 
-const separator_sets: List<Text> = [",", ",", ";,", " ", ", ", "、é", "\u{301}", ""]
+const separator_sets: List<Text> = [",", ",", ";,", " ", ", ", "、é", "\u{301}", "\u{feff}", ""]
 
 const keys: List<Key> = [
   :enter,

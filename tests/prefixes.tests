@@ -1,6 +1,6 @@
 // A field's prefix is dropped from what's typed or pasted.
 import tagfield { Chip, Field, Options }
-import ./helpers { after, no_digits, pasted, picture }
+import ./helpers { after, no_digits, pasted, picture, small_texts }
 
 const hash = Options { prefix: "#" }
 
@@ -94,22 +94,11 @@ test "it reopens in quotes too, and only loses the prefix if they're deleted" {
   expect after(edit field, [:backspace, :enter, :delete, :home, :delete, :enter]) == "[ab]|"
 }
 
-// Every text of up to six characters, from one character of each kind.
-fn small_texts() -> List<Text> {
-  var texts = List<Text>(), longest: List<Text> = [""]
-  for _ in 0..6 {
-    longest = longest.flat_map(text => ["#", "a", ",", " ", `"`].map(end => "{text}{end}"))
-    texts.extend(longest)
-  }
-
-  texts
-}
-
 fn entries_of(field: Field) -> List<Text> { field.chips().map(chip => chip.text) }
 
 test "every small entry, pasted or saved, survives a copy and an unchanged correction" {
   is_saved = each(false, true)
-  for text in small_texts() {
+  for text in small_texts(["#", "a", ",", " ", `"`], 6) {
     var field = Field.new(hash)
     if is_saved { field.add([text], no_digits) } else { field.paste(text, no_digits) }
     field.finish(no_digits)

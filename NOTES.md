@@ -62,14 +62,15 @@
   An entry with an open quote isn't checked, and keeps that problem.
 - A chip with an open quote is copied in quotes of its own, so it pastes back as the same text. If it
   has no separator, and so hides no entries, it's then checked like any other entry.
-- An entry like `"a, b` can never be accepted, even as a saved entry.
+- An entry like `"a, b` can never be accepted, even as a saved entry. With a space at either end, which
+  only the app or quotes can keep there, it's checked like any other.
 - Each of Unicode's line breaks ends an entry, such as U+2028 or a vertical tab. A tab doesn't, unless
   it's a separator.
 - Only `"` is a quote. Curly quotes, apostrophes and backslashes are ordinary characters. So
   `“a, b”` and `"a \"b, c\" d"` are each cut in two. So are `label:"a, b"` and `Jo <"doe,jo"@x.org>`,
   since a quote doesn't open after punctuation.
-- An invisible mark is only ignored when entries are compared. Elsewhere it's part of a word, so it
-  isn't trimmed, and a quote just after one doesn't open.
+- An invisible mark counts as a space in all of these rules. So typing one with no draft leaves the
+  pointer to a duplicate, and a chip that has one at either end is copied and reopened in quotes.
 - Quotes keep the spaces and line breaks inside them, so a chip may hold those. Drawing control
   characters safely is the app's job.
 - A copy joins entries with the first separator and a space, or with line breaks if there's none. It's
@@ -82,5 +83,4 @@
   problem, and `#"a, b"` is cut in two.
 - A line break counts as a separator in a prefix, which then never matches. Nor does a prefix that
   starts with a space, since no entry does outside quotes.
-- An invisible mark before the prefix keeps it from being first. The prefix is dropped even if an
-  accent or an emoji's mark follows it, as in the keycap `#️⃣`.
+- The prefix is dropped even if an accent or an emoji's mark follows it, as in the keycap `#️⃣`.

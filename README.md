@@ -93,12 +93,16 @@ U+FEFF, U+200B, U+200E, U+200F, U+202A to U+202E, and U+2066 to U+2069. Any othe
 counts, including the joiners U+200C and U+200D, so two chips can still look alike.
 
 Under `tagfield.exact`, only identical entries are duplicates. A `key_of` of your own is given each
-entry with its marks still in it. It can call `tagfield.default_key` to build on the default, as the
+entry with any marks that its chip has. It can call `tagfield.default_key` to build on the default, as the
 demo's does.
 
 ## Quotes
 A separator or a line break ends an entry, unless it's between double quotes. Spaces around an entry
 are dropped, and so are empty entries.
+
+In typed and pasted text, the [invisible marks](#duplicates) count as spaces, whatever `key_of` is.
+They're dropped from either end of an entry and after a prefix, and a quote can open after one. Within
+an entry, or between quotes, they stay. A mark only ends an entry if it's itself a separator.
 
 | Text | Entries |
 |-|-|

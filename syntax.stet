@@ -5,6 +5,8 @@
 // quoted from end to end loses its quotes, and "" inside it stands for one. Any other entry keeps
 // them, since `"Doe, Jane" <jane@example.com>` wouldn't be an address without them.
 //
+// An invisible mark counts as a space throughout, since nobody can see where it is.
+//
 // A prefix plays no part in where entries are cut. It's dropped from each one afterward.
 
 part proofs/syntax
@@ -54,7 +56,7 @@ pub fn without_prefix(entry: Entry, separators: Separators, prefix: Str) -> Str 
 
   // No entry vanishes, or loses more than its prefix and spaces.
   claim if entry.text.size > 0 { result.size > 0 }
-  claim result == entry.text or result == unicode.trim(entry.text[prefix.size..])
+  claim result == entry.text or result == trim(entry.text[prefix.size..])
   claim result == entry.text or entry.text[..prefix.size].equals_no_case_ascii(prefix)
 
   // Nothing is dropped from what the app gave, or from text that a stray quote has marked.
@@ -68,12 +70,12 @@ pub fn without_prefix(entry: Entry, separators: Separators, prefix: Str) -> Str 
 // Returns what follows the prefix and its spaces, or none if this text is to be left alone.
 fn after_prefix(text: Str, separators: Separators, prefix: Str) -> Str? {
   claim (result is not none) == loses_prefix(text, separators, prefix)
-  claim if result is some(rest) { rest == unicode.trim(text[prefix.size..]) }
+  claim if result is some(rest) { rest == trim(text[prefix.size..]) }
 
   start = text.first_bytes(prefix.size)
   if prefix.is_empty() or not start.equals_no_case_ascii(prefix) { return none }
   if prefix.chars.any(c => c == '"' or is_separator(c, separators)) { return none }
-  rest = unicode.trim(text[start.size..])
+  rest = trim(text[start.size..])
   if rest.is_empty() or hides_entries(text, separators) { none } else { rest }
 }
 
@@ -136,7 +138,7 @@ pub fn joined(entries: [Text], separators: Separators, prefix: Str = "") -> Text
 }
 
 // Says whether text is quoted from end to end, apart from any spaces around it.
-pub fn is_all_quoted(text: Str) -> Bool { unquoted(unicode.trim(text).char_list()) is not none }
+pub fn is_all_quoted(text: Str) -> Bool { unquoted(trim(text).char_list()) is not none }
 
 // Says whether an entry may really be several, which a stray quote has run together. Only its text
 // decides that, so the answer is the same for a copy.
@@ -159,10 +161,10 @@ pub fn hides_entries(entry: Str, separators: Separators) -> Bool {
 fn has_runaway_quote(text: Str, separators: Separators) -> Bool {
   var mode: Mode = :word_start, has_separator = false, follows_gap = false, is_suspect = false
   for c in text.chars {
-    if is_suspect and c != '"' and not c.is_space() { return true }
+    if is_suspect and c != '"' and not counts_as_space(c) { return true }
     is_suspect = has_separator and follows_gap and mode == :in_quotes and c == '"'
     if is_separator(c, separators) { has_separator = true }
-    follows_gap = c.is_space() or is_separator(c, separators)
+    follows_gap = counts_as_space(c) or is_separator(c, separators)
     mode = mode_after(mode, c)
   }
 
@@ -176,7 +178,7 @@ fn mode_after(mode: Mode, c: Char) -> Mode {
   match mode {
     :in_quotes => if c == '"' { :word_start } else { :in_quotes }
     :word_start if c == '"' => :in_quotes
-    :word_start | :in_word => if c.is_space() { :word_start } else { :in_word }
+    :word_start | :in_word => if counts_as_space(c) { :word_start } else { :in_word }
   }
 }
 
@@ -189,6 +191,17 @@ fn is_separator(c: Char, separators: Separators) -> Bool { is_line_break(c) or s
 // These are all of Unicode's. Word processors write some of the rarer ones for Shift-Enter.
 fn is_line_break(c: Char) -> Bool {
   c is '\n' | '\u{b}' | '\u{c}' | '\r' | '\u{85}' | '\u{2028}' | '\u{2029}'
+}
+
+fn counts_as_space(c: Char) -> Bool { c.is_space() or is_invisible_mark(c) }
+
+pub fn trim(text: Str) -> Str { unicode.trim_where(text, counts_as_space) }
+
+// The byte order mark, the zero-width space, and marks that set the direction of text. The joiners
+// U+200C and U+200D aren't here, since they change how words and emoji look.
+pub fn is_invisible_mark(c: Char) -> Bool {
+  c is '\u{feff}' | '\u{200b}' | '\u{200e}' | '\u{200f}' | '\u{202a}'..='\u{202e}'
+    | '\u{2066}'..='\u{2069}'
 }
 
 // The piece is the entry that's being read, as it was written but without the spaces before it.
@@ -209,7 +222,7 @@ fn read_chars(chars: [Char], separators: Separators) -> Reader {
 }
 
 fn Reader.extend_piece(edit self, c: Char) {
-  if @piece.is_empty() and c.is_space() { return }
+  if @piece.is_empty() and counts_as_space(c) { return }
   @piece.push(c)
   @mode = mode_after(@mode, c)
 }
@@ -234,7 +247,7 @@ fn Reader.end_entry(edit self) {
 fn without_trailing_spaces(chars: [Char]) -> [Char] {
   claim result == trimmed(chars)
 
-  last = chars.find_last_where(c => not c.is_space()) else return chars[..0]
+  last = chars.find_last_where(c => not counts_as_space(c)) else return chars[..0]
   chars[..last + 1]
 }
 

@@ -37,14 +37,7 @@ pub fn default_key(entry: Str) -> Text {
 
   // The marks go first, since one could shield a space at the end, or part a letter from its
   // accent.
-  unicode.name_key(Text.from_chars(entry.chars.filter(c => not is_invisible_mark(c))))
-}
-
-// The byte order mark, the zero-width space, and marks that set the direction of text. The joiners
-// U+200C and U+200D aren't here, since they change how words and emoji look.
-fn is_invisible_mark(c: Char) -> Bool {
-  c is '\u{feff}' | '\u{200b}' | '\u{200e}' | '\u{200f}' | '\u{202a}'..='\u{202e}'
-    | '\u{2066}'..='\u{2069}'
+  unicode.name_key(Text.from_chars(entry.chars.filter(c => not syntax.is_invisible_mark(c))))
 }
 
 // A `key_of` under which only identical entries are duplicates.
@@ -317,7 +310,7 @@ pub fn Field.type_text(edit self, text: Str, check: fn(Str) -> Text?) {
   claim if (old self).obeys(check) { @obeys(check) }
 
   // The space in "ann, " mustn't wipe out the pointer to a duplicate before anyone has seen it.
-  if @typed.is_empty() and unicode.trim(text).is_empty() { @disarm() } else { @begin_input() }
+  if @typed.is_empty() and syntax.trim(text).is_empty() { @disarm() } else { @begin_input() }
   split = syntax.split(@typed.before + text, @separators)
   @typed.before = split.rest
   if split.entries.is_empty() { return }
@@ -1125,7 +1118,7 @@ spec fn Field.has_typed(self, earlier: Field, text: Str, split: Split) -> Bool {
   opaque
 
   has_ended = split.entries.size > 0
-  is_only_spacing = earlier.typed.is_empty() and unicode.trim(text).is_empty() and not has_ended
+  is_only_spacing = earlier.typed.is_empty() and syntax.trim(text).is_empty() and not has_ended
   @typed == Draft { before: split.rest, after: earlier.typed.after }
     and (if has_ended { @activity == :typing } else { @corrects_same_as(earlier) })
     and if is_only_spacing { @keeps_row_of(earlier) } else { @took(earlier, split.entries) }

@@ -21,7 +21,8 @@ fn is_name_for(name: Str, address: Str) -> Bool {
   is_quoted or name == address or not name.has('@')
 }
 
-// The inner call drops any invisible mark after the >, which would hide the address.
+// The inner call drops any invisible mark that quotes kept after the >, which would hide the
+// address.
 fn address_key(entry: Str) -> Text { default_key(address_in(default_key(entry))) }
 
 fn check_address(entry: Str) -> Text? {

@@ -45,7 +45,8 @@ test "an address isn't sent twice if one copy has an invisible mark" {
   marked = each("#ann@x.org", "ann@x.org#", "Ann <#ann@x.org>", "#<ann@x.org>", "<Ann@x.org>#")
     .replace("#", mark)
   expect sent_after("ann@x.org, {marked}") == ["ann@x.org"]
-  expect sent_after("{marked}, ann@x.org") == [marked]
+  expect sent_after("{marked}, ann@x.org") == [marked.trim_prefix(mark).trim_suffix(mark)]
+  expect sent_after("\"{marked}\", ann@x.org") == [marked]
 }
 
 const ways_to_write: List<Text> = ["#", "<#>", "Jo <#>", "# <#>", `"#" <#>`, `"Jo @ Home, Ltd"<#>`]

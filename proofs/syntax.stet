@@ -9,7 +9,7 @@ spec fn ready(entries: [Found]) -> State { State { entries, piece: [], mode: :wo
 
 spec fn stepped(state: State, c: Char, separators: Separators) -> State {
   if ends_entry(state.mode, c, separators) { return ready(ended(state)) }
-  if state.piece.size == 0 and c.is_space() { return state }
+  if state.piece.size == 0 and counts_as_space(c) { return state }
   State { entries: state.entries, piece: state.piece + [c], mode: mode_after(state.mode, c) }
 }
 
@@ -26,7 +26,7 @@ spec fn ended(state: State) -> [Found] {
 }
 
 spec fn trimmed(chars: [Char]) -> [Char] {
-  last = chars.find_last_where(c => not c.is_space()) else return []
+  last = chars.find_last_where(c => not counts_as_space(c)) else return []
   chars[..last + 1]
 }
 
@@ -83,7 +83,7 @@ spec fn loses_prefix(text: Str, separators: Separators, prefix: Str) -> Bool {
     and text.is_boundary(prefix.size)
     and text[..prefix.size].equals_no_case_ascii(prefix)
     and (every c in chars_of(prefix) { c != '"' and not is_separator(c, separators) })
-    and unicode.trim(text[prefix.size..]).size > 0
+    and trim(text[prefix.size..]).size > 0
     and not is_run_together(text, separators)
 }
 
@@ -94,7 +94,7 @@ pub spec fn shown(entry: Entry, separators: Separators, prefix: Str) -> Str {
   is_dropped = not entry.is_literal
     and not entry.has_open_quote
     and loses_prefix(entry.text, separators, prefix)
-  if is_dropped { unicode.trim(entry.text[prefix.size..]) } else { entry.text }
+  if is_dropped { trim(entry.text[prefix.size..]) } else { entry.text }
 }
 
 spec fn is_written_bare(text: Str, separators: Separators, prefix: Str) -> Bool {
@@ -248,7 +248,7 @@ pub fn reads_back(entries: [Text], separators: Separators, prefix: Str) -> List<
 
 // What's left of some text without its separators, spaces and quotes.
 spec fn content(chars: [Char], separators: Separators) -> [Char] {
-  chars.filter(c => not (separators.has(c) or c.is_space() or c == '"'))
+  chars.filter(c => not (separators.has(c) or counts_as_space(c) or c == '"'))
 }
 
 spec fn content_of(entries: [Found], separators: Separators) -> [Char] {
@@ -349,7 +349,7 @@ proof fn trimming_leaves_quote_open(piece: [Char], separators: Separators) {
 
   claim is_open_piece(trimmed(piece), separators)
 
-  if piece.last() is some(last) and last.is_space() {
+  if piece.last() is some(last) and counts_as_space(last) {
     trimming_leaves_quote_open(piece[..piece.size - 1], separators)
   }
 }

@@ -2,10 +2,10 @@
 import tagfield { Field, Options }
 import ./helpers { no_digits, pasted, picture, small_texts }
 
-const three_spellings = "\u{feff}ann@x.org,ann@x.org,\u{202a}Ann@x.org\u{202c}"
+const three_spellings = "ann\u{feff}@x.org,ann@x.org,Ann@\u{202a}x\u{202c}.org"
 
 test "entries that differ only in invisible marks are duplicates, and the first spelling stays" {
-  expect picture(pasted(three_spellings)) == "[\u{feff}ann@x.org]*|"
+  expect picture(pasted(three_spellings)) == "[ann\u{feff}@x.org]*|"
 }
 
 test "the marks count for any other key, and in text that hides entries" {
@@ -13,15 +13,15 @@ test "the marks count for any other key, and in text that hides entries" {
   expect pasted(three_spellings, Options { key_of: lower_case }).size() == 3
 
   var field = pasted(`"a, b`)
-  field.paste("\"a, b\u{200b}", no_digits)
-  expect picture(field) == "[\"a, b]![\"a, b\u{200b}]!|"
+  field.paste("\"a, \u{200b}b", no_digits)
+  expect picture(field) == "[\"a, b]![\"a, \u{200b}b]!|"
 }
 
 fn lower_case(entry: Str) -> Text { entry.lower_ascii() }
 
 test "an app's own key can build on the default" {
   field = pasted("{three_spellings}, ANN@y.org", Options { key_of: user_key })
-  expect picture(field) == "[\u{feff}ann@x.org]*|"
+  expect picture(field) == "[ann\u{feff}@x.org]*|"
 }
 
 fn user_key(entry: Str) -> Text { tagfield.default_key(entry.cut('@').0) }

@@ -61,6 +61,11 @@ test "an entry that's marked for an open quote keeps the prefix" {
     == [Chip { text: "a" }, Chip { text: `#b "c, #d`, problem: :open_quote }]
 }
 
+test "the keycap emoji that begins with the prefix stays whole" {
+  keycap = "#\u{fe0f}\u{20e3}"
+  expect picture(pasted("\u{feff}#go, go, {keycap}", hash)) == "[go]*[{keycap}]|"
+}
+
 test "by default there's no prefix" {
   field = pasted("#a, a, mailto:b")
   expect picture(field) == "[#a][a][mailto:b]|" and field.copy_all() == "#a, a, mailto:b"

@@ -120,7 +120,9 @@ fn Model.entry_of(self, piece: Str) -> Text {
   text = trimmed(piece)
   stops = "\"{@separators}{line_breaks}".char_list()
   can_match = @prefix != "" and not @prefix.chars.any(c => stops.has(c))
-  has_prefix = text.lower_ascii().starts_with(@prefix.lower_ascii()) and text.size > @prefix.size
+  has_prefix = text.lower_ascii().starts_with(@prefix.lower_ascii())
+    and text.size > @prefix.size
+    and caret_stops(text).has(@prefix.size)
   if not can_match or not has_prefix or @hides_entries(text) { return meaning(piece) }
   without_leading_spaces(text[@prefix.size..])
 }

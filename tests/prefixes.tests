@@ -66,6 +66,25 @@ test "the keycap emoji that begins with the prefix stays whole" {
   expect picture(pasted("\u{feff}#go, go, {keycap}", hash)) == "[go]*[{keycap}]|"
 }
 
+// Characters that join their neighbors by different rules: an accent, a joiner, an emoji, half a
+// flag, Hangul letters, a Devanagari letter and its link, and a sign that goes before a number.
+const joiners = "#\u{301}\u{200d}🚀🇳\u{1100}\u{1161}\u{915}\u{94d}\u{600}"
+
+test "a prefix is dropped exactly if Right would stop at its end" {
+  texts = small_texts(joiners.chars.map(c => "{c}"), 2)
+  for prefix in texts {
+    for rest in texts {
+      var field = Field.new(Options { prefix })
+      field.type_text(prefix + rest, no_digits)
+      field.move_in_draft(0)
+      while field.caret().offset < prefix.size { _ = after(edit field, [:right]) }
+      expected = if field.caret().offset == prefix.size { rest } else { prefix + rest }
+      expect field.submit(no_digits) == [expected]
+      expect pasted(field.copy_all(), Options { prefix }).chips() == field.chips()
+    }
+  }
+}
+
 test "by default there's no prefix" {
   field = pasted("#a, a, mailto:b")
   expect picture(field) == "[#a][a][mailto:b]|" and field.copy_all() == "#a, a, mailto:b"

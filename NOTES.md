@@ -83,4 +83,3 @@
   problem, and `#"a, b"` is cut in two.
 - A line break counts as a separator in a prefix, which then never matches. Nor does a prefix that
   starts with a space, since no entry does outside quotes.
-- The prefix is dropped even if an accent or an emoji's mark follows it, as in the keycap `#️⃣`.

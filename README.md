@@ -130,6 +130,7 @@ is. A prefix that's empty, or that has a quote or a separator, never matches.
 | `"#a"` | `#a`. After an opening quote, it's ordinary text. |
 | `# "a, b"` | `"a, b"`. Entries are cut before it's dropped, and what's left keeps its quotes. |
 | `#, #b "c, #d` | `#` and `#b "c, #d`. It stays if it's the whole entry, or the entry has the problem `open_quote`. |
+| `#️⃣` | The whole keycap. It stays if it ends inside a character, as Right would step over it. |
 
 What you pass to `add` or `complete` keeps its prefix. A chip like `#a` is copied and reopened as
 `"#a"`, so that it comes back the same.

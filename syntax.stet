@@ -59,6 +59,9 @@ pub fn without_prefix(entry: Entry, separators: Separators, prefix: Str) -> Str 
   claim result == entry.text or result == trim(entry.text[prefix.size..])
   claim result == entry.text or entry.text[..prefix.size].equals_no_case_ascii(prefix)
 
+  // No character is cut in two, as the keycap emoji that begins with # could be.
+  claim result == entry.text or unicode.grapheme_start(entry.text, prefix.size) == prefix.size
+
   // Nothing is dropped from what the app gave, or from text that a stray quote has marked.
   spec is_marked = entry.has_open_quote or is_run_together(entry.text, separators)
   claim if prefix.is_empty() or entry.is_literal or is_marked { result == entry.text }
@@ -75,6 +78,7 @@ fn after_prefix(text: Str, separators: Separators, prefix: Str) -> Str? {
   start = text.first_bytes(prefix.size)
   if prefix.is_empty() or not start.equals_no_case_ascii(prefix) { return none }
   if prefix.chars.any(c => c == '"' or is_separator(c, separators)) { return none }
+  if unicode.grapheme_start(text, start.size) != start.size { return none }
   rest = trim(text[start.size..])
   if rest.is_empty() or hides_entries(text, separators) { none } else { rest }
 }

@@ -74,13 +74,14 @@ spec fn needs_no_quotes(entry: [Char], separators: Separators) -> Bool {
     and not is_quoted(entry)
 }
 
-// Text that was typed like this, outside quotes, starts with a prefix that can match. It has more
-// than that, and hides no entries.
+// Text that was typed like this, outside quotes, starts with a prefix that can match, and that ends
+// between characters. It has more than that, and hides no entries.
 spec fn loses_prefix(text: Str, separators: Separators, prefix: Str) -> Bool {
   opaque
 
   prefix.size > 0
     and text.is_boundary(prefix.size)
+    and unicode.grapheme_start(text, prefix.size) == prefix.size
     and text[..prefix.size].equals_no_case_ascii(prefix)
     and (every c in chars_of(prefix) { c != '"' and not is_separator(c, separators) })
     and trim(text[prefix.size..]).size > 0

@@ -1,0 +1,19 @@
+// Text with no separator or line break is pasted into a draft as if it were typed.
+import tagfield { Field }
+import ./helpers { after, no_digits, pasted, picture }
+
+// The quote of the marked chip `"bo, cy, di` is deleted, and the caret is at the end.
+fn freed() -> Field {
+  var field = pasted(`"bo, cy, di`)
+  field.reopen(0, no_digits)
+  expect after(edit field, [:home, :delete, :end]) == "bo, cy, di|"
+  field
+}
+
+test "a fragment continues its entry, even if the draft has others" {
+  var field = freed()
+  field.paste("@x", no_digits)
+  expect picture(field) == "[bo][cy]di@x|"
+  field.type_text(".org", no_digits)
+  expect field.submit(no_digits) == ["bo", "cy", "di@x.org"]
+}

@@ -326,6 +326,12 @@ fn Model.type_text(edit self, text: Str) {
 }
 
 fn Model.paste(edit self, text: Str) {
+  breaks = "{@separators}{line_breaks}".char_list()
+  if @before + @after != "" and text != "" and not text.chars.any(c => breaks.has(c)) {
+    @type_text(text)
+    return
+  }
+
   @begin()
   (was_empty, with_fragment) = (@before + @after == "", @before + text)
   if @write(text) or was_empty { @finish() } else { @before = with_fragment }

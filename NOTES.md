@@ -22,6 +22,7 @@
 9. Selecting never removes, changes or reorders a chip.
 10. The check and the rule for duplicates judge an entry as its chip shows it.
 11. A field with no prefix drops none, and quotes nothing because of one.
+12. Pasting text with no separator or line break into a draft gives what typing it gives.
 
 ## Other rules that a user would notice
 - The excess entries are the valid ones past the limit in reading order. So an entry that's added at
@@ -40,6 +41,7 @@
 - A correction still counts as quoted from end to end if it has spaces around its quotes. Erasing
   the opening one takes just the two quotes, so a doubled quote stays doubled, and an accent on the
   opening one stays. Erasing the closing one leaves the opening one.
+- A correction that's been erased has no draft, so whatever is pasted there is finished at once.
 - A chip that's corrected into a duplicate goes away, and points to the other chip.
 - For a suggestion, the draft is cut where Enter would cut it. A caret just before a separator is in
   the entry before it, and one just after is in the next. If that's blank, nothing is replaced. The

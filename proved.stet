@@ -188,10 +188,16 @@ pub fn cut_and_paste(edit from: Field, options: Options, with_any: AnyCheck) -> 
 
 // Pasting text with no separator or line break into a draft gives what typing it gives, wherever
 // the caret is and whatever else the draft holds.
-pub fn paste_and_type(field: Field, text: Str, options: Options, with_any: AnyCheck) -> (Field, Field) {
+pub fn paste_and_type(
+  field: Field,
+  text: Str,
+  options: Options,
+  with_any: AnyCheck,
+) -> (Field, Field) {
   proved require field.has_options(options) and field.draft() != "" and text != ""
   proved require every c in text.char_list() {
-    not options.separators.char_list().has(c) and c is not '\n'..='\r' | '\u{85}' | '\u{2028}' | '\u{2029}'
+    not options.separators.char_list().has(c)
+      and c is not '\n'..='\r' | '\u{85}' | '\u{2028}' | '\u{2029}'
   }
 
   claim identical(result.0, result.1)

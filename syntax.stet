@@ -163,16 +163,16 @@ pub fn hides_entries(entry: Str, separators: Separators) -> Bool {
 // After a separator, a quote is still open at the end, or is closed by one that begins a word, as
 // the second quote does in `"Jo <jo@x.org>, "Al" <al@x.org>`.
 fn has_runaway_quote(text: Str, separators: Separators) -> Bool {
-  var mode: Mode = :word_start, has_separator = false, follows_gap = false, is_suspect = false
+  var mode: Mode = :word_start, is_past_separator = false, follows_gap = false, is_suspect = false
   for c in text.chars {
     if is_suspect and c != '"' and not counts_as_space(c) { return true }
-    is_suspect = has_separator and follows_gap and mode == :in_quotes and c == '"'
-    if is_separator(c, separators) { has_separator = true }
+    is_suspect = is_past_separator and follows_gap and mode == :in_quotes and c == '"'
+    if is_separator(c, separators) { is_past_separator = true }
     follows_gap = counts_as_space(c) or is_separator(c, separators)
     mode = mode_after(mode, c)
   }
 
-  has_separator and mode == :in_quotes
+  is_past_separator and mode == :in_quotes
 }
 
 // A closing quote leads back to word_start, so a doubled quote closes and then opens again.
@@ -191,6 +191,11 @@ fn ends_entry(mode: Mode, c: Char, separators: Separators) -> Bool {
 }
 
 fn is_separator(c: Char, separators: Separators) -> Bool { is_line_break(c) or separators.has(c) }
+
+// A line break counts, and so does a separator between quotes.
+pub fn has_separator(text: Str, separators: Separators) -> Bool {
+  text.chars.any(c => is_separator(c, separators))
+}
 
 // These are all of Unicode's. Word processors write some of the rarer ones for Shift-Enter.
 fn is_line_break(c: Char) -> Bool {

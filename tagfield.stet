@@ -318,16 +318,29 @@ pub fn Field.type_text(edit self, text: Str, check: fn(Str) -> Text?) {
   @add_entries(split.entries, check)
 }
 
-// Pastes text at the caret. Its last entry needs no separator, unless the text is only a fragment:
-// one that ends no entry, pasted into a draft that's already begun.
+// Pastes text at the caret. A fragment, which is text with no separator or line break in a draft
+// that's already begun, is simply typed. Any other paste finishes the draft, unless that was
+// already begun and no entry ends before the caret.
 pub fn Field.paste(edit self, text: Str, check: fn(Str) -> Text?) {
-  // The text is either still in the draft, or each of its entries is accounted for.
+  claim if (old self).is_fragment(text) {
+    @has_typed(old self, text, syntax.split((old self).typed.before + text, @separators))
+  }
+
+  // Other text is either still in the draft, or each of its entries is accounted for.
   spec whole = (old self).typed.before + text + (old self).typed.after
-  claim (@draft() == whole and @took_nothing(old self) and @corrects_same_as(old self))
-    or (@typed.is_empty() and @took(old self, syntax.entries_in(whole, @separators)))
+  claim if not (old self).is_fragment(text) {
+    (@draft() == whole and @took_nothing(old self) and @corrects_same_as(old self))
+      or (@typed.is_empty() and @took(old self, syntax.entries_in(whole, @separators)))
+  }
+
   claim if (old self).typed.is_empty() { @typed.is_empty() }
   claim if (old self).typed.is_empty() { @took(old self, syntax.entries_in(text, @separators)) }
   claim if (old self).obeys(check) { @obeys(check) }
+
+  if @is_fragment(text) {
+    @type_text(text, check)
+    return
+  }
 
   @begin_input()
   was_empty = @typed.is_empty()
@@ -335,6 +348,10 @@ pub fn Field.paste(edit self, text: Str, check: fn(Str) -> Text?) {
   if was_empty or not syntax.split(@typed.before, @separators).entries.is_empty() {
     @finish_draft(check)
   }
+}
+
+fn Field.is_fragment(self, text: Str) -> Bool {
+  not @typed.is_empty() and not text.is_empty() and not syntax.has_separator(text, @separators)
 }
 
 // Turns the draft into chips. Call it when the field loses the focus.

@@ -37,12 +37,12 @@ test "a paste continues the draft, and only finishes it if it ends an entry" {
   expect picture(field) == "[ann@example.org][bo]|"
 }
 
-test "a fragment goes into the draft just as it is" {
+test "a fragment keeps its spaces, apart from those that typing drops before an entry" {
   var field = Field.new()
   field.type_text("x", no_digits)
   field.move_in_draft(0)
   field.paste(" a ", no_digits)
-  expect picture(field) == " a |x"
+  expect picture(field) == "a |x"
 }
 
 test "invalid and excess entries stay, with their reasons" {

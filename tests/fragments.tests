@@ -17,3 +17,17 @@ test "a fragment continues its entry, even if the draft has others" {
   field.type_text(".org", no_digits)
   expect field.submit(no_digits) == ["bo", "cy", "di@x.org"]
 }
+
+test "an empty paste isn't a fragment, and nor is one with a separator between quotes" {
+  (text, expected) = each(("", "[bo][cy][di]|"), (` "a,b"`, `[bo][cy][di "a,b"]|`))
+  var field = freed()
+  field.paste(text, no_digits)
+  expect picture(field) == expected
+}
+
+test "a correction that's been erased has no draft, so a paste is finished" {
+  var field = pasted("a")
+  _ = after(edit field, [:backspace, :enter, :backspace])
+  field.paste("b", no_digits)
+  expect picture(field) == "[b]|"
+}

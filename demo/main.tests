@@ -1,5 +1,5 @@
-fn frame_after(edit app: App, keys: Str) -> tui.Frame {
-  var session = ui.Session.new((80, 12))
+fn frame_after(edit app: App, keys: Str, size: (Int, Int) = (80, 24)) -> tui.Frame {
+  var session = ui.Session.new(size)
   session.send_keys(keys)
   session.render((edit provider) => with ui.View = edit provider { view(edit app) })
 }
@@ -96,4 +96,17 @@ test "Ctrl-Y copies and Ctrl-X cuts, but neither empties the clipboard" {
   expect screen.contains("[al@x.org] │ [cy@x.org]") and screen.contains("Copied bo")
   expect ScreenIo.write.calls.map(call => call.args.text)
     == [tui.copy_to_clipboard("al@x.org, bo, cy@x.org"), tui.copy_to_clipboard("bo")]
+}
+
+fn paste_of(text: Str) -> Text { "\x1b[200~{text}\x1b[201~" }
+
+fn addresses(count: Size) -> Text { List.filled_by(count, n => "user{n}@example.org").join(", ") }
+
+test "after a long paste, the armed chip and the draft still show, and the problems give way" {
+  var app = App.new()
+  frame = frame_after(edit app, paste_of(addresses(30)) + "\x7f")
+  expect ui.highlighted_text(frame).trim() == "[user29@example.org]"
+  expect frame.text().count("over the limit of 4") == 8
+  expect frame.text().contains("Not listed: 18 problems")
+  expect screen_after(edit app, "zed").contains("[user29@example.org] zed│")
 }

@@ -1,3 +1,5 @@
+import random { Rng }
+
 fn frame_after(edit app: App, keys: Str, size: (Int, Int) = (80, 24)) -> tui.Frame {
   var session = ui.Session.new(size)
   session.send_keys(keys)
@@ -109,4 +111,82 @@ test "after a long paste, the armed chip and the draft still show, and the probl
   expect frame.text().count("over the limit of 4") == 8
   expect frame.text().contains("Not listed: 18 problems")
   expect screen_after(edit app, "zed").contains("[user29@example.org] zed│")
+}
+
+// Entries are made of these, which take different amounts of room or let a row end.
+const pieces: List<Text> = ["a", "bcdefghi", "@", " ", "-", "\t", "東", "e\u{301}", "🇳🇿", "\n"]
+
+// Most texts are short, and some are several screens long.
+fn any_text(edit rng: Rng) -> Text {
+  size = rng.below([4, 12, 60, 1500][rng.below(4)])
+  List.filled_by(size, _ => pieces[rng.below(pieces.size)]).join("")
+}
+
+const some_keys: List<Text> = [
+  "\x7f", "\x7f", "\x1b[3~", "\r", "\x1b[D", "\x1b[C", "\x1b[H", "\x1b[F", "\x1b[1;2D", "\x01",
+  "\x10",
+]
+
+fn any_input(edit rng: Rng) -> Text {
+  match rng.below(10) {
+    0 => paste_of(addresses(rng.below(120)))
+    1 => paste_of(`"` + any_text(edit rng) + `"`.repeat(rng.below(2)))
+    2 => "z" + paste_of(any_text(edit rng).replace("\n", ""))
+    3 => "\x1b[D".repeat(rng.below(20))
+    else => some_keys[rng.below(some_keys.size)]
+  }
+}
+
+fn without_spaces(text: Str) -> Text { Text.from_chars(text.chars.filter(c => not c.is_space())) }
+
+// What's inside the box's border.
+fn box_text(screen: Str) -> Text {
+  rows = screen.lines().filter_map(line => line.strip_prefix("│")?.strip_suffix("│"))
+  without_spaces(rows.join(""))
+}
+
+// The count on the last line that comes before this noun, if there is one.
+fn left_out(screen: Str, noun: Str) -> Int {
+  counts = screen.cut_text("Not listed: ").1 else return 0
+  (start, rest) = counts.cut_text(" {noun}")
+  if rest is none {
+    0
+  } else {
+    start.words().last()?.replace(",", "").to_int() else panic("{counts}")
+  }
+}
+
+fn expect_box_in_view(app: App, frame: tui.Frame) {
+  (chips, draft, caret) = (app.field.chips(), app.field.draft(), app.field.caret())
+  around = "{draft[..caret.offset].last_bytes(6)}│{draft[caret.offset..].first_bytes(6)}"
+  expect box_text(frame.text()).contains(without_spaces(around))
+
+  // A chip that may not fit has to show the end that's by the caret.
+  highlighted = without_spaces(ui.highlighted_text(frame))
+  for at, chip in chips {
+    if not chip.is_armed or not (caret.gap - 1 <= at <= caret.gap) { continue }
+    text = "[{chip.text}]"
+    size = if text.size < 200 and text.count("\n") < 4 { text.size } else { 6 }
+    part = if at < caret.gap { text.last_bytes(size) } else { text.first_bytes(size) }
+    expect highlighted.contains(without_spaces(part))
+  }
+}
+
+fn expect_problems_counted(app: App, frame: tui.Frame) {
+  (chips, screen) = (app.field.chips(), frame.text())
+  listed = frame.runs().count(row => row.first() is some(run) and run.style.color == :red)
+  expect listed + left_out(screen, "problem") == chips.count(chip => chip.problem is not none)
+  expect screen.contains(selection_help)
+}
+
+test "whatever is done, the caret and what's beside it show, and each problem is counted" (
+  seed: u64,
+) {
+  var rng = random.new(seed), app = App.new()
+  size = if rng.below(2) == 0 { (80, 24) } else { (80 + rng.below(60), 24 + rng.below(20)) }
+  for _ in 0..12 {
+    frame = frame_after(edit app, any_input(edit rng), size)
+    expect_box_in_view(app, frame)
+    expect_problems_counted(app, frame)
+  }
 }

@@ -23,6 +23,7 @@
 10. The check and the rule for duplicates judge an entry as its chip shows it.
 11. A field with no prefix drops none, and quotes nothing because of one.
 12. Pasting text with no separator or line break into a draft gives what typing it gives.
+13. When Backspace or Delete arms a chip in the demo, I can see it.
 
 ## Other rules that a user would notice
 - The excess entries are the valid ones past the limit in reading order. So an entry that's added at
@@ -85,3 +86,7 @@
   problem, and `#"a, b"` is cut in two.
 - A line break counts as a separator in a prefix, which then never matches. Nor does a prefix that
   starts with a space, since no entry does outside quotes.
+- The demo's box grows until the list has one row left, and then scrolls with the caret. Its title
+  says which rows it shows. Of an armed chip that's larger than the box, the end by the caret shows.
+- The demo's list keeps the row's order, and counts the duplicates that it leaves out apart from the
+  problems.

@@ -190,3 +190,26 @@ test "whatever is done, the caret and what's beside it show, and each problem is
     expect_problems_counted(app, frame)
   }
 }
+
+test "duplicates that aren't listed are counted apart from the problems" {
+  var app = App.new()
+  screen = screen_after(edit app, paste_of(addresses(30)).repeat(2))
+  expect screen.count("is already there") == 6 and screen.count("over the limit") == 2
+  expect screen.contains("Not listed: 24 problems and 24 duplicates")
+}
+
+test "a box that scrolls says which rows it shows, and shows all of an armed chip that fits" {
+  long = "{"x".repeat(1000)}@x.org"
+  keys = each("\x7f", "\x1b[D\x1b[3~")
+  var app = App.new()
+  _ = screen_after(edit app, "{paste_of(addresses(100))}{"\x1b[D".repeat(50)}{paste_of(long)}")
+  frame = frame_after(edit app, keys)
+  expect without_spaces(ui.highlighted_text(frame)) == "[{long}]"
+  expect frame.text().contains("To (rows ")
+}
+
+test "a small screen can be drawn too" {
+  var app = App.new()
+  _ = frame_after(edit app, paste_of(addresses(30)) + "\x7f", (each(0, 1, 3, 20), each(0, 1, 6, 7)))
+  expect app.field.chips().any(chip => chip.is_armed)
+}

@@ -213,3 +213,15 @@ test "a small screen can be drawn too" {
   _ = frame_after(edit app, paste_of(addresses(30)) + "\x7f", (each(0, 1, 3, 20), each(0, 1, 6, 7)))
   expect app.field.chips().any(chip => chip.is_armed)
 }
+
+test "a long entry is shortened, so that its reason shows" {
+  var app = App.new()
+  list =
+    `"Ann Lee <ann@example.org>, Bo Chan <bo@example.org>, Cy Diaz <cy@example.org>, di@example.org`
+  lines = screen_after(edit app, paste_of(list) + "\r")
+    .lines()
+    .filter(line => line.ends_with("…: a quote isn't closed"))
+  expect lines is [notice, problem]
+    and notice.starts_with(`Not sent. Correct or delete "Ann Lee`)
+    and problem.starts_with(`"Ann Lee`)
+}

@@ -225,3 +225,16 @@ test "a long entry is shortened, so that its reason shows" {
     and notice.starts_with(`Not sent. Correct or delete "Ann Lee`)
     and problem.starts_with(`"Ann Lee`)
 }
+
+test "whatever an entry is, each line about it ends with the whole reason" (seed: u64) {
+  var rng = random.new(seed), app = App.new()
+  paste = paste_of(`"x` + any_text(edit rng) + `"`.repeat(rng.below(2)))
+  size = (80 + rng.below(2) * rng.below(60), 400)  // This is tall enough to list every line.
+  lines = frame_after(edit app, paste.repeat(2), size).text().lines().map(line => copy line)
+  expect lines.count(line => line.ends_with(" is already there")) == 1
+
+  problem = app.field.chips()[0].problem else return
+  screen = frame_after(edit app, "\r", size).text()
+  expect screen.lines().filter(line => line.ends_with(": {problem}")) is [notice, _]
+    and notice.starts_with("Not sent")
+}

@@ -6,7 +6,15 @@ import terminal
 import extra/term_ui as ui
 import extra/tui { Run, Style }
 
-type App { field: Field, notice: Text = "", recipients: List<Text> = [] }
+// A line about an entry. If it's too long, the subject is shortened, so that the reason shows.
+data Message { subject: Text = "", reason: Text = "" }
+
+fn Message.show(self, columns: Size, style: Style = Style {}) {
+  room = max(columns - tui.display_width(@reason), 0)
+  ui.label(tui.truncate(@subject, room) + @reason, style)
+}
+
+type App { field: Field, notice: Message = Message {}, recipients: List<Text> = [] }
 
 // The address in "Ann <ann@example.org>", or else the whole entry.
 fn address_in(entry: Str) -> Str {
@@ -66,7 +74,7 @@ fn field_move(key: tui.Key) -> Move? {
 }
 
 fn App.handle(edit self, event: tui.Event) -> Bool {
-  @notice = ""
+  @notice = Message {}
   match event {
     :paste(text) => @field.paste(text, check_address)
     :key(pressed, :plain) => {
@@ -88,12 +96,12 @@ fn App.handle(edit self, event: tui.Event) -> Bool {
 fn App.put_on_clipboard(edit self, text: Str) {
   if text.is_empty() { return }
   ScreenIo.write(tui.copy_to_clipboard(text))
-  @notice = "Copied {text}"
+  @notice = Message { subject: "Copied {text}" }
 }
 
 fn App.send(edit self) {
   @recipients = @field.submit(check_address) catch e {
-    @notice = "Not sent. Correct or delete {e.entry}"
+    @notice = Message { subject: "Not sent. Correct or delete {e.entry}", reason: ": {e.problem}" }
     return
   }
 
@@ -170,18 +178,18 @@ fn show_box(box: Wrapped, height: Size) {
 }
 
 // Lists the duplicates and the problems in this many rows, and counts those that don't fit.
-fn show_problems(chips: [Chip], rows: Int) {
+fn show_problems(chips: [Chip], columns: Size, rows: Int) {
   var duplicates = chips.count(chip => chip.is_repeated)
   var problems = chips.count(chip => chip.problem is not none)
   left_out = if duplicates + problems > rows { duplicates + problems - (rows - 1) } else { 0 }
   for chip in chips {
     if chip.is_repeated and duplicates + problems > left_out {
-      ui.label("{chip.text} is already there")
+      Message { subject: chip.text, reason: " is already there" }.show(columns)
       duplicates -= 1
     }
 
     if chip.problem is some(problem) and duplicates + problems > left_out {
-      ui.label("{chip.text}: {problem}", Style { color: :red })
+      Message { subject: chip.text, reason: ": {problem}" }.show(columns, Style { color: :red })
       problems -= 1
     }
   }
@@ -208,8 +216,8 @@ fn view(edit app: App) {
     show_box(box, height)
     ui.label("Backspace arms a chip, and Enter then reopens it. Ctrl-C quits.", Style { dim: true })
     ui.label(selection_help, Style { dim: true })
-    ui.label(app.notice, Style { bold: true })
-    show_problems(chips, rows - fixed_rows - height)
+    app.notice.show(columns, Style { bold: true })
+    show_problems(chips, columns, rows - fixed_rows - height)
   })
 }
 

@@ -238,3 +238,14 @@ test "whatever an entry is, each line about it ends with the whole reason" (seed
   expect screen.lines().filter(line => line.ends_with(": {problem}")) is [notice, _]
     and notice.starts_with("Not sent")
 }
+
+test "a refused entry isn't a duplicate of another recipient" {
+  var app = App.new()
+  _ = frame_after(edit app, paste_of("Jo <>; Al <>; Jo@X.org <jo@x.org>; jo@x.org"))
+  chips = app.field.chips()
+  expect chips.map(chip => chip.problem is none) == [false, false, false, true]
+  expect not chips.any(chip => chip.is_repeated)
+
+  _ = frame_after(edit app, paste_of("Jo <JO@x.org>"))
+  expect app.field.chips() == chips[..3] + [Chip { text: "jo@x.org", is_repeated: true }]
+}

@@ -249,3 +249,32 @@ test "a refused entry isn't a duplicate of another recipient" {
   _ = frame_after(edit app, paste_of("Jo <JO@x.org>"))
   expect app.field.chips() == chips[..3] + [Chip { text: "jo@x.org", is_repeated: true }]
 }
+
+fn chips_after(pastes: [Text]) -> List<Chip> {
+  var app = App.new()
+  for text in pastes { _ = app.handle(:paste(text)) }
+  app.field.chips()
+}
+
+test "two entries are only duplicates if they're alike, or are both accepted and have one address" {
+  var entries = List<(Text, Text)>()
+  for name in ["Jo", "JO", "Al", "Jo@X.org", `"Jo"`, `"Jo`, `Al "A`, `5" Jo`, "J\x1bo"] {
+    for address in ["jo@x.org", "JO@x.org", "al@x.org", "", "unknown", "@x.org", "j o@x.org"] {
+      entries.push(("{name} <{address}>", address))
+    }
+  }
+
+  entries.extend([("jo@x.org", "jo@x.org"), ("unknown", "unknown")])
+  for (a, a_address) in entries {
+    for (b, b_address) in entries {
+      are_accepted = (chips_after([a]) + chips_after([b])).all(chip => chip.problem is none)
+      are_duplicates = if are_accepted {
+        a_address.lower_ascii() == b_address.lower_ascii()
+      } else {
+        a.lower_ascii() == b.lower_ascii()
+      }
+
+      expect (a, b, chips_after([a, b]).size) == (a, b, if are_duplicates { 1 } else { 2 })
+    }
+  }
+}

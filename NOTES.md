@@ -90,3 +90,6 @@
   says which rows it shows. Of an armed chip that's larger than the box, the end by the caret shows.
 - The demo's list keeps the row's order, and counts the duplicates that it leaves out apart from the
   problems.
+- The demo compares an entry that it refuses by its whole text, and that includes one with an open
+  quote. A name with an open quote is no name, so a copy of `"Jo <jo@x.org>` is refused too. An entry
+  that's only over the limit is compared by its address.

@@ -26,12 +26,29 @@ fn address_in(entry: Str) -> Str {
 // Outside quotes, an @ may belong to another recipient, who mustn't pass for part of a name.
 fn is_name_for(name: Str, address: Str) -> Bool {
   is_quoted = name.starts_with(`"`) and name.ends_with(`"`) and name.count(`"`) == 2
-  is_quoted or name == address or not name.has('@')
+  is_quoted or name == address or not (name.has('@') or has_open_quote(name))
 }
 
-// The inner call drops any invisible mark that quotes kept after the >, which would hide the
-// address.
-fn address_key(entry: Str) -> Text { default_key(address_in(default_key(entry))) }
+// The field refuses an open quote without asking the check, but still asks for the entry's key. A
+// quote only opens at the start of a word.
+fn has_open_quote(text: Str) -> Bool {
+  var is_open = false, may_open = true
+  for c in text.chars {
+    is_quote = c == '"' and (is_open or may_open)
+    if is_quote { is_open = not is_open }
+    may_open = is_quote or c.is_space()
+  }
+
+  is_open
+}
+
+// What looks like the address of a refused entry may be anyone's, so that's compared by its whole
+// text. An address is looked for once any invisible mark is gone, since one after the > would hide
+// it.
+fn address_key(entry: Str) -> Text {
+  whole = default_key(entry)
+  if check_address(entry) is none { default_key(address_in(whole)) } else { whole }
+}
 
 fn check_address(entry: Str) -> Text? {
   if entry.chars.any(c => c.is_unsafe_to_print()) { return "can't have a control character" }

@@ -62,15 +62,20 @@ pub fn Draft.remove_after(edit self) -> Text {
 
 // Removes the first quote, and the last one after the caret. An accent on either of them stays.
 pub fn Draft.remove_outer_quotes(edit self) {
+  claim @lost_only_quotes(old self)
+
   if @after.find_last('"') is some(at) { @after.replace_range(at, at + 1, "") }
   edit side = if @before.has('"') { @before } else { @after }
   if side.find('"') is some(at) { side.replace_range(at, at + 1, "") }
 }
 
-pub spec fn Draft.is_without_outer_quotes(self, earlier: Draft) -> Bool {
-  was = earlier.before.bytes + earlier.after.bytes
-  was.find('"') is some(first)
-    and was.find_last('"') is some(last)
-    and first < last
-    and @before.bytes + @after.bytes == was[..first] + was[first + 1..last] + was[last + 1..]
+// Each side of the caret is as it was, apart from at most two quotes in all.
+pub spec fn Draft.lost_only_quotes(self, earlier: Draft) -> Bool {
+  opaque
+
+  without_quotes(@before) == without_quotes(earlier.before)
+    and without_quotes(@after) == without_quotes(earlier.after)
+    and 0 <= earlier.before.size + earlier.after.size - (@before.size + @after.size) <= 2
 }
+
+spec fn without_quotes(text: Str) -> [u8] { text.bytes.filter(byte => byte != '"') }

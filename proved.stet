@@ -202,9 +202,16 @@ pub fn paste_and_type(
 
   claim identical(result.0, result.1)
 
+  paste_and_type_with(field, text, entry => with_any.check(entry))
+}
+
+// The two calls are given one closure, since the prover can't tell that two are alike.
+fn paste_and_type_with(field: Field, text: Str, check: fn(Str) -> Text?) -> (Field, Field) {
+  claim if field.is_fragment(text) { identical(result.0, result.1) }
+
   var pasted = copy field, typed = copy field
-  pasted.paste(text, entry => with_any.check(entry))
-  typed.type_text(text, entry => with_any.check(entry))
+  pasted.paste(text, check)
+  typed.type_text(text, check)
   (pasted, typed)
 }
 

@@ -248,7 +248,8 @@ fn Field.press_at_caret(edit self, key: Key, check: fn(Str) -> Text?) -> Bool {
   has_after = not @typed.after.is_empty()
   match key {
     :enter if not @typed.is_empty() => @finish_draft(check)
-    :backspace | :delete if @erases_opening_quote(key) => @typed.remove_outer_quotes()
+    :backspace | :delete if @activity is :reopened(_) and erases_opening_quote(@typed, key) =>
+      @typed.remove_outer_quotes()
     :backspace if has_before => _ = @typed.remove_before()
     :backspace if @typed.is_empty() and @gap > 0 => @activity = :selected(:armed(@gap - 1))
     :delete if has_after => _ = @typed.remove_after()
@@ -268,16 +269,14 @@ fn Field.press_at_caret(edit self, key: Key, check: fn(Str) -> Text?) -> Bool {
 }
 
 // A chip may reopen in quotes that the user never typed, so the closing one mustn't be left behind.
-fn Field.erases_opening_quote(self, key: Key) -> Bool {
-  if @activity is not :reopened(_) { return false }
-  is_at_quote = if key == :backspace {
-    @typed.previous().starts_with(`"`)
-      and @typed.before.find('"') == @typed.before.size - @typed.previous().size
+fn erases_opening_quote(draft: Draft, key: Key) -> Bool {
+  is_at_first_quote = if key == :backspace {
+    draft.before.find('"') == draft.before.size - draft.previous().size
   } else {
-    @typed.after.starts_with(`"`) and not @typed.before.has('"')
+    draft.after.starts_with(`"`) and not draft.before.has('"')
   }
 
-  is_at_quote and syntax.is_all_quoted(@typed.text())
+  is_at_first_quote and syntax.is_all_quoted(draft.text())
 }
 
 // Handles a key with Shift held, by moving the caret and selecting the chips between it and the
@@ -350,7 +349,7 @@ pub fn Field.paste(edit self, text: Str, check: fn(Str) -> Text?) {
   }
 }
 
-fn Field.is_fragment(self, text: Str) -> Bool {
+internal fn Field.is_fragment(self, text: Str) -> Bool {
   not @typed.is_empty() and not text.is_empty() and not syntax.has_separator(text, @separators)
 }
 
@@ -1156,7 +1155,8 @@ spec fn Field.edited_or_finished(self, earlier: Field, key: Key, entries: [Entry
 
   (was, now) = (earlier.typed, @typed)
   is_edited = match key {
-    :backspace | :delete if earlier.erases_opening_quote(key) => now.is_without_outer_quotes(was)
+    :backspace | :delete if earlier.activity is :reopened(_) and erases_opening_quote(was, key) =>
+      now.lost_only_quotes(was)
     :backspace => now.before.is_prefix_of(was.before) and now.after == was.after
     :delete => now.before == was.before and was.after.ends_with(now.after)
     else => now.before + now.after == was.before + was.after

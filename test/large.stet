@@ -67,6 +67,31 @@ fn main() {
   timed("submit", () => (third.submit(needs_at) catch _ { return false }).size == count)
   time_selections(first)
   time_prefixes(first)
+  time_corrections(first)
+}
+
+fn time_corrections(text: Str) {
+  var marked = Field.new()
+  timed("paste with invisible marks", () => {
+    marked.paste(text.replace(`"Doe`, "\u{202a}\"Doe").replace(">", ">\u{202c}"), any_entry)
+    marked.size() == count
+  })
+
+  if marked.copy_all() != text { panic("the marks weren't dropped") }
+
+  var field = Field.new()
+  bare = text.replace(`"`, "").replace("Doe, ", "")
+  field.add([bare], any_entry)
+  field.reopen(0, any_entry)
+  timed("erase a correction's quotes", () => {
+    for key in [tagfield.Key.home, :delete, :end] { _ = field.press(key, any_entry) }
+    field.draft() == bare
+  })
+
+  timed("paste a fragment after many entries", () => {
+    field.paste("x", any_entry)
+    field.size() == count - 1 and field.draft().ends_with(">x")
+  })
 }
 
 fn time_prefixes(text: Str) {

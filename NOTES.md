@@ -1,9 +1,9 @@
 # Notes
 
 ## Open questions
-- Does "apps keep working" cover one that takes `Options` apart by a pattern with no `..`? The prefix
-  is a new field of `Options`, since the ticket counts it among the options, so such a pattern needs
-  `..` added before it compiles. An app that builds `Options` or reads its fields needs no change.
+- Should a paste whose only separators are between quotes continue the draft, as a fragment does?
+  The ticket only names text with no separator at all. So `"Doe, Jo"` still finishes a draft like
+  `bo, cy, `, though it continues one with no other entry before the caret.
 
 ## Rules that must always hold
 1. Nothing that I paste vanishes. Each entry becomes a chip, even if it's invalid or over the limit,
@@ -34,8 +34,9 @@
   there's room for it.
 - A reopened chip keeps its share of the limit, and isn't among the chips. So nothing is pointed to
   if I reopen a chip while the draft is a duplicate of it.
-- A correction ends when any of it is finished, as when I type `bo,` before the text. It also ends if
-  I erase the text and then press Backspace once more, or paste nothing, and the chip is then gone.
+- A correction ends when any of it is finished, as when I type `bo,` before the text. Once I've
+  erased its text, Backspace or Delete ends it only if that key arms a chip, and an empty paste always
+  does. The chip is then gone.
 - Erasing a reopened chip's text and then finishing it, or moving on, removes the chip. A click,
   select all and select problems each finish it.
 - An entry that needs quotes reopens with them, and the caret starts before the closing one.
@@ -65,8 +66,8 @@
   An entry with an open quote isn't checked, and keeps that problem.
 - A chip with an open quote is copied in quotes of its own, so it pastes back as the same text. If it
   has no separator, and so hides no entries, it's then checked like any other entry.
-- An entry like `"a, b` can never be accepted, even as a saved entry. With a space at either end, which
-  only the app or quotes can keep there, it's checked like any other.
+- An entry like `"a, b` can never be accepted, even as a saved entry. With a space at either end,
+  which only the app or quotes can keep there, it's checked like any other.
 - Each of Unicode's line breaks ends an entry, such as U+2028 or a vertical tab. A tab doesn't, unless
   it's a separator.
 - Only `"` is a quote. Curly quotes, apostrophes and backslashes are ordinary characters. So

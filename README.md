@@ -34,7 +34,8 @@ bo needs an @
 
 demo/main.stet is a recipient box that you can type in. To try it in a terminal, run
 `stet build demo/main.stet -o tmp/demo && tmp/demo`. It drops `mailto:`. Its copy and cut need a
-terminal that lets programs set the clipboard.
+terminal that lets programs set the clipboard. At 80×24 or larger, it always shows the caret, and
+its list of problems gives way to the box.
 
 ## Calls
 | Call | What it does |
@@ -93,8 +94,8 @@ U+FEFF, U+200B, U+200E, U+200F, U+202A to U+202E, and U+2066 to U+2069. Any othe
 counts, including the joiners U+200C and U+200D, so two chips can still look alike.
 
 Under `tagfield.exact`, only identical entries are duplicates. A `key_of` of your own is given each
-entry with any marks that its chip has. It can call `tagfield.default_key` to build on the default, as the
-demo's does.
+entry with any marks that its chip has. It can call `tagfield.default_key` to build on the default,
+as the demo's does.
 
 ## Quotes
 A separator or a line break ends an entry, unless it's between double quotes. Spaces around an entry
@@ -135,12 +136,23 @@ is. A prefix that's empty, or that has a quote or a separator, never matches.
 What you pass to `add` or `complete` keeps its prefix. A chip like `#a` is copied and reopened as
 `"#a"`, so that it comes back the same.
 
+## Limits
+- Unusual quoting can be wrongly marked, or go unnoticed. `"Doe, Jo "<jo@x.org>` has the problem
+  `open_quote` though its quotes pair up, and `"a@x, Al ("B") <b@x>` is one chip with no problem.
+- The default rule for duplicates takes ß for ss, so `Maße` duplicates `Masse`.
+- The demo's check is rough. It accepts `<jo@x.org`, and refuses `Jo@X.org <jo@x.org>`.
+- The demo needs a terminal that marks pastes. In any other, a pasted line break arrives as Enter,
+  which can send the addresses before it.
+
 ## What's proved
-In these rules, an entry is what's left once any prefix is dropped.
+In these rules, an entry is what's left once any prefix is dropped, and the invisible marks count as
+spaces.
 
 - **No entry is lost.** Each finished entry becomes a chip, or points to the chip that it duplicates,
   whatever the limit is. That holds whether it's pasted, typed, added or completed, and whichever call
   finishes the draft. A paste that isn't finished stays in the draft.
+- **Pasting a fragment is the same as typing it.** If there's a draft, and the text isn't empty and
+  has no separator or line break, `paste` leaves the field just as `type_text` would.
 - **A suggestion replaces only the entry at the caret.** Each of the draft's other entries becomes a
   chip or points to its duplicate. Nothing is replaced if the caret is in a blank entry. And if you
   reopen a chip that hid entries, the text at the caret is kept for as long as it still hides some.
@@ -148,9 +160,10 @@ In these rules, an entry is what's left once any prefix is dropped.
   and `submit` never returns it.
 - **Splitting drops nothing but separators, spaces and quotes,** and keeps the rest in order. Typed
   text is split as pasted text is, and its unfinished end stays in the draft.
-- **An entry loses its prefix just as described above,** and nothing else but spaces. It's never left
-  empty. A saved entry or a suggestion loses nothing, and nor does any entry if there's no prefix.
-  The check and the rule for duplicates judge the text that the chip shows.
+- **An entry loses its prefix just as described above,** and nothing else but spaces. It's never
+  left empty, and dropping the prefix never cuts a character in two. A saved entry or a suggestion
+  loses nothing, and nor does any entry if there's no prefix. The check and the rule for duplicates
+  judge the text that the chip shows.
 - **The other chips stay,** in order. New ones go where the caret is, and each is one of the entries.
   If none of the entries is a duplicate, they keep their order.
 - **No two chips are duplicates** by the field's `key_of`, or by their text if they hide entries. A
@@ -191,9 +204,9 @@ which takes some seconds and may save a file in proofs/found/.
 - A reopened chip that's finished unchanged is checked again, so it's only proved to keep its problem
   if the check is the same.
 - "Entries" are whatever the package's own splitting finds. These are only tested: that it cuts in
-  the right places, that it drops the right spaces and quotes, which text hides entries, and what the
-  default `key_of` calls a duplicate. A stray quote that pairs up neatly, as in `"bolt, 5" nail`,
-  isn't noticed.
+  the right places, that it drops the right spaces and quotes, which characters are invisible marks,
+  which text hides entries, and what the default `key_of` calls a duplicate. A stray quote that
+  pairs up neatly, as in `"bolt, 5" nail`, isn't noticed.
 - The draft isn't protected as chips are. Escape drops whatever was typed or pasted into a reopened
   chip, and a reopened chip whose text is erased goes with no arming, even if it's selecting that
   finishes it. Unless a chip that hid entries is being corrected, `complete` replaces all that an
@@ -206,14 +219,18 @@ which takes some seconds and may save a file in proofs/found/.
 
 ## What's only tested
 These are tested by examples, and against a plain model over long random sessions: where entries are
-cut, where a key moves the caret and how much it erases, when it arms a chip, which chips a Shift
-key or a Shift-click selects, where select problems leaves the caret, which keys are left to the
-app, when a paste is only a fragment, and the order of new chips when some are duplicates. The
-sessions make every call, with accents, emoji and wide spaces, several sets of separators, a prefix
-or none, three rules for duplicates, and a check that changes its mind. Other tests add or drop a
-quote at every place in lists of recipients, and expect that none of them is lost or accepted as
-part of another. Which entries your check is asked about, and how often, is tested by examples.
-Which characters the default `key_of` ignores is tested for each one up to U+FFFF.
+cut, where a key moves the caret and how much it erases, when it erases both quotes or arms a chip,
+which chips a Shift key or a Shift-click selects, where select problems leaves the caret, which keys
+are left to the app, when a paste other than a fragment finishes the draft, and the order of new
+chips when some are duplicates. The sessions make every call, with accents, emoji and wide spaces,
+several sets of separators, a prefix or none, three rules for duplicates, and a check that changes
+its mind. Other tests add or drop a quote at every place in lists of recipients, and expect that
+none of them is lost or accepted as part of another. Which entries your check is asked about, and
+how often, is tested by examples. Which characters the default `key_of` ignores, and which are
+dropped from an entry's ends, is tested for each one up to U+FFFF.
+
+The demo is tested by examples, and by random sessions that read back its screen: the caret, the draft
+around it, an armed chip beside it, the count of problems and each line's reason.
 
 test/importing.sh adds the package to a new project, and there proves and runs the example above and
 a program whose checks have effects, and which matches on every `Key`.

@@ -1,4 +1,4 @@
-import tagfield { Options }
+import tagfield { Key, Options }
 import ./helpers { after, no_digits, pasted, picture }
 
 test "Backspace arms the chip before the caret, and then deletes it" {
@@ -40,6 +40,20 @@ test "no chip is armed while there's a draft" {
   _ = after(edit field, [:char('x'), :left])
   expect not field.press(:backspace, no_digits)
   expect after(edit field, [:delete, :backspace]) == "<a>|"
+}
+
+test "Backspace or Delete ends an erased correction only if it arms a chip" {
+  (at, key, expected) = each<(Size, Key, Text?)>(
+    (0, :backspace, "a"),
+    (0, :delete, none),
+    (1, :backspace, none),
+    (1, :delete, "b"),
+  )
+  var field = pasted("a, b")
+  field.reopen(at, no_digits)
+  _ = after(edit field, [:backspace])
+  expect field.press(key, no_digits) == (expected is none)
+  expect field.reopened() == expected
 }
 
 test "a click arms the chip that was under it, even if the draft moves that" {

@@ -42,7 +42,7 @@ its list of problems gives way to the box.
 |-|-|
 | `Field.new(Options { separators, limit, key_of, prefix })` | The defaults are a comma, no limit, the rule for [duplicates](#duplicates) below, and no [prefix](#a-prefix). It fails if `"` is a separator. |
 | `press(key, check)` | Handles a key. It returns false if the key is left to the app, as Enter is with no draft. |
-| `type_text(text, check)`, `paste(text, check)` | Put text at the caret. In a draft, pasting text with no separator or line break is the same as typing it. Any other paste, even an empty one, also finishes the draft, unless it continues one and no entry ends before the caret. |
+| `type_text(text, check)`, `paste(text, check)` | Put text at the caret. In a draft, pasting text with no separator or line break, even between quotes, is the same as typing it. Any other paste, even an empty one, also finishes the draft, unless it continues one and no entry ends before the caret. |
 | `finish(check)` | Turns the draft into chips, as when the field loses the focus. |
 | `submit(check)` | Checks every chip again, finishes the draft and returns the entries. It fails with `Unresolved` if any chip has a problem, and the new marks stay either way. No other call checks chips again. |
 | `add(entries, check)` | Adds saved entries, without splitting or trimming them. |

@@ -278,3 +278,17 @@ test "two entries are only duplicates if they're alike, or are both accepted and
     }
   }
 }
+
+test "an entry that's only over the limit is compared by its address, and can be cut" {
+  var app = App.new()
+  five = paste_of("a@x.org; b@x.org; c@x.org; d@x.org; e@x.org")
+  screen = screen_after(edit app, five + paste_of("Ed <E@x.org>"))
+  expect app.field.size() == 5
+  expect screen.contains("e@x.org is already there")
+  expect screen.contains("e@x.org: over the limit of 4")
+  expect screen_after(edit app, "\r")
+    .contains("Not sent. Correct or delete e@x.org: over the limit of 4")
+  expect screen_after(edit app, "\x10\x18").contains("Copied e@x.org")
+  _ = screen_after(edit app, "\r")
+  expect app.recipients == ["a@x.org", "b@x.org", "c@x.org", "d@x.org"]
+}

@@ -76,3 +76,9 @@ test "selecting changes no chip, and a cut moves just those that show as armed" 
   expect texts(other) == chips.filter(chip => chip.is_armed).map(chip => chip.text)
   expect texts(field) == chips.filter(chip => not chip.is_armed).map(chip => chip.text)
 }
+
+test "a copy leaves out the chip that's being corrected" {
+  var field = pasted("a, b, c")
+  field.reopen(1, no_digits)
+  expect field.copy_all() == "a, c" and field.reopened() == "b"
+}

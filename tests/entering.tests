@@ -85,3 +85,18 @@ test "the check sees each entry once, without its quotes" {
 
   expect seen == ["a", "b,c"]
 }
+
+test "an invisible mark leaves the pointer, and a key that's left to the app ends it" {
+  var field = pasted("ann")
+  field.type_text("ANN,", no_digits)
+  expect picture(field) == "[ann]*|"
+  field.type_text("\u{200b}", no_digits)
+  expect picture(field) == "[ann]*|"
+  expect not field.press(:right, no_digits) and picture(field) == "[ann]|"
+}
+
+test "curly quotes protect no separator, and nor does a quote after punctuation" {
+  var field = pasted("“a, b”")
+  field.paste(`label:"c, d"`, no_digits)
+  expect picture(field) == `[“a][b”][label:"c][d"]|`
+}

@@ -31,3 +31,12 @@ test "a correction that's been erased has no draft, so a paste is finished" {
   field.paste("b", no_digits)
   expect picture(field) == "[b]|"
 }
+
+test "a paste whose separator is between quotes continues a draft that has no other entry" {
+  var field = Field.new()
+  field.type_text("Dr ", no_digits)
+  field.paste(`"Doe, Jo"`, no_digits)
+  expect picture(field) == `Dr "Doe, Jo"|`
+  field.type_text(" <jo@x>", no_digits)
+  expect after(edit field, [:enter]) == `[Dr "Doe, Jo" <jo@x>]|`
+}

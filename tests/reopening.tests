@@ -94,3 +94,20 @@ test "reopening any chip and changing nothing gives it back" (
     }
   }
 }
+
+test "an empty paste ends a correction that's been erased" {
+  var field = pasted("a, b")
+  field.reopen(1, no_digits)
+  expect after(edit field, [:backspace]) == "[a]|" and field.reopened() == "b"
+  field.paste("", no_digits)
+  expect field.reopened() is none
+  expect not field.press(:escape, no_digits) and picture(field) == "[a]|"
+}
+
+test "nothing is pointed to if a chip is reopened while the draft is a duplicate of it" {
+  var field = pasted("ann, bo")
+  field.type_text("ANN", no_digits)
+  field.reopen(0, no_digits)
+  expect picture(field) == "ann|[bo]"
+  expect after(edit field, [:escape]) == "[ann]|[bo]"
+}

@@ -1,5 +1,5 @@
 // A quote that's left open swallows the entries after it.
-import tagfield { Chip, Options }
+import tagfield { Chip, Field, Options }
 import ./helpers { no_digits, pasted, picture }
 
 test "a copy of an open quote that swallowed entries keeps its problem" {
@@ -108,4 +108,17 @@ test "wherever a quote slips, every address can still be seen, even in a copy" {
       expect pasted(field.copy_all(), by_address).size() == field.size()
     }
   }
+}
+
+fn needs_at(entry: Str) -> Text? {
+  if entry.has('@') { none } else { "needs an @" }
+}
+
+test "a copy of an open quote that swallowed nothing is checked like any other entry" {
+  var field = Field.new(), other = Field.new()
+  field.paste(`"ann`, needs_at)
+  expect field.chips() == [Chip { text: `"ann`, problem: :open_quote }]
+  expect field.copy_all() == `"""ann"`
+  other.paste(field.copy_all(), needs_at)
+  expect other.chips() == [Chip { text: `"ann`, problem: :invalid("needs an @") }]
 }

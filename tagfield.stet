@@ -7,7 +7,7 @@
 
 pub module
 
-part proofs/tagfield
+part specs/state, specs/adding, specs/changes, proofs/tagfield
 
 import unicode
 import ./draft { Draft }
@@ -920,336 +920,4 @@ fn draft_of(tag: Tag, separators: Separators, prefix: Str) -> Draft {
   written = syntax.written(tag.text, separators, prefix)
   if tag.flaw == :open_quote or written == tag.text { return Draft { before: tag.text } }
   Draft { before: written.trim_suffix(`"`), after: `"` }
-}
-
-// The claims above are written in these terms.
-
-// How much of the limit is asked for before a chip, which may include a reopened chip's share.
-spec fn Field.shares_ahead_of(self, at: Size) -> Int {
-  is_after_share = @activity is :reopened(original) and original.flaw is none and at >= @gap
-  row.flawless_count(@row.tags.first_items(at)) + if is_after_share { 1 } else { 0 }
-}
-
-// The row with the reopened chip, if there is one, back in its place.
-spec fn Field.tags_with_reopened(self) -> [Tag] {
-  :reopened(original) = @activity else return @row.tags
-  @row.tags[..@gap] + [original] + @row.tags[@gap..]
-}
-
-// The draft's entries, with a suggestion in place of the one that the caret is in. If that one is
-// what's left of a chip that hid entries, and still hides some, the suggestion follows it instead.
-spec fn Field.with_suggestion(self, entries: [Entry], suggestion: Text) -> [Entry] {
-  at = syntax.ended_count(@typed.before, @separators)
-  (earlier, later) = (entries.first_items(at), entries.last_items(max(entries.size - at, 0)))
-  suggested = if suggestion.size > 0 { [Entry { text: suggestion, is_literal: true }] } else { [] }
-  if later.size == 0 or not syntax.is_in_entry(@typed.before, @typed.after, @separators) {
-    return earlier + suggested + later
-  }
-
-  is_kept = @activity is :reopened(original)
-    and syntax.is_run_together(original.text, @separators)
-    and syntax.is_run_together(later[0].text, @separators)
-  earlier + (if is_kept { [later[0]] } else { [] }) + suggested + later[1..]
-}
-
-// The entries went in just before the caret, and nothing else happened to the chips.
-spec fn Field.took(self, earlier: Field, entries: [Entry]) -> Bool {
-  earlier.takes(entries, @row.tags, @repeated_keys)
-    and @row.tags.size - @gap == earlier.row.tags.size - earlier.gap
-}
-
-// The draft became chips, and nothing else happened to them. With no draft, they're as they were.
-spec fn Field.only_finished(self, earlier: Field) -> Bool {
-  entries = syntax.entries_in(earlier.typed.text(), earlier.separators)
-  earlier.takes(entries, @row.tags, @repeated_keys)
-    and (not earlier.typed.is_empty() or @row.tags == earlier.row.tags)
-    and @typed.is_empty()
-    and @activity is not :reopened(_)
-}
-
-spec fn Field.takes(self, entries: [Entry], tags: [Tag], pointers: Set<Identity>) -> Bool {
-  @slot().takes(entries, tags, pointers)
-}
-
-spec fn Field.slot(self) -> Slot {
-  Slot { tags: @row.tags, gap: @gap, separators: @separators, key_of: @key_of, prefix: @prefix }
-}
-
-spec fn Field.is_kept_in(self, tags: [Tag]) -> Bool { is_kept_in(@row.tags, @gap, tags) }
-
-// All that decides what becomes of an entry. Most calls change other parts of the field before they
-// finish the draft, and leaving those out keeps their proofs quick.
-spec data Slot {
-  tags: List<Tag>,
-  gap: Size,
-  separators: Separators,
-  key_of: fn(Str) -> Text,
-  prefix: Text,
-}
-
-// An entry is shown, and compared, without its prefix.
-spec fn Slot.shown(self, entry: Entry) -> Str { syntax.shown(entry, @separators, @prefix) }
-
-spec fn Slot.identity(self, entry: Entry) -> Identity {
-  identity(@shown(entry), @separators, @key_of)
-}
-
-// If these entries go in at the caret, they may leave these tags, and pointers to these keys.
-spec fn Slot.takes(self, entries: [Entry], tags: [Tag], pointers: Set<Identity>) -> Bool {
-  opaque
-
-  is_kept_in(@tags, @gap, tags)
-    and tags.size <= @tags.size + entries.size
-    and @loses_none_of(entries, tags, pointers)
-    and @drops_only_duplicates(entries, tags)
-    and @adds_only(entries, tags)
-    and @keeps_order_of(entries, tags)
-    and @points_to_duplicates(entries, pointers)
-}
-
-// The tags have all of the earlier ones in order, and any others are at the gap.
-spec fn is_kept_in(earlier: [Tag], gap: Size, tags: [Tag]) -> Bool {
-  added = tags.size - earlier.size
-  added >= 0
-    and gap <= earlier.size
-    and tags[..gap] == earlier[..gap]
-    and tags[gap + added..] == earlier[gap..]
-    and every tag in earlier { tags.has(tag) }
-}
-
-// Each entry is a chip, or else the chip that it duplicates is pointed to.
-spec fn Slot.loses_none_of(self, entries: [Entry], tags: [Tag], pointers: Set<Identity>) -> Bool {
-  every entry in entries {
-    any tag in tags {
-      tag.key == @identity(entry) and (tag.text == @shown(entry) or pointers.has(tag.key))
-    }
-  }
-}
-
-// A chip only stands for some other text if the app calls them the same, and neither hides entries.
-spec fn Slot.drops_only_duplicates(self, entries: [Entry], tags: [Tag]) -> Bool {
-  opaque
-
-  if not are_sound(@tags, @separators, @key_of) { return true }
-  every entry in entries {
-    any tag in tags {
-      tag.text == @shown(entry) or @may_stand_for(tag.text, @shown(entry))
-    }
-  }
-}
-
-spec fn Slot.may_stand_for(self, kept: Str, dropped: Str) -> Bool {
-  @key_of(kept) == @key_of(dropped)
-    and not syntax.is_run_together(kept, @separators)
-    and not syntax.is_run_together(dropped, @separators)
-}
-
-spec fn Slot.adds_only(self, entries: [Entry], tags: [Tag]) -> Bool {
-  every tag in tags {
-    @tags.has(tag) or any entry in entries { is_tag_of(tag, entry, @separators, @prefix) }
-  }
-}
-
-// If none of the entries is a duplicate, they're all at the gap, in order.
-spec fn Slot.keeps_order_of(self, entries: [Entry], tags: [Tag]) -> Bool {
-  if any at in 0..entries.size { @is_duplicate(entries, at) } { return true }
-  tags.size == @tags.size + entries.size and every at, entry in entries {
-    tags.get(@gap + at) is some(tag) and is_tag_of(tag, entry, @separators, @prefix)
-  }
-}
-
-spec fn is_tag_of(tag: Tag, entry: Entry, separators: Separators, prefix: Str) -> Bool {
-  text = syntax.shown(entry, separators, prefix)
-  is_open = entry.has_open_quote or syntax.is_run_together(text, separators)
-  tag.text == text and (tag.flaw == :open_quote) == is_open
-}
-
-spec fn Slot.are_tags_of(self, tags: [Tag], entries: [Entry]) -> Bool {
-  tags.size == entries.size and every at, entry in entries {
-    is_tag_of(tags[at], entry, @separators, @prefix) and tags[at].key == @identity(entry)
-  }
-}
-
-spec fn are_just(entries: [Entry], tag: Tag, separators: Separators, prefix: Str) -> Bool {
-  entries.size == 1 and is_tag_of(tag, entries[0], separators, prefix)
-}
-
-// Each entry that's a duplicate points to its chip, and no other chip is pointed to.
-spec fn Slot.points_to_duplicates(self, entries: [Entry], pointers: Set<Identity>) -> Bool {
-  (every at, entry in entries {
-    if @is_duplicate(entries, at) { pointers.has(@identity(entry)) }
-  })
-    and every key in pointers {
-      any at, entry in entries { @identity(entry) == key and @is_duplicate(entries, at) }
-    }
-}
-
-// This entry has the key of a chip, or of an entry before it.
-spec fn Slot.is_duplicate(self, entries: [Entry], at: Size) -> Bool {
-  entry = entries.get(at) else return false
-  row.has_key(@tags, @identity(entry))
-    or any before in 0..at { @identity(entries[before]) == @identity(entry) }
-}
-
-// The entries of the chips that show as armed, or of those that don't.
-internal spec fn texts_where(chips: [Chip], is_armed: Bool) -> [Text] {
-  chips.filter(chip => chip.is_armed == is_armed).map(chip => chip.text)
-}
-
-// The chips that weren't selected are all that's left, and the caret is where the first other was.
-spec fn Field.removed_selection_of(self, earlier: Field) -> Bool {
-  opaque
-
-  :selected(selection) = earlier.activity else return false
-  row.are_at(@row.tags, earlier.row.tags, selection.outside(earlier.row.tags.size))
-    and selection.inside(earlier.row.tags.size).first() == @gap
-    and @activity == :typing
-    and @typed.is_empty()
-    and @repeated_keys.is_empty()
-}
-
-// A chip that was selected alone is reopened in its place, and several are as they were.
-spec fn Field.entered_selection_of(self, earlier: Field) -> Bool {
-  opaque
-
-  :selected(selection) = earlier.activity else return false
-  tags = earlier.row.tags
-  [at] = selection.inside(tags.size)
-    else return @took_nothing(earlier) and @typed.is_empty() and @activity == earlier.activity
-
-  @row.tags == tags.without(at)
-    and @activity == :reopened(tags[at])
-    and @gap == at
-    and @repeated_keys.is_empty()
-}
-
-// No chip is selected, and the one that was reopened, if any, still is.
-spec fn Field.corrects_same_as(self, earlier: Field) -> Bool {
-  @activity == if earlier.activity is :selected(_) { :typing } else { earlier.activity }
-}
-
-// The text was typed, and `split` is what it made of the draft before the caret. Spaces that are
-// typed with no draft leave the pointers as they were.
-spec fn Field.has_typed(self, earlier: Field, text: Str, split: Split) -> Bool {
-  opaque
-
-  has_ended = split.entries.size > 0
-  is_only_spacing = earlier.typed.is_empty() and syntax.trim(text).is_empty() and not has_ended
-  @typed == Draft { before: split.rest, after: earlier.typed.after }
-    and (if has_ended { @activity == :typing } else { @corrects_same_as(earlier) })
-    and if is_only_spacing { @keeps_row_of(earlier) } else { @took(earlier, split.entries) }
-}
-
-spec fn Field.took_nothing(self, earlier: Field) -> Bool {
-  @row.tags == earlier.row.tags and @gap == earlier.gap and @repeated_keys.is_empty()
-}
-
-spec fn Field.keeps_row_of(self, earlier: Field) -> Bool {
-  @row.tags == earlier.row.tags and @gap == earlier.gap and @repeated_keys == earlier.repeated_keys
-}
-
-// Either the draft became chips, whose entries these are, or the key kept to the draft. Moving on
-// from a reopened chip only drops it if its text was erased.
-spec fn Field.edited_or_finished(self, earlier: Field, key: Key, entries: [Entry]) -> Bool {
-  opaque
-
-  (was, now) = (earlier.typed, @typed)
-  is_edited = match key {
-    :backspace | :delete if earlier.activity is :reopened(_) and erases_opening_quote(was, key) =>
-      now.lost_only_quotes(was)
-    :backspace => now.before.is_prefix_of(was.before) and now.after == was.after
-    :delete => now.before == was.before and was.after.ends_with(now.after)
-    else => now.before + now.after == was.before + was.after
-  }
-
-  (is_edited and @took_nothing(earlier) and (was.is_empty() or @corrects_same_as(earlier)))
-    or (now.is_empty() and earlier.takes(entries, @row.tags, @repeated_keys))
-}
-
-// If a chip is still reopened, it's the same one, with the same place among the same chips.
-internal spec fn Field.keeps_correction_of(self, earlier: Field) -> Bool {
-  @activity is not :reopened(_)
-    or (@activity == earlier.activity and @row.tags == earlier.row.tags and @gap == earlier.gap)
-}
-
-// The original is back at the caret, unless the app has added a duplicate of it meanwhile.
-spec fn Field.restored(self, earlier: Field, original: Tag) -> Bool {
-  opaque
-
-  (tags, gap) = (earlier.row.tags, earlier.gap)
-  is_duplicate = row.has_key(tags, original.key)
-  @typed.is_empty()
-    and @activity == :typing
-    and @row.tags == (if is_duplicate { tags[..] } else { tags[..gap] + [original] + tags[gap..] })
-    and @repeated_keys.has(original.key) == is_duplicate
-    and every key in @repeated_keys { key == original.key }
-}
-
-// With no draft, Backspace arms the chip before the caret, and Delete arms the one after it.
-spec fn Field.arms(self, key: Key, selection: Selection) -> Bool {
-  :armed(at) = selection else return false
-  @typed.is_empty() and ((key == :backspace and at == @gap - 1) or (key == :delete and at == @gap))
-}
-
-// Each chip is marked as this check says. That holds of a new field and after `submit`, and each
-// call that's given the same check keeps it so.
-internal spec fn Field.obeys(self, check: fn(Str) -> Text?) -> Bool {
-  (every tag in @row.tags { is_marked_by(tag, check) })
-    and if @activity is :reopened(original) { is_marked_by(original, check) } else { true }
-}
-
-spec fn is_marked_by(tag: Tag, check: fn(Str) -> Text?) -> Bool {
-  match tag.flaw {
-    none => check(tag.text) is none
-    some(:invalid(reason)) => check(tag.text) is some(said) and said == reason
-    some(:open_quote) => true
-    some(:over_limit(_)) => false
-  }
-}
-
-spec fn Field.are_truthful(self, entries: [Entry]) -> Bool {
-  every entry in entries {
-    entry.text.size > 0
-      and (not entry.has_open_quote or syntax.is_unclosed(entry.text, @separators))
-  }
-}
-
-internal spec fn Field.tags(self) -> [Tag] { @row.tags }
-
-internal spec fn Field.has_options(self, options: Options) -> Bool {
-  @separators == options.separators.chars.remaining()
-    and @limit == options.limit
-    and identical(@key_of, options.key_of)
-    and @prefix == options.prefix
-}
-
-// This holds of a new field, and each call keeps it so.
-internal spec fn Field.is_valid(self) -> Bool {
-  are_sound(@row.tags, @separators, @key_of) and match @activity {
-    :typing => true
-    :selected(selection) => @typed.is_empty() and selection.fits(@gap, @row.tags.size)
-    :reopened(original) => are_sound([original], @separators, @key_of)
-  }
-}
-
-// An empty entry wouldn't survive a copy, and a stale key could make a copy drop one as a
-// duplicate.
-spec fn are_sound(tags: [Tag], separators: Separators, key_of: fn(Str) -> Text) -> Bool {
-  every tag in tags {
-    tag.text.size > 0
-      and tag.key == identity(tag.text, separators, key_of)
-      and has_true_quote_mark(tag, separators)
-  }
-}
-
-// Text that hides entries is marked as an open quote, and other text only is if it has one.
-spec fn has_true_quote_mark(tag: Tag, separators: Separators) -> Bool {
-  if syntax.is_run_together(tag.text, separators) { return tag.flaw == :open_quote }
-  tag.flaw != :open_quote or syntax.is_unclosed(tag.text, separators)
-}
-
-internal spec fn identity(text: Text, separators: Separators, key_of: fn(Str) -> Text) -> Identity {
-  opaque
-
-  if syntax.is_run_together(text, separators) { :verbatim(text) } else { :keyed(key_of(text)) }
 }

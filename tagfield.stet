@@ -7,6 +7,7 @@
 
 pub module
 
+part calls/selecting, calls/clipboard
 part specs/state, specs/adding, specs/changes, proofs/tagfield
 
 import unicode
@@ -279,28 +280,6 @@ fn erases_opening_quote(draft: Draft, key: Key) -> Bool {
   is_at_first_quote and syntax.is_all_quoted(draft.text())
 }
 
-// Handles a key with Shift held, by moving the caret and selecting the chips between it and the
-// anchor. It returns false if the key is left to the app.
-pub fn Field.press_with_shift(edit self, move: Move) -> Bool {
-  claim @row.tags == old @row.tags and @typed == old @typed and @repeated_keys.is_empty()
-  claim if not result { @gap == old @gap and @corrects_same_as(old self) }
-  claim if old @activity is :reopened(_) { not result }
-
-  @repeated_keys.clear()
-  if @activity is :reopened(_) or (@activity is :typing and not @typed.is_empty()) { return false }
-  (anchor, caret) = @start_of_move(is_forward: move is :right | :end)
-  target = match move {
-    :left => if caret > 0 { caret - 1 } else { caret }
-    :right => if caret < @size() { caret + 1 } else { caret }
-    :home => 0
-    :end => @size()
-  }
-
-  if target == caret and anchor == caret { return @activity is :selected(_) }
-  @select_between(anchor, target)
-  true
-}
-
 // Types text at the caret. Whatever a separator ends becomes a chip, and the rest stays in the
 // draft.
 pub fn Field.type_text(edit self, text: Str, check: fn(Str) -> Text?) {
@@ -463,91 +442,6 @@ pub fn Field.move_in_draft(edit self, offset: Size) {
   @typed.move_to(offset)
 }
 
-// Finishes the draft and arms a chip, as a click on it would.
-pub fn Field.arm(edit self, at: Size, check: fn(Str) -> Text?) {
-  require at < @size()
-
-  spec entries = syntax.entries_in((old @typed).text(), old @separators)
-  claim (old self).takes(entries, @row.tags, @repeated_keys) and @typed.is_empty()
-  claim @activity is :selected(:armed(chosen)) and @row.tags[chosen] == (old @row.tags)[at]
-  claim if (old self).obeys(check) { @obeys(check) }
-
-  armed = @finish_and_follow(at, check)
-  @gap = armed + 1
-  @activity = :selected(:armed(armed))
-}
-
-// Finishes the draft, and takes the caret just far enough from the anchor to select a chip, as a
-// Shift-click on it would.
-pub fn Field.select_to(edit self, at: Size, check: fn(Str) -> Text?) {
-  require at < @size()
-
-  claim if (old self).is_valid() { @only_finished(old self) }
-  claim if (old self).obeys(check) { @obeys(check) }
-
-  clicked = @finish_for_click(at, check)
-  is_behind = @activity is :selected(:armed(armed)) and clicked < armed
-  (anchor, _) = @start_of_move(is_forward: not is_behind)
-  @select_between(anchor, if clicked < anchor { clicked } else { clicked + 1 })
-}
-
-// Finishes the draft, selects or unselects one chip and puts the caret after it, as a Ctrl-click on
-// it would.
-pub fn Field.toggle(edit self, at: Size, check: fn(Str) -> Text?) {
-  require at < @size()
-
-  claim if (old self).is_valid() { @only_finished(old self) }
-  claim @gap > 0 and @row.tags[@gap - 1] == (old @row.tags)[at]
-  claim @is_selected(@gap - 1) != (old self).is_selected(at)
-  claim every other in 0..@size() {
-    other == @gap - 1 or @is_selected(other) == (old self).is_selected(other)
-  }
-
-  claim if (old self).obeys(check) { @obeys(check) }
-
-  clicked = @finish_for_click(at, check)
-  var picked = if @take_selection() is some(selection) {
-    selection.into_set(@size())
-  } else {
-    Set<Size>()
-  }
-
-  if not picked.swap_remove(clicked) { picked.add(clicked) }
-  @gap = clicked + 1
-  if not picked.is_empty() { @activity = :selected(:picked(picked)) }
-}
-
-// Finishes the draft, selects the chips that show a problem and puts the caret after the last one.
-pub fn Field.select_problems(edit self, check: fn(Str) -> Text?) {
-  claim @only_finished(old self)
-  claim every chip in @chips() { chip.is_armed == (chip.problem is not none) }
-  claim if (old self).obeys(check) { @obeys(check) }
-
-  @finish(check)
-  problems = @problems()
-  last = problems.find_last_where(problem => problem is not none) else return
-  var picked = Set<Size>()
-  for at, problem in problems {
-    invariant every done in picked { done < at and problems[done] is not none }
-    invariant every done in 0..at { problems[done] is none or picked.has(done) }
-
-    if problem is not none { picked.add(at) }
-  }
-
-  @gap = last + 1
-  @activity = :selected(:picked(picked))
-}
-
-// Finishes the draft and selects every chip, with the anchor at the start and the caret at the end.
-pub fn Field.select_all(edit self, check: fn(Str) -> Text?) {
-  claim @only_finished(old self) and @gap == @size()
-  claim every at in 0..@size() { @is_selected(at) }
-  claim if (old self).obeys(check) { @obeys(check) }
-
-  @finish(check)
-  @select_between(0, @size())
-}
-
 // Finishes the draft, and turns a chip back into a draft in its place, as a double click would.
 pub fn Field.reopen(edit self, at: Size, check: fn(Str) -> Text?) {
   require at < @size()
@@ -598,40 +492,6 @@ pub fn Field.remove(edit self, at: Size) -> Text {
   @row.remove(at).text
 }
 
-// Returns all the chips as text for the clipboard, including those with a problem.
-pub fn Field.copy_all(self) -> Text { @copy_range(0, @size()) }
-
-// The same for the chips from `start` up to, but not including, `end`.
-pub fn Field.copy_range(self, start: Size, end: Size) -> Text {
-  require start <= end <= @size()
-
-  syntax.joined(@row.tags[start..end].map(tag => tag.text), @separators, @prefix)
-}
-
-// The same for the selected chips. The text is empty if there are none.
-pub fn Field.copy_selection(self) -> Text {
-  syntax.joined(@selected_entries(), @separators, @prefix)
-}
-
-// Returns that text, and removes those chips as Delete would. With no selection, it does nothing.
-pub fn Field.cut_selection(edit self) -> Text {
-  claim result == (old self).copy_selection()
-  claim if old @activity is not :selected(_) { identical(self, old self) }
-  claim if (old self).is_valid() and old @activity is :selected(_) {
-    @removed_selection_of(old self)
-  }
-
-  claim if (old self).is_valid() {
-    @row.tags.map(tag => tag.text) == texts_where((old self).chips(), is_armed: false)
-  }
-
-  spec earlier = self
-  text = @copy_selection()
-  @remove_selection()
-  proof texts_are_at_positions(earlier, earlier.chips(), false)
-  text
-}
-
 // A reopened chip keeps its share of the limit, so that no other chip changes while it's edited.
 fn Field.problems(self) -> List<Problem?> {
   claim result.size == @row.tags.size
@@ -643,95 +503,12 @@ fn Field.problems(self) -> List<Problem?> {
   problems
 }
 
-fn Field.is_selected(self, at: Int) -> Bool {
-  @activity is :selected(selection) and selection.has(at)
-}
-
-fn Field.selected_positions(self) -> List<Size> {
-  claim every at in result { at < @row.tags.size }
-
-  if @activity is :selected(selection) { selection.positions(@size()) } else { [] }
-}
-
-internal fn Field.selected_entries(self) -> List<Text> {
-  claim result == texts_where(@chips(), is_armed: true)
-  claim if @is_valid() {
-    every i, entry in result {
-      entry.size > 0 and every j in 0..i {
-        identity(entry, @separators, @key_of) != identity(result[j], @separators, @key_of)
-      }
-    }
-  }
-
-  proof texts_are_at_positions(self, @chips(), true)
-  @selected_positions().map(at => @row.tags[at].text)
-}
-
-// Ends the selection, and returns it.
-fn Field.take_selection(edit self) -> Selection? {
-  claim @activity is not :selected(_)
-
-  if @activity is not :selected(_) { return none }
-  if replace(edit @activity, :typing) is :selected(selection) { selection } else { none }
-}
-
-// The anchor and the caret that a move starts from. An armed chip is put between them.
-fn Field.start_of_move(self, is_forward: Bool) -> (Size, Size) {
-  match @activity {
-    :selected(:armed(at)) => if is_forward { (at, at + 1) } else { (at + 1, at) }
-    :selected(:span(anchor, _)) => (anchor, @gap)
-    :selected(:picked(_)) | :typing | :reopened(_) => (@gap, @gap)
-  }
-}
-
-fn Field.select_between(edit self, anchor: Size, caret: Size) {
-  require anchor <= @size() and caret <= @size()
-
-  claim if (old self).is_valid() and @typed.is_empty() { @is_valid() }
-
-  @activity = :typing
-  @gap = caret
-  if anchor != caret { @activity = :selected(:span(anchor, caret)) }
-}
-
-// Removes the selected chips, if there are any, and leaves the caret where the first was.
-fn Field.remove_selection(edit self) {
-  claim if (old self).is_valid() and old @activity is :selected(_) {
-    @removed_selection_of(old self)
-  }
-
-  selection = @take_selection() else return
-  prove if (old self).is_valid() { selection.inside(@size()).size > 0 } by {
-    some_position_is_inside(selection, @gap, @size())
-  }
-
-  @begin_input()
-  if @row.remove_selected(selection) is some(first) { @gap = first }
-}
-
-// Reopens a chip that's selected alone. Several stay selected.
-fn Field.enter_selection(edit self, check: fn(Str) -> Text?) {
-  claim if (old self).is_valid() and old @activity is :selected(_) {
-    @entered_selection_of(old self)
-  }
-
-  claim if (old self).obeys(check) { @obeys(check) }
-
-  if @selected_positions() is [at] { @reopen(at, check) } else { @repeated_keys.clear() }
-}
-
 // Forgets what only lasts until the next input.
 fn Field.begin_input(edit self) {
   claim @activity is not :selected(_)
 
   @disarm()
   @repeated_keys.clear()
-}
-
-fn Field.disarm(edit self) {
-  claim @activity is not :selected(_)
-
-  if @activity is :selected(_) { @activity = :typing }
 }
 
 fn Field.finish_draft(edit self, check: fn(Str) -> Text?) {
@@ -813,25 +590,6 @@ fn Field.finish_and_follow(edit self, position: Size, check: fn(Str) -> Text?) -
   old_gap = @gap
   @finish(check)
   if position < old_gap { position } else { position + (@gap - old_gap) }
-}
-
-// The same for a click that builds on the selection. If there is one, there's no draft to finish.
-fn Field.finish_for_click(edit self, at: Size, check: fn(Str) -> Text?) -> Size {
-  require at < @size()
-
-  claim result < @size() and @row.tags[result] == (old @row.tags)[at]
-  claim if (old self).is_valid() { @only_finished(old self) }
-  claim if old @activity is :selected(_) {
-    result == at and identical(self, Field { ..old self, repeated_keys: @repeated_keys })
-  } else {
-    @activity == :typing
-  }
-
-  claim if (old self).obeys(check) { @obeys(check) }
-
-  if @activity is not :selected(_) { return @finish_and_follow(at, check) }
-  @repeated_keys.clear()
-  at
 }
 
 fn Field.add_entries(edit self, entries: [Entry], check: fn(Str) -> Text?) {

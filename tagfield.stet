@@ -4,10 +4,13 @@
 //
 // Each call that can finish an entry takes a `check`, which returns the reason that an entry is
 // invalid, or none if it's valid.
+//
+// This file has the public types, and the calls that make and read a field. The other calls are in
+// calls/, and the spec functions that their claims name are in specs/.
 
 pub module
 
-part calls/entering, calls/finishing, calls/selecting, calls/clipboard
+part calls/keys, calls/entering, calls/finishing, calls/editing, calls/selecting, calls/clipboard
 part specs/state, specs/adding, specs/changes, proofs/tagfield
 
 import unicode
@@ -168,191 +171,6 @@ pub fn Field.caret(self) -> Caret {
   Caret { gap: @gap, offset: @typed.before.size }
 }
 
-// Handles a key. It returns false if the field had no use for it, so that the app can submit a form
-// at an Enter, or move the focus at an arrow.
-pub fn Field.press(edit self, key: Key, check: fn(Str) -> Text?) -> Bool {
-  // Only selected chips can leave the row. Backspace and Delete remove them, and Enter reopens one
-  // that's selected alone.
-  claim if old @activity is :selected(_) and key is :backspace | :delete | :enter {
-    if (old self).is_valid() {
-      if key == :enter { @entered_selection_of(old self) } else { @removed_selection_of(old self) }
-    }
-  } else {
-    (old self).is_kept_in(@row.tags)
-  }
-
-  // A key can arm one chip if none is selected. Only Enter can leave a selection as it was.
-  claim if @activity is :selected(selection) {
-    if old @activity is :selected(_) { key == :enter } else { (old self).arms(key, selection) }
-  }
-
-  // Text only leaves the draft by becoming chips, unless it's erased or Escape drops a correction.
-  claim if key is :char(c) {
-    @has_typed(old self, "{c}", syntax.split((old self).typed.before + "{c}", @separators))
-  }
-
-  claim if key is :left | :right | :home | :end
-      or (key is :backspace | :delete | :enter and old @activity is not :selected(_)) {
-    @edited_or_finished(old self, key, syntax.entries_in((old @typed).text(), old @separators))
-  }
-
-  claim if key == :enter and old @activity is not :selected(_) {
-    @typed.is_empty() and @activity == :typing
-  }
-
-  claim if key == :escape and old @activity is not :reopened(_) {
-    @took_nothing(old self) and @typed == old @typed
-  }
-
-  // A chip that's being corrected keeps its place, and Escape puts it back there.
-  claim if old @activity is :reopened(_) { @keeps_correction_of(old self) }
-  claim if old @activity is :reopened(original) and key == :escape { @restored(old self, original) }
-
-  // A key that's left to the app does no more than end the selection and the pointers.
-  claim if not result {
-    @took_nothing(old self) and @typed == old @typed and @corrects_same_as(old self)
-  }
-
-  claim if (old self).obeys(check) { @obeys(check) }
-
-  match (key, @activity) {
-    (:char(c), _) => @type_text("{c}", check)
-    (:backspace | :delete, :selected(_)) => @remove_selection()
-    (:enter, :selected(_)) => @enter_selection(check)
-    (:escape, :selected(_)) => @begin_input()
-    (:enter, :reopened(_)) => @finish(check)
-    (:escape, :reopened(original)) => @restore(original)
-    else => return @press_at_caret(key, check)
-  }
-
-  true
-}
-
-fn Field.press_at_caret(edit self, key: Key, check: fn(Str) -> Text?) -> Bool {
-  claim (old self).is_kept_in(@row.tags)
-  claim if @activity is :selected(selection) { (old self).arms(key, selection) }
-  claim if key == :escape { not result }
-  claim if key == :enter and old @activity is not :reopened(_) {
-    @typed.is_empty() and @activity == :typing
-  }
-
-  claim @keeps_correction_of(old self)
-  claim @edited_or_finished(old self, key, syntax.entries_in((old @typed).text(), old @separators))
-  claim if not result {
-    @took_nothing(old self) and @typed == old @typed and @corrects_same_as(old self)
-  }
-
-  claim if (old self).obeys(check) { @obeys(check) }
-
-  @begin_input()
-  has_before = not @typed.before.is_empty()
-  has_after = not @typed.after.is_empty()
-  match key {
-    :enter if not @typed.is_empty() => @finish_draft(check)
-    :backspace | :delete if @activity is :reopened(_) and erases_opening_quote(@typed, key) =>
-      @typed.remove_outer_quotes()
-    :backspace if has_before => _ = @typed.remove_before()
-    :backspace if @typed.is_empty() and @gap > 0 => @activity = :selected(:armed(@gap - 1))
-    :delete if has_after => _ = @typed.remove_after()
-    :delete if @typed.is_empty() and @gap < @size() => @activity = :selected(:armed(@gap))
-    :left if has_before => @typed.move_left()
-    :left if @gap > 0 => @move_to_gap(@gap - 1, check)
-    :right if has_after => @typed.move_right()
-    :right if @gap < @size() => @move_to_gap(@gap + 1, check)
-    :home if has_before => @typed.move_to(0)
-    :home if @gap > 0 => @move_to_gap(0, check)
-    :end if has_after => @typed.move_to(@draft().size)
-    :end if @gap < @size() => @move_to_gap(@size(), check)
-    else => return false
-  }
-
-  true
-}
-
-// A chip may reopen in quotes that the user never typed, so the closing one mustn't be left behind.
-fn erases_opening_quote(draft: Draft, key: Key) -> Bool {
-  is_at_first_quote = if key == :backspace {
-    draft.before.find('"') == draft.before.size - draft.previous().size
-  } else {
-    draft.after.starts_with(`"`) and not draft.before.has('"')
-  }
-
-  is_at_first_quote and syntax.is_all_quoted(draft.text())
-}
-
-// Finishes the draft where it is, and puts the caret after `gap` of the chips that were showing.
-pub fn Field.move_to_gap(edit self, gap: Size, check: fn(Str) -> Text?) {
-  require gap <= @size()
-
-  claim (old self).is_kept_in(@row.tags)
-  spec entries = syntax.entries_in((old @typed).text(), old @separators)
-  claim (old self).takes(entries, @row.tags, @repeated_keys)
-  claim @typed.is_empty() and @activity == :typing
-  claim @gap == if gap < old @gap { gap } else { @size() - (old @row.tags.size - gap) }
-  claim if (old self).obeys(check) { @obeys(check) }
-
-  @gap = @finish_and_follow(gap, check)
-}
-
-// Puts the caret at a byte offset in the draft, or at the nearest place before it that's allowed.
-pub fn Field.move_in_draft(edit self, offset: Size) {
-  claim @took_nothing(old self)
-  claim @draft() == (old self).draft() and @corrects_same_as(old self)
-
-  @begin_input()
-  @typed.move_to(offset)
-}
-
-// Finishes the draft, and turns a chip back into a draft in its place, as a double click would.
-pub fn Field.reopen(edit self, at: Size, check: fn(Str) -> Text?) {
-  require at < @size()
-
-  claim @activity == :reopened((old @row.tags)[at])
-  claim every other, tag in old @row.tags { other == at or @row.tags.has(tag) }
-
-  // The caret is where the chip was, and the others are as `finish` would have left them.
-  spec entries = syntax.entries_in((old @typed).text(), old @separators)
-  claim (old self).takes(entries, @tags_with_reopened(), @repeated_keys)
-  claim if (old self).typed.is_empty() { @tags_with_reopened() == old @row.tags }
-  claim not row.has_key(@row.tags, (old @row.tags)[at].key)
-  claim if (old self).obeys(check) { @obeys(check) }
-
-  // The draft reads back as the chip's own entry.
-  claim if (old self).is_valid()
-      and syntax.entries_in(@typed.text(), @separators) returns read_back {
-    are_just(read_back, (old @row.tags)[at], @separators, @prefix)
-  } by {
-    spec tag = (old @row.tags)[at]
-    if tag.flaw != :open_quote {
-      syntax.written_reads_back(tag.text, @separators, @prefix)
-    } else if syntax.is_run_together(tag.text, @separators) {
-      syntax.run_together_reads_back(@typed.text(), @separators)
-    } else {
-      syntax.unclosed_reads_back(@typed.text(), @separators)
-    }
-  }
-
-  @gap = @finish_and_follow(at, check)
-  original = @row.remove(@gap)
-
-  @typed = draft_of(original, @separators, @prefix)
-  @activity = :reopened(original)
-}
-
-// Removes a chip at once, as its close button would, and returns its entry. The draft is left
-// alone.
-pub fn Field.remove(edit self, at: Size) -> Text {
-  require at < @size()
-
-  claim result == (old @row.tags)[at].text and @row.tags == (old @row.tags).without(at)
-  claim @gap == if at < old @gap { old @gap - 1 } else { old @gap }
-  claim @typed == old @typed and @corrects_same_as(old self) and @repeated_keys.is_empty()
-
-  @begin_input()
-  if at < @gap { @gap -= 1 }
-  @row.remove(at).text
-}
-
 // A reopened chip keeps its share of the limit, so that no other chip changes while it's edited.
 fn Field.problems(self) -> List<Problem?> {
   claim result.size == @row.tags.size
@@ -370,27 +188,4 @@ fn Field.begin_input(edit self) {
 
   @disarm()
   @repeated_keys.clear()
-}
-
-fn Field.restore(edit self, original: Tag) {
-  claim if (old self).is_valid() and are_sound([original], @separators, @key_of) { @is_valid() }
-  claim (old self).is_kept_in(@row.tags) and @restored(old self, original)
-
-  @begin_input()
-  @clear_draft()
-  @add_tags([original])
-  prove if @size() > old @row.tags.size { @row.tags[old @gap] == original }
-}
-
-// If the entry needs quotes, the caret starts inside them, so that typing extends the entry. An
-// open quote comes back as it was written, so that closing or deleting it frees what it swallowed.
-fn draft_of(tag: Tag, separators: Separators, prefix: Str) -> Draft {
-  claim if tag.flaw == :open_quote { result.before == tag.text and result.after == "" }
-  claim if tag.flaw != :open_quote {
-    result.before + result.after == syntax.written(tag.text, separators, prefix)
-  }
-
-  written = syntax.written(tag.text, separators, prefix)
-  if tag.flaw == :open_quote or written == tag.text { return Draft { before: tag.text } }
-  Draft { before: written.trim_suffix(`"`), after: `"` }
 }

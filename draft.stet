@@ -60,6 +60,15 @@ pub fn Draft.remove_after(edit self) -> Text {
   removed
 }
 
+// An accent on a quote is part of the same character, so the quote needn't be the last byte before
+// the caret.
+pub fn Draft.previous_is_first_quote(self) -> Bool {
+  previous = @previous()
+  previous.starts_with(`"`) and not @before[..@before.size - previous.size].has('"')
+}
+
+pub fn Draft.next_is_first_quote(self) -> Bool { @after.starts_with(`"`) and not @before.has('"') }
+
 // Removes the first quote, and the last one after the caret. An accent on either of them stays.
 pub fn Draft.remove_outer_quotes(edit self) {
   claim @lost_only_quotes(old self)

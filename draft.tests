@@ -30,6 +30,18 @@ test "an empty draft has nothing to remove" {
   expect draft.remove_before() == "" and draft.remove_after() == "" and draft.is_empty()
 }
 
+test "the first quote is found on either side of the caret, even with an accent" {
+  quote = each(`"`, "\"\u{301}")
+  expect Draft { before: " {quote}" }.previous_is_first_quote()
+  expect Draft { before: " ", after: quote }.next_is_first_quote()
+  for before in ["", "{quote}a", "{quote}a{quote}"] {
+    expect not Draft { before }.previous_is_first_quote()
+  }
+
+  expect not Draft { before: "{quote}a", after: quote }.next_is_first_quote()
+  expect not Draft { after: " {quote}" }.next_is_first_quote()
+}
+
 test "the caret can't be put inside a character, or outside the text" {
   var draft = Draft { before: "a🇳🇿z" }
   draft.move_to(5)

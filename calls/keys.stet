@@ -102,13 +102,15 @@ fn Field.press_at_caret(edit self, key: Key, check: fn(Str) -> Text?) -> Bool {
   true
 }
 
-// A chip may reopen in quotes that the user never typed, so the closing one mustn't be left behind.
+// Says whether this key, which is Backspace or Delete, would erase the opening quote of a draft
+// that's quoted from end to end. A chip may reopen in quotes that the user never typed, so the
+// closing one mustn't be left behind.
 fn erases_opening_quote(draft: Draft, key: Key) -> Bool {
-  is_at_first_quote = if key == :backspace {
-    draft.before.find('"') == draft.before.size - draft.previous().size
+  is_at_quote = if key == :backspace {
+    draft.previous_is_first_quote()
   } else {
-    draft.after.starts_with(`"`) and not draft.before.has('"')
+    draft.next_is_first_quote()
   }
 
-  is_at_first_quote and syntax.is_all_quoted(draft.text())
+  is_at_quote and syntax.is_all_quoted(draft.text())
 }

@@ -6,8 +6,7 @@ pub fn Field.move_to_gap(edit self, gap: Size, check: fn(Str) -> Text?) {
   require gap <= @size()
 
   claim (old self).is_kept_in(@row.tags)
-  spec entries = syntax.entries_in((old @typed).text(), old @separators)
-  claim (old self).takes(entries, @row.tags, @repeated_keys)
+  claim (old self).takes((old self).draft_entries(), @row.tags, @repeated_keys)
   claim @typed.is_empty() and @activity == :typing
   claim @gap == if gap < old @gap { gap } else { @size() - (old @row.tags.size - gap) }
   claim if (old self).obeys(check) { @obeys(check) }
@@ -32,8 +31,7 @@ pub fn Field.reopen(edit self, at: Size, check: fn(Str) -> Text?) {
   claim every other, tag in old @row.tags { other == at or @row.tags.has(tag) }
 
   // The caret is where the chip was, and the others are as `finish` would have left them.
-  spec entries = syntax.entries_in((old @typed).text(), old @separators)
-  claim (old self).takes(entries, @tags_with_reopened(), @repeated_keys)
+  claim (old self).takes((old self).draft_entries(), @tags_with_reopened(), @repeated_keys)
   claim if (old self).typed.is_empty() { @tags_with_reopened() == old @row.tags }
   claim not row.has_key(@row.tags, (old @row.tags)[at].key)
   claim if (old self).obeys(check) { @obeys(check) }

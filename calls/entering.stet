@@ -72,8 +72,7 @@ pub fn Field.add(edit self, entries: [Text], check: fn(Str) -> Text?) {
 // Finishes the draft with this entry in place of the one that the caret is in, as when the user
 // picks a suggestion. The entry is checked, but isn't split or trimmed, and keeps any prefix.
 pub fn Field.complete(edit self, entry: Str, check: fn(Str) -> Text?) {
-  spec entries = syntax.entries_in((old @typed).text(), old @separators)
-  claim @took(old self, (old self).with_suggestion(entries, entry))
+  claim @took(old self, (old self).with_suggestion((old self).draft_entries(), entry))
   claim @typed.is_empty() and @activity == :typing
   claim if (old self).obeys(check) { @obeys(check) }
 
@@ -84,7 +83,7 @@ pub fn Field.complete(edit self, entry: Str, check: fn(Str) -> Text?) {
 }
 
 fn Field.completed_entries(self, suggestion: Str) -> List<Entry> {
-  claim result == @with_suggestion(syntax.entries_in(@typed.text(), @separators), suggestion)
+  claim result == @with_suggestion(@draft_entries(), suggestion)
   claim @are_truthful(result)
 
   var entries = syntax.entries_in(@typed.text(), @separators)

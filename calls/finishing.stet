@@ -7,7 +7,7 @@ pub fn Field.finish(edit self, check: fn(Str) -> Text?) {
   // claims.
   claim @gap >= old @gap and @row.tags.size - @gap == old @row.tags.size - old @gap
 
-  claim @took(old self, syntax.entries_in((old @typed).text(), old @separators))
+  claim @took(old self, (old self).draft_entries())
   claim @typed.is_empty() and @activity == :typing
   claim if (old self).obeys(check) { @obeys(check) }
 
@@ -20,7 +20,7 @@ pub fn Field.finish(edit self, check: fn(Str) -> Text?) {
 pub fn Field.submit(edit self, check: fn(Str) -> Text?) -> List<Text> fails Unresolved {
   // Whether or not it succeeds, it finishes the draft and keeps every chip, with its new mark.
   spec checked = Slot { ..(old self).slot(), tags: row.checked_again(old @row.tags, check) }
-  spec entries = syntax.entries_in((old @typed).text(), old @separators)
+  spec entries = (old self).draft_entries()
   claim checked.takes(entries, @row.tags, @repeated_keys)
   claim @row.tags.size - @gap == old @row.tags.size - old @gap
   claim @typed.is_empty() and @activity == :typing
@@ -63,10 +63,7 @@ fn Field.finish_draft(edit self, check: fn(Str) -> Text?) {
 
   claim @gap >= old @gap and @row.tags.size - @gap == old @row.tags.size - old @gap
   claim (old self).is_kept_in(@row.tags)
-  claim if old @repeated_keys.is_empty() {
-    @took(old self, syntax.entries_in((old @typed).text(), old @separators))
-  }
-
+  claim if old @repeated_keys.is_empty() { @took(old self, (old self).draft_entries()) }
   claim @typed.is_empty() and @activity == :typing
   claim if (old self).obeys(check) { @obeys(check) }
 
@@ -78,7 +75,7 @@ fn Field.finish_draft(edit self, check: fn(Str) -> Text?) {
 fn Field.finish_and_follow(edit self, position: Size, check: fn(Str) -> Text?) -> Size {
   require position <= @size()
 
-  claim @took(old self, syntax.entries_in((old @typed).text(), old @separators))
+  claim @took(old self, (old self).draft_entries())
   claim (old self).is_kept_in(@row.tags)
   claim @typed.is_empty() and @activity == :typing
   claim result <= @row.tags.size and (position == old @row.tags.size or result < @row.tags.size)

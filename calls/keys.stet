@@ -26,7 +26,7 @@ pub fn Field.press(edit self, key: Key, check: fn(Str) -> Text?) -> Bool {
 
   claim if key is :left | :right | :home | :end
       or (key is :backspace | :delete | :enter and old @activity is not :selected(_)) {
-    @edited_or_finished(old self, key, syntax.entries_in((old @typed).text(), old @separators))
+    @edited_or_finished(old self, key, (old self).draft_entries())
   }
 
   claim if key == :enter and old @activity is not :selected(_) {
@@ -70,7 +70,7 @@ fn Field.press_at_caret(edit self, key: Key, check: fn(Str) -> Text?) -> Bool {
   }
 
   claim @keeps_correction_of(old self)
-  claim @edited_or_finished(old self, key, syntax.entries_in((old @typed).text(), old @separators))
+  claim @edited_or_finished(old self, key, (old self).draft_entries())
   claim if not result {
     @took_nothing(old self) and @typed == old @typed and @corrects_same_as(old self)
   }

@@ -27,8 +27,8 @@ pub fn Field.press_with_shift(edit self, move: Move) -> Bool {
 pub fn Field.arm(edit self, at: Size, check: fn(Str) -> Text?) {
   require at < @size()
 
-  spec entries = syntax.entries_in((old @typed).text(), old @separators)
-  claim (old self).takes(entries, @row.tags, @repeated_keys) and @typed.is_empty()
+  claim (old self).takes((old self).draft_entries(), @row.tags, @repeated_keys)
+    and @typed.is_empty()
   claim @activity is :selected(:armed(chosen)) and @row.tags[chosen] == (old @row.tags)[at]
   claim if (old self).obeys(check) { @obeys(check) }
 

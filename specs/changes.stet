@@ -15,8 +15,7 @@ spec fn Field.is_kept_in(self, tags: [Tag]) -> Bool { is_kept_in(@row.tags, @gap
 
 // The draft became chips, and nothing else happened to them. With no draft, they're as they were.
 spec fn Field.only_finished(self, earlier: Field) -> Bool {
-  entries = syntax.entries_in(earlier.typed.text(), earlier.separators)
-  earlier.takes(entries, @row.tags, @repeated_keys)
+  earlier.takes(earlier.draft_entries(), @row.tags, @repeated_keys)
     and (not earlier.typed.is_empty() or @row.tags == earlier.row.tags)
     and @typed.is_empty()
     and @activity is not :reopened(_)

@@ -64,6 +64,9 @@ internal spec fn Field.has_options(self, options: Options) -> Bool {
 
 internal spec fn Field.tags(self) -> [Tag] { @row.tags }
 
+// The entries that finishing the draft would give.
+spec fn Field.draft_entries(self) -> [Entry] { syntax.entries_in(@typed.text(), @separators) }
+
 // The row with the reopened chip, if there is one, back in its place.
 spec fn Field.tags_with_reopened(self) -> [Tag] {
   :reopened(original) = @activity else return @row.tags

@@ -93,9 +93,9 @@ pub fn submit_after(options: Options, calls: [(Call, AnyCheck)], with_any: AnyCh
     every entry in result { with_any.check(entry) is none }
   }
 
-  // Nor is it handed several entries that a stray quote has run together.
+  // Nor is it handed text that hides entries behind a stray quote.
   claim if succeeds {
-    every entry in result { not syntax.is_run_together(entry, separators_in(options)) }
+    every entry in result { not syntax.hides_entries_spec(entry, separators_in(options)) }
   }
 
   claim if succeeds and options.limit is some(most) { result.size <= most }

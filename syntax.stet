@@ -63,7 +63,7 @@ pub fn without_prefix(entry: Entry, separators: Separators, prefix: Str) -> Str 
   claim result == entry.text or unicode.grapheme_start(entry.text, prefix.size) == prefix.size
 
   // Nothing is dropped from what the app gave, or from text that a stray quote has marked.
-  spec is_marked = entry.has_open_quote or is_run_together(entry.text, separators)
+  spec is_marked = entry.has_open_quote or hides_entries_spec(entry.text, separators)
   claim if prefix.is_empty() or entry.is_literal or is_marked { result == entry.text }
 
   if entry.is_literal or entry.has_open_quote { return entry.text }
@@ -144,10 +144,10 @@ pub fn joined(entries: [Text], separators: Separators, prefix: Str = "") -> Text
 // Says whether text is quoted from end to end, apart from any spaces around it.
 pub fn is_all_quoted(text: Str) -> Bool { unquoted(trim(text).char_list()) is not none }
 
-// Says whether an entry may really be several, which a stray quote has run together. Only its text
+// Says whether an entry may really be several, which are hidden behind a stray quote. Only its text
 // decides that, so the answer is the same for a copy.
 pub fn hides_entries(entry: Str, separators: Separators) -> Bool {
-  claim result == is_run_together(entry, separators)
+  claim result == hides_entries_spec(entry, separators)
 
   if not has_runaway_quote(entry, separators) { return false }
   read_back = entries_in(entry, separators)

@@ -27,7 +27,7 @@ pub data Options {
   // How many valid chips are accepted. Any more stay visible, with the problem `over_limit`.
   limit: Size? = none,
   // Entries with the same key are duplicates. Pass `exact` to tell "Rust" from "rust". It isn't
-  // asked about entries that a stray quote has run together.
+  // asked about text that hides entries behind a stray quote.
   key_of: fn(Str) -> Text = default_key,
   // This is dropped from the start of each typed or pasted entry, as "#" or "mailto:" might be. It
   // never matches if it's empty, or has a quote or a separator.
@@ -95,7 +95,8 @@ pub type Field {
   gap: Size = 0,
   typed: Draft = Draft {},
   activity: Activity = :typing,
-  repeated_keys: Set<Identity> = Set(),
+  // The keys of the chips that are pointed to, since the last input had a duplicate of each.
+  pointers: Set<Identity> = Set(),
 }
   where gap <= row.tags.size and match activity {
     :selected(:armed(at)) => at < row.tags.size and at <= gap <= at + 1
@@ -137,7 +138,7 @@ pub fn Field.chips(self) -> List<Chip> {
     result[at].text == tag.text
       and row.shows(result[at].problem, tag, @shares_ahead_of(at), @limit)
       and result[at].is_armed == (@activity is :selected(selection) and selection.has(at))
-      and result[at].is_repeated == @repeated_keys.has(tag.key)
+      and result[at].is_repeated == @pointers.has(tag.key)
   }
 
   problems = @problems()
@@ -145,7 +146,7 @@ pub fn Field.chips(self) -> List<Chip> {
     text: @row.tags[at].text,
     problem: problems[at],
     is_armed: @is_selected(at),
-    is_repeated: @repeated_keys.has(@row.tags[at].key),
+    is_repeated: @pointers.has(@row.tags[at].key),
   })
 }
 
@@ -186,6 +187,6 @@ fn Field.problems(self) -> List<Problem?> {
 fn Field.begin_input(edit self) {
   claim @activity is not :selected(_)
 
-  @disarm()
-  @repeated_keys.clear()
+  @end_selection()
+  @pointers.clear()
 }

@@ -6,7 +6,7 @@ pub fn Field.move_to_gap(edit self, gap: Size, check: fn(Str) -> Text?) {
   require gap <= @size()
 
   claim (old self).is_kept_in(@row.tags)
-  claim (old self).takes((old self).draft_entries(), @row.tags, @repeated_keys)
+  claim (old self).takes((old self).draft_entries(), @row.tags, @pointers)
   claim @typed.is_empty() and @activity == :typing
   claim @gap == if gap < old @gap { gap } else { @size() - (old @row.tags.size - gap) }
   claim if (old self).obeys(check) { @obeys(check) }
@@ -31,7 +31,7 @@ pub fn Field.reopen(edit self, at: Size, check: fn(Str) -> Text?) {
   claim every other, tag in old @row.tags { other == at or @row.tags.has(tag) }
 
   // The caret is where the chip was, and the others are as `finish` would have left them.
-  claim (old self).takes((old self).draft_entries(), @tags_with_reopened(), @repeated_keys)
+  claim (old self).takes((old self).draft_entries(), @tags_with_reopened(), @pointers)
   claim if (old self).typed.is_empty() { @tags_with_reopened() == old @row.tags }
   claim not row.has_key(@row.tags, (old @row.tags)[at].key)
   claim if (old self).obeys(check) { @obeys(check) }
@@ -44,8 +44,8 @@ pub fn Field.reopen(edit self, at: Size, check: fn(Str) -> Text?) {
     spec tag = (old @row.tags)[at]
     if tag.flaw != :open_quote {
       syntax.written_reads_back(tag.text, @separators, @prefix)
-    } else if syntax.is_run_together(tag.text, @separators) {
-      syntax.run_together_reads_back(@typed.text(), @separators)
+    } else if syntax.hides_entries_spec(tag.text, @separators) {
+      syntax.hiding_text_reads_back(@typed.text(), @separators)
     } else {
       syntax.unclosed_reads_back(@typed.text(), @separators)
     }
@@ -65,7 +65,7 @@ pub fn Field.remove(edit self, at: Size) -> Text {
 
   claim result == (old @row.tags)[at].text and @row.tags == (old @row.tags).without(at)
   claim @gap == if at < old @gap { old @gap - 1 } else { old @gap }
-  claim @typed == old @typed and @corrects_same_as(old self) and @repeated_keys.is_empty()
+  claim @typed == old @typed and @corrects_same_as(old self) and @pointers.is_empty()
 
   @begin_input()
   if at < @gap { @gap -= 1 }

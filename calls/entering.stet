@@ -9,7 +9,7 @@ pub fn Field.type_text(edit self, text: Str, check: fn(Str) -> Text?) {
   claim if (old self).obeys(check) { @obeys(check) }
 
   // The space in "ann, " mustn't wipe out the pointer to a duplicate before anyone has seen it.
-  if @typed.is_empty() and syntax.trim(text).is_empty() { @disarm() } else { @begin_input() }
+  if @typed.is_empty() and syntax.trim(text).is_empty() { @end_selection() } else { @begin_input() }
   split = syntax.split(@typed.before + text, @separators)
   @typed.before = split.rest
   if split.entries.is_empty() { return }

@@ -21,14 +21,14 @@ pub fn Field.submit(edit self, check: fn(Str) -> Text?) -> List<Text> fails Unre
   // Whether or not it succeeds, it finishes the draft and keeps every chip, with its new mark.
   spec checked = Slot { ..(old self).slot(), tags: row.checked_again(old @row.tags, check) }
   spec entries = (old self).draft_entries()
-  claim checked.takes(entries, @row.tags, @repeated_keys)
+  claim checked.takes(entries, @row.tags, @pointers)
   claim @row.tags.size - @gap == old @row.tags.size - old @gap
   claim @typed.is_empty() and @activity == :typing
 
   claim succeeds == (@row.tags.all(tag => tag.flaw is none) and @size() <= (@limit else @size()))
   claim if succeeds { result == @row.tags.map(tag => tag.text) }
   claim if succeeds and (old self).is_valid() {
-    every entry in result { not syntax.is_run_together(entry, @separators) }
+    every entry in result { not syntax.hides_entries_spec(entry, @separators) }
   }
 
   // Only this check counts, whatever the earlier ones said.
@@ -48,7 +48,7 @@ pub fn Field.submit(edit self, check: fn(Str) -> Text?) -> List<Text> fails Unre
   @row.check_again(check)
   spec slot = @slot()
   @finish(check)  // This comes last, so that the draft's entries aren't checked twice.
-  proof same_slots_take_alike(slot, checked, entries, @row.tags, @repeated_keys)
+  proof same_slots_take_alike(slot, checked, entries, @row.tags, @pointers)
   for at, chip in @chips() {
     invariant row.flawless_count(@row.tags[..at]) == at and at <= (@limit else at)
 
@@ -63,7 +63,7 @@ fn Field.finish_draft(edit self, check: fn(Str) -> Text?) {
 
   claim @gap >= old @gap and @row.tags.size - @gap == old @row.tags.size - old @gap
   claim (old self).is_kept_in(@row.tags)
-  claim if old @repeated_keys.is_empty() { @took(old self, (old self).draft_entries()) }
+  claim if old @pointers.is_empty() { @took(old self, (old self).draft_entries()) }
   claim @typed.is_empty() and @activity == :typing
   claim if (old self).obeys(check) { @obeys(check) }
 
@@ -125,7 +125,7 @@ fn Field.add_entries(edit self, entries: [Entry], check: fn(Str) -> Text?) {
   @add_tags(tags)
   proof only_duplicates_are_dropped(slot, entries, @row.tags)
   proof order_is_kept(slot, entries, tags, @row.tags)
-  proof duplicates_are_pointed_to(slot, entries, tags, @repeated_keys)
+  proof duplicates_are_pointed_to(slot, entries, tags, @pointers)
 }
 
 fn Field.add_tags(edit self, tags: [Tag]) {
@@ -139,20 +139,20 @@ fn Field.add_tags(edit self, tags: [Tag]) {
 
   claim (old self).is_kept_in(@row.tags)
   claim every tag in tags {
-    @row.tags.has(tag) or (@repeated_keys.has(tag.key) and row.has_key(@row.tags, tag.key))
+    @row.tags.has(tag) or (@pointers.has(tag.key) and row.has_key(@row.tags, tag.key))
   }
 
   claim @size() <= old @row.tags.size + tags.size
   claim every tag in @row.tags { (old @row.tags).has(tag) or tags.has(tag) }
-  claim every key in @repeated_keys { row.is_repeated(key, old @row.tags, tags) }
+  claim every key in @pointers { row.is_repeated(key, old @row.tags, tags) }
   claim every at, tag in tags {
     if row.has_key(old @row.tags, tag.key) or row.has_key(tags[..at], tag.key) {
-      @repeated_keys.has(tag.key)
+      @pointers.has(tag.key)
     }
   }
 
   old_size = @size()
-  @repeated_keys = @row.insert(@gap, tags)
+  @pointers = @row.insert(@gap, tags)
   @gap += @size() - old_size
 }
 

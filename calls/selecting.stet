@@ -4,11 +4,11 @@ part of tagfield
 // Handles a key with Shift held, by moving the caret and selecting the chips between it and the
 // anchor. It returns false if the key is left to the app.
 pub fn Field.press_with_shift(edit self, move: Move) -> Bool {
-  claim @row.tags == old @row.tags and @typed == old @typed and @repeated_keys.is_empty()
+  claim @row.tags == old @row.tags and @typed == old @typed and @pointers.is_empty()
   claim if not result { @gap == old @gap and @corrects_same_as(old self) }
   claim if old @activity is :reopened(_) { not result }
 
-  @repeated_keys.clear()
+  @pointers.clear()
   if @activity is :reopened(_) or (@activity is :typing and not @typed.is_empty()) { return false }
   (anchor, caret) = @start_of_move(is_forward: move is :right | :end)
   target = match move {
@@ -27,8 +27,7 @@ pub fn Field.press_with_shift(edit self, move: Move) -> Bool {
 pub fn Field.arm(edit self, at: Size, check: fn(Str) -> Text?) {
   require at < @size()
 
-  claim (old self).takes((old self).draft_entries(), @row.tags, @repeated_keys)
-    and @typed.is_empty()
+  claim (old self).takes((old self).draft_entries(), @row.tags, @pointers) and @typed.is_empty()
   claim @activity is :selected(:armed(chosen)) and @row.tags[chosen] == (old @row.tags)[at]
   claim if (old self).obeys(check) { @obeys(check) }
 
@@ -144,7 +143,7 @@ fn Field.finish_for_click(edit self, at: Size, check: fn(Str) -> Text?) -> Size 
   claim result < @size() and @row.tags[result] == (old @row.tags)[at]
   claim if (old self).is_valid() { @only_finished(old self) }
   claim if old @activity is :selected(_) {
-    result == at and identical(self, Field { ..old self, repeated_keys: @repeated_keys })
+    result == at and identical(self, Field { ..old self, pointers: @pointers })
   } else {
     @activity == :typing
   }
@@ -152,7 +151,7 @@ fn Field.finish_for_click(edit self, at: Size, check: fn(Str) -> Text?) -> Size 
   claim if (old self).obeys(check) { @obeys(check) }
 
   if @activity is not :selected(_) { return @finish_and_follow(at, check) }
-  @repeated_keys.clear()
+  @pointers.clear()
   at
 }
 
@@ -179,7 +178,7 @@ fn Field.enter_selection(edit self, check: fn(Str) -> Text?) {
 
   claim if (old self).obeys(check) { @obeys(check) }
 
-  if @selected_positions() is [at] { @reopen(at, check) } else { @repeated_keys.clear() }
+  if @selected_positions() is [at] { @reopen(at, check) } else { @pointers.clear() }
 }
 
 // Ends the selection, and returns it.
@@ -190,7 +189,7 @@ fn Field.take_selection(edit self) -> Selection? {
   if replace(edit @activity, :typing) is :selected(selection) { selection } else { none }
 }
 
-fn Field.disarm(edit self) {
+fn Field.end_selection(edit self) {
   claim @activity is not :selected(_)
 
   if @activity is :selected(_) { @activity = :typing }

@@ -85,7 +85,7 @@ spec fn loses_prefix(text: Str, separators: Separators, prefix: Str) -> Bool {
     and text[..prefix.size].equals_no_case_ascii(prefix)
     and (every c in chars_of(prefix) { c != '"' and not is_separator(c, separators) })
     and trim(text[prefix.size..]).size > 0
-    and not is_run_together(text, separators)
+    and not hides_entries_spec(text, separators)
 }
 
 // The text of an entry's chip.
@@ -399,15 +399,15 @@ pub proof fn unclosed_reads_back(text: Text, separators: Separators) {
 }
 
 // This text has a runaway quote, and when it's finished, is one entry: itself.
-pub spec fn is_run_together(text: Str, separators: Separators) -> Bool {
+pub spec fn hides_entries_spec(text: Str, separators: Separators) -> Bool {
   opaque
 
   entries = ended(scanned(ready([]), chars_of(text), separators))
   has_runaway_quote(text, separators) and entries.size == 1 and entries[0].chars == chars_of(text)
 }
 
-pub proof fn run_together_reads_back(text: Text, separators: Separators) {
-  require is_run_together(text, separators)
+pub proof fn hiding_text_reads_back(text: Text, separators: Separators) {
+  require hides_entries_spec(text, separators)
 
   spec entries = entries_in(text, separators)
   claim entries.size == 1 and entries[0].text == text

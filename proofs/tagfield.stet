@@ -11,7 +11,7 @@ internal proof fn chip_comes_back(
   require earlier.activity is :reopened(original)
     and are_just(entries, original, earlier.separators, earlier.prefix)
     and not row.has_key(earlier.row.tags, original.key)
-  require earlier.takes(entries, later.row.tags, later.repeated_keys)
+  require earlier.takes(entries, later.row.tags, later.pointers)
   require earlier.is_valid(), later.is_valid()
   require earlier.obeys(check), later.obeys(check), identical(earlier.key_of, later.key_of)
   require earlier.separators == later.separators

@@ -68,8 +68,8 @@ spec fn Slot.drops_only_duplicates(self, entries: [Entry], tags: [Tag]) -> Bool 
 
 spec fn Slot.may_stand_for(self, kept: Str, dropped: Str) -> Bool {
   @key_of(kept) == @key_of(dropped)
-    and not syntax.is_run_together(kept, @separators)
-    and not syntax.is_run_together(dropped, @separators)
+    and not syntax.hides_entries_spec(kept, @separators)
+    and not syntax.hides_entries_spec(dropped, @separators)
 }
 
 spec fn Slot.adds_only(self, entries: [Entry], tags: [Tag]) -> Bool {
@@ -105,7 +105,7 @@ spec fn Slot.is_duplicate(self, entries: [Entry], at: Size) -> Bool {
 
 spec fn is_tag_of(tag: Tag, entry: Entry, separators: Separators, prefix: Str) -> Bool {
   text = syntax.shown(entry, separators, prefix)
-  is_open = entry.has_open_quote or syntax.is_run_together(text, separators)
+  is_open = entry.has_open_quote or syntax.hides_entries_spec(text, separators)
   tag.text == text and (tag.flaw == :open_quote) == is_open
 }
 

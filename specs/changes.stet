@@ -7,7 +7,7 @@ spec fn Field.takes(self, entries: [Entry], tags: [Tag], pointers: Set<Identity>
 
 // The entries went in just before the caret, and nothing else happened to the chips.
 spec fn Field.took(self, earlier: Field, entries: [Entry]) -> Bool {
-  earlier.takes(entries, @row.tags, @repeated_keys)
+  earlier.takes(entries, @row.tags, @pointers)
     and @row.tags.size - @gap == earlier.row.tags.size - earlier.gap
 }
 
@@ -15,18 +15,18 @@ spec fn Field.is_kept_in(self, tags: [Tag]) -> Bool { is_kept_in(@row.tags, @gap
 
 // The draft became chips, and nothing else happened to them. With no draft, they're as they were.
 spec fn Field.only_finished(self, earlier: Field) -> Bool {
-  earlier.takes(earlier.draft_entries(), @row.tags, @repeated_keys)
+  earlier.takes(earlier.draft_entries(), @row.tags, @pointers)
     and (not earlier.typed.is_empty() or @row.tags == earlier.row.tags)
     and @typed.is_empty()
     and @activity is not :reopened(_)
 }
 
 spec fn Field.took_nothing(self, earlier: Field) -> Bool {
-  @row.tags == earlier.row.tags and @gap == earlier.gap and @repeated_keys.is_empty()
+  @row.tags == earlier.row.tags and @gap == earlier.gap and @pointers.is_empty()
 }
 
 spec fn Field.keeps_row_of(self, earlier: Field) -> Bool {
-  @row.tags == earlier.row.tags and @gap == earlier.gap and @repeated_keys == earlier.repeated_keys
+  @row.tags == earlier.row.tags and @gap == earlier.gap and @pointers == earlier.pointers
 }
 
 // No chip is selected, and the one that was reopened, if any, still is.
@@ -67,7 +67,7 @@ spec fn Field.edited_or_finished(self, earlier: Field, key: Key, entries: [Entry
   }
 
   (is_edited and @took_nothing(earlier) and (was.is_empty() or @corrects_same_as(earlier)))
-    or (now.is_empty() and earlier.takes(entries, @row.tags, @repeated_keys))
+    or (now.is_empty() and earlier.takes(entries, @row.tags, @pointers))
 }
 
 // The draft's entries, with a suggestion in place of the one that the caret is in. If that one is
@@ -81,8 +81,8 @@ spec fn Field.with_suggestion(self, entries: [Entry], suggestion: Text) -> [Entr
   }
 
   is_kept = @activity is :reopened(original)
-    and syntax.is_run_together(original.text, @separators)
-    and syntax.is_run_together(later[0].text, @separators)
+    and syntax.hides_entries_spec(original.text, @separators)
+    and syntax.hides_entries_spec(later[0].text, @separators)
   earlier + (if is_kept { [later[0]] } else { [] }) + suggested + later[1..]
 }
 
@@ -95,8 +95,8 @@ spec fn Field.restored(self, earlier: Field, original: Tag) -> Bool {
   @typed.is_empty()
     and @activity == :typing
     and @row.tags == (if is_duplicate { tags[..] } else { tags[..gap] + [original] + tags[gap..] })
-    and @repeated_keys.has(original.key) == is_duplicate
-    and every key in @repeated_keys { key == original.key }
+    and @pointers.has(original.key) == is_duplicate
+    and every key in @pointers { key == original.key }
 }
 
 // With no draft, Backspace arms the chip before the caret, and Delete arms the one after it.
@@ -114,7 +114,7 @@ spec fn Field.removed_selection_of(self, earlier: Field) -> Bool {
     and selection.inside(earlier.row.tags.size).first() == @gap
     and @activity == :typing
     and @typed.is_empty()
-    and @repeated_keys.is_empty()
+    and @pointers.is_empty()
 }
 
 // A chip that was selected alone is reopened in its place, and several are as they were.
@@ -129,5 +129,5 @@ spec fn Field.entered_selection_of(self, earlier: Field) -> Bool {
   @row.tags == tags.without(at)
     and @activity == :reopened(tags[at])
     and @gap == at
-    and @repeated_keys.is_empty()
+    and @pointers.is_empty()
 }

@@ -22,14 +22,14 @@ spec fn are_sound(tags: [Tag], separators: Separators, key_of: fn(Str) -> Text) 
 
 // Text that hides entries is marked as an open quote, and other text only is if it has one.
 spec fn has_true_quote_mark(tag: Tag, separators: Separators) -> Bool {
-  if syntax.is_run_together(tag.text, separators) { return tag.flaw == :open_quote }
+  if syntax.hides_entries_spec(tag.text, separators) { return tag.flaw == :open_quote }
   tag.flaw != :open_quote or syntax.is_unclosed(tag.text, separators)
 }
 
 internal spec fn identity(text: Text, separators: Separators, key_of: fn(Str) -> Text) -> Identity {
   opaque
 
-  if syntax.is_run_together(text, separators) { :verbatim(text) } else { :keyed(key_of(text)) }
+  if syntax.hides_entries_spec(text, separators) { :verbatim(text) } else { :keyed(key_of(text)) }
 }
 
 spec fn Field.are_truthful(self, entries: [Entry]) -> Bool {

@@ -350,7 +350,8 @@ fn Model.complete(edit self, suggestion: Str) {
   @finish()
 }
 
-// A key is left to the app if all that it did was what any input does: disarm, and end a pointer.
+// A key is left to the app if all that it did was what any input does: end the selection, and the
+// pointers.
 fn Model.press(edit self, key: Key) -> Bool {
   if key is :backspace | :delete and not @armed.is_empty() {
     @drop_selected()

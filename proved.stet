@@ -230,7 +230,7 @@ pub fn reopen_and_escape(edit field: Field, at: Size, keys: [Key], with_any: Any
   field.reopen(at, entry => with_any.check(entry))
   spec reopened = field
   for key in keys {
-    invariant field.reopened() is not none and field.keeps_correction_of(reopened)
+    invariant field.reopened() is not none and field.kept_place_if_correcting(reopened)
 
     _ = field.press(key, entry => with_any.check(entry))
     if field.reopened() is none { return false }

@@ -6,7 +6,7 @@ pub fn Field.move_to_gap(edit self, gap: Size, check: fn(Str) -> Text?) {
   require gap <= @size()
 
   claim (old self).is_kept_in(@row.tags)
-  claim (old self).takes((old self).draft_entries(), @row.tags, @pointers)
+  claim @added(old self, (old self).draft_entries())
   claim @typed.is_empty() and @activity == :typing
   claim @gap == if gap < old @gap { gap } else { @size() - (old @row.tags.size - gap) }
   claim if (old self).obeys(check) { @obeys(check) }
@@ -16,8 +16,8 @@ pub fn Field.move_to_gap(edit self, gap: Size, check: fn(Str) -> Text?) {
 
 // Puts the caret at a byte offset in the draft, or at the nearest place before it that's allowed.
 pub fn Field.move_in_draft(edit self, offset: Size) {
-  claim @took_nothing(old self)
-  claim @draft() == (old self).draft() and @corrects_same_as(old self)
+  claim @kept_row_not_pointers(old self)
+  claim @draft() == (old self).draft() and @kept_correction_not_selection(old self)
 
   @begin_input()
   @typed.move_to(offset)
@@ -31,7 +31,8 @@ pub fn Field.reopen(edit self, at: Size, check: fn(Str) -> Text?) {
   claim every other, tag in old @row.tags { other == at or @row.tags.has(tag) }
 
   // The caret is where the chip was, and the others are as `finish` would have left them.
-  claim (old self).takes((old self).draft_entries(), @tags_with_reopened(), @pointers)
+  claim (old self).slot()
+    .adding_may_give((old self).draft_entries(), @tags_with_reopened(), @pointers)
   claim if (old self).typed.is_empty() { @tags_with_reopened() == old @row.tags }
   claim not row.has_key(@row.tags, (old @row.tags)[at].key)
   claim if (old self).obeys(check) { @obeys(check) }
@@ -39,7 +40,7 @@ pub fn Field.reopen(edit self, at: Size, check: fn(Str) -> Text?) {
   // The draft reads back as the chip's own entry.
   claim if (old self).is_valid()
       and syntax.entries_in(@typed.text(), @separators) returns read_back {
-    are_just(read_back, (old @row.tags)[at], @separators, @prefix)
+    is_tag_of_only_entry((old @row.tags)[at], read_back, @separators, @prefix)
   } by {
     spec tag = (old @row.tags)[at]
     if tag.flaw != :open_quote {
@@ -65,7 +66,7 @@ pub fn Field.remove(edit self, at: Size) -> Text {
 
   claim result == (old @row.tags)[at].text and @row.tags == (old @row.tags).without(at)
   claim @gap == if at < old @gap { old @gap - 1 } else { old @gap }
-  claim @typed == old @typed and @corrects_same_as(old self) and @pointers.is_empty()
+  claim @typed == old @typed and @kept_correction_not_selection(old self) and @pointers.is_empty()
 
   @begin_input()
   if at < @gap { @gap -= 1 }

@@ -4,7 +4,7 @@ part of tagfield
 // Types text at the caret. Whatever a separator ends becomes a chip, and the rest stays in the
 // draft.
 pub fn Field.type_text(edit self, text: Str, check: fn(Str) -> Text?) {
-  claim (old self).is_kept_in(@row.tags) and @keeps_correction_of(old self)
+  claim (old self).is_kept_in(@row.tags) and @kept_place_if_correcting(old self)
   claim @has_typed(old self, text, syntax.split((old self).typed.before + text, @separators))
   claim if (old self).obeys(check) { @obeys(check) }
 
@@ -28,12 +28,18 @@ pub fn Field.paste(edit self, text: Str, check: fn(Str) -> Text?) {
   // Other text is either still in the draft, or each of its entries is accounted for.
   spec whole = (old self).typed.before + text + (old self).typed.after
   claim if not (old self).is_fragment(text) {
-    (@draft() == whole and @took_nothing(old self) and @corrects_same_as(old self))
-      or (@typed.is_empty() and @took(old self, syntax.entries_in(whole, @separators)))
+    (@draft() == whole
+        and @kept_row_not_pointers(old self)
+        and @kept_correction_not_selection(old self))
+      or (@typed.is_empty()
+        and @added_before_caret(old self, syntax.entries_in(whole, @separators)))
   }
 
   claim if (old self).typed.is_empty() { @typed.is_empty() }
-  claim if (old self).typed.is_empty() { @took(old self, syntax.entries_in(text, @separators)) }
+  claim if (old self).typed.is_empty() {
+    @added_before_caret(old self, syntax.entries_in(text, @separators))
+  }
+
   claim if (old self).obeys(check) { @obeys(check) }
 
   if @is_fragment(text) {
@@ -56,10 +62,10 @@ internal fn Field.is_fragment(self, text: Str) -> Bool {
 // Adds chips at the caret, such as saved entries. They're checked, but aren't split or trimmed, and
 // keep any prefix. Empty ones are skipped, and the draft is left alone.
 pub fn Field.add(edit self, entries: [Text], check: fn(Str) -> Text?) {
-  claim @took(old self, entries
+  claim @added_before_caret(old self, entries
     .filter(text => text.size > 0)
     .map(text => Entry { text, is_literal: true }))
-  claim @typed == old @typed and @corrects_same_as(old self)
+  claim @typed == old @typed and @kept_correction_not_selection(old self)
   claim if (old self).obeys(check) { @obeys(check) }
 
   @begin_input()
@@ -72,7 +78,7 @@ pub fn Field.add(edit self, entries: [Text], check: fn(Str) -> Text?) {
 // Finishes the draft with this entry in place of the one that the caret is in, as when the user
 // picks a suggestion. The entry is checked, but isn't split or trimmed, and keeps any prefix.
 pub fn Field.complete(edit self, entry: Str, check: fn(Str) -> Text?) {
-  claim @took(old self, (old self).with_suggestion((old self).draft_entries(), entry))
+  claim @added_before_caret(old self, (old self).with_suggestion((old self).draft_entries(), entry))
   claim @typed.is_empty() and @activity == :typing
   claim if (old self).obeys(check) { @obeys(check) }
 
@@ -84,7 +90,7 @@ pub fn Field.complete(edit self, entry: Str, check: fn(Str) -> Text?) {
 
 fn Field.completed_entries(self, suggestion: Str) -> List<Entry> {
   claim result == @with_suggestion(@draft_entries(), suggestion)
-  claim @are_truthful(result)
+  claim @can_make_sound_tags(result)
 
   var entries = syntax.entries_in(@typed.text(), @separators)
   place = syntax.place_between(@typed.before, @typed.after, @separators)

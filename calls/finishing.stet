@@ -3,11 +3,11 @@ part of tagfield
 
 // Turns the draft into chips. Call it when the field loses the focus.
 pub fn Field.finish(edit self, check: fn(Str) -> Text?) {
-  // `took` says this too, here and in the helpers. It's repeated since guards only use short
-  // claims.
+  // `added_before_caret` says this too, here and in the helpers. It's repeated since guards only
+  // use short claims.
   claim @gap >= old @gap and @row.tags.size - @gap == old @row.tags.size - old @gap
 
-  claim @took(old self, (old self).draft_entries())
+  claim @added_before_caret(old self, (old self).draft_entries())
   claim @typed.is_empty() and @activity == :typing
   claim if (old self).obeys(check) { @obeys(check) }
 
@@ -21,7 +21,7 @@ pub fn Field.submit(edit self, check: fn(Str) -> Text?) -> List<Text> fails Unre
   // Whether or not it succeeds, it finishes the draft and keeps every chip, with its new mark.
   spec checked = Slot { ..(old self).slot(), tags: row.checked_again(old @row.tags, check) }
   spec entries = (old self).draft_entries()
-  claim checked.takes(entries, @row.tags, @pointers)
+  claim checked.adding_may_give(entries, @row.tags, @pointers)
   claim @row.tags.size - @gap == old @row.tags.size - old @gap
   claim @typed.is_empty() and @activity == :typing
 
@@ -48,7 +48,7 @@ pub fn Field.submit(edit self, check: fn(Str) -> Text?) -> List<Text> fails Unre
   @row.check_again(check)
   spec slot = @slot()
   @finish(check)  // This comes last, so that the draft's entries aren't checked twice.
-  proof same_slots_take_alike(slot, checked, entries, @row.tags, @pointers)
+  proof same_slots_give_alike(slot, checked, entries, @row.tags, @pointers)
   for at, chip in @chips() {
     invariant row.flawless_count(@row.tags[..at]) == at and at <= (@limit else at)
 
@@ -63,7 +63,7 @@ fn Field.finish_draft(edit self, check: fn(Str) -> Text?) {
 
   claim @gap >= old @gap and @row.tags.size - @gap == old @row.tags.size - old @gap
   claim (old self).is_kept_in(@row.tags)
-  claim if old @pointers.is_empty() { @took(old self, (old self).draft_entries()) }
+  claim if old @pointers.is_empty() { @added_before_caret(old self, (old self).draft_entries()) }
   claim @typed.is_empty() and @activity == :typing
   claim if (old self).obeys(check) { @obeys(check) }
 
@@ -75,7 +75,7 @@ fn Field.finish_draft(edit self, check: fn(Str) -> Text?) {
 fn Field.finish_and_follow(edit self, position: Size, check: fn(Str) -> Text?) -> Size {
   require position <= @size()
 
-  claim @took(old self, (old self).draft_entries())
+  claim @added_before_caret(old self, (old self).draft_entries())
   claim (old self).is_kept_in(@row.tags)
   claim @typed.is_empty() and @activity == :typing
   claim result <= @row.tags.size and (position == old @row.tags.size or result < @row.tags.size)
@@ -103,8 +103,13 @@ fn Field.add_entries(edit self, entries: [Entry], check: fn(Str) -> Text?) {
   require @activity is not :selected(_)
 
   claim @gap >= old @gap and @row.tags.size - @gap == old @row.tags.size - old @gap
-  claim if (old self).is_valid() and @are_truthful(entries) { @is_valid() }
-  claim if entries.size == 0 { identical(self, old self) } else { @took(old self, entries) }
+  claim if (old self).is_valid() and @can_make_sound_tags(entries) { @is_valid() }
+  claim if entries.size == 0 {
+    identical(self, old self)
+  } else {
+    @added_before_caret(old self, entries)
+  }
+
   claim if (old self).obeys(check) { @obeys(check) }
 
   // Most keys end no entry, and shouldn't cost more in a field with many chips.
@@ -119,7 +124,7 @@ fn Field.add_entries(edit self, entries: [Entry], check: fn(Str) -> Text?) {
     tags.push(@tag_of(entry, check))
   }
 
-  prove if @are_truthful(entries) { are_sound(tags, @separators, @key_of) }
+  prove if @can_make_sound_tags(entries) { are_sound(tags, @separators, @key_of) }
 
   spec slot = @slot()
   @add_tags(tags)

@@ -34,16 +34,18 @@ pub fn Field.press(edit self, key: Key, check: fn(Str) -> Text?) -> Bool {
   }
 
   claim if key == :escape and old @activity is not :reopened(_) {
-    @took_nothing(old self) and @typed == old @typed
+    @kept_row_not_pointers(old self) and @typed == old @typed
   }
 
   // A chip that's being corrected keeps its place, and Escape puts it back there.
-  claim if old @activity is :reopened(_) { @keeps_correction_of(old self) }
+  claim if old @activity is :reopened(_) { @kept_place_if_correcting(old self) }
   claim if old @activity is :reopened(original) and key == :escape { @restored(old self, original) }
 
   // A key that's left to the app does no more than end the selection and the pointers.
   claim if not result {
-    @took_nothing(old self) and @typed == old @typed and @corrects_same_as(old self)
+    @kept_row_not_pointers(old self)
+      and @typed == old @typed
+      and @kept_correction_not_selection(old self)
   }
 
   claim if (old self).obeys(check) { @obeys(check) }
@@ -69,10 +71,12 @@ fn Field.press_at_caret(edit self, key: Key, check: fn(Str) -> Text?) -> Bool {
     @typed.is_empty() and @activity == :typing
   }
 
-  claim @keeps_correction_of(old self)
+  claim @kept_place_if_correcting(old self)
   claim @edited_or_finished(old self, key, (old self).draft_entries())
   claim if not result {
-    @took_nothing(old self) and @typed == old @typed and @corrects_same_as(old self)
+    @kept_row_not_pointers(old self)
+      and @typed == old @typed
+      and @kept_correction_not_selection(old self)
   }
 
   claim if (old self).obeys(check) { @obeys(check) }

@@ -5,7 +5,10 @@ part of tagfield
 // anchor. It returns false if the key is left to the app.
 pub fn Field.press_with_shift(edit self, move: Move) -> Bool {
   claim @row.tags == old @row.tags and @typed == old @typed and @pointers.is_empty()
-  claim if not result { @gap == old @gap and @corrects_same_as(old self) }
+  claim if not result {
+    @gap == old @gap and @kept_correction_not_selection(old self)
+  }
+
   claim if old @activity is :reopened(_) { not result }
 
   @pointers.clear()
@@ -27,7 +30,7 @@ pub fn Field.press_with_shift(edit self, move: Move) -> Bool {
 pub fn Field.arm(edit self, at: Size, check: fn(Str) -> Text?) {
   require at < @size()
 
-  claim (old self).takes((old self).draft_entries(), @row.tags, @pointers) and @typed.is_empty()
+  claim @added(old self, (old self).draft_entries()) and @typed.is_empty()
   claim @activity is :selected(:armed(chosen)) and @row.tags[chosen] == (old @row.tags)[at]
   claim if (old self).obeys(check) { @obeys(check) }
 

@@ -9,9 +9,9 @@ internal proof fn chip_comes_back(
   check: fn(Str) -> Text?,
 ) {
   require earlier.activity is :reopened(original)
-    and are_just(entries, original, earlier.separators, earlier.prefix)
+    and is_tag_of_only_entry(original, entries, earlier.separators, earlier.prefix)
     and not row.has_key(earlier.row.tags, original.key)
-  require earlier.takes(entries, later.row.tags, later.pointers)
+  require later.added(earlier, entries)
   require earlier.is_valid(), later.is_valid()
   require earlier.obeys(check), later.obeys(check), identical(earlier.key_of, later.key_of)
   require earlier.separators == later.separators
@@ -20,16 +20,16 @@ internal proof fn chip_comes_back(
 }
 
 // This is plain to see, but the search is long and unsteady if it's left to `submit`'s own proof.
-proof fn same_slots_take_alike(
+proof fn same_slots_give_alike(
   a: Slot,
   b: Slot,
   entries: [Entry],
   tags: [Tag],
   pointers: Set<Identity>,
 ) {
-  require identical(a, b), a.takes(entries, tags, pointers)
+  require identical(a, b), a.adding_may_give(entries, tags, pointers)
 
-  claim b.takes(entries, tags, pointers)
+  claim b.adding_may_give(entries, tags, pointers)
 }
 
 // Texts only have the same identity if they're the same, or one may stand for the other.

@@ -23,7 +23,7 @@ spec fn Slot.identity(self, entry: Entry) -> Identity {
 }
 
 // If these entries go in at the caret, they may leave these tags, and pointers to these keys.
-spec fn Slot.takes(self, entries: [Entry], tags: [Tag], pointers: Set<Identity>) -> Bool {
+spec fn Slot.adding_may_give(self, entries: [Entry], tags: [Tag], pointers: Set<Identity>) -> Bool {
   opaque
 
   is_kept_in(@tags, @gap, tags)
@@ -103,6 +103,7 @@ spec fn Slot.is_duplicate(self, entries: [Entry], at: Size) -> Bool {
     or any before in 0..at { @identity(entries[before]) == @identity(entry) }
 }
 
+// The tag has the entry's text without its prefix, and is marked for an open quote if it should be.
 spec fn is_tag_of(tag: Tag, entry: Entry, separators: Separators, prefix: Str) -> Bool {
   text = syntax.shown(entry, separators, prefix)
   is_open = entry.has_open_quote or syntax.hides_entries_spec(text, separators)
@@ -115,6 +116,11 @@ spec fn Slot.are_tags_of(self, tags: [Tag], entries: [Entry]) -> Bool {
   }
 }
 
-spec fn are_just(entries: [Entry], tag: Tag, separators: Separators, prefix: Str) -> Bool {
+spec fn is_tag_of_only_entry(
+  tag: Tag,
+  entries: [Entry],
+  separators: Separators,
+  prefix: Str,
+) -> Bool {
   entries.size == 1 and is_tag_of(tag, entries[0], separators, prefix)
 }

@@ -1,41 +1,44 @@
 // The terms in which the claims say what a call did. Most compare a field with its earlier self.
 part of tagfield
 
-spec fn Field.takes(self, entries: [Entry], tags: [Tag], pointers: Set<Identity>) -> Bool {
-  @slot().takes(entries, tags, pointers)
+// The entries went in where the caret was, and nothing else happened to the chips.
+spec fn Field.added(self, earlier: Field, entries: [Entry]) -> Bool {
+  earlier.slot().adding_may_give(entries, @row.tags, @pointers)
 }
 
-// The entries went in just before the caret, and nothing else happened to the chips.
-spec fn Field.took(self, earlier: Field, entries: [Entry]) -> Bool {
-  earlier.takes(entries, @row.tags, @pointers)
-    and @row.tags.size - @gap == earlier.row.tags.size - earlier.gap
+// The same, and the caret is just after them.
+spec fn Field.added_before_caret(self, earlier: Field, entries: [Entry]) -> Bool {
+  @added(earlier, entries) and @row.tags.size - @gap == earlier.row.tags.size - earlier.gap
 }
 
+// These tags have all of the field's in order, and any others are at the caret.
 spec fn Field.is_kept_in(self, tags: [Tag]) -> Bool { is_kept_in(@row.tags, @gap, tags) }
 
 // The draft became chips, and nothing else happened to them. With no draft, they're as they were.
 spec fn Field.only_finished(self, earlier: Field) -> Bool {
-  earlier.takes(earlier.draft_entries(), @row.tags, @pointers)
+  @added(earlier, earlier.draft_entries())
     and (not earlier.typed.is_empty() or @row.tags == earlier.row.tags)
     and @typed.is_empty()
     and @activity is not :reopened(_)
 }
 
-spec fn Field.took_nothing(self, earlier: Field) -> Bool {
+// The chips and the caret's gap are as they were, and nothing is pointed to.
+spec fn Field.kept_row_not_pointers(self, earlier: Field) -> Bool {
   @row.tags == earlier.row.tags and @gap == earlier.gap and @pointers.is_empty()
 }
 
-spec fn Field.keeps_row_of(self, earlier: Field) -> Bool {
+// The chips, the caret's gap and the pointers are all as they were.
+spec fn Field.kept_row_and_pointers(self, earlier: Field) -> Bool {
   @row.tags == earlier.row.tags and @gap == earlier.gap and @pointers == earlier.pointers
 }
 
 // No chip is selected, and the one that was reopened, if any, still is.
-spec fn Field.corrects_same_as(self, earlier: Field) -> Bool {
+spec fn Field.kept_correction_not_selection(self, earlier: Field) -> Bool {
   @activity == if earlier.activity is :selected(_) { :typing } else { earlier.activity }
 }
 
 // If a chip is still reopened, it's the same one, with the same place among the same chips.
-internal spec fn Field.keeps_correction_of(self, earlier: Field) -> Bool {
+internal spec fn Field.kept_place_if_correcting(self, earlier: Field) -> Bool {
   @activity is not :reopened(_)
     or (@activity == earlier.activity and @row.tags == earlier.row.tags and @gap == earlier.gap)
 }
@@ -48,8 +51,12 @@ spec fn Field.has_typed(self, earlier: Field, text: Str, split: Split) -> Bool {
   has_ended = split.entries.size > 0
   is_only_spacing = earlier.typed.is_empty() and syntax.trim(text).is_empty() and not has_ended
   @typed == Draft { before: split.rest, after: earlier.typed.after }
-    and (if has_ended { @activity == :typing } else { @corrects_same_as(earlier) })
-    and if is_only_spacing { @keeps_row_of(earlier) } else { @took(earlier, split.entries) }
+    and (if has_ended { @activity == :typing } else { @kept_correction_not_selection(earlier) })
+    and if is_only_spacing {
+      @kept_row_and_pointers(earlier)
+    } else {
+      @added_before_caret(earlier, split.entries)
+    }
 }
 
 // Either the draft became chips, whose entries these are, or the key kept to the draft. Moving on
@@ -66,8 +73,10 @@ spec fn Field.edited_or_finished(self, earlier: Field, key: Key, entries: [Entry
     else => now.before + now.after == was.before + was.after
   }
 
-  (is_edited and @took_nothing(earlier) and (was.is_empty() or @corrects_same_as(earlier)))
-    or (now.is_empty() and earlier.takes(entries, @row.tags, @pointers))
+  (is_edited
+      and @kept_row_not_pointers(earlier)
+      and (was.is_empty() or @kept_correction_not_selection(earlier)))
+    or (now.is_empty() and @added(earlier, entries))
 }
 
 // The draft's entries, with a suggestion in place of the one that the caret is in. If that one is
@@ -124,7 +133,9 @@ spec fn Field.entered_selection_of(self, earlier: Field) -> Bool {
   :selected(selection) = earlier.activity else return false
   tags = earlier.row.tags
   [at] = selection.inside(tags.size)
-    else return @took_nothing(earlier) and @typed.is_empty() and @activity == earlier.activity
+    else return @kept_row_not_pointers(earlier)
+      and @typed.is_empty()
+      and @activity == earlier.activity
 
   @row.tags == tags.without(at)
     and @activity == :reopened(tags[at])

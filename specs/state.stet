@@ -32,7 +32,8 @@ internal spec fn identity(text: Text, separators: Separators, key_of: fn(Str) ->
   if syntax.hides_entries_spec(text, separators) { :verbatim(text) } else { :keyed(key_of(text)) }
 }
 
-spec fn Field.are_truthful(self, entries: [Entry]) -> Bool {
+// None of the entries is empty, and only one with an open quote says that it has one.
+spec fn Field.can_make_sound_tags(self, entries: [Entry]) -> Bool {
   every entry in entries {
     entry.text.size > 0
       and (not entry.has_open_quote or syntax.is_unclosed(entry.text, @separators))

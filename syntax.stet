@@ -9,7 +9,7 @@
 //
 // A prefix plays no part in where entries are cut. It's dropped from each one afterward.
 
-part proofs/syntax
+part specs/syntax, proofs/syntax
 
 import unicode
 

@@ -4,7 +4,7 @@
 // it again.
 must only panic explicitly
 
-import ./syntax
+import ./syntax { Dialect, Separators }
 import ./tagfield { Field, Key, Move, Options, Unresolved }
 
 // A stored function stands for any check, so proofs that pass it cover more than the demo's.
@@ -95,7 +95,9 @@ pub fn submit_after(options: Options, calls: [(Call, AnyCheck)], with_any: AnyCh
 
   // Nor is it handed text that hides entries behind a stray quote.
   claim if succeeds {
-    every entry in result { not syntax.hides_entries_spec(entry, separators_in(options)) }
+    every entry in result {
+      not syntax.hides_entries_spec(entry, dialect_in(options).separators)
+    }
   }
 
   claim if succeeds and options.limit is some(most) { result.size <= most }
@@ -109,8 +111,9 @@ pub fn submit_after(options: Options, calls: [(Call, AnyCheck)], with_any: AnyCh
   field.submit(entry => with_any.check(entry))
 }
 
-fn separators_in(options: Options) -> syntax.Separators {
-  syntax.Separators.of(options.separators.char_list()) else panic("a field has these options")
+fn dialect_in(options: Options) -> Dialect {
+  separators = Separators.of(options.separators.char_list()) else panic("a field has these options")
+  Dialect { separators, prefix: options.prefix }
 }
 
 // Copying any run of a field's chips and pasting it into an empty field gives the same entries in
@@ -133,14 +136,14 @@ pub fn copy_and_paste(
   var field = Field.new(options)
   entries = from.chips()[start..end].map(chip => chip.text)
   prove entries == from.tags()[start..end].map(tag => tag.text)
-  separators = separators_in(options)
-  read_back = syntax.reads_back(entries, separators, options.prefix)
+  dialect = dialect_in(options)
+  read_back = syntax.reads_back(entries, dialect)
   copied = from.copy_range(start, end)
-  prove copied == syntax.joined(entries, separators, options.prefix)
+  prove copied == syntax.joined(entries, dialect)
   prove every i in 0..read_back.size {
     every j in 0..i {
-      tagfield.identity(read_back[i].text, separators, options.key_of)
-        != tagfield.identity(read_back[j].text, separators, options.key_of)
+      tagfield.identity(read_back[i].text, dialect.separators, options.key_of)
+        != tagfield.identity(read_back[j].text, dialect.separators, options.key_of)
     }
   }
 
@@ -169,14 +172,14 @@ pub fn cut_and_paste(edit from: Field, options: Options, with_any: AnyCheck) -> 
 
   var field = Field.new(options)
   entries = from.selected_entries()
-  separators = separators_in(options)
-  read_back = syntax.reads_back(entries, separators, options.prefix)
+  dialect = dialect_in(options)
+  read_back = syntax.reads_back(entries, dialect)
   cut = from.cut_selection()
-  prove cut == syntax.joined(entries, separators, options.prefix)
+  prove cut == syntax.joined(entries, dialect)
   prove every i in 0..read_back.size {
     every j in 0..i {
-      tagfield.identity(read_back[i].text, separators, options.key_of)
-        != tagfield.identity(read_back[j].text, separators, options.key_of)
+      tagfield.identity(read_back[i].text, dialect.separators, options.key_of)
+        != tagfield.identity(read_back[j].text, dialect.separators, options.key_of)
     }
   }
 
@@ -257,7 +260,7 @@ pub fn reopen_and_finish(
 
   field.reopen(at, entry => with_any.check(entry))
 
-  read_back = syntax.entries_in(field.draft(), separators_in(options))
+  read_back = syntax.entries_in(field.draft(), dialect_in(options).separators)
   spec reopened = field
   if by_enter {
     _ = field.press(:enter, entry => with_any.check(entry))

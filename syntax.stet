@@ -16,6 +16,9 @@ import unicode
 // The characters that end an entry. Line breaks always do, so they needn't be listed.
 pub type Separators = List<Char> where not it.has('"')
 
+// How one field's entries are written. The functions that only cut text take just the separators.
+pub data Dialect { separators: Separators, prefix: Text }
+
 // A literal entry was quoted from end to end, or came from the app, so it has no prefix to drop.
 pub data Entry { text: Text, has_open_quote: Bool = false, is_literal: Bool = false }
 
@@ -51,10 +54,11 @@ pub fn entries_in(text: Str, separators: Separators) -> List<Entry> {
 }
 
 // Returns the text that an entry's chip shows.
-pub fn without_prefix(entry: Entry, separators: Separators, prefix: Str) -> Str {
-  claim result == shown(entry, separators, prefix)
+pub fn without_prefix(entry: Entry, dialect: Dialect) -> Str {
+  claim result == shown(entry, dialect)
 
   // No entry vanishes, or loses more than its prefix and spaces.
+  spec prefix = dialect.prefix
   claim if entry.text.size > 0 { result.size > 0 }
   claim result == entry.text or result == trim(entry.text[prefix.size..])
   claim result == entry.text or entry.text[..prefix.size].equals_no_case_ascii(prefix)
@@ -63,18 +67,19 @@ pub fn without_prefix(entry: Entry, separators: Separators, prefix: Str) -> Str 
   claim result == entry.text or unicode.grapheme_start(entry.text, prefix.size) == prefix.size
 
   // Nothing is dropped from what the app gave, or from text that a stray quote has marked.
-  spec is_marked = entry.has_open_quote or hides_entries_spec(entry.text, separators)
+  spec is_marked = entry.has_open_quote or hides_entries_spec(entry.text, dialect.separators)
   claim if prefix.is_empty() or entry.is_literal or is_marked { result == entry.text }
 
   if entry.is_literal or entry.has_open_quote { return entry.text }
-  after_prefix(entry.text, separators, prefix) else entry.text
+  after_prefix(entry.text, dialect) else entry.text
 }
 
 // Returns what follows the prefix and its spaces, or none if this text is to be left alone.
-fn after_prefix(text: Str, separators: Separators, prefix: Str) -> Str? {
-  claim (result is not none) == loses_prefix(text, separators, prefix)
-  claim if result is some(rest) { rest == trim(text[prefix.size..]) }
+fn after_prefix(text: Str, dialect: Dialect) -> Str? {
+  claim (result is not none) == loses_prefix(text, dialect)
+  claim if result is some(rest) { rest == trim(text[dialect.prefix.size..]) }
 
+  Dialect { separators, prefix } = dialect
   start = text.first_bytes(prefix.size)
   if prefix.is_empty() or not start.equals_no_case_ascii(prefix) { return none }
   if prefix.chars.any(c => c == '"' or is_separator(c, separators)) { return none }
@@ -109,31 +114,31 @@ pub fn place_between(before: Str, after: Str, separators: Separators) -> Place {
 }
 
 // Returns an entry as it would have to be typed.
-pub fn written(entry: Str, separators: Separators, prefix: Str = "") -> Text {
-  claim chars_of(result) == spelled(entry, separators, prefix)
+pub fn written(entry: Str, dialect: Dialect) -> Text {
+  claim chars_of(result) == spelled(entry, dialect)
   claim if result != entry { result.ends_with(`"`) } by { last_quote_is_last_byte(result) }
 
-  chars = written_chars(entry, separators, prefix)
+  chars = written_chars(entry, dialect)
   text = Text.from_chars(chars)
   proof chars_survive(text, chars)
   text
 }
 
 // Returns text that splits into these entries. It uses the first separator, or else line breaks.
-pub fn joined(entries: [Text], separators: Separators, prefix: Str = "") -> Text {
-  claim chars_of(result) == listed(entries, separators, prefix)
+pub fn joined(entries: [Text], dialect: Dialect) -> Text {
+  claim chars_of(result) == listed(entries, dialect)
 
-  separator = separators.first() else '\n'
+  separator = dialect.separators.first() else '\n'
   var chars = List<Char>()
   for at, entry in entries {
-    invariant chars == listed(entries[..at], separators, prefix)
+    invariant chars == listed(entries[..at], dialect)
 
     if at > 0 {
       chars.push(separator)
       if not separator.is_space() { chars.push(' ') }
     }
 
-    chars.extend(written_chars(entry, separators, prefix))
+    chars.extend(written_chars(entry, dialect))
   }
 
   text = Text.from_chars(chars)
@@ -289,11 +294,11 @@ fn unquoted(piece: [Char]) -> List<Char>? {
 }
 
 // Quotes are only added where they're needed, so that other programs can read a copied address.
-fn written_chars(text: Str, separators: Separators, prefix: Str) -> List<Char> {
-  claim result == spelled(text, separators, prefix)
+fn written_chars(text: Str, dialect: Dialect) -> List<Char> {
+  claim result == spelled(text, dialect)
 
   entry = text.char_list()
-  if reads_as_itself(entry, separators) and after_prefix(text, separators, prefix) is none {
+  if reads_as_itself(entry, dialect.separators) and after_prefix(text, dialect) is none {
     return entry
   }
 

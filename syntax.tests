@@ -1,3 +1,7 @@
+fn dialect_of(separators: Str, prefix: Str = "") -> Dialect {
+  Dialect { separators: separators.char_list(), prefix }
+}
+
 fn texts_in(text: Str, separators: Str = ",;") -> List<Text> {
   entries_in(text, separators.char_list()).map(entry => entry.text)
 }
@@ -66,8 +70,8 @@ test "text that's being typed keeps its unfinished entry as it was written" {
 }
 
 fn shown_in(text: Str, prefix: Str, separators: Str = ",") -> List<Text> {
-  entries_in(text, separators.char_list())
-    .map(entry => copy without_prefix(entry, separators.char_list(), prefix))
+  dialect = dialect_of(separators, prefix)
+  entries_in(text, dialect.separators).map(entry => copy without_prefix(entry, dialect))
 }
 
 test "a prefix is dropped once, from the start, with the spaces after it" {
@@ -129,43 +133,44 @@ test "text splits the same whether it arrives at once or in two parts" {
 
 test "an entry is only quoted if it would be misread" {
   plain = each("a b", "a;b", `5" nail`, `"Doe, Jane" <j@x.org>`)
-  expect written(plain, [',']) == plain
-  expect written("a,b", [',']) == `"a,b"`
-  expect written("a b", [' ']) == `"a b"`
-  expect written(" a", [',']) == `" a"`
-  expect written(`"a"`, [',']) == `"""a"""`
-  expect written(`say "hi`, [',']) == `"say ""hi"`
+  expect written(plain, dialect_of(",")) == plain
+  expect written("a,b", dialect_of(",")) == `"a,b"`
+  expect written("a b", dialect_of(" ")) == `"a b"`
+  expect written(" a", dialect_of(",")) == `" a"`
+  expect written(`"a"`, dialect_of(",")) == `"""a"""`
+  expect written(`say "hi`, dialect_of(",")) == `"say ""hi"`
 }
 
 test "an entry that starts with the prefix is only quoted if it would lose it" {
   plain = each("a#", "#", `#a "b, "c" d`)
-  expect written(plain, [','], "#") == plain
-  expect written("#a", [','], "#") == `"#a"`
-  expect joined(["TO:a", "b"], [','], "to:") == `"TO:a", b`
+  expect written(plain, dialect_of(",", "#")) == plain
+  expect written("#a", dialect_of(",", "#")) == `"#a"`
+  expect joined(["TO:a", "b"], dialect_of(",", "to:")) == `"TO:a", b`
 }
 
 test "entries are joined by the first separator, or by line breaks" {
-  expect joined(["a", "b,c", "d"], [';', ',']) == `a; "b,c"; d`
-  expect joined(["a", "b"], [' ']) == "a b"
-  expect joined(["a", "b"], []) == "a\nb"
-  expect joined([], [',']) == ""
+  expect joined(["a", "b,c", "d"], dialect_of(";,")) == `a; "b,c"; d`
+  expect joined(["a", "b"], dialect_of(" ")) == "a b"
+  expect joined(["a", "b"], dialect_of("")) == "a\nb"
+  expect joined([], dialect_of(",")) == ""
 }
 
-fn as_read_back(text: Str, separators: Separators) -> Entry {
-  Entry { text, is_literal: written(text, separators) != text }
+fn as_read_back(text: Str, dialect: Dialect) -> Entry {
+  Entry { text, is_literal: written(text, dialect) != text }
 }
 
 test "every small entry reads back, whatever is beside it" {
-  separators = each(",", " ", ", ", "é", "").char_list()
+  dialect = dialect_of(each(",", " ", ", ", "é", ""))
   for text in small_texts(5)[1..] {
     entries: List<Text> = [text, `"`, text, text]
-    expect entries_in(joined(entries, separators), separators)
-      == entries.map(entry => as_read_back(entry, separators))
+    expect entries_in(joined(entries, dialect), dialect.separators)
+      == entries.map(entry => as_read_back(entry, dialect))
   }
 }
 
 test "any entries read back" (texts: List<Text>, separators: Separators) {
+  dialect = Dialect { separators, prefix: "" }
   entries = texts.filter(text => not text.is_empty())
-  expect entries_in(joined(entries, separators), separators)
-    == entries.map(text => as_read_back(text, separators))
+  expect entries_in(joined(entries, dialect), dialect.separators)
+    == entries.map(text => as_read_back(text, dialect))
 }

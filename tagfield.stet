@@ -17,7 +17,7 @@ import unicode
 import ./draft { Draft }
 import ./row { Identity, Row, Tag }
 import ./selection { Selection, some_position_is_inside }
-import ./syntax { Entry, Separators, Split }
+import ./syntax { Dialect, Entry, Separators, Split }
 
 pub type Problem = row.Problem
 
@@ -87,10 +87,9 @@ type Activity = typing | selected(Selection) | reopened(Tag)
 // The `where` has only what guards need, and `is_valid` has the rest. One that says more makes each
 // importer prove most of the package's claims again, as test/importing.sh would show.
 pub type Field {
-  separators: Separators,
+  dialect: Dialect,
   limit: Size?,
   key_of: fn(Str) -> Text,
-  prefix: Text,
   row: Row = Row.new(),
   gap: Size = 0,
   typed: Draft = Draft {},
@@ -109,10 +108,7 @@ pub type Field {
   }
 
   claim every pub method {
-    @separators == old @separators
-      and @limit == old @limit
-      and identical(@key_of, old @key_of)
-      and @prefix == old @prefix
+    @dialect == old @dialect and @limit == old @limit and identical(@key_of, old @key_of)
   }
 
 pub fn Field.new(options: Options = Options {}) -> Field fails QuoteAsSeparator {
@@ -126,7 +122,8 @@ pub fn Field.new(options: Options = Options {}) -> Field fails QuoteAsSeparator 
   }
 
   separators = Separators.of(options.separators.char_list()) else fail QuoteAsSeparator {}
-  Field { separators, limit: options.limit, key_of: options.key_of, prefix: options.prefix }
+  dialect = Dialect { separators, prefix: options.prefix }
+  Field { dialect, limit: options.limit, key_of: options.key_of }
 }
 
 // How many chips there are, including those with a problem.

@@ -8,13 +8,11 @@ pub fn Field.copy_all(self) -> Text { @copy_range(0, @size()) }
 pub fn Field.copy_range(self, start: Size, end: Size) -> Text {
   require start <= end <= @size()
 
-  syntax.joined(@row.tags[start..end].map(tag => tag.text), @separators, @prefix)
+  syntax.joined(@row.tags[start..end].map(tag => tag.text), @dialect)
 }
 
 // The same for the selected chips. The text is empty if there are none.
-pub fn Field.copy_selection(self) -> Text {
-  syntax.joined(@selected_entries(), @separators, @prefix)
-}
+pub fn Field.copy_selection(self) -> Text { syntax.joined(@selected_entries(), @dialect) }
 
 // Returns that text, and removes those chips as Delete would. With no selection, it does nothing.
 pub fn Field.cut_selection(edit self) -> Text {
@@ -40,7 +38,8 @@ internal fn Field.selected_entries(self) -> List<Text> {
   claim if @is_valid() {
     every i, entry in result {
       entry.size > 0 and every j in 0..i {
-        identity(entry, @separators, @key_of) != identity(result[j], @separators, @key_of)
+        identity(entry, @dialect.separators, @key_of)
+          != identity(result[j], @dialect.separators, @key_of)
       }
     }
   }

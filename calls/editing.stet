@@ -39,23 +39,23 @@ pub fn Field.reopen(edit self, at: Size, check: fn(Str) -> Text?) {
 
   // The draft reads back as the chip's own entry.
   claim if (old self).is_valid()
-      and syntax.entries_in(@typed.text(), @separators) returns read_back {
-    is_tag_of_only_entry((old @row.tags)[at], read_back, @separators, @prefix)
+      and syntax.entries_in(@typed.text(), @dialect.separators) returns read_back {
+    is_tag_of_only_entry((old @row.tags)[at], read_back, @dialect)
   } by {
     spec tag = (old @row.tags)[at]
     if tag.flaw != :open_quote {
-      syntax.written_reads_back(tag.text, @separators, @prefix)
-    } else if syntax.hides_entries_spec(tag.text, @separators) {
-      syntax.hiding_text_reads_back(@typed.text(), @separators)
+      syntax.written_reads_back(tag.text, @dialect)
+    } else if syntax.hides_entries_spec(tag.text, @dialect.separators) {
+      syntax.hiding_text_reads_back(@typed.text(), @dialect.separators)
     } else {
-      syntax.unclosed_reads_back(@typed.text(), @separators)
+      syntax.unclosed_reads_back(@typed.text(), @dialect.separators)
     }
   }
 
   @gap = @finish_and_follow(at, check)
   original = @row.remove(@gap)
 
-  @typed = draft_of(original, @separators, @prefix)
+  @typed = draft_of(original, @dialect)
   @activity = :reopened(original)
 }
 
@@ -74,7 +74,10 @@ pub fn Field.remove(edit self, at: Size) -> Text {
 }
 
 fn Field.restore(edit self, original: Tag) {
-  claim if (old self).is_valid() and are_sound([original], @separators, @key_of) { @is_valid() }
+  claim if (old self).is_valid() and are_sound([original], @dialect.separators, @key_of) {
+    @is_valid()
+  }
+
   claim (old self).is_kept_in(@row.tags) and @restored(old self, original)
 
   @begin_input()
@@ -85,13 +88,13 @@ fn Field.restore(edit self, original: Tag) {
 
 // If the entry needs quotes, the caret starts inside them, so that typing extends the entry. An
 // open quote comes back as it was written, so that closing or deleting it frees what it swallowed.
-fn draft_of(tag: Tag, separators: Separators, prefix: Str) -> Draft {
+fn draft_of(tag: Tag, dialect: Dialect) -> Draft {
   claim if tag.flaw == :open_quote { result.before == tag.text and result.after == "" }
   claim if tag.flaw != :open_quote {
-    result.before + result.after == syntax.written(tag.text, separators, prefix)
+    result.before + result.after == syntax.written(tag.text, dialect)
   }
 
-  written = syntax.written(tag.text, separators, prefix)
+  written = syntax.written(tag.text, dialect)
   if tag.flaw == :open_quote or written == tag.text { return Draft { before: tag.text } }
   Draft { before: written.trim_suffix(`"`), after: `"` }
 }

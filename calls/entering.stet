@@ -5,12 +5,13 @@ part of tagfield
 // draft.
 pub fn Field.type_text(edit self, text: Str, check: fn(Str) -> Text?) {
   claim (old self).is_kept_in(@row.tags) and @kept_place_if_correcting(old self)
-  claim @has_typed(old self, text, syntax.split((old self).typed.before + text, @separators))
+  spec before_caret = (old self).typed.before + text
+  claim @has_typed(old self, text, syntax.split(before_caret, @dialect.separators))
   claim if (old self).obeys(check) { @obeys(check) }
 
   // The space in "ann, " mustn't wipe out the pointer to a duplicate before anyone has seen it.
   if @typed.is_empty() and syntax.trim(text).is_empty() { @end_selection() } else { @begin_input() }
-  split = syntax.split(@typed.before + text, @separators)
+  split = syntax.split(@typed.before + text, @dialect.separators)
   @typed.before = split.rest
   if split.entries.is_empty() { return }
   @activity = :typing  // A reopened chip has now been replaced.
@@ -22,7 +23,7 @@ pub fn Field.type_text(edit self, text: Str, check: fn(Str) -> Text?) {
 // already begun and no entry ends before the caret.
 pub fn Field.paste(edit self, text: Str, check: fn(Str) -> Text?) {
   claim if (old self).is_fragment(text) {
-    @has_typed(old self, text, syntax.split((old self).typed.before + text, @separators))
+    @has_typed(old self, text, syntax.split((old self).typed.before + text, @dialect.separators))
   }
 
   // Other text is either still in the draft, or each of its entries is accounted for.
@@ -32,12 +33,12 @@ pub fn Field.paste(edit self, text: Str, check: fn(Str) -> Text?) {
         and @kept_row_not_pointers(old self)
         and @kept_correction_not_selection(old self))
       or (@typed.is_empty()
-        and @added_before_caret(old self, syntax.entries_in(whole, @separators)))
+        and @added_before_caret(old self, syntax.entries_in(whole, @dialect.separators)))
   }
 
   claim if (old self).typed.is_empty() { @typed.is_empty() }
   claim if (old self).typed.is_empty() {
-    @added_before_caret(old self, syntax.entries_in(text, @separators))
+    @added_before_caret(old self, syntax.entries_in(text, @dialect.separators))
   }
 
   claim if (old self).obeys(check) { @obeys(check) }
@@ -50,13 +51,15 @@ pub fn Field.paste(edit self, text: Str, check: fn(Str) -> Text?) {
   @begin_input()
   was_empty = @typed.is_empty()
   @typed.before.add(text)
-  if was_empty or not syntax.split(@typed.before, @separators).entries.is_empty() {
+  if was_empty or not syntax.split(@typed.before, @dialect.separators).entries.is_empty() {
     @finish_draft(check)
   }
 }
 
 internal fn Field.is_fragment(self, text: Str) -> Bool {
-  not @typed.is_empty() and not text.is_empty() and not syntax.has_separator(text, @separators)
+  not @typed.is_empty()
+    and not text.is_empty()
+    and not syntax.has_separator(text, @dialect.separators)
 }
 
 // Adds chips at the caret, such as saved entries. They're checked, but aren't split or trimmed, and
@@ -92,9 +95,9 @@ fn Field.completed_entries(self, suggestion: Str) -> List<Entry> {
   claim result == @with_suggestion(@draft_entries(), suggestion)
   claim @can_make_sound_tags(result)
 
-  var entries = syntax.entries_in(@typed.text(), @separators)
-  place = syntax.place_between(@typed.before, @typed.after, @separators)
-  proof syntax.place_is_in_range(@typed.before, @typed.after, @typed.text(), @separators)
+  var entries = syntax.entries_in(@typed.text(), @dialect.separators)
+  place = syntax.place_between(@typed.before, @typed.after, @dialect.separators)
+  proof syntax.place_is_in_range(@typed.before, @typed.after, @typed.text(), @dialect.separators)
   var at = place.ahead
   if not place.is_blank {
     if @still_hides_entries(entries[at].text) { at += 1 } else { _ = entries.remove(at) }
@@ -111,6 +114,6 @@ fn Field.completed_entries(self, suggestion: Str) -> List<Entry> {
 // that the draft came from a chip which hid some.
 fn Field.still_hides_entries(self, text: Str) -> Bool {
   @activity is :reopened(original)
-    and syntax.hides_entries(original.text, @separators)
-    and syntax.hides_entries(text, @separators)
+    and syntax.hides_entries(original.text, @dialect.separators)
+    and syntax.hides_entries(text, @dialect.separators)
 }

@@ -28,7 +28,7 @@ pub fn Field.submit(edit self, check: fn(Str) -> Text?) -> List<Text> fails Unre
   claim succeeds == (@row.tags.all(tag => tag.flaw is none) and @size() <= (@limit else @size()))
   claim if succeeds { result == @row.tags.map(tag => tag.text) }
   claim if succeeds and (old self).is_valid() {
-    every entry in result { not syntax.hides_entries_spec(entry, @separators) }
+    every entry in result { not syntax.hides_entries_spec(entry, @dialect.separators) }
   }
 
   // Only this check counts, whatever the earlier ones said.
@@ -67,7 +67,7 @@ fn Field.finish_draft(edit self, check: fn(Str) -> Text?) {
   claim @typed.is_empty() and @activity == :typing
   claim if (old self).obeys(check) { @obeys(check) }
 
-  @add_entries(syntax.entries_in(@typed.text(), @separators), check)
+  @add_entries(syntax.entries_in(@typed.text(), @dialect.separators), check)
   @clear_draft()
 }
 
@@ -124,7 +124,7 @@ fn Field.add_entries(edit self, entries: [Entry], check: fn(Str) -> Text?) {
     tags.push(@tag_of(entry, check))
   }
 
-  prove if @can_make_sound_tags(entries) { are_sound(tags, @separators, @key_of) }
+  prove if @can_make_sound_tags(entries) { are_sound(tags, @dialect.separators, @key_of) }
 
   spec slot = @slot()
   @add_tags(tags)
@@ -137,7 +137,7 @@ fn Field.add_tags(edit self, tags: [Tag]) {
   require @activity is not :selected(_)
 
   claim @gap >= old @gap and @row.tags.size - @gap == old @row.tags.size - old @gap
-  claim if (old self).is_valid() and are_sound(tags, @separators, @key_of) { @is_valid() }
+  claim if (old self).is_valid() and are_sound(tags, @dialect.separators, @key_of) { @is_valid() }
   claim if row.are_all_new(old @row.tags, tags) {
     @row.tags == (old @row.tags)[..old @gap] + tags + (old @row.tags)[old @gap..]
   }
@@ -164,11 +164,11 @@ fn Field.add_tags(edit self, tags: [Tag]) {
 // The app's functions expect one entry. Given text that hides several, they might judge it by one
 // of them, and so accept or drop the rest unseen.
 fn Field.tag_of(self, entry: Entry, check: fn(Str) -> Text?) -> Tag {
-  claim result.key == identity(result.text, @separators, @key_of)
-  claim is_tag_of(result, entry, @separators, @prefix)
+  claim result.key == identity(result.text, @dialect.separators, @key_of)
+  claim is_tag_of(result, entry, @dialect)
 
-  text = syntax.without_prefix(entry, @separators, @prefix)
-  if syntax.hides_entries(text, @separators) {
+  text = syntax.without_prefix(entry, @dialect)
+  if syntax.hides_entries(text, @dialect.separators) {
     return Tag { text, key: :verbatim(text), flaw: :open_quote }
   }
 

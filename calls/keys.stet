@@ -21,7 +21,7 @@ pub fn Field.press(edit self, key: Key, check: fn(Str) -> Text?) -> Bool {
 
   // Text only leaves the draft by becoming chips, unless it's erased or Escape drops a correction.
   claim if key is :char(c) {
-    @has_typed(old self, "{c}", syntax.split((old self).typed.before + "{c}", @separators))
+    @has_typed(old self, "{c}", syntax.split((old self).typed.before + "{c}", @dialect.separators))
   }
 
   claim if key is :left | :right | :home | :end

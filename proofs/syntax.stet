@@ -136,13 +136,13 @@ pub fn keeps_typed_content(text: Str, separators: Separators) -> Split {
 
 // Whatever is written reads back.
 
-spec fn as_found(text: Str, separators: Separators, prefix: Str) -> Found {
-  is_literal = not is_written_bare(text, separators, prefix)
+spec fn as_found(text: Str, dialect: Dialect) -> Found {
+  is_literal = not is_written_bare(text, dialect)
   Found { chars: chars_of(text), has_open_quote: false, is_literal }
 }
 
-spec fn all_found(entries: [Text], separators: Separators, prefix: Str) -> [Found] {
-  entries.map(entry => as_found(entry, separators, prefix))
+spec fn all_found(entries: [Text], dialect: Dialect) -> [Found] {
+  entries.map(entry => as_found(entry, dialect))
 }
 
 proof fn quotes_hide_separators(earlier: [Found], entry: [Char], separators: Separators) {
@@ -154,18 +154,18 @@ proof fn undoubling_undoes(entry: [Char]) {
   claim undoubled(doubled(entry)) == Undoubled { chars: entry, pairing: :paired }
 }
 
-proof fn entry_reads_back(earlier: [Found], text: Text, separators: Separators, prefix: Str) {
+proof fn entry_reads_back(earlier: [Found], text: Text, dialect: Dialect) {
   require text.size > 0
 
-  spec state = scanned(ready(earlier), spelled(text, separators, prefix), separators)
+  spec state = scanned(ready(earlier), spelled(text, dialect), dialect.separators)
   claim state.mode != :in_quotes
-  claim ended(state) == earlier + [as_found(text, separators, prefix)]
+  claim ended(state) == earlier + [as_found(text, dialect)]
 
   spec entry = chars_of(text)
-  if is_written_bare(text, separators, prefix) {
-    earlier_entries_stay(earlier, entry, separators)
+  if is_written_bare(text, dialect) {
+    earlier_entries_stay(earlier, entry, dialect.separators)
   } else {
-    quotes_hide_separators(earlier, entry, separators)
+    quotes_hide_separators(earlier, entry, dialect.separators)
     undoubling_undoes(entry)
   }
 }
@@ -175,52 +175,52 @@ proof fn joiner_ends_entry(state: State, separators: Separators) {
   claim scanned(state, joiner(separators), separators) == ready(ended(state))
 }
 
-proof fn list_reads_back(entries: [Text], separators: Separators, prefix: Str) {
+proof fn list_reads_back(entries: [Text], dialect: Dialect) {
   require every entry in entries { entry.size > 0 }
 
-  spec state = scanned(ready([]), listed(entries, separators, prefix), separators)
-  claim state.mode != :in_quotes and ended(state) == all_found(entries, separators, prefix)
+  spec state = scanned(ready([]), listed(entries, dialect), dialect.separators)
+  claim state.mode != :in_quotes and ended(state) == all_found(entries, dialect)
 
   if entries.size > 0 {
     spec earlier = entries[..entries.size - 1]
     spec last = entries[entries.size - 1]
-    entry_reads_back(all_found(earlier, separators, prefix), last, separators, prefix)
+    entry_reads_back(all_found(earlier, dialect), last, dialect)
     if entries.size > 1 {
-      spec start = listed(earlier, separators, prefix)
-      list_reads_back(earlier, separators, prefix)
-      joiner_ends_entry(scanned(ready([]), start, separators), separators)
+      spec start = listed(earlier, dialect)
+      list_reads_back(earlier, dialect)
+      joiner_ends_entry(scanned(ready([]), start, dialect.separators), dialect.separators)
       scans_in_parts(
         ready([]),
-        start + joiner(separators),
-        spelled(last, separators, prefix),
-        separators,
+        start + joiner(dialect.separators),
+        spelled(last, dialect),
+        dialect.separators,
       )
     }
   }
 }
 
-pub proof fn written_reads_back(text: Text, separators: Separators, prefix: Str) {
+pub proof fn written_reads_back(text: Text, dialect: Dialect) {
   require text.size > 0
 
-  spec entries = entries_in(written(text, separators, prefix), separators)
+  spec entries = entries_in(written(text, dialect), dialect.separators)
   claim entries.size == 1 and entries[0].text == text and not entries[0].has_open_quote
-  claim shown(entries[0], separators, prefix) == text
+  claim shown(entries[0], dialect) == text
 
-  entry_reads_back([], text, separators, prefix)
+  entry_reads_back([], text, dialect)
   chars_decide(entries[0].text, text)
 }
 
 // Copying entries and splitting the copy gives the same entries, in the same order.
-pub fn reads_back(entries: [Text], separators: Separators, prefix: Str) -> List<Entry> {
+pub fn reads_back(entries: [Text], dialect: Dialect) -> List<Entry> {
   proved require every entry in entries { entry.size > 0 }
 
-  claim result == entries_in(joined(entries, separators, prefix), separators)
+  claim result == entries_in(joined(entries, dialect), dialect.separators)
   claim result.size == entries.size
   claim every at, entry in result { entry.text == entries[at] and not entry.has_open_quote }
-  claim every at, entry in result { shown(entry, separators, prefix) == entries[at] }
+  claim every at, entry in result { shown(entry, dialect) == entries[at] }
 
-  read_back = entries_in(joined(entries, separators, prefix), separators)
-  proof list_reads_back(entries, separators, prefix)
+  read_back = entries_in(joined(entries, dialect), dialect.separators)
+  proof list_reads_back(entries, dialect)
   prove every at in 0..entries.size {
     read_back[at].text == entries[at] and not read_back[at].has_open_quote
   } by {

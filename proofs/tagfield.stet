@@ -9,12 +9,12 @@ internal proof fn chip_comes_back(
   check: fn(Str) -> Text?,
 ) {
   require earlier.activity is :reopened(original)
-    and is_tag_of_only_entry(original, entries, earlier.separators, earlier.prefix)
+    and is_tag_of_only_entry(original, entries, earlier.dialect)
     and not row.has_key(earlier.row.tags, original.key)
   require later.added(earlier, entries)
   require earlier.is_valid(), later.is_valid()
   require earlier.obeys(check), later.obeys(check), identical(earlier.key_of, later.key_of)
-  require earlier.separators == later.separators
+  require earlier.dialect.separators == later.dialect.separators
 
   claim later.row.tags == earlier.tags_with_reopened()
 }
@@ -36,7 +36,7 @@ proof fn same_slots_give_alike(
 proof fn only_duplicates_are_dropped(slot: Slot, entries: [Entry], tags: [Tag]) {
   require every entry in entries { row.has_key(tags, slot.identity(entry)) }
   require every tag in tags {
-    slot.tags.has(tag) or tag.key == identity(tag.text, slot.separators, slot.key_of)
+    slot.tags.has(tag) or tag.key == identity(tag.text, slot.dialect.separators, slot.key_of)
   }
 
   claim slot.drops_only_duplicates(entries, tags)

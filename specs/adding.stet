@@ -3,23 +3,17 @@ part of tagfield
 
 // All that decides what becomes of an entry. Most calls change other parts of the field before they
 // finish the draft, and leaving those out keeps their proofs quick.
-spec data Slot {
-  tags: List<Tag>,
-  gap: Size,
-  separators: Separators,
-  key_of: fn(Str) -> Text,
-  prefix: Text,
-}
+spec data Slot { tags: List<Tag>, gap: Size, dialect: Dialect, key_of: fn(Str) -> Text }
 
 spec fn Field.slot(self) -> Slot {
-  Slot { tags: @row.tags, gap: @gap, separators: @separators, key_of: @key_of, prefix: @prefix }
+  Slot { tags: @row.tags, gap: @gap, dialect: @dialect, key_of: @key_of }
 }
 
 // An entry is shown, and compared, without its prefix.
-spec fn Slot.shown(self, entry: Entry) -> Str { syntax.shown(entry, @separators, @prefix) }
+spec fn Slot.shown(self, entry: Entry) -> Str { syntax.shown(entry, @dialect) }
 
 spec fn Slot.identity(self, entry: Entry) -> Identity {
-  identity(@shown(entry), @separators, @key_of)
+  identity(@shown(entry), @dialect.separators, @key_of)
 }
 
 // If these entries go in at the caret, they may leave these tags, and pointers to these keys.
@@ -58,7 +52,7 @@ spec fn Slot.loses_none_of(self, entries: [Entry], tags: [Tag], pointers: Set<Id
 spec fn Slot.drops_only_duplicates(self, entries: [Entry], tags: [Tag]) -> Bool {
   opaque
 
-  if not are_sound(@tags, @separators, @key_of) { return true }
+  if not are_sound(@tags, @dialect.separators, @key_of) { return true }
   every entry in entries {
     any tag in tags {
       tag.text == @shown(entry) or @may_stand_for(tag.text, @shown(entry))
@@ -68,13 +62,13 @@ spec fn Slot.drops_only_duplicates(self, entries: [Entry], tags: [Tag]) -> Bool 
 
 spec fn Slot.may_stand_for(self, kept: Str, dropped: Str) -> Bool {
   @key_of(kept) == @key_of(dropped)
-    and not syntax.hides_entries_spec(kept, @separators)
-    and not syntax.hides_entries_spec(dropped, @separators)
+    and not syntax.hides_entries_spec(kept, @dialect.separators)
+    and not syntax.hides_entries_spec(dropped, @dialect.separators)
 }
 
 spec fn Slot.adds_only(self, entries: [Entry], tags: [Tag]) -> Bool {
   every tag in tags {
-    @tags.has(tag) or any entry in entries { is_tag_of(tag, entry, @separators, @prefix) }
+    @tags.has(tag) or any entry in entries { is_tag_of(tag, entry, @dialect) }
   }
 }
 
@@ -82,7 +76,7 @@ spec fn Slot.adds_only(self, entries: [Entry], tags: [Tag]) -> Bool {
 spec fn Slot.keeps_order_of(self, entries: [Entry], tags: [Tag]) -> Bool {
   if any at in 0..entries.size { @is_duplicate(entries, at) } { return true }
   tags.size == @tags.size + entries.size and every at, entry in entries {
-    tags.get(@gap + at) is some(tag) and is_tag_of(tag, entry, @separators, @prefix)
+    tags.get(@gap + at) is some(tag) and is_tag_of(tag, entry, @dialect)
   }
 }
 
@@ -104,23 +98,18 @@ spec fn Slot.is_duplicate(self, entries: [Entry], at: Size) -> Bool {
 }
 
 // The tag has the entry's text without its prefix, and is marked for an open quote if it should be.
-spec fn is_tag_of(tag: Tag, entry: Entry, separators: Separators, prefix: Str) -> Bool {
-  text = syntax.shown(entry, separators, prefix)
-  is_open = entry.has_open_quote or syntax.hides_entries_spec(text, separators)
+spec fn is_tag_of(tag: Tag, entry: Entry, dialect: Dialect) -> Bool {
+  text = syntax.shown(entry, dialect)
+  is_open = entry.has_open_quote or syntax.hides_entries_spec(text, dialect.separators)
   tag.text == text and (tag.flaw == :open_quote) == is_open
 }
 
 spec fn Slot.are_tags_of(self, tags: [Tag], entries: [Entry]) -> Bool {
   tags.size == entries.size and every at, entry in entries {
-    is_tag_of(tags[at], entry, @separators, @prefix) and tags[at].key == @identity(entry)
+    is_tag_of(tags[at], entry, @dialect) and tags[at].key == @identity(entry)
   }
 }
 
-spec fn is_tag_of_only_entry(
-  tag: Tag,
-  entries: [Entry],
-  separators: Separators,
-  prefix: Str,
-) -> Bool {
-  entries.size == 1 and is_tag_of(tag, entries[0], separators, prefix)
+spec fn is_tag_of_only_entry(tag: Tag, entries: [Entry], dialect: Dialect) -> Bool {
+  entries.size == 1 and is_tag_of(tag, entries[0], dialect)
 }

@@ -82,16 +82,16 @@ spec fn Field.edited_or_finished(self, earlier: Field, key: Key, entries: [Entry
 // The draft's entries, with a suggestion in place of the one that the caret is in. If that one is
 // what's left of a chip that hid entries, and still hides some, the suggestion follows it instead.
 spec fn Field.with_suggestion(self, entries: [Entry], suggestion: Text) -> [Entry] {
-  at = syntax.ended_count(@typed.before, @separators)
+  at = syntax.ended_count(@typed.before, @dialect.separators)
   (earlier, later) = (entries.first_items(at), entries.last_items(max(entries.size - at, 0)))
   suggested = if suggestion.size > 0 { [Entry { text: suggestion, is_literal: true }] } else { [] }
-  if later.size == 0 or not syntax.is_in_entry(@typed.before, @typed.after, @separators) {
+  if later.size == 0 or not syntax.is_in_entry(@typed.before, @typed.after, @dialect.separators) {
     return earlier + suggested + later
   }
 
   is_kept = @activity is :reopened(original)
-    and syntax.hides_entries_spec(original.text, @separators)
-    and syntax.hides_entries_spec(later[0].text, @separators)
+    and syntax.hides_entries_spec(original.text, @dialect.separators)
+    and syntax.hides_entries_spec(later[0].text, @dialect.separators)
   earlier + (if is_kept { [later[0]] } else { [] }) + suggested + later[1..]
 }
 

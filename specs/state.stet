@@ -3,10 +3,10 @@ part of tagfield
 
 // This holds of a new field, and each call keeps it so.
 internal spec fn Field.is_valid(self) -> Bool {
-  are_sound(@row.tags, @separators, @key_of) and match @activity {
+  are_sound(@row.tags, @dialect.separators, @key_of) and match @activity {
     :typing => true
     :selected(selection) => @typed.is_empty() and selection.fits(@gap, @row.tags.size)
-    :reopened(original) => are_sound([original], @separators, @key_of)
+    :reopened(original) => are_sound([original], @dialect.separators, @key_of)
   }
 }
 
@@ -36,7 +36,7 @@ internal spec fn identity(text: Text, separators: Separators, key_of: fn(Str) ->
 spec fn Field.can_make_sound_tags(self, entries: [Entry]) -> Bool {
   every entry in entries {
     entry.text.size > 0
-      and (not entry.has_open_quote or syntax.is_unclosed(entry.text, @separators))
+      and (not entry.has_open_quote or syntax.is_unclosed(entry.text, @dialect.separators))
   }
 }
 
@@ -57,16 +57,18 @@ spec fn is_marked_by(tag: Tag, check: fn(Str) -> Text?) -> Bool {
 }
 
 internal spec fn Field.has_options(self, options: Options) -> Bool {
-  @separators == options.separators.chars.remaining()
+  @dialect.separators == options.separators.chars.remaining()
     and @limit == options.limit
     and identical(@key_of, options.key_of)
-    and @prefix == options.prefix
+    and @dialect.prefix == options.prefix
 }
 
 internal spec fn Field.tags(self) -> [Tag] { @row.tags }
 
 // The entries that finishing the draft would give.
-spec fn Field.draft_entries(self) -> [Entry] { syntax.entries_in(@typed.text(), @separators) }
+spec fn Field.draft_entries(self) -> [Entry] {
+  syntax.entries_in(@typed.text(), @dialect.separators)
+}
 
 // The row with the reopened chip, if there is one, back in its place.
 spec fn Field.tags_with_reopened(self) -> [Tag] {

@@ -122,9 +122,10 @@ pub spec fn is_in_entry(before: Str, after: Str, separators: Separators) -> Bool
 
 // Text that was typed like this, outside quotes, starts with a prefix that can match, and that ends
 // between characters. It has more than that, and hides no entries.
-spec fn loses_prefix(text: Str, separators: Separators, prefix: Str) -> Bool {
+spec fn loses_prefix(text: Str, dialect: Dialect) -> Bool {
   opaque
 
+  Dialect { separators, prefix } = dialect
   prefix.size > 0
     and text.is_boundary(prefix.size)
     and unicode.grapheme_start(text, prefix.size) == prefix.size
@@ -135,13 +136,12 @@ spec fn loses_prefix(text: Str, separators: Separators, prefix: Str) -> Bool {
 }
 
 // The text of an entry's chip, which `without_prefix` gives.
-pub spec fn shown(entry: Entry, separators: Separators, prefix: Str) -> Str {
+pub spec fn shown(entry: Entry, dialect: Dialect) -> Str {
   opaque
 
-  is_dropped = not entry.is_literal
-    and not entry.has_open_quote
-    and loses_prefix(entry.text, separators, prefix)
-  if is_dropped { trim(entry.text[prefix.size..]) } else { entry.text }
+  is_dropped =
+    not entry.is_literal and not entry.has_open_quote and loses_prefix(entry.text, dialect)
+  if is_dropped { trim(entry.text[dialect.prefix.size..]) } else { entry.text }
 }
 
 // How entries are written.
@@ -160,14 +160,14 @@ spec fn needs_no_quotes(entry: [Char], separators: Separators) -> Bool {
     and not is_quoted(entry)
 }
 
-spec fn is_written_bare(text: Str, separators: Separators, prefix: Str) -> Bool {
-  needs_no_quotes(chars_of(text), separators) and not loses_prefix(text, separators, prefix)
+spec fn is_written_bare(text: Str, dialect: Dialect) -> Bool {
+  needs_no_quotes(chars_of(text), dialect.separators) and not loses_prefix(text, dialect)
 }
 
 // The characters that `written` gives.
-spec fn spelled(text: Str, separators: Separators, prefix: Str) -> [Char] {
+spec fn spelled(text: Str, dialect: Dialect) -> [Char] {
   entry = chars_of(text)
-  if is_written_bare(text, separators, prefix) { entry } else { ['"'] + doubled(entry) + ['"'] }
+  if is_written_bare(text, dialect) { entry } else { ['"'] + doubled(entry) + ['"'] }
 }
 
 spec fn joiner(separators: Separators) -> [Char] {
@@ -176,11 +176,11 @@ spec fn joiner(separators: Separators) -> [Char] {
 }
 
 // The characters that `joined` gives.
-spec fn listed(entries: [Text], separators: Separators, prefix: Str) -> [Char] {
+spec fn listed(entries: [Text], dialect: Dialect) -> [Char] {
   if entries.size == 0 { return [] }
-  last = spelled(entries[entries.size - 1], separators, prefix)
+  last = spelled(entries[entries.size - 1], dialect)
   if entries.size == 1 { return last }
-  listed(entries[..entries.size - 1], separators, prefix) + joiner(separators) + last
+  listed(entries[..entries.size - 1], dialect) + joiner(dialect.separators) + last
 }
 
 // What splitting has to keep.

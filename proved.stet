@@ -133,24 +133,9 @@ pub fn copy_and_paste(
     every at, tag in result.tags() { tag.text == from.tags()[start + at].text }
   }
 
-  var field = Field.new(options)
   entries = from.chips()[start..end].map(chip => chip.text)
   prove entries == from.tags()[start..end].map(tag => tag.text)
-  dialect = dialect_in(options)
-  read_back = syntax.reads_back(entries, dialect)
-  copied = from.copy_range(start, end)
-  prove copied == syntax.joined(entries, dialect)
-  prove every i in 0..read_back.size {
-    every j in 0..i {
-      tagfield.identity(read_back[i].text, dialect.separators, options.key_of)
-        != tagfield.identity(read_back[j].text, dialect.separators, options.key_of)
-    }
-  }
-
-  field.paste(copied, entry => with_any.check(entry))
-  prove field.size() == read_back.size
-  prove every i, entry in read_back { field.tags()[i].text == entry.text }
-  field
+  paste_back(entries, from.copy_range(start, end), options, with_any)
 }
 
 // So that holds of `copy_all` too.
@@ -170,12 +155,22 @@ pub fn cut_and_paste(edit from: Field, options: Options, with_any: AnyCheck) -> 
     result.tags().map(tag => tag.text) == tagfield.texts_where(shown, is_armed: true)
   }
 
-  var field = Field.new(options)
   entries = from.selected_entries()
+  paste_back(entries, from.cut_selection(), options, with_any)
+}
+
+// What a copy and a cut share: pasting the text of some chips into a new field gives their entries.
+fn paste_back(entries: [Text], text: Str, options: Options, with_any: AnyCheck) -> Field {
+  proved require not options.separators.char_list().has('"')
+  proved require tagfield.could_be_chips(entries, dialect_in(options).separators, options.key_of)
+  proved require text == syntax.joined(entries, dialect_in(options))
+
+  claim succeeds and result.draft() == ""
+  claim if succeeds { result.tags().map(tag => tag.text) == entries }
+
+  var field = Field.new(options)
   dialect = dialect_in(options)
   read_back = syntax.reads_back(entries, dialect)
-  cut = from.cut_selection()
-  prove cut == syntax.joined(entries, dialect)
   prove every i in 0..read_back.size {
     every j in 0..i {
       tagfield.identity(read_back[i].text, dialect.separators, options.key_of)
@@ -183,7 +178,7 @@ pub fn cut_and_paste(edit from: Field, options: Options, with_any: AnyCheck) -> 
     }
   }
 
-  field.paste(cut, entry => with_any.check(entry))
+  field.paste(text, entry => with_any.check(entry))
   prove field.size() == read_back.size
   prove every i, entry in read_back { field.tags()[i].text == entry.text }
   field

@@ -35,14 +35,7 @@ pub fn Field.cut_selection(edit self) -> Text {
 
 internal fn Field.selected_entries(self) -> List<Text> {
   claim result == texts_where(@chips(), is_armed: true)
-  claim if @is_valid() {
-    every i, entry in result {
-      entry.size > 0 and every j in 0..i {
-        identity(entry, @dialect.separators, @key_of)
-          != identity(result[j], @dialect.separators, @key_of)
-      }
-    }
-  }
+  claim if @is_valid() { could_be_chips(result, @dialect.separators, @key_of) }
 
   proof texts_are_at_positions(self, @chips(), true)
   @selected_positions().map(at => @row.tags[at].text)

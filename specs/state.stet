@@ -32,6 +32,19 @@ internal spec fn identity(text: Text, separators: Separators, key_of: fn(Str) ->
   if syntax.hides_entries_spec(text, separators) { :verbatim(text) } else { :keyed(key_of(text)) }
 }
 
+// None of these texts is empty, and no two are duplicates.
+internal spec fn could_be_chips(
+  texts: [Text],
+  separators: Separators,
+  key_of: fn(Str) -> Text,
+) -> Bool {
+  every i, text in texts {
+    text.size > 0 and every j in 0..i {
+      identity(text, separators, key_of) != identity(texts[j], separators, key_of)
+    }
+  }
+}
+
 // None of the entries is empty, and only one with an open quote says that it has one.
 spec fn Field.can_make_sound_tags(self, entries: [Entry]) -> Bool {
   every entry in entries {

@@ -31,6 +31,20 @@ fn drafting(text: Str) -> Field {
   field
 }
 
+test "a suggestion replaces the draft" {
+  var field = Field.new()
+  field.type_text("do", no_digits)
+  field.complete("Doe, Jane", no_digits)
+  expect picture(field) == "[Doe, Jane]|"
+}
+
+test "a suggestion replaces a reopened chip" {
+  var field = pasted("a, b")
+  field.reopen(0, no_digits)
+  field.complete("ann", no_digits)
+  expect picture(field) == "[ann]|[b]" and field.reopened() is none
+}
+
 test "a suggestion keeps the entries that deleting a quote freed" {
   var field = correcting()
   expect after(edit field, [:home, :delete, :right, :right]) == "[al]bo|, cy, di"
@@ -47,6 +61,15 @@ test "the suggestion and the other entries follow the rules for duplicates and t
 test "the other entries are checked, and the first spelling of a duplicate stays" {
   var field = drafting("r2, b|, BO, cy")
   expect completed(edit field, "bo") == "[r2]![bo]*[cy]|"
+}
+
+test "saved entries and suggestions keep the prefix, but the draft's other entries don't" {
+  var field = pasted(`"#a, #b, #c`, Options { prefix: "#" })
+  field.reopen(0, no_digits)
+  expect after(edit field, [:home, :delete, :right, :right, :right]) == "#a,| #b, #c"
+  field.complete("#bob", no_digits)
+  field.add(["#a", "# d"], no_digits)
+  expect picture(field) == "[a][#bob][c][#a][# d]|"
 }
 
 test "a caret in a blank entry replaces nothing" {

@@ -28,23 +28,6 @@ test "a list whose lines end in a word processor's line breaks is split" {
   expect picture(pasted("ann\u{2028}bo\u{b}cy")) == "[ann][bo][cy]|"
 }
 
-test "a paste continues the draft, and only finishes it if it ends an entry" {
-  var field = Field.new()
-  field.type_text("ann@", no_digits)
-  field.paste("example", no_digits)
-  expect picture(field) == "ann@example|"
-  field.paste(".org, bo", no_digits)
-  expect picture(field) == "[ann@example.org][bo]|"
-}
-
-test "a fragment keeps its spaces, apart from those that typing drops before an entry" {
-  var field = Field.new()
-  field.type_text("x", no_digits)
-  field.move_in_draft(0)
-  field.paste(" a ", no_digits)
-  expect picture(field) == "a |x"
-}
-
 test "invalid and excess entries stay, with their reasons" {
   expect pasted(`ann, r2, bo, cy, "di, ed`, Options { limit: 2 }).chips() == [
     Chip { text: "ann" },
@@ -53,6 +36,13 @@ test "invalid and excess entries stay, with their reasons" {
     Chip { text: "cy", problem: :over_limit(2) },
     Chip { text: `"di, ed`, problem: :open_quote },
   ]
+}
+
+test "added entries are checked but not split, and leave the draft alone" {
+  var field = pasted("ann")
+  field.type_text("cy", no_digits)
+  field.add(["Doe, Jane", "", "r2", "Ann"], no_digits)
+  expect picture(field) == "[ann]*[Doe, Jane][r2]!cy|"
 }
 
 test "each duplicate points to its chip, until the next input" {

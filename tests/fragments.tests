@@ -1,5 +1,5 @@
 // Text with no separator or line break is pasted into a draft as if it were typed.
-import tagfield { Field }
+import tagfield { Field, Options }
 import ./helpers { after, no_digits, pasted, picture }
 
 // The quote of the marked chip `"bo, cy, di` is deleted, and the caret is at the end.
@@ -8,6 +8,31 @@ fn freed() -> Field {
   field.reopen(0, no_digits)
   expect after(edit field, [:home, :delete, :end]) == "bo, cy, di|"
   field
+}
+
+test "a paste continues the draft, and only finishes it if it ends an entry" {
+  var field = Field.new()
+  field.type_text("ann@", no_digits)
+  field.paste("example", no_digits)
+  expect picture(field) == "ann@example|"
+  field.paste(".org, bo", no_digits)
+  expect picture(field) == "[ann@example.org][bo]|"
+}
+
+test "a fragment keeps its spaces, apart from those that typing drops before an entry" {
+  var field = Field.new()
+  field.type_text("x", no_digits)
+  field.move_in_draft(0)
+  field.paste(" a ", no_digits)
+  expect picture(field) == "a |x"
+}
+
+test "a paste after a typed prefix is only a fragment" {
+  var field = Field.new(Options { prefix: "#" })
+  field.type_text("#", no_digits)
+  field.paste("rust", no_digits)
+  expect picture(field) == "#rust|"
+  expect field.submit(no_digits) == ["rust"]
 }
 
 test "a fragment continues its entry, even if the draft has others" {

@@ -34,14 +34,6 @@ test "the prefix matches in either case, even if duplicates don't" {
   expect picture(pasted("TO:a, to:A, To:a", options)) == "[a]*[A]|"
 }
 
-test "a paste after a typed prefix is only a fragment" {
-  var field = Field.new(hash)
-  field.type_text("#", no_digits)
-  field.paste("rust", no_digits)
-  expect picture(field) == "#rust|"
-  expect field.submit(no_digits) == ["rust"]
-}
-
 test "a duplicate with the prefix uses none of the limit" {
   expect pasted("#a, a, #b, #c", Options { ..hash, limit: 2 }).chips() == [
     Chip { text: "a", is_repeated: true },
@@ -88,15 +80,6 @@ test "a prefix is dropped exactly if Right would stop at its end" {
 test "by default there's no prefix" {
   field = pasted("#a, a, mailto:b")
   expect picture(field) == "[#a][a][mailto:b]|" and field.copy_all() == "#a, a, mailto:b"
-}
-
-test "saved entries and suggestions keep the prefix, but the draft's other entries don't" {
-  var field = pasted(`"#a, #b, #c`, hash)
-  field.reopen(0, no_digits)
-  expect after(edit field, [:home, :delete, :right, :right, :right]) == "#a,| #b, #c"
-  field.complete("#bob", no_digits)
-  field.add(["#a", "# d"], no_digits)
-  expect picture(field) == "[a][#bob][c][#a][# d]|"
 }
 
 test "a chip that starts with the prefix is copied or cut in quotes, so that it pastes back" {

@@ -70,13 +70,6 @@ test "reopening another chip finishes the first" {
   expect picture(field) == "[ax]b|"
 }
 
-test "a suggestion replaces a reopened chip" {
-  var field = pasted("a, b")
-  field.reopen(0, no_digits)
-  field.complete("ann", no_digits)
-  expect picture(field) == "[ann]|[b]" and field.reopened() is none
-}
-
 test "reopening any chip and changing nothing gives it back" (
   entries: List<Text>,
   text: Text,

@@ -1,4 +1,5 @@
-// Submitting goes by the check that it's given, and not by the ones that came before.
+// Submitting returns every entry or the first problem. It goes by the check that it's given, and
+// not by the ones that came before.
 import tagfield { Field, Options, Problem, Unresolved }
 import ./helpers { no_digits, pasted, picture }
 
@@ -7,6 +8,21 @@ fn any_entry(_entry: Str) -> Text? { none }
 fn digit(entry: Str) -> Text? { no_digits(entry).map(_ => "digit") }
 
 fn problems(field: Field) -> List<Problem?> { field.chips().map(chip => chip.problem) }
+
+test "submitting includes the draft" {
+  var field = pasted("ann")
+  field.type_text("bo", no_digits)
+  expect field.submit(no_digits) == ["ann", "bo"]
+  expect picture(field) == "[ann][bo]|"
+}
+
+test "submitting fails at the first problem, and keeps every chip" {
+  var field = pasted("ann, bo, r2", Options { limit: 1 })
+  expect field.submit(no_digits) fails Unresolved { at: 1, entry: "bo", problem: :over_limit(1) }
+  expect picture(field) == "[ann][bo]![r2]!|"
+}
+
+expect "{Unresolved { at: 0, entry: "r2", problem: :invalid("has a digit") }}" == "r2: has a digit"
 
 test "a chip that the check now refuses is marked, and gives up its share of the limit" {
   var field = Field.new(Options { limit: 2 })

@@ -1,5 +1,35 @@
+// Chips are copied or cut as text that pastes back.
 import tagfield { Field, Move, Options }
 import ./helpers { after, no_digits, pasted, picture, shifted }
+
+test "a copy has the chips with problems too, and pastes back the same" {
+  options = Options { limit: 2 }
+  field = pasted(`"a,b",r2,"Doe, Jane" <j@x>,cy`, options)
+  expect field.copy_all() == `"a,b", r2, "Doe, Jane" <j@x>, cy`
+  expect field.copy_range(1, 3) == `r2, "Doe, Jane" <j@x>`
+  expect field.copy_range(4, 4) == ""
+  expect pasted(field.copy_all(), options).chips() == field.chips()
+}
+
+test "a copied chip with an open quote swallows none of the chips after it" {
+  var field = pasted(`"ann`)
+  field.paste("bo", no_digits)
+  expect pasted(field.copy_all()).chips().map(chip => chip.text) == [`"ann`, "bo"]
+}
+
+test "any chips survive a copy and a paste" (entries: List<Text>, separators: Text, limit: Size?) {
+  options = Options { separators: separators.replace(`"`, ""), limit }
+  var field = Field.new(options)
+  field.add(entries, no_digits)
+  field.finish(no_digits)
+  expect pasted(field.copy_all(), options).chips() == field.chips()
+}
+
+test "a copy leaves out the chip that's being corrected" {
+  var field = pasted("a, b, c")
+  field.reopen(1, no_digits)
+  expect field.copy_all() == "a, c" and field.reopened() == "b"
+}
 
 test "a copy gives the selected chips in the row's order, and changes nothing" {
   var field = pasted("a, b, c, d, e")
@@ -75,10 +105,4 @@ test "selecting changes no chip, and a cut moves just those that show as armed" 
   other = pasted(field.cut_selection(), options)
   expect texts(other) == chips.filter(chip => chip.is_armed).map(chip => chip.text)
   expect texts(field) == chips.filter(chip => not chip.is_armed).map(chip => chip.text)
-}
-
-test "a copy leaves out the chip that's being corrected" {
-  var field = pasted("a, b, c")
-  field.reopen(1, no_digits)
-  expect field.copy_all() == "a, c" and field.reopened() == "b"
 }

@@ -1,3 +1,5 @@
+import ./tests/helpers { small_texts }
+
 fn dialect_of(separators: Str, prefix: Str = "") -> Dialect {
   Dialect { separators: separators.char_list(), prefix }
 }
@@ -106,23 +108,17 @@ test "a prefix that's empty, or has a quote or a separator, never matches" {
   expect shown_in(text, prefix, "x") == [text.trim()]
 }
 
-// Every text of up to max_size characters, from one character of each kind.
-fn small_texts(max_size: Int) -> List<Text> {
-  var texts: List<Text> = [""], longest: List<Text> = [""]
-  for _ in 0..max_size {
-    longest = longest.flat_map(text => ["é", ",", " ", `"`, "\n"].map(end => "{text}{end}"))
-    texts.extend(longest)
-  }
-
-  texts
-}
+// One character of each kind.
+const kinds: List<Text> = ["é", ",", " ", `"`, "\n"]
 
 test "splitting drops only separators, spaces and quotes" {
-  for text in small_texts(6) { expect texts_in(text).join("").count("é") == text.count("é") }
+  for text in [""] + small_texts(kinds, 6) {
+    expect texts_in(text).join("").count("é") == text.count("é")
+  }
 }
 
 test "text splits the same whether it arrives at once or in two parts" {
-  for text in small_texts(5) {
+  for text in [""] + small_texts(kinds, 5) {
     for at in 0..=text.size {
       if not text.is_boundary(at) { continue }
       first = split(text[..at], [','])
@@ -161,7 +157,7 @@ fn as_read_back(text: Str, dialect: Dialect) -> Entry {
 
 test "every small entry reads back, whatever is beside it" {
   dialect = dialect_of(each(",", " ", ", ", "é", ""))
-  for text in small_texts(5)[1..] {
+  for text in small_texts(kinds, 5) {
     entries: List<Text> = [text, `"`, text, text]
     expect entries_in(joined(entries, dialect), dialect.separators)
       == entries.map(entry => as_read_back(entry, dialect))

@@ -1,6 +1,6 @@
 // Chips are copied or cut as text that pastes back.
 import tagfield { Field, Move, Options }
-import ./helpers { after, no_digits, pasted, picture, shifted }
+import ./helpers { after, entries_of, no_digits, pasted, picture, shifted }
 
 test "a copy has the chips with problems too, and pastes back the same" {
   options = Options { limit: 2 }
@@ -14,7 +14,7 @@ test "a copy has the chips with problems too, and pastes back the same" {
 test "a copied chip with an open quote swallows none of the chips after it" {
   var field = pasted(`"ann`)
   field.paste("bo", no_digits)
-  expect pasted(field.copy_all()).chips().map(chip => chip.text) == [`"ann`, "bo"]
+  expect entries_of(pasted(field.copy_all())) == [`"ann`, "bo"]
 }
 
 test "any chips survive a copy and a paste" (entries: List<Text>, separators: Text, limit: Size?) {
@@ -85,8 +85,6 @@ fn select(edit field: Field, gesture: Gesture) {
   }
 }
 
-fn texts(field: Field) -> List<Text> { field.chips().map(chip => chip.text) }
-
 test "selecting changes no chip, and a cut moves just those that show as armed" (
   entries: List<Text>,
   separators: Text,
@@ -103,6 +101,6 @@ test "selecting changes no chip, and a cut moves just those that show as armed" 
 
   chips = field.chips()
   other = pasted(field.cut_selection(), options)
-  expect texts(other) == chips.filter(chip => chip.is_armed).map(chip => chip.text)
-  expect texts(field) == chips.filter(chip => not chip.is_armed).map(chip => chip.text)
+  expect entries_of(other) == chips.filter(chip => chip.is_armed).map(chip => chip.text)
+  expect entries_of(field) == chips.filter(chip => not chip.is_armed).map(chip => chip.text)
 }

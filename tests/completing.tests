@@ -3,7 +3,7 @@ import tagfield { Chip, Field, Options }
 import ./helpers { after, no_digits, pasted, picture }
 
 // The marked chip of `al, "bo, cy, di` is reopened.
-fn correcting(options: Options = Options {}) -> Field {
+fn reopened_stray_quote(options: Options = Options {}) -> Field {
   var field = pasted(`al, "bo, cy, di`, options)
   field.reopen(1, no_digits)
   field
@@ -46,13 +46,13 @@ test "a suggestion replaces a reopened chip" {
 }
 
 test "a suggestion keeps the entries that deleting a quote freed" {
-  var field = correcting()
+  var field = reopened_stray_quote()
   expect after(edit field, [:home, :delete, :right, :right]) == "[al]bo|, cy, di"
   expect completed(edit field, "bob") == "[al][bob][cy][di]|"
 }
 
 test "the suggestion and the other entries follow the rules for duplicates and the limit" {
-  var field = correcting(Options { limit: 2 })
+  var field = reopened_stray_quote(Options { limit: 2 })
   expect after(edit field, [:home, :delete, :right, :right, :right]) == "[al]bo,| cy, di"
   expect completed(edit field, "AL") == "[al]*[bo][di]!|"
   expect field.chips()[2].problem == :over_limit(2)
@@ -83,7 +83,7 @@ test "an empty suggestion only takes out the entry at the caret" {
 }
 
 test "a reopened chip that still hides entries isn't replaced" {
-  var field = correcting()
+  var field = reopened_stray_quote()
   field.complete("bob", no_digits)
   expect field.chips() == [
     Chip { text: "al" },
@@ -93,12 +93,12 @@ test "a reopened chip that still hides entries isn't replaced" {
 }
 
 test "nor does an empty suggestion take it out" {
-  var field = correcting()
+  var field = reopened_stray_quote()
   expect completed(edit field, "") == `[al]["bo, cy, di]!|`
 }
 
 test "once its quote is closed, it's one entry, and is replaced" {
-  var field = correcting()
+  var field = reopened_stray_quote()
   field.type_text(`"`, no_digits)
   expect completed(edit field, "bob") == "[al][bob]|"
 }

@@ -25,7 +25,7 @@ test "Home and Delete take both quotes off a saved entry, which then loses its p
 // Every entry of up to four characters, from one character of each kind.
 fn small_entries() -> List<Text> { small_texts(["#", "a", ",", " ", `"`, "\u{301}"], 4) }
 
-fn correcting(entry: Text) -> Field {
+fn reopened_saved_entry(entry: Text) -> Field {
   var field = Field.new(Options { prefix: "#" })
   field.add([entry], no_digits)
   field.reopen(0, no_digits)
@@ -34,7 +34,7 @@ fn correcting(entry: Text) -> Field {
 
 test "whatever a chip was, erasing it and typing another gives just what was typed" {
   for entry in small_entries() {
-    var field = correcting(entry)
+    var field = reopened_saved_entry(entry)
     while field.caret().offset > 0 { _ = after(edit field, [:backspace]) }
     field.type_text("c", no_digits)
     expect field.submit(no_digits) == ["c"]
@@ -44,7 +44,7 @@ test "whatever a chip was, erasing it and typing another gives just what was typ
 test "whichever key erases the opening quote, just the text between the quotes is left" {
   keys = each<List<Key>>([:home, :delete], [:home, :right, :backspace])
   for entry in small_entries() {
-    var field = correcting(entry)
+    var field = reopened_saved_entry(entry)
     if field.draft() == entry { continue }
     _ = after(edit field, keys)
     expect field.draft() == entry.replace(`"`, `""`) and field.reopened() == entry
@@ -52,18 +52,18 @@ test "whichever key erases the opening quote, just the text between the quotes i
 }
 
 test "spaces around the quotes make no difference" {
-  var field = correcting("a, b")
+  var field = reopened_saved_entry("a, b")
   expect after(edit field, [:end, :char(' '), :home, :delete]) == "|a, b "
 }
 
 test "elsewhere a key erases one character" {
-  var field = correcting(`a, "b"`)
+  var field = reopened_saved_entry(`a, "b"`)
   expect after(edit field, [:backspace]) == `"a, ""b"|"`
 
-  field = correcting("a, b")
+  field = reopened_saved_entry("a, b")
   expect after(edit field, [:delete]) == `"a, b|`
 
-  field = correcting(`"a" "b"`)
+  field = reopened_saved_entry(`"a" "b"`)
   expect after(edit field, [:home, :delete]) == `|a" "b"`
 
   field = Field.new()

@@ -10,6 +10,8 @@ pub fn pasted(text: Str, options: Options = Options {}) -> Field {
   field
 }
 
+pub fn entries_of(field: Field) -> List<Text> { field.chips().map(chip => chip.text) }
+
 // Presses keys that the field has to use, and returns its picture.
 pub fn after(edit field: Field, keys: [Key]) -> Text {
   for key in keys { expect field.press(key, no_digits) }

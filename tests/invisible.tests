@@ -1,6 +1,6 @@
 // Text that's copied from a file or a contacts app often has characters that nobody can see.
 import tagfield { Field, Options }
-import ./helpers { no_digits, pasted, picture, small_texts }
+import ./helpers { entries_of, no_digits, pasted, picture, small_texts }
 
 const three_spellings = "ann\u{feff}@x.org,ann@x.org,Ann@\u{202a}x\u{202c}.org"
 
@@ -78,8 +78,7 @@ test "a character is dropped from an entry's ends exactly if it's a space or one
     c = Char.of(u32(code)) else continue
     if c is ',' | '"' { continue }
     is_dropped = c.is_space() or marks.char_list().has(c)
-    entries = pasted("{c}a{c}").chips().map(chip => chip.text)
-    expect entries == [if is_dropped { "a" } else { "{c}a{c}" }]
+    expect entries_of(pasted("{c}a{c}")) == [if is_dropped { "a" } else { "{c}a{c}" }]
   }
 }
 

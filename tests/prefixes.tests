@@ -1,6 +1,6 @@
 // A field's prefix is dropped from what's typed or pasted.
 import tagfield { Chip, Field, Options }
-import ./helpers { after, no_digits, pasted, picture, small_texts }
+import ./helpers { after, entries_of, no_digits, pasted, picture, small_texts }
 
 const hash = Options { prefix: "#" }
 
@@ -100,8 +100,6 @@ test "it reopens in quotes too, and only loses the prefix if they're deleted" {
   expect after(edit field, [:backspace, :enter, :char('b'), :enter]) == "[#ab]|"
   expect after(edit field, [:backspace, :enter, :delete, :home, :delete, :enter]) == "[ab]|"
 }
-
-fn entries_of(field: Field) -> List<Text> { field.chips().map(chip => chip.text) }
 
 test "every small entry, pasted or saved, survives a copy and an unchanged correction" {
   is_saved = each(false, true)

@@ -1,6 +1,6 @@
 // A quote that's left open swallows the entries after it.
 import tagfield { Chip, Field, Options }
-import ./helpers { no_digits, pasted, picture }
+import ./helpers { entries_of, no_digits, pasted, picture }
 
 test "a copy of an open quote that swallowed entries keeps its problem" {
   field = pasted(`ann, "bo, cy`)
@@ -91,8 +91,7 @@ test "wherever a quote slips, a prefix changes no cut and no mark, and the chips
         expect chip.problem is none or chip.text == plain[at].text
       }
 
-      expect pasted(field.copy_all(), options).chips().map(chip => chip.text)
-        == field.chips().map(chip => chip.text)
+      expect entries_of(pasted(field.copy_all(), options)) == entries_of(field)
     }
   }
 }

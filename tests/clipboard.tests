@@ -1,6 +1,6 @@
 // Chips are copied or cut as text that pastes back.
-import tagfield { Field, Move, Options }
-import ./helpers { after, entries_of, no_digits, pasted, picture, shifted }
+import tagfield { Field, Options }
+import ./helpers { Gesture, after, entries_of, no_digits, pasted, picture, select, shifted }
 
 test "a copy has the chips with problems too, and pastes back the same" {
   options = Options { limit: 2 }
@@ -70,19 +70,6 @@ test "with no selection, a copy and a cut leave the draft and the pointers alone
   field.type_text(typed, no_digits)
   expect field.copy_selection() == "" and field.cut_selection() == ""
   expect picture(field) == expected
-}
-
-type Gesture = shift(Move) | arm(u8) | select_to(u8) | toggle(u8) | select_all | select_problems
-
-fn select(edit field: Field, gesture: Gesture) {
-  match gesture {
-    :shift(move) => _ = field.press_with_shift(move)
-    :arm(pick) => field.arm(Int(pick) % field.size(), no_digits)
-    :select_to(pick) => field.select_to(Int(pick) % field.size(), no_digits)
-    :toggle(pick) => field.toggle(Int(pick) % field.size(), no_digits)
-    :select_all => field.select_all(no_digits)
-    :select_problems => field.select_problems(no_digits)
-  }
 }
 
 test "selecting changes no chip, and a cut moves just those that show as armed" (

@@ -1,5 +1,9 @@
 import tagfield { Chip, Field, Key, Move, Options }
 
+// The byte order mark, the zero-width space, and the marks that set the direction of text.
+pub const marks = "\u{feff}\u{200b}\u{200e}\u{200f}\u{202a}\u{202b}\u{202c}\u{202d}\u{202e}"
+  + "\u{2066}\u{2067}\u{2068}\u{2069}"
+
 pub fn no_digits(entry: Str) -> Text? {
   if entry.bytes.any(byte => byte.is_digit()) { "has a digit" } else { none }
 }
@@ -22,6 +26,21 @@ pub fn after(edit field: Field, keys: [Key]) -> Text {
 pub fn shifted(edit field: Field, moves: [Move]) -> Text {
   for move in moves { expect field.press_with_shift(move) }
   picture(field)
+}
+
+// The ways to select chips. A number picks one of the chips that there are.
+pub type Gesture = shift(Move) | arm(u8) | select_to(u8) | toggle(u8) | select_all | select_problems
+
+pub fn select(edit field: Field, gesture: Gesture) {
+  size = field.size()
+  match gesture {
+    :shift(move) => _ = field.press_with_shift(move)
+    :arm(pick) => if size > 0 { field.arm(Int(pick) % size, no_digits) }
+    :select_to(pick) => if size > 0 { field.select_to(Int(pick) % size, no_digits) }
+    :toggle(pick) => if size > 0 { field.toggle(Int(pick) % size, no_digits) }
+    :select_all => field.select_all(no_digits)
+    :select_problems => field.select_problems(no_digits)
+  }
 }
 
 // Draws a field, with | for the caret. An armed chip is in <>. After a chip, ! is a problem and *

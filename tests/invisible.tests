@@ -1,6 +1,6 @@
 // Text that's copied from a file or a contacts app often has characters that nobody can see.
 import tagfield { Field, Options }
-import ./helpers { entries_of, no_digits, pasted, picture, small_texts }
+import ./helpers { entries_of, marks, no_digits, pasted, picture, small_texts }
 
 const three_spellings = "ann\u{feff}@x.org,ann@x.org,Ann@\u{202a}x\u{202c}.org"
 
@@ -32,10 +32,6 @@ test "a joiner counts" {
   field.paste(joined, no_digits)
   expect picture(field) == "[ab][{joined}]|"
 }
-
-// The byte order mark, the zero-width space, and the marks that set the direction of text.
-const marks = "\u{feff}\u{200b}\u{200e}\u{200f}\u{202a}\u{202b}\u{202c}\u{202d}\u{202e}"
-  + "\u{2066}\u{2067}\u{2068}\u{2069}"
 
 fn are_duplicates(a: Str, b: Str) -> Bool {
   var field = Field.new()

@@ -8,10 +8,12 @@ fn frame_after(edit app: App, keys: Str, size: (Int, Int) = (80, 24)) -> tui.Fra
 
 fn screen_after(edit app: App, keys: Str) -> Text { frame_after(edit app, keys).text() }
 
+// What a terminal sends for a paste.
+fn paste_of(text: Str) -> Text { "\x1b[200~{text}\x1b[201~" }
+
 test "a pasted list shows its problems, and is only sent once they're corrected" {
   var app = App.new()
-  paste = "\x1b[200~\"Doe, Jo\" <jo@x.org>; JO@x.org; bo\x1b[201~"
-  screen = screen_after(edit app, paste)
+  screen = screen_after(edit app, paste_of(`"Doe, Jo" <jo@x.org>; JO@x.org; bo`))
   expect screen.contains(`["Doe, Jo" <jo@x.org>] [bo] │`)
   expect screen.contains(`"Doe, Jo" <jo@x.org> is already there`)
   expect screen.contains("bo: needs an @")
@@ -25,7 +27,7 @@ test "a pasted list shows its problems, and is only sent once they're corrected"
 // Pastes some text and presses Enter.
 fn sent_after(paste: Str) -> List<Text> {
   var app = App.new()
-  _ = screen_after(edit app, "\x1b[200~{paste}\x1b[201~\r")
+  _ = screen_after(edit app, paste_of(paste) + "\r")
   app.recipients
 }
 
@@ -70,7 +72,7 @@ test "whatever is sent is safe to print" (name: Text, user: Text) {
   expect check_address(entry) is not none or not entry.chars.any(c => c.is_unsafe_to_print())
 }
 
-const three_pasted = "\x1b[200~al@x.org, bo, cy@x.org\x1b[201~"
+const three = "al@x.org, bo, cy@x.org"
 
 test "the Shift keys, Ctrl-A and Ctrl-P select, and Enter doesn't send several selected chips" {
   (keys, expected) = each(
@@ -82,7 +84,7 @@ test "the Shift keys, Ctrl-A and Ctrl-P select, and Enter doesn't send several s
   )
 
   var app = App.new()
-  frame = frame_after(edit app, "{three_pasted}{keys}\r")
+  frame = frame_after(edit app, "{paste_of(three)}{keys}\r")
   expect ui.highlighted_text(frame).replace(" ", "").trim() == expected.replace(" ", "")
   expect app.recipients.is_empty() and not frame.text().contains("Not sent")
   expect frame.text().contains(selection_help)
@@ -90,7 +92,7 @@ test "the Shift keys, Ctrl-A and Ctrl-P select, and Enter doesn't send several s
 
 test "Ctrl-Y copies and Ctrl-X cuts, but neither empties the clipboard" {
   var app = App.new()
-  _ = screen_after(edit app, "{three_pasted}\x19\x18")
+  _ = screen_after(edit app, "{paste_of(three)}\x19\x18")
   expect ScreenIo.write never called
 
   expect screen_after(edit app, "\x01\x19").contains("[al@x.org] [bo] [cy@x.org] │")
@@ -99,8 +101,6 @@ test "Ctrl-Y copies and Ctrl-X cuts, but neither empties the clipboard" {
   expect ScreenIo.write.calls.map(call => call.args.text)
     == [tui.copy_to_clipboard("al@x.org, bo, cy@x.org"), tui.copy_to_clipboard("bo")]
 }
-
-fn paste_of(text: Str) -> Text { "\x1b[200~{text}\x1b[201~" }
 
 fn addresses(count: Size) -> Text { List.filled_by(count, n => "user{n}@example.org").join(", ") }
 

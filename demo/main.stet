@@ -1,10 +1,11 @@
 // A recipient box in the terminal. It prints the addresses when Enter is pressed with no draft.
 import io
 import screen_io { ScreenIo }
-import tagfield { Chip, Field, Key, Move, Options, default_key }
+import tagfield { Chip, Field, Key, Move, Options }
 import terminal
 import extra/term_ui as ui
 import extra/tui { Run, Style }
+import ./address { address_key, check_address }
 
 // A line about an entry. If it's too long, the subject is shortened, so that the reason shows.
 data Message { subject: Text = "", reason: Text = "" }
@@ -14,53 +15,9 @@ fn Message.show(self, columns: Size, style: Style = Style {}) {
   ui.label(tui.truncate(@subject, room) + @reason, style)
 }
 
-type App { field: Field, notice: Message = Message {}, recipients: List<Text> = [] }
+pub type App { pub field: Field, notice: Message = Message {}, pub recipients: List<Text> = [] }
 
-// The address in "Ann <ann@example.org>", or else the whole entry.
-fn address_in(entry: Str) -> Str {
-  (name, rest) = entry.cut_last('<')
-  address = rest?.strip_suffix(">") else return entry
-  if is_name_for(name.trim(), address) { address } else { entry }
-}
-
-// Outside quotes, an @ may belong to another recipient, who mustn't pass for part of a name.
-fn is_name_for(name: Str, address: Str) -> Bool {
-  is_quoted = name.starts_with(`"`) and name.ends_with(`"`) and name.count(`"`) == 2
-  is_quoted or name == address or not (name.has('@') or has_open_quote(name))
-}
-
-// The field refuses an open quote without asking the check, but still asks for the entry's key. A
-// quote only opens at the start of a word.
-fn has_open_quote(text: Str) -> Bool {
-  var is_open = false, may_open = true
-  for c in text.chars {
-    is_quote = c == '"' and (is_open or may_open)
-    if is_quote { is_open = not is_open }
-    may_open = is_quote or c.is_space()
-  }
-
-  is_open
-}
-
-// What looks like the address of a refused entry may be anyone's, so that's compared by its whole
-// text. An address is looked for once any invisible mark is gone, since one after the > would hide
-// it.
-fn address_key(entry: Str) -> Text {
-  whole = default_key(entry)
-  if check_address(entry) is none { default_key(address_in(whole)) } else { whole }
-}
-
-fn check_address(entry: Str) -> Text? {
-  if entry.chars.any(c => c.is_unsafe_to_print()) { return "can't have a control character" }
-  address = address_in(entry)
-  if address.count("@") > 1 { return "has more than one @" }
-  (user, domain) = address.cut('@')
-  if domain is none { return "needs an @" }
-  if user.is_empty() or domain == "" { return "needs something on each side of the @" }
-  if address.chars.any(c => c.is_space()) { "can't have a space" } else { none }
-}
-
-fn App.new() -> App {
+pub fn App.new() -> App {
   options = Options { separators: ",;", limit: 4, key_of: address_key, prefix: "mailto:" }
   App { field: Field.new(options) }
 }
@@ -90,7 +47,7 @@ fn field_move(key: tui.Key) -> Move? {
   }
 }
 
-fn App.handle(edit self, event: tui.Event) -> Bool {
+pub fn App.handle(edit self, event: tui.Event) -> Bool {
   @notice = Message {}
   match event {
     :paste(text) => @field.paste(text, check_address)
@@ -222,7 +179,7 @@ const selection_help = "Select: Shift-←/→/Home/End, ^A all, ^P problems. ^Y 
 // The box's border takes two rows, the help two and the notice one.
 const fixed_rows = 5
 
-fn view(edit app: App) {
+pub fn view(edit app: App) {
   ui.intercept_keys(event => app.handle(event))
   ui.with_size((columns, rows) => {
     chips = app.field.chips()

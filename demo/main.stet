@@ -1,19 +1,15 @@
 // A recipient box in the terminal. It prints the addresses when Enter is pressed with no draft.
+//
+// This file shows how an app makes a field and passes it input. address.stet has the check and the
+// rule for duplicates, and layout.stet draws the field.
 import io
 import screen_io { ScreenIo }
-import tagfield { Chip, Field, Key, Move, Options }
+import tagfield { Field, Key, Move, Options }
 import terminal
 import extra/term_ui as ui
-import extra/tui { Run, Style }
+import extra/tui
 import ./address { address_key, check_address }
-
-// A line about an entry. If it's too long, the subject is shortened, so that the reason shows.
-data Message { subject: Text = "", reason: Text = "" }
-
-fn Message.show(self, columns: Size, style: Style = Style {}) {
-  room = max(columns - tui.display_width(@reason), 0)
-  ui.label(tui.truncate(@subject, room) + @reason, style)
-}
+import ./layout { Message }
 
 pub type App { pub field: Field, notice: Message = Message {}, pub recipients: List<Text> = [] }
 
@@ -22,31 +18,7 @@ pub fn App.new() -> App {
   App { field: Field.new(options) }
 }
 
-fn field_key(key: tui.Key) -> Key? {
-  match key {
-    :char(c) => :char(c)
-    :enter => :enter
-    :backspace => :backspace
-    :delete => :delete
-    :left => :left
-    :right => :right
-    :home => :home
-    :end => :end
-    :escape => :escape
-    else => none
-  }
-}
-
-fn field_move(key: tui.Key) -> Move? {
-  match key {
-    :left => :left
-    :right => :right
-    :home => :home
-    :end => :end
-    else => none
-  }
-}
-
+// Returns false if the event was of no use.
 pub fn App.handle(edit self, event: tui.Event) -> Bool {
   @notice = Message {}
   match event {
@@ -82,117 +54,34 @@ fn App.send(edit self) {
   ui.quit()
 }
 
-fn chip_runs(chip: Chip) -> List<Run> {
-  style = Style {
-    color: if chip.problem is none { :cyan } else { :red },
-    underline: chip.is_repeated,
-    reverse: chip.is_armed,
-  }
-
-  [Run { text: "[{chip.text}]", style }, Run { text: " " }]
-}
-
-fn size_of(runs: [Run]) -> Int { runs.sum(run => run.text.size) }
-
-// Finds the row that has this byte of the wrapped text.
-fn row_at(rows: [List<Run>], offset: Int) -> Int {
-  var end = 0
-  for at, row in rows {
-    end += size_of(row)
-    if offset < end { return at }
-  }
-
-  panic("wrapping keeps all of the text")
-}
-
-// The field wrapped into rows. Those from `first` to `last` have the draft, and any armed chip
-// beside it.
-data Wrapped { rows: List<List<Run>>, first: Int, caret: Int, last: Int }
-
-fn wrapped(field: Field, chips: [Chip], columns: Size) -> Wrapped {
-  (draft, caret) = (field.draft(), field.caret())
-  var runs = chips[..caret.gap].flat_map(chip_runs)
-  start = size_of(runs)
-  runs.push(Run { text: "{draft[..caret.offset]}│{draft[caret.offset..]} " })
-  end = size_of(runs)
-  runs.append(chips[caret.gap..].flat_map(chip_runs))
-  rows = tui.wrap(runs, columns)
-  Wrapped {
-    first: row_at(rows, start - armed_size(chips, caret.gap - 1)),
-    caret: row_at(rows, start + caret.offset),
-    last: row_at(rows, end + armed_size(chips, caret.gap) - 1),
-    rows,
+fn field_key(key: tui.Key) -> Key? {
+  match key {
+    :char(c) => :char(c)
+    :enter => :enter
+    :backspace => :backspace
+    :delete => :delete
+    :left => :left
+    :right => :right
+    :home => :home
+    :end => :end
+    :escape => :escape
+    else => none
   }
 }
 
-fn armed_size(chips: [Chip], at: Int) -> Int {
-  if chips.get(at) is some(chip) and chip.is_armed { size_of(chip_runs(chip)) } else { 0 }
-}
-
-// The first row to show. The caret is kept in the middle, unless moving it shows more of the draft
-// or of an armed chip, or fills the box.
-fn Wrapped.top(self, height: Int) -> Int {
-  (at_top, at_bottom) = (@first, @last + 1 - height)
-  (@caret - height / 2)
-    .clamp(min(at_top, at_bottom), max(at_top, at_bottom))
-    .clamp(0, @rows.size - height)
-}
-
-fn show_box(box: Wrapped, height: Size) {
-  top = box.top(height)
-  title = if height == box.rows.size {
-    "To"
-  } else {
-    "To (rows {top + 1} to {top + height} of {box.rows.size})"
+fn field_move(key: tui.Key) -> Move? {
+  match key {
+    :left => :left
+    :right => :right
+    :home => :home
+    :end => :end
+    else => none
   }
-
-  ui.panel(title, () => ui.canvas(height: :fixed(height), (edit frame) => {
-    for at, row in box.rows[top..top + height] { frame.put_row(0, at, row) }
-  }))
 }
-
-// Lists the duplicates and the problems in this many rows, and counts those that don't fit.
-fn show_problems(chips: [Chip], columns: Size, rows: Int) {
-  var duplicates = chips.count(chip => chip.is_repeated)
-  var problems = chips.count(chip => chip.problem is not none)
-  left_out = if duplicates + problems > rows { duplicates + problems - (rows - 1) } else { 0 }
-  for chip in chips {
-    if chip.is_repeated and duplicates + problems > left_out {
-      Message { subject: chip.text, reason: " is already there" }.show(columns)
-      duplicates -= 1
-    }
-
-    if chip.problem is some(problem) and duplicates + problems > left_out {
-      Message { subject: chip.text, reason: ": {problem}" }.show(columns, Style { color: :red })
-      problems -= 1
-    }
-  }
-
-  var counts = List<Text>()
-  if problems > 0 { counts.push(problems.with_noun("problem")) }
-  if duplicates > 0 { counts.push(duplicates.with_noun("duplicate")) }
-  if not counts.is_empty() { ui.label("Not listed: {counts.join(" and ")}") }
-}
-
-const selection_help = "Select: Shift-←/→/Home/End, ^A all, ^P problems. ^Y copies, and ^X cuts."
-
-// The box's border takes two rows, the help two and the notice one.
-const fixed_rows = 5
 
 pub fn view(edit app: App) {
   ui.intercept_keys(event => app.handle(event))
-  ui.with_size((columns, rows) => {
-    chips = app.field.chips()
-    box = wrapped(app.field, chips, max(columns - 2, 1))
-
-    // The list gives way to the box, apart from the row that says how much it leaves out.
-    height = min(box.rows.size, max(rows - fixed_rows - 1, 1))
-    show_box(box, height)
-    ui.label("Backspace arms a chip, and Enter then reopens it. Ctrl-C quits.", Style { dim: true })
-    ui.label(selection_help, Style { dim: true })
-    app.notice.show(columns, Style { bold: true })
-    show_problems(chips, columns, rows - fixed_rows - height)
-  })
+  ui.with_size((columns, rows) => layout.show(app.field, app.notice, columns, rows))
 }
 
 fn main() -> u8 {

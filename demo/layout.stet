@@ -1,5 +1,5 @@
 // Draws the demo's screen: the box of chips, the help, a notice and the list of problems.
-import tagfield { Chip, Field }
+import tagfield { Chip, Field, Problem }
 import extra/term_ui as ui
 import extra/tui { Run, Style }
 
@@ -99,23 +99,45 @@ fn show_box(box: Wrapped, height: Size) {
   }))
 }
 
-// Lists the duplicates and the problems in this many rows, and counts those that don't fit.
-fn show_problems(chips: [Chip], columns: Size, rows: Int) {
-  var duplicates = chips.count(chip => chip.is_repeated)
-  var problems = chips.count(chip => chip.problem is not none)
-  left_out = if duplicates + problems > rows { duplicates + problems - (rows - 1) } else { 0 }
-  for chip in chips {
-    if chip.is_repeated and duplicates + problems > left_out {
-      Message { subject: chip.text, reason: " is already there" }.show(columns)
-      duplicates -= 1
-    }
+// A line of the list, which says what's wrong with an entry or that it was repeated.
+type Line = duplicate(Str) | problem(Str, Problem)
 
-    if chip.problem is some(problem) and duplicates + problems > left_out {
-      Message { subject: chip.text, reason: ": {problem}" }.show(columns, Style { color: :red })
-      problems -= 1
-    }
+// The list's first lines, in the row's order. A chip can have one of each kind.
+fn first_lines(chips: [Chip], count: Size) -> List<Line> {
+  var lines = List<Line>()
+  for chip in chips {
+    if lines.size >= count { break }
+    if chip.is_repeated { lines.push(:duplicate(chip.text)) }
+    if chip.problem is some(problem) { lines.push(:problem(chip.text, problem)) }
   }
 
+  lines.truncate(count)
+  lines
+}
+
+fn Line.show(self, columns: Size) {
+  match self {
+    :duplicate(entry) => Message { subject: entry, reason: " is already there" }.show(columns)
+    :problem(entry, problem) =>
+      Message { subject: entry, reason: ": {problem}" }.show(columns, Style { color: :red })
+  }
+}
+
+// Lists the duplicates and the problems in this many rows. If they don't fit, the last row counts
+// the rest.
+fn show_problems(chips: [Chip], columns: Size, rows: Int) {
+  problems = chips.count(chip => chip.problem is not none)
+  duplicates = chips.count(chip => chip.is_repeated)
+  total = problems + duplicates
+  lines = first_lines(chips, if total <= rows { total } else { max(rows - 1, 0) })
+  for line in lines { line.show(columns) }
+  show_unlisted(
+    problems - lines.count(line => line is :problem(_, _)),
+    duplicates - lines.count(line => line is :duplicate(_)),
+  )
+}
+
+fn show_unlisted(problems: Int, duplicates: Int) {
   var counts = List<Text>()
   if problems > 0 { counts.push(problems.with_noun("problem")) }
   if duplicates > 0 { counts.push(duplicates.with_noun("duplicate")) }

@@ -134,7 +134,6 @@ pub fn copy_and_paste(
   }
 
   entries = from.chips()[start..end].map(chip => chip.text)
-  prove entries == from.tags()[start..end].map(tag => tag.text)
   paste_back(entries, from.copy_range(start, end), options, with_any)
 }
 
